@@ -1,0 +1,61 @@
+// One square of the screen: the water that stands on it, the fiber in that water, and the mat that
+// has settled out of it.
+import ./fiber { Dye, Fiber, Share, whole }
+
+// The depth of water that a dip leaves, and the fiber in a cell of an ordinary sheet. They're large
+// so that rounding to whole units can't be seen.
+pub const dip_depth = 1_000_000
+pub const sheet_thickness = 1_000_000
+
+// The bare mesh holds water back as much as this much mat does.
+const mesh_resistance = 350_000
+
+// Lifting the screen sucks water through it, as if the water were this much deeper.
+const suction = 450_000
+const permeability = 600
+
+pub data Cell { water: Size = 0, floating: Fiber = Fiber {}, settled: Fiber = Fiber {} }
+
+pub spec fn Cell.holds(self, dye: Dye) -> Int { @floating.of(dye) + @settled.of(dye) }
+
+// The water that leaves through a mat in one step. This is Darcy's law: the flow is the pressure
+// over the resistance.
+pub spec fn outflow(depth: Int, thickness: Int) -> Int {
+  min(depth, 1 + (depth + suction) * permeability / (mesh_resistance + thickness))
+}
+
+// Drains for one step. The water that leaves can't take its fiber along, so that joins the mat.
+pub fn Cell.drain(edit self) {
+  claim @water == old @water - outflow(old @water, old @settled.total())
+  claim every dye: Dye { @holds(dye) == (old self).holds(dye) }
+  claim every dye: Dye { @settled.of(dye) >= (old @settled).of(dye) }
+
+  // No mat is so thick that water stands on it forever, and no fiber is left floating on nothing.
+  claim @water < old @water or @water == 0
+  claim if @water == 0 { @floating == Fiber {} }
+
+  resistance = mesh_resistance + @settled.total()
+  drained = min(@water, 1 + (@water + suction) * permeability / resistance)
+  share: Share = if drained == @water { whole } else { drained * whole / @water }
+  @water -= drained
+  @settled = @settled.plus(@floating.remove(@floating.part(share)))
+}
+
+pub proof fn thicker_never_drains_faster(depth: Size, thin: Size, thick: Size) {
+  require thin <= thick
+  claim outflow(depth, thick) <= outflow(depth, thin)
+
+  larger_divisor_gives_less(
+    (depth + suction) * permeability,
+    mesh_resistance + thin,
+    mesh_resistance + thick,
+  )
+}
+
+proof fn larger_divisor_gives_less(n: Int, small: Int, large: Int) {
+  require n >= 0 and 0 < small <= large
+  claim n / large <= n / small
+
+  quotient_bound(n, small, n / large)
+  product_grows(n / large, small, n / large, large)
+}

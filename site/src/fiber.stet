@@ -1,0 +1,58 @@
+// Fiber, counted in whole units of each of four colors.
+
+pub type Dye = cotton | indigo | madder | weld
+
+pub data Fiber { cotton: Size = 0, indigo: Size = 0, madder: Size = 0, weld: Size = 0 }
+
+pub fn Fiber.of(self, dye: Dye) -> Size {
+  match dye {
+    :cotton => @cotton
+    :indigo => @indigo
+    :madder => @madder
+    :weld => @weld
+  }
+}
+
+pub fn Fiber.total(self) -> Size { @cotton + @indigo + @madder + @weld }
+
+pub fn Fiber.plus(self, other: Fiber) -> Fiber {
+  Fiber {
+    cotton: @cotton + other.cotton,
+    indigo: @indigo + other.indigo,
+    madder: @madder + other.madder,
+    weld: @weld + other.weld,
+  }
+}
+
+// Takes out as much of each color as is wanted, or all that there is, and returns it.
+pub fn Fiber.remove(edit self, wanted: Fiber) -> Fiber {
+  claim every dye: Dye { result.of(dye) == min(wanted.of(dye), (old self).of(dye)) }
+  claim every dye: Dye { @of(dye) + result.of(dye) == (old self).of(dye) }
+
+  removed = Fiber {
+    cotton: min(@cotton, wanted.cotton),
+    indigo: min(@indigo, wanted.indigo),
+    madder: min(@madder, wanted.madder),
+    weld: min(@weld, wanted.weld),
+  }
+
+  @cotton -= removed.cotton
+  @indigo -= removed.indigo
+  @madder -= removed.madder
+  @weld -= removed.weld
+  removed
+}
+
+// A fraction, counted in parts of `whole`.
+pub const whole = 65_536
+pub type Share = Int where 0 <= it <= whole
+
+// That share of each color, rounded down.
+pub fn Fiber.part(self, share: Share) -> Fiber {
+  Fiber {
+    cotton: @cotton * share / whole,
+    indigo: @indigo * share / whole,
+    madder: @madder * share / whole,
+    weld: @weld * share / whole,
+  }
+}

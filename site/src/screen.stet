@@ -1,0 +1,74 @@
+// The screen's cells, and the account of every unit of fiber that has left the vat for them. Other
+// modules can change a Screen only through these methods, so its rule holds whatever they ask for.
+import ./cell { Cell }
+import ./fiber { Dye, Fiber, Share }
+
+pub type Screen {
+  pub readonly cells: List<Cell>,
+  pub readonly taken: Fiber = Fiber {},
+  pub readonly spilled: Fiber = Fiber {},
+}
+  // Every unit of each color is floating, settled or spilled back into the vat.
+  claim every dye: Dye {
+    @cells.sum(cell => cell.holds(dye)) + @spilled.of(dye) == @taken.of(dye)
+  }
+
+pub fn Screen.new(cell_count: Size) -> Screen {
+  claim result.cells.size == cell_count and result.taken == Fiber {}
+
+  Screen { cells: List.filled(cell_count, Cell {}) }
+}
+
+// Adds water and fiber from the vat. This is the only way that fiber gets onto the screen.
+pub fn Screen.add(edit self, at: Size, water: Size, fiber: Fiber) {
+  require at < @cells.size
+  claim @taken == (old @taken).plus(fiber) and @spilled == old @spilled
+  claim @cells[at].floating == (old @cells[at].floating).plus(fiber)
+
+  @cells[at].water += water
+  @cells[at].floating = @cells[at].floating.plus(fiber)
+  @taken = @taken.plus(fiber)
+}
+
+// Passes water and floating fiber sideways. A cell that's asked for more than it has gives it all.
+pub fn Screen.pass(edit self, from: Size, to: Size, water: Size, fiber: Fiber) {
+  require from < @cells.size and to < @cells.size
+  claim @taken == old @taken and @spilled == old @spilled
+  claim @cells.sum(cell => cell.water) == (old @cells).sum(cell => cell.water)
+  claim every at, cell in old @cells { @cells[at].settled == cell.settled }
+
+  moved_water = min(water, @cells[from].water)
+  moved_fiber = @cells[from].floating.remove(fiber)
+  @cells[from].water -= moved_water
+  @cells[to].water += moved_water
+  @cells[to].floating = @cells[to].floating.plus(moved_fiber)
+}
+
+pub fn Screen.drain(edit self, at: Size) {
+  require at < @cells.size
+  claim @taken == old @taken and @spilled == old @spilled
+  claim @cells[at].water
+    == old @cells[at].water - cell.outflow(old @cells[at].water, old @cells[at].settled.total())
+
+  @cells[at].drain()
+}
+
+// Knocks a share of a cell's mat back into the water.
+pub fn Screen.loosen(edit self, at: Size, share: Share) {
+  require at < @cells.size
+  claim @taken == old @taken and @spilled == old @spilled
+
+  edit cell = @cells[at]
+  cell.floating = cell.floating.plus(cell.settled.remove(cell.settled.part(share)))
+}
+
+// Tips a cell's water into the vat, with the fiber that floats in it.
+pub fn Screen.spill(edit self, at: Size) {
+  require at < @cells.size
+  claim @taken == old @taken and @spilled == (old @spilled).plus(old @cells[at].floating)
+  claim @cells[at] == Cell { settled: old @cells[at].settled }
+
+  @spilled = @spilled.plus(@cells[at].floating)
+  @cells[at].water = 0
+  @cells[at].floating = Fiber {}
+}
