@@ -12,7 +12,7 @@ const mesh_resistance = 350_000
 
 // Lifting the screen sucks water through it, as if the water were this much deeper.
 const suction = 450_000
-const permeability = 600
+const permeability = 1700
 
 pub data Cell { water: Size = 0, floating: Fiber = Fiber {}, settled: Fiber = Fiber {} }
 
@@ -38,7 +38,7 @@ pub fn Cell.drain(edit self) {
   drained = min(@water, 1 + (@water + suction) * permeability / resistance)
   share: Share = if drained == @water { whole } else { drained * whole / @water }
   @water -= drained
-  @settled = @settled.plus(@floating.remove(@floating.part(share)))
+  @settled = @settled.plus(@floating.remove(@floating.scaled(share)))
 }
 
 pub proof fn thicker_never_drains_faster(depth: Size, thin: Size, thick: Size) {

@@ -47,12 +47,12 @@ pub fn Fiber.remove(edit self, wanted: Fiber) -> Fiber {
 pub const whole = 65_536
 pub type Share = Int where 0 <= it <= whole
 
-// That share of each color, rounded down.
-pub fn Fiber.part(self, share: Share) -> Fiber {
+// Each color times `parts` over `whole`, rounded down.
+pub fn Fiber.scaled(self, parts: Size) -> Fiber {
   Fiber {
-    cotton: @cotton * share / whole,
-    indigo: @indigo * share / whole,
-    madder: @madder * share / whole,
-    weld: @weld * share / whole,
+    cotton: @cotton * parts / whole,
+    indigo: @indigo * parts / whole,
+    madder: @madder * parts / whole,
+    weld: @weld * parts / whole,
   }
 }

@@ -59,7 +59,7 @@ pub fn Screen.loosen(edit self, at: Size, share: Share) {
   claim @taken == old @taken and @spilled == old @spilled
 
   edit cell = @cells[at]
-  cell.floating = cell.floating.plus(cell.settled.remove(cell.settled.part(share)))
+  cell.floating = cell.floating.plus(cell.settled.remove(cell.settled.scaled(share)))
 }
 
 // Tips a cell's water into the vat, with the fiber that floats in it.
