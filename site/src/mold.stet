@@ -1,10 +1,12 @@
 // The papermaker's mold: a screen in its frame, with water moving over it.
-import shading { Vec2, Vec4 }
+import shading { Vec2, Vec4, vec4 }
 import ./deckle
 import ./drift
 import ./layout { Layout }
 import ./measures
+import ./pulp { Recipe }
 import ./screen { Screen }
+import ./snapshot { Snapshot }
 import ./waves { Waves }
 
 // `outside` lists the cells that are beyond the deckle's rim.
@@ -16,7 +18,7 @@ pub unique type Mold {
   outside: List<Size>,
 }
 
-pub fn Mold.new(layout: Layout, seed: u16) -> Mold {
+export fn Mold.new(layout: Layout, seed: u16) -> Mold {
   count = layout.cell_count()
   var outside = List<Size>()
   for at in 0..count {
@@ -26,6 +28,8 @@ pub fn Mold.new(layout: Layout, seed: u16) -> Mold {
   floor = List.filled_by(count, at => deckle.height_at(layout, layout.center_of(at), seed))
   Mold { layout, screen: Screen(count), waves: Waves(layout), floor, outside }
 }
+
+export fn Mold.dip(edit self, recipe: Recipe, time: F32) { @scoop(place => recipe.at(place, time)) }
 
 // Tops the screen up to a dip's depth, with pulp whose strength may vary from place to place.
 fn Mold.scoop(edit self, pulp_at: fn(Vec2) -> Vec4) {
@@ -37,11 +41,29 @@ fn Mold.scoop(edit self, pulp_at: fn(Vec2) -> Vec4) {
 }
 
 // `tilt` points downhill, and is 1 long at the steepest.
-pub fn Mold.step(edit self, tilt: Vec2) {
+export fn Mold.step(edit self, tilt: Vec2) {
   @waves.step(@screen.cells, @floor, tilt)
   drift.carry(edit @screen, @layout, @waves.currents)
   for at in @outside { @screen.spill(at) }
   for at in 0..@screen.cells.size { @screen.drain(at) }
 }
 
-pub fn Mold.is_wet(self) -> Bool { @screen.cells.any(cell => cell.water > 0) }
+export fn Mold.is_wet(self) -> Bool { @screen.cells.any(cell => cell.water > 0) }
+
+// The first layer is the floating fiber. The second is the depth, the floor and the velocity.
+export fn Mold.water_snapshot(self) -> Snapshot {
+  var snapshot = Snapshot(@layout, 2)
+  for at, cell in @screen.cells {
+    velocity = @waves.currents[at].velocity
+    snapshot.set(at, 0, measures.amounts_of(cell.floating))
+    snapshot.set(at, 1, vec4(measures.depth_of(cell.water), @floor[at], velocity.x, velocity.y))
+  }
+
+  snapshot
+}
+
+export fn Mold.mat_snapshot(self) -> Snapshot {
+  var snapshot = Snapshot(@layout, 2)
+  for at, cell in @screen.cells { snapshot.set(at, 0, measures.amounts_of(cell.settled)) }
+  snapshot
+}

@@ -1,0 +1,19 @@
+// How the mold is held. Places in the scene are measured in cells, from the middle of the mold.
+import shading { Vec2, vec2 }
+import ./layout { full }
+
+// `tilt` points downhill, and `sunk` runs from 0 in the air to 1 under the water.
+pub data Pose { tilt: Vec2 = Vec2.zero(), sunk: F32 = 0 }
+
+// The place on the screen that's seen at a place in the scene. The low side is farther from the
+// eye, and so looks smaller.
+pub fn Pose.on_screen(self, seen: Vec2) -> Vec2 {
+  offset = seen - @tilt * 4
+  distance = (1 + @sunk * 0.07) / max(1 - offset.dot(@tilt) * 0.00055, 0.5)
+  offset * distance + full.size() / 2
+}
+
+// How much of the vat's water covers a place on the mold, from 0 to 1.
+pub fn Pose.flooding(self, place: Vec2) -> F32 {
+  shading.saturate(@sunk * (2.4 + (place - full.size() / 2).dot(@tilt) * 0.022) - 0.9)
+}
