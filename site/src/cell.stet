@@ -1,6 +1,7 @@
 // One square of the screen: the water that stands on it, the fiber in that water, and the mat that
 // has settled out of it.
 import ./fiber { Dye, Fiber, Share, whole }
+import ./mat { Grain, Mat }
 
 // The depth of water that a dip leaves, and the fiber in a cell of an ordinary sheet. They're large
 // so that rounding to whole units can't be seen.
@@ -14,9 +15,9 @@ const mesh_resistance = 350_000
 const suction = 450_000
 const permeability = 1700
 
-pub data Cell { water: Size = 0, floating: Fiber = Fiber {}, settled: Fiber = Fiber {} }
+pub data Cell { water: Size = 0, floating: Fiber = Fiber {}, mat: Mat = Mat {} }
 
-pub spec fn Cell.holds(self, dye: Dye) -> Int { @floating.of(dye) + @settled.of(dye) }
+pub spec fn Cell.holds(self, dye: Dye) -> Int { @floating.of(dye) + @mat.fiber.of(dye) }
 
 // The water that leaves through a mat in one step. This is Darcy's law: the flow is the pressure
 // over the resistance.
@@ -24,21 +25,22 @@ pub spec fn outflow(depth: Int, thickness: Int) -> Int {
   min(depth, 1 + (depth + suction) * permeability / (mesh_resistance + thickness))
 }
 
-// Drains for one step. The water that leaves can't take its fiber along, so that joins the mat.
-pub fn Cell.drain(edit self) {
-  claim @water == old @water - outflow(old @water, old @settled.total())
+// Drains for one step. The water that leaves can't take its fiber along, so that joins the mat,
+// lying the way that `lean` says.
+pub fn Cell.drain(edit self, lean: Grain) {
+  claim @water == old @water - outflow(old @water, old @mat.fiber.total())
   claim every dye: Dye { @holds(dye) == (old self).holds(dye) }
-  claim every dye: Dye { @settled.of(dye) >= (old @settled).of(dye) }
+  claim every dye: Dye { @mat.fiber.of(dye) >= (old @mat.fiber).of(dye) }
 
   // No mat is so thick that water stands on it forever, and no fiber is left floating on nothing.
   claim @water < old @water or @water == 0
   claim if @water == 0 { @floating == Fiber {} }
 
-  resistance = mesh_resistance + @settled.total()
+  resistance = mesh_resistance + @mat.fiber.total()
   drained = min(@water, 1 + (@water + suction) * permeability / resistance)
   share: Share = if drained == @water { whole } else { drained * whole / @water }
   @water -= drained
-  @settled = @settled.plus(@floating.remove(@floating.scaled(share)))
+  @mat.add(@floating.remove(@floating.scaled(share)), lean)
 }
 
 pub proof fn thicker_never_drains_faster(depth: Size, thin: Size, thick: Size) {

@@ -2,13 +2,13 @@ fn wet_cell(mat: Size) -> Cell {
   Cell {
     water: dip_depth,
     floating: Fiber { cotton: 600_000, indigo: 300_000 },
-    settled: Fiber { weld: mat },
+    mat: Mat { fiber: Fiber { weld: mat } },
   }
 }
 
 fn water_lost(take cell: Cell) -> Int {
   before = cell.water
-  cell.drain()
+  cell.drain(Grain {})
   before - cell.water
 }
 
@@ -20,10 +20,10 @@ test "a thick mat drains much more slowly than a bare screen" {
 
 test "fiber settles in step with the water, and keeps its mix of colors" {
   var cell = wet_cell(0)
-  while cell.water > dip_depth / 2 { cell.drain() }
-  expect 290_000 < cell.settled.cotton < 310_000
-  expect 145_000 < cell.settled.indigo < 155_000
+  while cell.water > dip_depth / 2 { cell.drain(Grain {}) }
+  expect 290_000 < cell.mat.fiber.cotton < 310_000
+  expect 145_000 < cell.mat.fiber.indigo < 155_000
 
-  while cell.water > 0 { cell.drain() }
-  expect cell == Cell { settled: Fiber { cotton: 600_000, indigo: 300_000 } }
+  while cell.water > 0 { cell.drain(Grain {}) }
+  expect cell == Cell { mat: Mat { fiber: Fiber { cotton: 600_000, indigo: 300_000 } } }
 }

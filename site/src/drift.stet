@@ -2,6 +2,7 @@
 import ./cell { Cell, dip_depth }
 import ./fiber { Fiber }
 import ./layout { Layout }
+import ./mat { Grain }
 import ./measures
 import ./screen { Screen }
 import ./waves { Current }
@@ -36,11 +37,21 @@ inline fn exchange(edit screen: Screen, strengths: [Fiber], a: Size, b: Size, cr
 // few shakes. Leaning toward the mix of the cell ahead keeps streaks sharp.
 inline fn blend(from: Fiber, to: Fiber) -> Fiber {
   Fiber {
-    cotton: lean(from.cotton, to.cotton),
-    indigo: lean(from.indigo, to.indigo),
-    madder: lean(from.madder, to.madder),
-    weld: lean(from.weld, to.weld),
+    cotton: weigh(from.cotton, to.cotton),
+    indigo: weigh(from.indigo, to.indigo),
+    madder: weigh(from.madder, to.madder),
+    weld: weigh(from.weld, to.weld),
   }
 }
 
-inline fn lean(from: Size, to: Size) -> Size { (from * 11 + min(to, from * 2) * 5) / 16 }
+inline fn weigh(from: Size, to: Size) -> Size { (from * 11 + min(to, from * 2) * 5) / 16 }
+
+// Strands line up with the current, and the faster it runs, the more of them do.
+pub inline fn lean_in(current: Current) -> Grain {
+  velocity = current.velocity
+  doubled = velocity.rotate(velocity) * (F32(fiber.whole) / (velocity.length_squared() + 0.0012))
+  Grain {
+    x: doubled.x.to_int_clamped(-fiber.whole, fiber.whole),
+    y: doubled.y.to_int_clamped(-fiber.whole, fiber.whole),
+  }
+}

@@ -6,6 +6,7 @@ import ./layout { Layout }
 import ./measures
 import ./pulp { Recipe }
 import ./screen { Screen }
+import ./sheet { Sheet }
 import ./snapshot { Snapshot }
 import ./waves { Waves }
 
@@ -45,14 +46,14 @@ export fn Mold.step(edit self, tilt: Vec2) {
   @waves.step(@screen.cells, @floor, tilt)
   drift.carry(edit @screen, @layout, @waves.currents)
   for at in @outside { @screen.spill(at) }
-  for at in 0..@screen.cells.size { @screen.drain(at) }
+  for at, current in @waves.currents { @screen.drain(at, drift.lean_in(current)) }
 }
 
 export fn Mold.is_wet(self) -> Bool { @screen.cells.any(cell => cell.water > 0) }
 
 // The first layer is the floating fiber. The second is the depth, the floor and the velocity.
 export fn Mold.water_snapshot(self) -> Snapshot {
-  var snapshot = Snapshot(@layout, 2)
+  var snapshot = Snapshot(@screen.cells.size, 2)
   for at, cell in @screen.cells {
     velocity = @waves.currents[at].velocity
     snapshot.set(at, 0, measures.amounts_of(cell.floating))
@@ -62,8 +63,4 @@ export fn Mold.water_snapshot(self) -> Snapshot {
   snapshot
 }
 
-export fn Mold.mat_snapshot(self) -> Snapshot {
-  var snapshot = Snapshot(@layout, 2)
-  for at, cell in @screen.cells { snapshot.set(at, 0, measures.amounts_of(cell.settled)) }
-  snapshot
-}
+export fn Mold.sheet_snapshot(self) -> Snapshot { Sheet.on(@screen).snapshot() }

@@ -24,14 +24,14 @@ fn Mold.depth(self, x: Int, y: Int) -> F32 {
 }
 
 fn Mold.thickness(self, x: Int, y: Int) -> F32 {
-  measures.total(measures.amounts_of(@screen.cells[small.index(x, y)].settled))
+  measures.total(measures.amounts_of(@screen.cells[small.index(x, y)].mat.fiber))
 }
 
 test "a level screen drains to an even sheet, and spills nothing" {
   var mold = dipped()
   mold.run_dry()
   expect mold.screen.spilled.total() == 0
-  expect mold.screen.cells.sum(cell => cell.settled.total()) == mold.screen.taken.total()
+  expect mold.screen.cells.sum(cell => cell.mat.fiber.total()) == mold.screen.taken.total()
   expect mold.thickness(22, 16).is_near(mold.thickness(14, 12), 0.02)
   expect 0.9 < mold.thickness(22, 16) < 1.1
 }
@@ -77,4 +77,13 @@ test "the sheet stops short of the frame, along a ragged line" {
   }
 
   expect shores.size >= 2 and not shores.has(0)
+}
+
+test "the grain runs the way that the screen was shaken" {
+  for (way, sign) in [(vec2(1, 0), 1), (vec2(0, 1), -1)] {
+    var mold = dipped()
+    for step in 0..300 { mold.step(way * (F32(step) * 0.2).sin() * 0.5) }
+    mat = mold.screen.cells[small.index(22, 16)].mat
+    expect mat.grain.x * sign > mat.fiber.total() / 5
+  }
 }

@@ -1,50 +1,64 @@
 // What's on the screen, seen from above: the mat, and the milky water that stands over it.
-import shading { Rgb, Vec2, exp, rgb, saturate, smoothstep, vec2 }
+import graphics as g
+import shading { Rgb, Vec2, exp, rgb, smoothstep, tanh, vec2 }
 import ./dyes
 import ./field { Field }
 import ./frame
+import ./layout { full }
 import ./measures
+import ./ripples
 
-// `water` holds the depth, the height of the floor and the velocity.
-pub data Pool { floating: Field, water: Field, settled: Field, grain: Field }
-
-pub fn Pool.new() -> Pool {
-  Pool { floating: Field(), water: Field(), settled: Field(), grain: Field() }
-}
+// `water` holds the depth, the height of the floor and the velocity. `strands` is a picture of
+// whatever lies on top of the mat.
+pub data Pool { floating: Field, water: Field, settled: Field, strands: g.Texture, time: F32 }
 
 pub fn Pool.color_at(self, place: Vec2, pixel: F32) -> Rgb {
-  depth = @water.smooth_at(place).x
-  (slope, bulge) = @surface_at(place)
-  floor = @floor_at(place + slope * (depth * 14), pixel)
+  water = @water.smooth_at(place)
+  (depth, velocity) = (water.x, vec2(water.z, water.w))
+  wetness = smoothstep(0, 0.08, depth)
+
+  // The cells are too coarse for the smallest ripples, so those are painted on where water moves.
+  (swell, bulge) = @surface_at(place)
+  chop = min(0.3 + velocity.length() * 9, 1.3) * smoothstep(0, 0.45, depth)
+  rippled = place - velocity * 45 + swell * 60
+  slope = (swell * 24 + ripples.slope_at(rippled, @time) * (chop * 0.75)) * wetness
+
+  floor = @floor_at(place + slope.map(tanh) * (min(depth, 1) * 0.9), pixel)
+  seen_floor = floor * (rgb(2, 0.85, 0.62) * -depth).map(exp) * (1 - wetness * 0.12)
+  floating = @floating.smooth_at(place)
+  milk = dyes.color_of(floating) * (rgb(0.62, 0.2, 0.1) * -depth).map(exp)
+  body = seen_floor.mix(milk, 1 - exp(measures.total(floating) * -0.72))
 
   // A crest gathers light as a lens does, and a trough spreads it.
-  wetness = smoothstep(0, 0.06, depth)
-  focus = 1 + shading.tanh(bulge * 22) * 0.22 * wetness
-  lit_floor = floor * (rgb(0.75, 0.42, 0.36) * -depth).map(exp) * (1 - wetness * 0.16)
-  floating = @floating.smooth_at(place)
-  milk = dyes.color_of(floating) * rgb(0.8, 0.9, 0.94)
-  body = lit_floor.mix(milk, 1 - exp(measures.total(floating) * -0.95))
-
-  toward_window = shading.tanh(slope.dot(vec2(0.6, 0.8)) * 16) * wetness
-  glint = smoothstep(0.4, 0.62, toward_window) * 0.13
-  body * (focus * (1 + toward_window * 0.3)) + rgb(0.9, 0.97, 1) * glint
+  focus = tanh(bulge * 30) * 0.3 * wetness + ripples.caustics(rippled, @time) * chop * 0.5
+  toward_window = tanh(slope.dot(vec2(0.6, 0.8)))
+  glint = smoothstep(0.52, 0.6, toward_window) * toward_window * 0.3
+  body * ((1 + focus) * (1 + toward_window * 0.36)) + rgb(0.9, 0.97, 1) * glint
 }
 
 fn Pool.floor_at(self, place: Vec2, pixel: F32) -> Rgb {
   settled = @settled.smooth_at(place)
-  cover = 1 - exp(measures.total(settled) * -2.3)
-  frame.mesh_at(place, pixel).mix(dyes.color_of(settled) * 0.92, cover)
+  cover = 1 - exp(measures.total(settled).powi(2) * -1.5 - measures.total(settled) * 0.9)
+  mat = frame.mesh_at(place, pixel).mix(dyes.color_of(settled) * 0.84, cover)
+  strands = @strands.sample(place / full.size())
+  mat * (1 - strands.a) + strands.rgb()
 }
 
 // The slope of the water's surface, and how far it stands above its surroundings.
 fn Pool.surface_at(self, place: Vec2) -> (Vec2, F32) {
   level = @level_at(place)
-  (right, left) = (@level_at(place + vec2(1, 0)), @level_at(place - vec2(1, 0)))
-  (below, above) = (@level_at(place + vec2(0, 1)), @level_at(place - vec2(0, 1)))
-  (vec2(right - left, below - above) / 2, level * 4 - (right + left + below + above))
+  (right, left) = (@rise(place + vec2(1, 0), level), @rise(place - vec2(1, 0), level))
+  (below, above) = (@rise(place + vec2(0, 1), level), @rise(place - vec2(0, 1), level))
+  (vec2(right - left, below - above) / 2, -(right + left + below + above))
 }
 
 fn Pool.level_at(self, place: Vec2) -> F32 {
   water = @water.at(place)
   water.x + water.y
+}
+
+// How far the water at a place is above a level. Dry ground has no surface, and doesn't count.
+fn Pool.rise(self, place: Vec2, level: F32) -> F32 {
+  water = @water.at(place)
+  (water.x + water.y - level) * smoothstep(0.03, 0.25, water.x)
 }

@@ -2,6 +2,7 @@
 // modules can change a Screen only through these methods, so its rule holds whatever they ask for.
 import ./cell { Cell }
 import ./fiber { Dye, Fiber, Share }
+import ./mat { Grain }
 
 pub type Screen {
   pub readonly cells: List<Cell>,
@@ -35,7 +36,7 @@ pub fn Screen.pass(edit self, from: Size, to: Size, water: Size, fiber: Fiber) {
   require from < @cells.size and to < @cells.size
   claim @taken == old @taken and @spilled == old @spilled
   claim @cells.sum(cell => cell.water) == (old @cells).sum(cell => cell.water)
-  claim every at, cell in old @cells { @cells[at].settled == cell.settled }
+  claim every at, cell in old @cells { @cells[at].mat == cell.mat }
 
   moved_water = min(water, @cells[from].water)
   moved_fiber = @cells[from].floating.remove(fiber)
@@ -44,13 +45,13 @@ pub fn Screen.pass(edit self, from: Size, to: Size, water: Size, fiber: Fiber) {
   @cells[to].floating = @cells[to].floating.plus(moved_fiber)
 }
 
-pub fn Screen.drain(edit self, at: Size) {
+pub fn Screen.drain(edit self, at: Size, lean: Grain) {
   require at < @cells.size
   claim @taken == old @taken and @spilled == old @spilled
   claim @cells[at].water
-    == old @cells[at].water - cell.outflow(old @cells[at].water, old @cells[at].settled.total())
+    == old @cells[at].water - cell.outflow(old @cells[at].water, old @cells[at].mat.fiber.total())
 
-  @cells[at].drain()
+  @cells[at].drain(lean)
 }
 
 // Knocks a share of a cell's mat back into the water.
@@ -59,14 +60,14 @@ pub fn Screen.loosen(edit self, at: Size, share: Share) {
   claim @taken == old @taken and @spilled == old @spilled
 
   edit cell = @cells[at]
-  cell.floating = cell.floating.plus(cell.settled.remove(cell.settled.scaled(share)))
+  cell.floating = cell.floating.plus(cell.mat.remove(share))
 }
 
 // Tips a cell's water into the vat, with the fiber that floats in it.
 pub fn Screen.spill(edit self, at: Size) {
   require at < @cells.size
   claim @taken == old @taken and @spilled == (old @spilled).plus(old @cells[at].floating)
-  claim @cells[at] == Cell { settled: old @cells[at].settled }
+  claim @cells[at] == Cell { mat: old @cells[at].mat }
 
   @spilled = @spilled.plus(@cells[at].floating)
   @cells[at].water = 0

@@ -1,4 +1,5 @@
 import ./fiber { whole }
+import ./mat { Mat }
 
 test "a cell passes on no more than it has" {
   var screen = Screen(2)
@@ -11,9 +12,9 @@ test "a cell passes on no more than it has" {
 test "a spill takes what was knocked loose, and leaves the rest of the mat" {
   var screen = Screen(1)
   screen.add(0, 0, Fiber { indigo: 100 })
-  screen.drain(0)
+  screen.drain(0, Grain {})
   screen.loosen(0, whole / 4)
   screen.spill(0)
-  expect screen.cells[0] == Cell { settled: Fiber { indigo: 75 } }
+  expect screen.cells[0] == Cell { mat: Mat { fiber: Fiber { indigo: 75 } } }
   expect screen.spilled == Fiber { indigo: 25 } and screen.taken == Fiber { indigo: 100 }
 }

@@ -1,13 +1,12 @@
 // A picture's worth of numbers about each cell, on their way from the mold's Wasm to the GPU. They
 // go as one flat list, which crosses far faster than a list of records.
 import shading { Vec4 }
-import ./layout { Layout }
 
 // It has `layers` Vec4s for each cell.
 pub data Snapshot { layers: Size, numbers: List<F32> }
 
-pub fn Snapshot.new(layout: Layout, layers: Size) -> Snapshot {
-  Snapshot { layers, numbers: List.filled(layout.cell_count() * layers * 4, F32(0)) }
+pub fn Snapshot.new(cell_count: Size, layers: Size) -> Snapshot {
+  Snapshot { layers, numbers: List.filled(cell_count * layers * 4, F32(0)) }
 }
 
 pub fn Snapshot.set(edit self, at: Size, layer: Size, value: Vec4) {

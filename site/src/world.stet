@@ -2,20 +2,20 @@
 import browser
 import graphics as g
 import shading { Vec2, smoothstep, vec2 }
-import ./field
+import ./camera
 import ./layout
 import ./mold { Mold }
-import ./pool { Pool }
+import ./painter { Painter }
 import ./pose { Pose }
 import ./pulp { Pulp }
-import ./scene
 import ./vat { Vat }
 
 pub const step_seconds: F32 = 1.0 / 60.0
 
 pub type World {
   mold: Mold,
-  pool: Pool,
+  painter: Painter,
+  undrawn_steps: Size = 0,
   pose: Pose = Pose {},
   time: F32 = 0,
   window: Vec2 = vec2(960, 600),
@@ -25,7 +25,7 @@ pub type World {
 pub fn World.new(seed: u16) -> World {
   var fresh = Mold(layout.full, seed)
   fresh.dip(Pulp.tide.recipe, 0)
-  World { mold: fresh, pool: Pool() }
+  World { mold: fresh, painter: Painter() }
 }
 
 pub fn World.resize(edit self, window: Vec2) { @window = window }
@@ -37,20 +37,14 @@ pub fn World.point(edit self, at: Vec2, is_pressed: Bool) {
 
 pub fn World.step(edit self) {
   @time += step_seconds
+  @undrawn_steps += 1
   @pose.tilt = @pose.tilt.mix(@wanted_tilt, 0.2)
   @mold.step(@pose.tilt)
 }
 
-pub fn World.draw(self, canvas: HTMLCanvasElement) {
-  field.load(@pool.floating, @pool.water, @mold.water_snapshot())
-  field.load(@pool.settled, @pool.grain, @mold.mat_snapshot())
-  frame = g.Frame.new(canvas)
-  camera = scene.camera_for(@window)
-  pixel_size = camera.size.y / F32(frame.height)
+pub fn World.draw(edit self, canvas: HTMLCanvasElement) {
+  view = camera.for_window(@window)
   vat = Vat { recipe: Pulp.tide.recipe, time: @time, pose: @pose, dripping: 1 }
-  pool = @pool
-  frame.render_to_screen(shading.black, (edit pass) => {
-    pass.camera = camera
-    pass.fill(pixel => scene.color_at(pixel.position_2d(), vat, pool, pixel_size))
-  })
+  @painter.follow(@mold, vat, view, replace(edit @undrawn_steps, 0))
+  @painter.draw(g.Frame.new(canvas), vat, view)
 }

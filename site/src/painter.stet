@@ -1,0 +1,102 @@
+// Draws the vat and the mold, from the bottom up.
+import gpu
+import graphics as g
+import shading { Camera2d, Rgb, Vec2, smoothstep, vec2 }
+import ./dyes
+import ./field { Field }
+import ./floaters
+import ./frame
+import ./layout { full }
+import ./mold { Mold }
+import ./paper { Paper }
+import ./pool { Pool }
+import ./strand { Strand }
+import ./vat { Vat }
+
+pub type Painter {
+  floating: Field,
+  water: Field,
+  paper: Paper,
+  floaters: gpu.Buffer<Strand>,
+  laid: gpu.Buffer<Strand>,
+  adrift: gpu.Buffer<Strand>,
+}
+
+pub fn Painter.new() -> Painter {
+  Painter {
+    floating: Field(),
+    water: Field(),
+    paper: Paper(),
+    floaters: floaters.new(),
+    laid: gpu.Buffer.filled_by(36_000, _ => Strand {}),
+    adrift: gpu.Buffer.filled_by(14_000, _ => Strand {}),
+  }
+}
+
+// Catches up with a mold that has moved on by some steps.
+pub fn Painter.follow(edit self, mold: Mold, vat: Vat, view: Camera2d, steps: Size) {
+  field.load(@floating, @water, mold.water_snapshot())
+  @paper.load(mold.sheet_snapshot())
+  @paper.lay(edit @laid)
+  floaters.drift(edit @floaters, @floating, @water, F32(steps), vat.time)
+  @adrift.each((k, edit strand) => { strand = vat.strand(k, view) })
+}
+
+pub fn Painter.draw(self, take picture: g.Frame, vat: Vat, view: Camera2d) {
+  pixel_size = view.size.y / F32(picture.height)
+  strands = @draw_laid_strands(edit picture, pixel_size)
+  pool = Pool { floating: @floating, water: @water, settled: @paper.fiber, strands, time: vat.time }
+  pose = vat.pose
+  picture.render_to_screen(shading.black, (edit pass) => {
+    pass.camera = view
+    pass.fill(pixel => vat.color_at(pixel.position_2d()))
+    pass.draw_quads(
+      @adrift,
+      :alpha,
+      strand => strand.quad(),
+      (pixel, strand) => {
+        vat.strand_color(strand).with_alpha(strand.cover(pixel, pixel_size))
+      },
+    )
+    pass.fill_with_alpha(:alpha, pixel => {
+      place = pose.on_screen(pixel.position_2d())
+      showing = smoothstep(pixel_size, -pixel_size, frame.distance_to(place))
+      if showing == 0 { return shading.transparent }
+      mold_at(place, pool, pixel_size).with_alpha(showing * (1 - pose.flooding(place)))
+    })
+
+    pass.draw_quads(
+      @floaters,
+      :alpha,
+      strand => Strand { ..strand, at: pose.in_scene(strand.at) }.quad(),
+      (pixel, strand) => dyes.color_of(strand.dye)
+        .with_alpha(strand.cover(pixel, pixel_size) * (1 - pose.flooding(strand.at))),
+    )
+  })
+}
+
+// These go in a picture of their own, so that the water can bend and tint them.
+fn Painter.draw_laid_strands(self, edit picture: g.Frame, pixel_size: F32) -> g.Texture {
+  size = full.size() * (1.3 / pixel_size)
+  (width, height) = (size.x.to_int_clamped(1, 2048), size.y.to_int_clamped(1, 1414))
+  picture.render_to_texture(width, height, shading.transparent, (edit pass) => {
+    pass.camera = Camera2d { top_left: Vec2.zero(), size: full.size() }
+    pass.draw_quads(
+      @laid,
+      :alpha,
+      strand => strand.quad(),
+      (pixel, strand) => {
+        color = dyes.color_of(strand.dye) * (0.68 + shading.fract(strand.curl * 7) * 0.42)
+        color.with_alpha(strand.cover(pixel, pixel_size) * 0.6)
+      },
+    )
+  })
+}
+
+fn mold_at(place: Vec2, pool: Pool, pixel_size: F32) -> Rgb {
+  // The window is at the top left, so the frame shades the screen along those sides.
+  shade = 0.35 + smoothstep(-1, 5, full.inset(place - vec2(0.8, 1.2))) * 0.65
+  inside = smoothstep(0.8 - pixel_size, 0.8 + pixel_size, full.inset(place))
+  if inside == 1 { return pool.color_at(place, pixel_size) * shade }
+  frame.wood_at(place) * (1 - inside)
+}
