@@ -12,6 +12,9 @@ const step_seconds = 1.0 / 60.0
 var screen: HTMLCanvasElement? = none
 var has_gpu: Bool? = none
 var pointer: Pointer? = none
+var orders: List<Order> = []
+
+type Order = dip | hold_to_light
 
 // `at` runs from (0, 0) to (1, 1) across the window.
 data Pointer { at: shading.Vec2, is_pressed: Bool }
@@ -49,6 +52,13 @@ task play {
     world.resize(shading.vec2(F32(max(canvas.client_width, 1)), F32(max(canvas.client_height, 1))))
     if @pointer is some(seen) { world.point(seen.at, seen.is_pressed) }
 
+    for order in replace(edit @orders, []) {
+      match order {
+        :dip => world.workshop.dip()
+        :hold_to_light => world.workshop.hold_to_light()
+      }
+    }
+
     while unspent >= step_seconds {
       world.step()
       unspent -= step_seconds
@@ -69,6 +79,10 @@ view Page() {
       on.pointerup={follow(event, false)}
       on.pointercancel={follow(event, false)}
     ></canvas>
+    <footer>
+      <button on.click={@orders.push(:dip)}>"Dip"</button>
+      <button on.click={@orders.push(:hold_to_light)}>"Hold to the light"</button>
+    </footer>
     if @has_gpu == false { <p>"This page needs WebGPU."</p> }
   </main>
 }

@@ -23,17 +23,47 @@ fn color(tab: BrowserTab, x: F64, y: F64) -> TestColor { tab.color_at(css("canva
 
 fn brightness(color: TestColor) -> Int { (color.r + color.g + color.b) / 3 }
 
-test "a wooden mold full of pale and blue pulp hangs over a dark vat" with test_tabs {
+// The row of pixels across the middle of the screen, or of the sheet.
+fn middle_row(tab: BrowserTab) -> List<TestColor> {
+  List.filled_by(18, k => color(tab, 150 + F64(k) * 20, 250))
+}
+
+fn is_blue(color: TestColor) -> Bool { color.b > color.r + 40 }
+
+fn is_wood(color: TestColor) -> Bool { color.r > color.g + 20 and color.g > color.b + 10 }
+
+test "the mold goes under, and comes up full of pale and blue pulp" with test_tabs {
   set_time_limit(5m)
   tab = open()
-  wait(100ms)
+  wait(700ms)
   draw(tab)
-  (vat, wood) = (color(tab, 30, 250), color(tab, 320, 96))
-  (pale, blue) = (color(tab, 320, 350), color(tab, 160, 350))
+  expect middle_row(tab).all(seen => brightness(seen) < 100)
+
+  wait(2s)
+  draw(tab)
+  vat = color(tab, 30, 250)
   expect brightness(vat) < 100 and vat.b > vat.r
-  expect wood.r > wood.g + 20 and wood.g > wood.b + 10
-  expect brightness(pale) > 140
-  expect blue.b > blue.r + 40
+  expect is_wood(color(tab, 320, 96))
+  expect middle_row(tab).any(seen => brightness(seen) > 140) and middle_row(tab).any(is_blue)
+}
+
+test "a sheet glows against the window, in the colors that settled" with test_tabs {
+  set_time_limit(5m)
+  tab = open()
+  wait(16s)
+  draw(tab)
+  on_mold = middle_row(tab)
+  tab.click("Hold to the light")
+  wait(2s)
+  draw(tab)
+  lit = middle_row(tab)
+  expect lit.any(seen => brightness(seen) > 190 and seen.r > seen.b + 20)
+  bluest = on_mold.find(on_mold.max_by(seen => seen.b - seen.r) else panic("no pixels")) else 0
+  expect lit[bluest].b > lit[bluest].r
+
+  // The loft is dim and warm, where the vat was blue.
+  loft = color(tab, 60, 250)
+  expect brightness(loft) < 100 and loft.r > loft.b
 }
 
 // The most that the brightness changes from one pixel to the next, along a short row.
@@ -45,7 +75,7 @@ fn roughness(tab: BrowserTab, x: F64, y: F64) -> Int {
 test "single strands show in the vat and on the screen" with test_tabs {
   set_time_limit(5m)
   tab = open()
-  wait(1s)
+  wait(3s)
   draw(tab)
   expect roughness(tab, 20, 250) > 8
   expect roughness(tab, 130, 350) > 8

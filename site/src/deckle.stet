@@ -9,6 +9,6 @@ pub const rim_height: F32 = 1.3
 // The height of the floor at a place. The deckle sits a little differently for each seed.
 pub fn height_at(layout: Layout, place: Vec2, seed: u16) -> F32 {
   at = place + vec2(F32(seed % 64) * 31, F32(seed / 64 % 64) * 17)
-  wear = noise(at * 0.07) * 2.2 + noise(at * 0.23) * 1.5 + noise(at * 0.7) * 1.1
-  rim_height * smoothstep(4 + wear, 0.6 + wear * 0.8, layout.inset(place))
+  wear = noise(at * 0.07) * 2 + noise(at * 0.21) * 2.1 + noise(at * 0.6) * 1.7
+  rim_height * smoothstep(2.6 + wear * 1.4, 0.6 + wear * 0.6, layout.inset(place))
 }

@@ -17,6 +17,7 @@ pub unique type Mold {
   waves: Waves,
   floor: List<F32>,
   outside: List<Size>,
+  seed: u16,
 }
 
 export fn Mold.new(layout: Layout, seed: u16) -> Mold {
@@ -27,7 +28,7 @@ export fn Mold.new(layout: Layout, seed: u16) -> Mold {
   }
 
   floor = List.filled_by(count, at => deckle.height_at(layout, layout.center_of(at), seed))
-  Mold { layout, screen: Screen(count), waves: Waves(layout), floor, outside }
+  Mold { layout, screen: Screen(count), waves: Waves(layout), floor, outside, seed }
 }
 
 export fn Mold.dip(edit self, recipe: Recipe, time: F32) { @scoop(place => recipe.at(place, time)) }
@@ -64,3 +65,16 @@ export fn Mold.water_snapshot(self) -> Snapshot {
 }
 
 export fn Mold.sheet_snapshot(self) -> Snapshot { Sheet.on(@screen).snapshot() }
+
+// A sheet that has come off the mold, as the page needs it.
+pub data Pulled { picture: Snapshot, weight: Int, evenness: Int }
+
+export fn Mold.has_mat(self) -> Bool { @screen.cells.any(cell => cell.mat.fiber.total() > 0) }
+
+// Takes off what has settled, and leaves a clean screen. Whatever still floats runs back to the
+// vat.
+export fn Mold.pull_sheet(edit self) -> Pulled {
+  sheet = Sheet.on(@screen)
+  self = Mold(@layout, @seed +% 1)
+  Pulled { picture: sheet.snapshot(), weight: sheet.weight(), evenness: sheet.evenness() }
+}

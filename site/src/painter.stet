@@ -10,6 +10,7 @@ import ./layout { full }
 import ./mold { Mold }
 import ./paper { Paper }
 import ./pool { Pool }
+import ./pose { Pose }
 import ./strand { Strand }
 import ./vat { Vat }
 
@@ -42,41 +43,47 @@ pub fn Painter.follow(edit self, mold: Mold, vat: Vat, view: Camera2d, steps: Si
   @adrift.each((k, edit strand) => { strand = vat.strand(k, view) })
 }
 
-pub fn Painter.draw(self, take picture: g.Frame, vat: Vat, view: Camera2d) {
-  pixel_size = view.size.y / F32(picture.height)
-  strands = @draw_laid_strands(edit picture, pixel_size)
+// `strands` is what `draw_laid_strands` drew for this frame.
+pub fn Painter.draw(self, edit pass: g.RenderPass, vat: Vat, strands: g.Texture, pixel_size: F32) {
   pool = Pool { floating: @floating, water: @water, settled: @paper.fiber, strands, time: vat.time }
-  pose = vat.pose
-  picture.render_to_screen(shading.black, (edit pass) => {
-    pass.camera = view
-    pass.fill(pixel => vat.color_at(pixel.position_2d()))
-    pass.draw_quads(
-      @adrift,
-      :alpha,
-      strand => strand.quad(),
-      (pixel, strand) => {
-        vat.strand_color(strand).with_alpha(strand.cover(pixel, pixel_size))
-      },
-    )
-    pass.fill_with_alpha(:alpha, pixel => {
-      place = pose.on_screen(pixel.position_2d())
-      showing = smoothstep(pixel_size, -pixel_size, frame.distance_to(place))
-      if showing == 0 { return shading.transparent }
-      mold_at(place, pool, pixel_size).with_alpha(showing * (1 - pose.flooding(place)))
-    })
+  @draw_vat(edit pass, vat, pixel_size)
+  draw_mold(edit pass, pool, vat.pose, pixel_size)
+  @draw_floaters(edit pass, vat.pose, pixel_size)
+}
 
-    pass.draw_quads(
-      @floaters,
-      :alpha,
-      strand => Strand { ..strand, at: pose.in_scene(strand.at) }.quad(),
-      (pixel, strand) => dyes.color_of(strand.dye)
-        .with_alpha(strand.cover(pixel, pixel_size) * (1 - pose.flooding(strand.at))),
-    )
+fn Painter.draw_vat(self, edit pass: g.RenderPass, vat: Vat, pixel_size: F32) {
+  pass.fill(pixel => vat.color_at(pixel.position_2d()))
+  pass.draw_quads(
+    @adrift,
+    :alpha,
+    strand => strand.quad(),
+    (pixel, strand) => vat.strand_color(strand).with_alpha(strand.cover(pixel, pixel_size)),
+  )
+}
+
+fn draw_mold(edit pass: g.RenderPass, pool: Pool, pose: Pose, pixel_size: F32) {
+  pass.fill_with_alpha(:alpha, pixel => {
+    place = pose.on_screen(pixel.position_2d())
+    showing = smoothstep(pixel_size, -pixel_size, frame.distance_to(place))
+    if showing == 0 { return shading.transparent }
+    mold_at(place, pool, pixel_size).with_alpha(showing * (1 - pose.flooding(place)))
   })
 }
 
+fn Painter.draw_floaters(self, edit pass: g.RenderPass, pose: Pose, pixel_size: F32) {
+  pass.draw_quads(
+    @floaters,
+    :alpha,
+    strand => Strand { ..strand, at: pose.in_scene(strand.at) }.quad(),
+    (pixel, strand) => {
+      showing = strand.cover(pixel, pixel_size) * (1 - pose.flooding(strand.at))
+      dyes.color_of(strand.dye).with_alpha(showing)
+    },
+  )
+}
+
 // These go in a picture of their own, so that the water can bend and tint them.
-fn Painter.draw_laid_strands(self, edit picture: g.Frame, pixel_size: F32) -> g.Texture {
+pub fn Painter.draw_laid_strands(self, edit picture: g.Frame, pixel_size: F32) -> g.Texture {
   size = full.size() * (1.3 / pixel_size)
   (width, height) = (size.x.to_int_clamped(1, 2048), size.y.to_int_clamped(1, 1414))
   picture.render_to_texture(width, height, shading.transparent, (edit pass) => {

@@ -25,5 +25,8 @@ pub fn Pose.on_screen(self, seen: Vec2) -> Vec2 {
 
 // How much of the vat's water covers a place on the mold, from 0 to 1.
 pub fn Pose.flooding(self, place: Vec2) -> F32 {
-  shading.saturate(@sunk * (2.4 + (place - full.size() / 2).dot(@tilt) * 0.022) - 0.9)
+  depth = @sunk * (2.2 + (place - full.size() / 2).dot(@tilt) * 0.026) - 0.8
+
+  // Even at the bottom of a dip, the mold shows dimly through the water.
+  shading.smoothstep(0, 0.12, depth) * 0.45 + shading.saturate(depth) * 0.5
 }

@@ -30,7 +30,7 @@ pub table Pulp | title: Str     | recipe: Recipe {
 
 // The fiber in a dip's depth of pulp, at a place in the vat.
 pub fn Recipe.at(self, place: Vec2, time: F32) -> Vec4 {
-  swirled = swirl(swirl(place * 0.016, time * 0.02) * 2, time * -0.03) * 0.55
+  swirled = swirl(swirl(place * 0.021, time * 0.02) * 2, time * -0.03) * 0.55
   bank = noise(swirled * vec2(1, 2.1))
   threads = noise(swirled * vec2(2.5, 13))
   cloud = smoothstep(0.42, 0.72, bank + (threads - 0.5) * 0.3)

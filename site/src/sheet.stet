@@ -1,10 +1,14 @@
 // A sheet of paper. It has the mats of a screen and nothing else, so nothing that's worked out from
 // it can depend on the water, the floating fiber or the wires.
 import shading { vec4 }
+import ./cell { sheet_thickness }
 import ./mat { Mat }
 import ./measures
 import ./screen { Screen }
 import ./snapshot { Snapshot }
+
+// One dip of pulp makes a sheet of about this many grams for each square meter.
+pub const ordinary_weight = 80
 
 pub data Sheet { mats: List<Mat> }
 
@@ -25,3 +29,17 @@ pub fn Sheet.snapshot(self) -> Snapshot {
 
   snapshot
 }
+
+// In grams for each square meter of the part that has any fiber.
+pub fn Sheet.weight(self) -> Int { @mean_thickness() * ordinary_weight / sheet_thickness }
+
+// The percentage of that part whose thickness is within a tenth of the mean.
+pub fn Sheet.evenness(self) -> Int {
+  mean = @mean_thickness()
+  even = @mats.count(mat => mat.fiber.total() > 0 and (mat.fiber.total() - mean).abs() <= mean / 10)
+  even * 100 / max(@area(), 1)
+}
+
+fn Sheet.area(self) -> Int { @mats.count(mat => mat.fiber.total() > 0) }
+
+fn Sheet.mean_thickness(self) -> Int { @mats.sum(mat => mat.fiber.total()) / max(@area(), 1) }

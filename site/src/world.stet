@@ -1,34 +1,30 @@
-// A papermaker's vat and mold. app.stet calls these methods.
+// The workshop, and all that draws it. app.stet calls these methods.
 import browser
 import graphics as g
-import shading { Vec2, smoothstep, vec2 }
+import shading { Camera2d, Vec2, vec2 }
 import ./camera
 import ./layout
-import ./mold { Mold }
 import ./painter { Painter }
-import ./pose { Pose }
-import ./pulp { Pulp }
-import ./vat { Vat }
-
-pub const step_seconds: F32 = 1.0 / 60.0
+import ./viewing { Viewing }
+import ./workshop { Workshop }
 
 pub type World {
-  mold: Mold,
+  pub workshop: Workshop,
   painter: Painter,
-  undrawn_steps: Size = 0,
-  pose: Pose = Pose {},
-  time: F32 = 0,
-  window: Vec2 = vec2(960, 600),
+  viewing: Viewing,
+  view: Camera2d = camera.for_window(vec2(960, 600)),
   wanted_tilt: Vec2 = Vec2.zero(),
+  undrawn_steps: Size = 0,
 }
 
 pub fn World.new(seed: u16) -> World {
-  var fresh = Mold(layout.full, seed)
-  fresh.dip(Pulp.tide.recipe, 0)
-  World { mold: fresh, painter: Painter() }
+  var workshop = Workshop(layout.full, seed)
+  workshop.dip()
+  World { workshop, painter: Painter(), viewing: Viewing() }
 }
 
-pub fn World.resize(edit self, window: Vec2) { @window = window }
+// `window` is its size in CSS pixels.
+pub fn World.resize(edit self, window: Vec2) { @view = camera.for_window(window) }
 
 // `at` runs from (0, 0) to (1, 1) across the window.
 pub fn World.point(edit self, at: Vec2, is_pressed: Bool) {
@@ -36,15 +32,27 @@ pub fn World.point(edit self, at: Vec2, is_pressed: Bool) {
 }
 
 pub fn World.step(edit self) {
-  @time += step_seconds
+  @workshop.step(@wanted_tilt)
+  for pulled in @workshop.collect_sheets() { @viewing.add(pulled) }
+  @viewing.step(@workshop.stage is :at_light)
   @undrawn_steps += 1
-  @pose.tilt = @pose.tilt.mix(@wanted_tilt, 0.2)
-  @mold.step(@pose.tilt)
 }
 
 pub fn World.draw(edit self, canvas: HTMLCanvasElement) {
-  view = camera.for_window(@window)
-  vat = Vat { recipe: Pulp.tide.recipe, time: @time, pose: @pose, dripping: 1 }
-  @painter.follow(@mold, vat, view, replace(edit @undrawn_steps, 0))
-  @painter.draw(g.Frame.new(canvas), vat, view)
+  var picture = g.Frame.new(canvas)
+  (vat, raised) = (@workshop.vat(), @viewing.raised())
+  pixel_size = @view.size.y / F32(picture.height)
+  steps = replace(edit @undrawn_steps, 0)
+  var strands: g.Texture? = none
+  if raised < 1 {
+    @painter.follow(@workshop.mold, vat, @view, steps)
+    strands = @painter.draw_laid_strands(edit picture, pixel_size)
+  }
+
+  picture.render_to_screen(shading.black, (edit pass) => {
+    // The vat drops out of view as the eye rises.
+    pass.camera = Camera2d { ..@view, top_left: @view.top_left - vec2(0, raised * @view.size.y) }
+    if strands is some(laid) { @painter.draw(edit pass, vat, laid, pixel_size) }
+    if raised > 0 { @viewing.draw(edit pass, @view, pixel_size, vat.time) }
+  })
 }

@@ -1,0 +1,56 @@
+// A sheet with the light behind it. Its colors come from its Paper and its weight alone, and both
+// of those come from a Sheet.
+import graphics as g
+import shading { Quad, Rgb, Rgba, Vec2, Vec4, exp, fract, noise, rgb, smoothstep, vec2 }
+import ./dyes
+import ./layout { full }
+import ./measures
+import ./paper { Paper }
+import ./sheet
+import ./strand { Strand }
+
+const sunlight = rgb(12, 10, 7.6)
+
+// Even white fiber scatters this much light out of the way, and blue the most.
+const scattering = rgb(1.95, 2.1, 2.3)
+
+// The light that gets through these amounts of fiber. The eye adjusts to a heavy sheet, so that
+// isn't simply black.
+pub fn transmitted(amounts: Vec4, weight: F32) -> Rgb {
+  adjustment = max(weight / F32(sheet.ordinary_weight), 0.7).pow(-0.8)
+  lost = (dyes.absorption(amounts) * 1.1 + scattering * measures.total(amounts)) * adjustment
+  (sunlight * (-lost).map(exp)).map(light => 1 - exp(-light))
+}
+
+// Where a sheet is in the scene. `lit` runs from 0, lit from the front, to 1, lit from behind.
+pub data Held { paper: Paper, weight: F32, center: Vec2, across: Vec2, lit: F32 }
+
+pub fn Held.quad(self) -> Quad {
+  half = full.size() / 2
+  Quad { center: @center, across: @across * half.x, down: @across.perpendicular() * half.y }
+}
+
+pub fn Held.color_at(self, pixel: g.Fragment) -> Rgba {
+  // Fiber isn't spread evenly inside a cell, and that frays every edge.
+  place = pixel.uv * full.size()
+  fray = vec2(noise(place * 1.3), noise(place * 1.3 + 50)) - 0.5
+  amounts = @paper.fiber.smooth_at(place + fray * 0.7)
+  @shade(amounts).with_alpha(smoothstep(0.02, 0.42, measures.total(amounts)))
+}
+
+fn Held.shade(self, amounts: Vec4) -> Rgb {
+  (dyes.color_of(amounts) * 0.84).mix(transmitted(amounts, @weight), @lit)
+}
+
+pub fn Held.strand_quad(self, strand: Strand) -> Quad {
+  at = @center + (strand.at - full.size() / 2).rotate(@across)
+  Strand { ..strand, at, reach: strand.reach.rotate(@across) }.quad()
+}
+
+// Some strands are bundles that block more light than the mat around them, and some block less.
+pub fn Held.strand_color(self, pixel: g.Fragment, strand: Strand, pixel_size: F32) -> Rgba {
+  around = @paper.fiber.at(strand.at)
+  bulk = 0.78 + fract(strand.curl * 7) * 0.44
+  amounts = around.mix(strand.dye * measures.total(around), 0.7) * bulk
+  @shade(amounts).with_alpha(strand.cover(pixel, pixel_size / @across.length()) * 0.85)
+}

@@ -1,0 +1,16 @@
+import ./fiber { Fiber }
+
+fn sheet_of(thicknesses: [Size]) -> Sheet {
+  Sheet {
+    mats: thicknesses.map(units => Mat { fiber: Fiber { cotton: units / 2, weld: units / 2 } }),
+  }
+}
+
+test "weight and evenness leave out the bare margin" {
+  sheet = sheet_of([0, 1_000_000, 1_450_000, 1_550_000, 2_000_000, 0])
+  expect sheet.weight() == 120 and sheet.evenness() == 50
+}
+
+test "an empty sheet weighs nothing" {
+  expect sheet_of([0, 0]).weight() == 0 and sheet_of([]).evenness() == 0
+}
