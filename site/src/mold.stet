@@ -1,5 +1,6 @@
 // The papermaker's mold: a screen in its frame, with water moving over it.
 import shading { Vec2, Vec4, vec4 }
+import ./clumps { Clumps }
 import ./deckle
 import ./drift
 import ./layout { Layout }
@@ -15,6 +16,7 @@ pub unique type Mold {
   layout: Layout,
   screen: Screen,
   waves: Waves,
+  clumps: Clumps,
   floor: List<F32>,
   outside: List<Size>,
   seed: u16,
@@ -28,7 +30,15 @@ export fn Mold.new(layout: Layout, seed: u16) -> Mold {
   }
 
   floor = List.filled_by(count, at => deckle.height_at(layout, layout.center_of(at), seed))
-  Mold { layout, screen: Screen(count), waves: Waves(layout), floor, outside, seed }
+  Mold {
+    layout,
+    screen: Screen(count),
+    waves: Waves(layout),
+    clumps: Clumps(layout, seed),
+    floor,
+    outside,
+    seed,
+  }
 }
 
 export fn Mold.dip(edit self, recipe: Recipe, time: F32) { @scoop(place => recipe.at(place, time)) }
@@ -46,6 +56,7 @@ fn Mold.scoop(edit self, pulp_at: fn(Vec2) -> Vec4) {
 export fn Mold.step(edit self, tilt: Vec2) {
   @waves.step(@screen.cells, @floor, tilt)
   drift.carry(edit @screen, @layout, @waves.currents)
+  @clumps.gather(edit @screen, @waves.currents)
   for at in @outside { @screen.spill(at) }
   for at, current in @waves.currents { @screen.drain(at, drift.lean_in(current)) }
 }

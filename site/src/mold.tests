@@ -27,13 +27,14 @@ fn Mold.thickness(self, x: Int, y: Int) -> F32 {
   measures.total(measures.amounts_of(@screen.cells[small.index(x, y)].mat.fiber))
 }
 
-test "a level screen drains to an even sheet, and spills nothing" {
+test "a level screen keeps all of its fiber, about a sheet deep" {
   var mold = dipped()
   mold.run_dry()
   expect mold.screen.spilled.total() == 0
   expect mold.screen.cells.sum(cell => cell.mat.fiber.total()) == mold.screen.taken.total()
-  expect mold.thickness(22, 16).is_near(mold.thickness(14, 12), 0.02)
-  expect 0.9 < mold.thickness(22, 16) < 1.1
+  middle = small.cells_near(vec2(22, 16), 9)
+  mean = middle.sum(at => mold.screen.cells[at].mat.fiber.total()) / middle.size
+  expect 900_000 < mean < 1_100_000
 }
 
 test "water runs downhill" {
@@ -50,20 +51,23 @@ test "a steep tilt spills fiber over the rim" {
   expect mold.screen.spilled.total() > 0
 }
 
-test "a hole in the mat mostly fills itself" {
+// Dips a screen that already has half a sheet on it, apart from a hole in the middle.
+fn dipped_over_hole(radius: F32) -> Mold {
   var mold = Mold(small, 1)
-  for at in small.cells_near(vec2(22, 16), 40) {
-    is_in_hole = (small.center_of(at) - vec2(22, 16)).length() < 3
+  for at in 0..small.cell_count() {
+    is_in_hole = (small.center_of(at) - vec2(22, 16)).length() < radius
     if not is_in_hole { mold.screen.add(at, 0, measures.fiber_for(cotton(0.5))) }
   }
 
   mold.step(level)
-  expect mold.thickness(22, 16) == 0 and mold.thickness(14, 16) == 0.5
-
-  // If every cell kept its own fiber, the hole would stay 0.5 thinner than the rest.
   mold.scoop(_ => cotton(1))
   mold.run_dry()
-  expect 0 < mold.thickness(14, 16) - mold.thickness(22, 16) < 0.25
+  mold
+}
+
+// If every cell kept its own fiber, the hole would stay 0.5 thinner.
+test "a hole in the mat mostly fills itself" {
+  expect 0 < dipped_over_hole(0).thickness(22, 16) - dipped_over_hole(3).thickness(22, 16) < 0.25
 }
 
 test "the sheet stops short of the frame, along a ragged line" {
@@ -86,4 +90,26 @@ test "the grain runs the way that the screen was shaken" {
     mat = mold.screen.cells[small.index(22, 16)].mat
     expect mat.grain.x * sign > mat.fiber.total() / 5
   }
+}
+
+// The thickest place less the thinnest, away from the edges.
+fn Mold.unevenness(self) -> F32 {
+  var (thinnest, thickest) = (@thickness(22, 16), @thickness(22, 16))
+  for y in 11..21 {
+    for x in 12..32 {
+      thinnest = min(thinnest, @thickness(x, y))
+      thickest = max(thickest, @thickness(x, y))
+    }
+  }
+
+  thickest - thinnest
+}
+
+test "a sheet that's left still is cloudier than one that's shaken" {
+  var still = dipped(), shaken = dipped()
+  still.run_dry()
+  for step in 0..700 { shaken.step(shading.direction(F32(step) * 0.17) * 0.5) }
+  shaken.run_dry()
+  expect still.unevenness() > 0.2
+  expect shaken.unevenness() < still.unevenness() / 2
 }
