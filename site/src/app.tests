@@ -80,3 +80,20 @@ test "single strands show in the vat and on the screen" with test_tabs {
   expect roughness(tab, 20, 250) > 8
   expect roughness(tab, 130, 350) > 8
 }
+
+fn is_copper(color: TestColor) -> Bool { color.r > color.g + 25 and color.r > color.b + 45 }
+
+test "the wire fish shows on the mold, and as a bright line in the sheet" with test_tabs {
+  set_time_limit(5m)
+  tab = open()
+  wait(70ms)
+  draw(tab)
+
+  // The mold is still level, and this column crosses the fish's belly.
+  expect List.filled_by(14, k => color(tab, 285, 290 + F64(k))).any(is_copper)
+  wait(16s)
+  tab.click("Hold to the light")
+  wait(2s)
+  draw(tab)
+  expect brightness(color(tab, 282, 300)) > brightness(color(tab, 282, 285)) + 25
+}

@@ -8,7 +8,7 @@ import ./waves { Current }
 
 // Clumping is slow, so each step sees to only one row in this many.
 const turns = 4
-const creep: F32 = 0.09
+const creep: F32 = 0.11
 
 // Water that's as fast as this halves the clumping.
 const tearing_speed: F32 = 0.03
@@ -18,7 +18,10 @@ pub type Clumps { layout: Layout, pull: List<F32>, turn: Size = 0 }
 
 pub fn Clumps.new(layout: Layout, seed: u16) -> Clumps {
   origin = vec2(F32(seed % 100) * 13, 0)
-  Clumps { layout, pull: List.filled_by(layout.cell_count(), at => pull_at(layout.center_of(at) + origin)) }
+  Clumps {
+    layout,
+    pull: List.filled_by(layout.cell_count(), at => pull_at(layout.center_of(at) + origin)),
+  }
 }
 
 // Turning the noise hides its grid. Fiber has farther to go to a large clump, so those pull harder.

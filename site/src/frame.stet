@@ -1,5 +1,6 @@
 // The mold's wooden frame, and the mesh that's stretched across it.
 import shading { Rgb, Vec2, fract, noise, rgb, sin, smoothstep, step, vec2 }
+import ./floor
 import ./layout { full }
 
 // The frame is this many cells wide.
@@ -45,8 +46,7 @@ fn plated(wood: Rgb, beyond: Vec2) -> Rgb {
 // that the wires can fade to their average where they'd shimmer.
 pub fn mesh_at(place: Vec2, pixel: F32) -> Rgb {
   laid = 0.5 + sin(place.y * 6.5) * 0.5 * smoothstep(0.45, 0.2, pixel)
-  from_rib = (fract(place.x / 21 + 0.5) - 0.5).abs() * 21
-  chain = smoothstep(0.4, 0.15, from_rib)
+  chain = smoothstep(0.4, 0.15, floor.distance_to_rib(place))
   tarnish = 0.65 + noise(place * 0.06) * 0.5
   rgb(0.008, 0.013, 0.013).mix(rgb(0.13, 0.09, 0.04) * tarnish, max(laid * 0.7, chain))
 }

@@ -1,8 +1,8 @@
 // The papermaker's mold: a screen in its frame, with water moving over it.
 import shading { Vec2, Vec4, vec4 }
 import ./clumps { Clumps }
-import ./deckle
 import ./drift
+import ./floor
 import ./layout { Layout }
 import ./measures
 import ./pulp { Recipe }
@@ -10,6 +10,7 @@ import ./screen { Screen }
 import ./sheet { Sheet }
 import ./snapshot { Snapshot }
 import ./waves { Waves }
+import ./wire { Wire }
 
 // `outside` lists the cells that are beyond the deckle's rim.
 pub unique type Mold {
@@ -29,24 +30,29 @@ export fn Mold.new(layout: Layout, seed: u16) -> Mold {
     if layout.inset(layout.center_of(at)) < 1 { outside.push(at) }
   }
 
-  floor = List.filled_by(count, at => deckle.height_at(layout, layout.center_of(at), seed))
   Mold {
     layout,
     screen: Screen(count),
     waves: Waves(layout),
     clumps: Clumps(layout, seed),
-    floor,
+    floor: floor.bare(layout, seed),
     outside,
     seed,
   }
 }
 
+export fn Mold.add_wires(edit self, wires: [Wire]) {
+  for wire in wires { floor.raise(edit @floor, @layout, wire) }
+}
+
+export fn Mold.remove_wires(edit self) { @floor = floor.bare(@layout, @seed) }
+
 export fn Mold.dip(edit self, recipe: Recipe, time: F32) { @scoop(place => recipe.at(place, time)) }
 
 // Tops the screen up to a dip's depth, with pulp whose strength may vary from place to place.
 fn Mold.scoop(edit self, pulp_at: fn(Vec2) -> Vec4) {
-  for at, floor in @floor {
-    room = max(1 - floor - measures.depth_of(@screen.cells[at].water), 0)
+  for at, height in @floor {
+    room = max(1 - height - measures.depth_of(@screen.cells[at].water), 0)
     fiber = pulp_at(@layout.center_of(at)) * room
     @screen.add(at, measures.water_for(room), measures.fiber_for(fiber))
   }
@@ -82,7 +88,7 @@ pub data Pulled { picture: Snapshot, weight: Int, evenness: Int }
 
 export fn Mold.has_mat(self) -> Bool { @screen.cells.any(cell => cell.mat.fiber.total() > 0) }
 
-// Takes off what has settled, and leaves a clean screen. Whatever still floats runs back to the
+// Takes off what has settled, and leaves a bare screen. Whatever still floats runs back to the
 // vat.
 export fn Mold.pull_sheet(edit self) -> Pulled {
   sheet = Sheet.on(@screen)

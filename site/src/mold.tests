@@ -113,3 +113,13 @@ test "a sheet that's left still is cloudier than one that's shaken" {
   expect still.unevenness() > 0.2
   expect shaken.unevenness() < still.unevenness() / 2
 }
+
+test "a wire leaves a thin line, and the sheet beside it is no thinner" {
+  var plain = dipped(), marked = Mold(small, 1)
+  marked.add_wires([Wire { from: vec2(12, 16.5), to: vec2(32, 16.5) }])
+  marked.scoop(_ => cotton(1))
+  plain.run_dry()
+  marked.run_dry()
+  expect 0.2 < marked.thickness(25, 16) / plain.thickness(25, 16) < 0.7
+  expect marked.thickness(25, 20) / plain.thickness(25, 20) > 0.95
+}

@@ -13,6 +13,7 @@ import ./pool { Pool }
 import ./pose { Pose }
 import ./strand { Strand }
 import ./vat { Vat }
+import ./wire { Wire }
 
 pub type Painter {
   floating: Field,
@@ -43,9 +44,9 @@ pub fn Painter.follow(edit self, mold: Mold, vat: Vat, view: Camera2d, steps: Si
   @adrift.each((k, edit strand) => { strand = vat.strand(k, view) })
 }
 
-// `strands` is what `draw_laid_strands` drew for this frame.
-pub fn Painter.draw(self, edit pass: g.RenderPass, vat: Vat, strands: g.Texture, pixel_size: F32) {
-  pool = Pool { floating: @floating, water: @water, settled: @paper.fiber, strands, time: vat.time }
+// `overlay` is what `draw_overlay` drew for this frame.
+pub fn Painter.draw(self, edit pass: g.RenderPass, vat: Vat, overlay: g.Texture, pixel_size: F32) {
+  pool = Pool { floating: @floating, water: @water, settled: @paper.fiber, overlay, time: vat.time }
   @draw_vat(edit pass, vat, pixel_size)
   draw_mold(edit pass, pool, vat.pose, pixel_size)
   @draw_floaters(edit pass, vat.pose, pixel_size)
@@ -82,12 +83,24 @@ fn Painter.draw_floaters(self, edit pass: g.RenderPass, pose: Pose, pixel_size: 
   )
 }
 
-// These go in a picture of their own, so that the water can bend and tint them.
-pub fn Painter.draw_laid_strands(self, edit picture: g.Frame, pixel_size: F32) -> g.Texture {
+// The wires and the settled strands go in a picture of their own, so that the water can bend and
+// tint them.
+pub fn Painter.draw_overlay(
+  self,
+  edit picture: g.Frame,
+  wires: [Wire],
+  pixel_size: F32,
+) -> g.Texture {
   size = full.size() * (1.3 / pixel_size)
   (width, height) = (size.x.to_int_clamped(1, 2048), size.y.to_int_clamped(1, 1414))
   picture.render_to_texture(width, height, shading.transparent, (edit pass) => {
     pass.camera = Camera2d { top_left: Vec2.zero(), size: full.size() }
+    pass.draw_quads(
+      gpu.Buffer.of(wires),
+      :alpha,
+      wire => wire.quad(),
+      (pixel, wire) => wire.color_at(pixel, pixel_size),
+    )
     pass.draw_quads(
       @laid,
       :alpha,

@@ -8,9 +8,9 @@ import ./layout { full }
 import ./measures
 import ./ripples
 
-// `water` holds the depth, the height of the floor and the velocity. `strands` is a picture of
-// whatever lies on top of the mat.
-pub data Pool { floating: Field, water: Field, settled: Field, strands: g.Texture, time: F32 }
+// `water` holds the depth, the height of the floor and the velocity. `overlay` is a picture of
+// the wires and the settled strands.
+pub data Pool { floating: Field, water: Field, settled: Field, overlay: g.Texture, time: F32 }
 
 pub fn Pool.color_at(self, place: Vec2, pixel: F32) -> Rgb {
   water = @water.smooth_at(place)
@@ -32,7 +32,7 @@ pub fn Pool.color_at(self, place: Vec2, pixel: F32) -> Rgb {
   // A crest gathers light as a lens does, and a trough spreads it.
   focus = tanh(bulge * 30) * 0.3 * wetness + ripples.caustics(rippled, @time) * chop * 0.5
   toward_window = tanh(slope.dot(vec2(0.6, 0.8)))
-  glint = smoothstep(0.52, 0.6, toward_window) * toward_window * 0.3
+  glint = smoothstep(0.45, 0.95, toward_window) * smoothstep(0.15, 0.5, depth) * 0.34
   body * ((1 + focus) * (1 + toward_window * 0.36)) + rgb(0.9, 0.97, 1) * glint
 }
 
@@ -40,8 +40,8 @@ fn Pool.floor_at(self, place: Vec2, pixel: F32) -> Rgb {
   settled = @settled.smooth_at(place)
   cover = 1 - exp(measures.total(settled).powi(2) * -1.5 - measures.total(settled) * 0.9)
   mat = frame.mesh_at(place, pixel).mix(dyes.color_of(settled) * 0.84, cover)
-  strands = @strands.sample(place / full.size())
-  mat * (1 - strands.a) + strands.rgb()
+  overlay = @overlay.sample(place / full.size())
+  mat * (1 - overlay.a) + overlay.rgb()
 }
 
 // The slope of the water's surface, and how far it stands above its surroundings.

@@ -7,6 +7,8 @@ import ./mold { Mold, Pulled }
 import ./pose { Pose }
 import ./pulp { Pulp, Recipe }
 import ./vat { Vat }
+import ./watermarks { Watermark }
+import ./wire { Wire }
 
 pub const step_seconds: F32 = 1.0 / 60.0
 
@@ -23,6 +25,7 @@ pub type Workshop {
   pub readonly stage: Stage = :forming,
   pub readonly pulp: Pulp = :tide,
   recipe: Recipe = Pulp.tide.recipe,
+  pub readonly wires: List<Wire> = [],
   pose: Pose = Pose {},
   dripping: F32 = 0,
   steps: Int = 0,
@@ -40,6 +43,13 @@ pub fn Workshop.vat(self) -> Vat {
 
 pub fn Workshop.collect_sheets(edit self) -> List<Pulled> { replace(edit @pulled, []) }
 
+// The wires stay on the mold from one sheet to the next.
+pub fn Workshop.fit(edit self, watermark: Watermark) {
+  @wires = watermark.wires()
+  @mold.remove_wires()
+  @mold.add_wires(@wires)
+}
+
 // A second dip lays more fiber over the first.
 pub fn Workshop.dip(edit self) {
   if @stage is not :dipping(_) { @stage = :dipping(0) }
@@ -49,6 +59,7 @@ pub fn Workshop.dip(edit self) {
 pub fn Workshop.hold_to_light(edit self) {
   if not @can_lift() { return }
   @pulled.push(@mold.pull_sheet())
+  @mold.add_wires(@wires)
   @stage = :at_light
 }
 

@@ -19,6 +19,7 @@ pub type World {
 
 pub fn World.new(seed: u16) -> World {
   var workshop = Workshop(layout.full, seed)
+  workshop.fit(:fish)
   workshop.dip()
   World { workshop, painter: Painter(), viewing: Viewing() }
 }
@@ -43,16 +44,16 @@ pub fn World.draw(edit self, canvas: HTMLCanvasElement) {
   (vat, raised) = (@workshop.vat(), @viewing.raised())
   pixel_size = @view.size.y / F32(picture.height)
   steps = replace(edit @undrawn_steps, 0)
-  var strands: g.Texture? = none
+  var overlay: g.Texture? = none
   if raised < 1 {
     @painter.follow(@workshop.mold, vat, @view, steps)
-    strands = @painter.draw_laid_strands(edit picture, pixel_size)
+    overlay = @painter.draw_overlay(edit picture, @workshop.wires, pixel_size)
   }
 
   picture.render_to_screen(shading.black, (edit pass) => {
     // The vat drops out of view as the eye rises.
     pass.camera = Camera2d { ..@view, top_left: @view.top_left - vec2(0, raised * @view.size.y) }
-    if strands is some(laid) { @painter.draw(edit pass, vat, laid, pixel_size) }
+    if overlay is some(drawn) { @painter.draw(edit pass, vat, drawn, pixel_size) }
     if raised > 0 { @viewing.draw(edit pass, @view, pixel_size, vat.time) }
   })
 }
