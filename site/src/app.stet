@@ -4,6 +4,7 @@ import gpu
 import graphics
 import shading
 import site
+import ./hand { Hand, Tool }
 import ./world { World }
 
 const config = site.Config { wasm: ["site/src/mold"] }
@@ -12,6 +13,7 @@ const step_seconds = 1.0 / 60.0
 var screen: HTMLCanvasElement? = none
 var has_gpu: Bool? = none
 var pointer: Pointer? = none
+var tool = Tool.tilt
 var orders: List<Order> = []
 
 type Order = dip | hold_to_light
@@ -50,7 +52,10 @@ task play {
     last_frame = now
     graphics.resize_to_display(canvas)
     world.resize(shading.vec2(F32(max(canvas.client_width, 1)), F32(max(canvas.client_height, 1))))
-    if @pointer is some(seen) { world.point(seen.at, seen.is_pressed) }
+    var hand = Hand { tool: @tool }
+    if @pointer is some(seen) {
+      (hand.at, hand.is_pressed) = (world.place_at(seen.at), seen.is_pressed)
+    }
 
     for order in replace(edit @orders, []) {
       match order {
@@ -60,7 +65,7 @@ task play {
     }
 
     while unspent >= step_seconds {
-      world.step()
+      world.step(hand)
       unspent -= step_seconds
     }
 
@@ -80,6 +85,9 @@ view Page() {
       on.pointercancel={follow(event, false)}
     ></canvas>
     <footer>
+      for choice in Tool.all {
+        <button on.click={@tool = choice}>{choice.title}</button>
+      }
       <button on.click={@orders.push(:dip)}>"Dip"</button>
       <button on.click={@orders.push(:hold_to_light)}>"Hold to the light"</button>
     </footer>

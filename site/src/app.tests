@@ -1,7 +1,7 @@
 import test_tabs { BrowserTab, TestColor, css, open_blank_tab, wait }
 
-// In a window of this size, a cell is about 2.5 pixels wide, and the screen covers from (110, 105)
-// to (530, 395).
+// In a window of this size, a cell is about 2.5 pixels wide, and the screen covers from (107, 103)
+// to (533, 397).
 fn open() -> BrowserTab {
   tab = open_blank_tab()
   tab.add_gpu()
@@ -96,4 +96,40 @@ test "the wire fish shows on the mold, and as a bright line in the sheet" with t
   wait(2s)
   draw(tab)
   expect brightness(color(tab, 282, 300)) > brightness(color(tab, 282, 285)) + 25
+}
+
+fn point(tab: BrowserTab, x: F64, y: F64) { tab.point_at(css("canvas"), x, y) }
+
+fn press_at(tab: BrowserTab, x: F64, y: F64, time: Duration) {
+  point(tab, x, y)
+  tab.pointer_down()
+  wait(time)
+  tab.pointer_up()
+}
+
+test "each tool works where the pointer is" with test_tabs {
+  set_time_limit(5m)
+  tab = open()
+  wait(2s)
+  tab.click("Pour madder")
+  press_at(tab, 440, 150, 600ms)
+  tab.click("Wire")
+  point(tab, 200, 360)
+  tab.pointer_down()
+  wait(100ms)
+  point(tab, 260, 360)
+  wait(100ms)
+  tab.pointer_up()
+  draw(tab)
+  poured = color(tab, 440, 150)
+  expect poured.r > poured.g + 50 and poured.r > poured.b + 30
+  expect List.filled_by(7, k => color(tab, 230, 357 + F64(k))).any(is_copper)
+
+  // The low side of a tilted mold looks smaller, and the high side larger.
+  expect not is_wood(color(tab, 170, 82)) and is_wood(color(tab, 470, 87))
+  tab.click("Tilt")
+  press_at(tab, 600, 250, 400ms)
+  tab.pointer_down()
+  draw(tab)
+  expect is_wood(color(tab, 170, 82)) and not is_wood(color(tab, 470, 87))
 }

@@ -35,7 +35,7 @@ pub fn Held.color_at(self, pixel: g.Fragment) -> Rgba {
   place = pixel.uv * full.size()
   fray = vec2(noise(place * 1.3), noise(place * 1.3 + 50)) - 0.5
   amounts = @paper.fiber.smooth_at(place + fray * 0.7)
-  @shade(amounts).with_alpha(smoothstep(0.02, 0.42, measures.total(amounts)))
+  @shade(amounts).with_alpha(smoothstep(0.02, 0.26, measures.total(amounts)))
 }
 
 fn Held.shade(self, amounts: Vec4) -> Rgb {

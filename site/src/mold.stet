@@ -9,6 +9,8 @@ import ./pulp { Recipe }
 import ./screen { Screen }
 import ./sheet { Sheet }
 import ./snapshot { Snapshot }
+import ./tally { Tally }
+import ./touch { Touch }
 import ./waves { Waves }
 import ./wire { Wire }
 
@@ -58,6 +60,10 @@ fn Mold.scoop(edit self, pulp_at: fn(Vec2) -> Vec4) {
   }
 }
 
+export fn Mold.touch(edit self, touch: Touch, place: Vec2) {
+  touch.apply(edit @screen, edit @waves, @layout, place)
+}
+
 // `tilt` points downhill, and is 1 long at the steepest.
 export fn Mold.step(edit self, tilt: Vec2) {
   @waves.step(@screen.cells, @floor, tilt)
@@ -84,14 +90,19 @@ export fn Mold.water_snapshot(self) -> Snapshot {
 export fn Mold.sheet_snapshot(self) -> Snapshot { Sheet.on(@screen).snapshot() }
 
 // A sheet that has come off the mold, as the page needs it.
-pub data Pulled { picture: Snapshot, weight: Int, evenness: Int }
+pub data Pulled { picture: Snapshot, label: Label }
+pub data Label { weight: Int, evenness: Int, tally: Tally }
+
+export fn Mold.tally(self) -> Tally { Tally.of(@screen) }
 
 export fn Mold.has_mat(self) -> Bool { @screen.cells.any(cell => cell.mat.fiber.total() > 0) }
 
 // Takes off what has settled, and leaves a bare screen. Whatever still floats runs back to the
 // vat.
 export fn Mold.pull_sheet(edit self) -> Pulled {
+  for at in 0..@screen.cells.size { @screen.spill(at) }
   sheet = Sheet.on(@screen)
+  label = Label { weight: sheet.weight(), evenness: sheet.evenness(), tally: @tally() }
   self = Mold(@layout, @seed +% 1)
-  Pulled { picture: sheet.snapshot(), weight: sheet.weight(), evenness: sheet.evenness() }
+  Pulled { picture: sheet.snapshot(), label }
 }

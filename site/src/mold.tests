@@ -123,3 +123,15 @@ test "a wire leaves a thin line, and the sheet beside it is no thinner" {
   expect 0.2 < marked.thickness(25, 16) / plain.thickness(25, 16) < 0.7
   expect marked.thickness(25, 20) / plain.thickness(25, 20) > 0.95
 }
+
+test "fiber that's still floating when a sheet is pulled goes to the vat, and not into the picture" {
+  var plain = dipped(), reddened = dipped()
+  plain.run(200, level)
+  reddened.run(200, level)
+  reddened.touch(:pour(vec4(0, 0, 50, 0)), vec2(22, 16))
+  reddened.add_wires([Wire { from: vec2(12, 16), to: vec2(32, 16) }])
+  before = reddened.tally()
+  pulled = reddened.pull_sheet()
+  expect pulled.picture == plain.pull_sheet().picture
+  expect pulled.label.tally == Tally { settled: before.settled, spilled: before.floating }
+}

@@ -11,6 +11,7 @@ import ./mold { Mold }
 import ./paper { Paper }
 import ./pool { Pool }
 import ./pose { Pose }
+import ./ring { Ring }
 import ./strand { Strand }
 import ./vat { Vat }
 import ./wire { Wire }
@@ -80,6 +81,15 @@ fn Painter.draw_floaters(self, edit pass: g.RenderPass, pose: Pose, pixel_size: 
       showing = strand.cover(pixel, pixel_size) * (1 - pose.flooding(strand.at))
       dyes.color_of(strand.dye).with_alpha(showing)
     },
+  )
+}
+
+pub fn draw_rings(edit pass: g.RenderPass, rings: [Ring]) {
+  pass.draw_quads(
+    gpu.Buffer.of(rings),
+    :alpha,
+    ring => ring.quad(),
+    (pixel, ring) => ring.color_at(pixel),
   )
 }
 

@@ -19,14 +19,14 @@ pub fn Pool.color_at(self, place: Vec2, pixel: F32) -> Rgb {
 
   // The cells are too coarse for the smallest ripples, so those are painted on where water moves.
   (swell, bulge) = @surface_at(place)
-  chop = min(0.3 + velocity.length() * 9, 1.3) * smoothstep(0, 0.45, depth)
+  chop = min(0.5 + velocity.length() * 9, 1.3) * smoothstep(0, 0.45, depth)
   rippled = place - velocity * 45 + swell * 60
   slope = (swell * 24 + ripples.slope_at(rippled, @time) * (chop * 0.75)) * wetness
 
   floor = @floor_at(place + slope.map(tanh) * (min(depth, 1) * 0.9), pixel)
-  seen_floor = floor * (rgb(2, 0.85, 0.62) * -depth).map(exp) * (1 - wetness * 0.12)
+  seen_floor = floor * (rgb(2, 0.6, 0.35) * -depth).map(exp) * (1 - wetness * 0.12)
   floating = @floating.smooth_at(place)
-  milk = dyes.color_of(floating) * (rgb(0.62, 0.2, 0.1) * -depth).map(exp)
+  milk = dyes.color_of(floating) * (rgb(0.66, 0.12, 0) * -depth).map(exp)
   body = seen_floor.mix(milk, 1 - exp(measures.total(floating) * -0.72))
 
   // A crest gathers light as a lens does, and a trough spreads it.

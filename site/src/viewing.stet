@@ -18,7 +18,7 @@ pub fn Viewing.new() -> Viewing {
 pub fn Viewing.add(edit self, pulled: Pulled) {
   @paper.load(pulled.picture)
   @paper.lay(edit @strands)
-  @weight = F32(pulled.weight)
+  @weight = F32(pulled.label.weight)
 }
 
 pub fn Viewing.step(edit self, is_at_light: Bool) {

@@ -30,6 +30,12 @@ pub fn Waves.new(layout: Layout) -> Waves {
   Waves { layout, currents: List.filled(count, Current {}), columns: List.filled(count, Column {}) }
 }
 
+// Brings a cell's water part of the way to a velocity, which is in cells for each step.
+pub fn Waves.drag_along(edit self, at: Size, velocity: Vec2, grip: F32) {
+  edit current = @currents[at]
+  current.velocity = current.velocity.mix(velocity / F32(ticks_per_step), grip)
+}
+
 // `tilt` points downhill, and is 1 long at the steepest.
 pub fn Waves.step(edit self, cells: [Cell], floor: [F32], tilt: Vec2) {
   for at, cell in cells {

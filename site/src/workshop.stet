@@ -1,11 +1,13 @@
 // The round of a papermaker's work: dip the mold, shake it, and take the sheet to the light.
 // Nothing here needs a GPU.
 import math { pi }
-import shading { Vec2, saturate, sin, smoothstep, vec2 }
+import shading { Vec2, Vec4, saturate, sin, smoothstep, vec2 }
+import ./hand { Hand, pulp_in }
 import ./layout { Layout }
 import ./mold { Mold, Pulled }
 import ./pose { Pose }
 import ./pulp { Pulp, Recipe }
+import ./ring { Ring }
 import ./vat { Vat }
 import ./watermarks { Watermark }
 import ./wire { Wire }
@@ -16,23 +18,34 @@ pub const step_seconds: F32 = 1.0 / 60.0
 const dip_steps = 100
 const filling_step = 56
 
+const steps_between_drops = 9
+const most_wires = 4000
+
+// Where on the screen a pressed tool has got to, and how long it has been down.
+data Stroke { at: Vec2, steps: Int }
+
 pub type Stage = dipping(step: Int) | forming | at_light
 
 // `recipe` is what's in the vat, which follows `pulp` gradually. `pulled` holds the sheets that
 // haven't been collected yet.
 pub type Workshop {
+  layout: Layout,
   pub readonly mold: Mold,
   pub readonly stage: Stage = :forming,
   pub readonly pulp: Pulp = :tide,
   recipe: Recipe = Pulp.tide.recipe,
   pub readonly wires: List<Wire> = [],
+  pub readonly rings: List<Ring> = [],
+  stroke: Stroke? = none,
   pose: Pose = Pose {},
   dripping: F32 = 0,
   steps: Int = 0,
   pulled: List<Pulled> = [],
 }
 
-pub fn Workshop.new(layout: Layout, seed: u16) -> Workshop { Workshop { mold: Mold(layout, seed) } }
+pub fn Workshop.new(layout: Layout, seed: u16) -> Workshop {
+  Workshop { layout, mold: Mold(layout, seed) }
+}
 
 // An F32 would grow too coarse for smooth motion, so the clock starts over every two hours.
 pub fn Workshop.time(self) -> F32 { F32(@steps % (2 * 60 * 60 * 60)) * step_seconds }
@@ -69,9 +82,19 @@ pub fn Workshop.return_to_vat(edit self) {
   if @stage is :at_light { @stage = :forming }
 }
 
-// `tilt` is the way that the hands are trying to tip the mold.
-pub fn Workshop.step(edit self, tilt: Vec2) {
+pub fn Workshop.step(edit self, hand: Hand) {
   @steps += 1
+  @move_mold(hand.tilt())
+  if hand.is_pressed and @stage is :forming { @use_tool(hand) } else { @stroke = none }
+
+  is_wet = @mold.is_wet()
+  if is_wet { @mold.step(@pose.tilt) }
+  @dripping = saturate(@dripping + (if is_wet { 0.05 } else { -0.01 }))
+  for edit ring in @rings { ring.age += 0.035 }
+  @rings.retain(ring => ring.age < 1)
+}
+
+fn Workshop.move_mold(edit self, tilt: Vec2) {
   var wanted = Pose { tilt }
   if @stage is :dipping(step) {
     if step == filling_step { @mold.dip(@recipe, @time()) }
@@ -80,9 +103,42 @@ pub fn Workshop.step(edit self, tilt: Vec2) {
   }
 
   @pose = Pose { tilt: @pose.tilt.mix(wanted.tilt, 0.2), sunk: wanted.sunk }
-  is_wet = @mold.is_wet()
-  if is_wet { @mold.step(@pose.tilt) }
-  @dripping = saturate(@dripping + (if is_wet { 0.05 } else { -0.01 }))
+}
+
+fn Workshop.use_tool(edit self, hand: Hand) {
+  place = @pose.on_screen(hand.at)
+  stroke = @stroke else Stroke { at: place, steps: 0 }
+  @stroke = Stroke { at: place, steps: stroke.steps + 1 }
+  match hand.tool {
+    :tilt => {}
+    :stir => @mold.touch(:stir(place - stroke.at), place)
+    :drip => if stroke.steps % steps_between_drops == 0 { @drip(hand.at) }
+    :wire => @draw_wire(stroke, place)
+    else => if pulp_in(hand.tool) is some(amounts) { @pour(amounts, stroke.at, place) }
+  }
+}
+
+fn Workshop.drip(edit self, seen: Vec2) {
+  @mold.touch(:drop, @pose.on_screen(seen))
+  @rings.push(Ring { at: seen })
+}
+
+// A quick hand spreads the same pulp along its whole path.
+fn Workshop.pour(edit self, amounts: Vec4, from: Vec2, to: Vec2) {
+  for k in 1..=4 { @mold.touch(:pour(amounts), from.mix(to, F32(k) / 4)) }
+}
+
+fn Workshop.draw_wire(edit self, stroke: Stroke, to: Vec2) {
+  // The stroke stays where it was until there's enough for a piece, so a slow hand wastes no wire.
+  if stroke.steps > 0 and (to - stroke.at).length() < 1 {
+    @stroke = stroke
+    return
+  }
+
+  if @wires.size == most_wires or min(@layout.inset(stroke.at), @layout.inset(to)) < 2 { return }
+  wire = Wire { from: stroke.at, to: to + vec2(0.01, 0) }
+  @wires.push(wire)
+  @mold.add_wires([wire])
 }
 
 // The near edge goes in first, and comes out first, which sends a wave across to the far side.

@@ -1,7 +1,7 @@
 fn small_workshop() -> Workshop { Workshop(Layout { width: 44, height: 32 }, 1) }
 
 fn Workshop.run(edit self, seconds: Int) {
-  for _ in 0..seconds * 60 { @step(Vec2.zero()) }
+  for _ in 0..seconds * 60 { @step(Hand {}) }
 }
 
 test "a dip fills the mold, which then drains" {
@@ -28,11 +28,83 @@ fn weight_after(dips: Int, seconds: Int) -> Int {
 
   workshop.hold_to_light()
   expect workshop.stage is :at_light and not workshop.mold.has_mat()
-  workshop.collect_sheets()[0].weight
+  workshop.collect_sheets()[0].label.weight
 }
 
 test "a sheet that's lifted early is thinner, and one that's dipped twice is thicker" {
   finished = weight_after(1, 20)
   expect weight_after(1, 3) < finished / 2
   expect weight_after(2, 20) > finished * 3 / 2
+}
+
+// Holds a tool down for some steps, while it moves between two places on the screen.
+fn Workshop.drag(edit self, tool: hand.Tool, from: Vec2, to: Vec2, steps: Int) {
+  for step in 0..=steps {
+    place = from.mix(to, F32(step) / F32(steps))
+    @step(Hand { tool, at: @pose.in_scene(place), is_pressed: true })
+  }
+
+  @step(Hand {})
+}
+
+// Waits for the screen to drain, and returns the amount of each color that settled in a cell.
+fn Workshop.settled_at(edit self, x: Int, y: Int) -> Vec4 {
+  while @mold.is_wet() { @step(Hand {}) }
+  found = @mold.sheet_snapshot().numbers[@layout.index(x, y) * 8..]
+  shading.vec4(found[0], found[1], found[2], found[3])
+}
+
+fn dipped_for(seconds: Int) -> Workshop {
+  var workshop = small_workshop()
+  workshop.recipe = Pulp.cotton.recipe
+  workshop.dip()
+  workshop.run(seconds)
+  workshop
+}
+
+// The share of the cotton that's left where a drop lands, some seconds after a dip begins.
+fn left_after_drop(seconds: Int) -> F32 {
+  var dripped = dipped_for(seconds), untouched = dipped_for(seconds)
+  dripped.drag(:drip, vec2(26.5, 16.5), vec2(26.5, 16.5), 1)
+  dripped.settled_at(26, 16).x / untouched.settled_at(26, 16).x
+}
+
+test "an early drop mostly heals, and a late one leaves a tear" {
+  expect left_after_drop(2) > 0.7
+  expect left_after_drop(20) < 0.5
+}
+
+test "each jug pours its own color, where it's held" {
+  for k, tool in [hand.Tool.indigo, hand.Tool.madder, hand.Tool.weld] {
+    var workshop = dipped_for(6)
+    workshop.drag(tool, vec2(12, 16), vec2(14, 16), 20)
+    (near, far) = (workshop.settled_at(13, 16), workshop.settled_at(34, 16))
+    expect [near.y, near.z, near.w][k] > 0.3 and [far.y, far.z, far.w][k] < 0.06
+  }
+}
+
+test "stirring carries color along with the finger" {
+  var stirred = dipped_for(2), still = dipped_for(2)
+  stirred.drag(:indigo, vec2(14, 16), vec2(14, 16), 10)
+  still.drag(:indigo, vec2(14, 16), vec2(14, 16), 10)
+  stirred.drag(:stir, vec2(12, 16), vec2(32, 16), 45)
+  expect stirred.settled_at(27, 16).y > still.settled_at(27, 16).y + 0.05
+}
+
+test "a wire that's drawn by hand marks the next sheet too" {
+  var marked = small_workshop(), plain = small_workshop()
+  marked.drag(:wire, vec2(12, 16.5), vec2(32, 16.5), 100)
+  plain.drag(:stir, vec2(12, 16.5), vec2(32, 16.5), 100)
+  expect 15 < marked.wires.size < 25
+  expect second_sheet(edit marked) < second_sheet(edit plain) * 0.75
+}
+
+fn second_sheet(edit workshop: Workshop) -> F32 {
+  workshop.recipe = Pulp.cotton.recipe
+  workshop.dip()
+  workshop.run(3)
+  workshop.hold_to_light()
+  workshop.dip()
+  workshop.run(3)
+  workshop.settled_at(25, 16).x
 }

@@ -3,6 +3,7 @@ import browser
 import graphics as g
 import shading { Camera2d, Vec2, vec2 }
 import ./camera
+import ./hand { Hand }
 import ./layout
 import ./painter { Painter }
 import ./viewing { Viewing }
@@ -13,7 +14,6 @@ pub type World {
   painter: Painter,
   viewing: Viewing,
   view: Camera2d = camera.for_window(vec2(960, 600)),
-  wanted_tilt: Vec2 = Vec2.zero(),
   undrawn_steps: Size = 0,
 }
 
@@ -27,13 +27,11 @@ pub fn World.new(seed: u16) -> World {
 // `window` is its size in CSS pixels.
 pub fn World.resize(edit self, window: Vec2) { @view = camera.for_window(window) }
 
-// `at` runs from (0, 0) to (1, 1) across the window.
-pub fn World.point(edit self, at: Vec2, is_pressed: Bool) {
-  @wanted_tilt = if is_pressed { at * 2 - 1 } else { Vec2.zero() }
-}
+// The place in the scene for a point that runs from (0, 0) to (1, 1) across the window.
+pub fn World.place_at(self, point: Vec2) -> Vec2 { @view.top_left + point * @view.size }
 
-pub fn World.step(edit self) {
-  @workshop.step(@wanted_tilt)
+pub fn World.step(edit self, hand: Hand) {
+  @workshop.step(hand)
   for pulled in @workshop.collect_sheets() { @viewing.add(pulled) }
   @viewing.step(@workshop.stage is :at_light)
   @undrawn_steps += 1
@@ -53,7 +51,11 @@ pub fn World.draw(edit self, canvas: HTMLCanvasElement) {
   picture.render_to_screen(shading.black, (edit pass) => {
     // The vat drops out of view as the eye rises.
     pass.camera = Camera2d { ..@view, top_left: @view.top_left - vec2(0, raised * @view.size.y) }
-    if overlay is some(drawn) { @painter.draw(edit pass, vat, drawn, pixel_size) }
+    if overlay is some(drawn) {
+      @painter.draw(edit pass, vat, drawn, pixel_size)
+      painter.draw_rings(edit pass, @workshop.rings)
+    }
+
     if raised > 0 { @viewing.draw(edit pass, @view, pixel_size, vat.time) }
   })
 }
