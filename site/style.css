@@ -1,4 +1,73 @@
-html, body { margin: 0; height: 100%; overflow: hidden; font: 16px/1.5 system-ui, sans-serif; color: white; background: black; }
-canvas { position: fixed; inset: 0; width: 100%; height: 100%; touch-action: none; }
-p { position: fixed; margin: 1rem; }
-footer { position: fixed; bottom: 1rem; left: 1rem; }
+@import "stet/look";
+@palette { color: #e2b266; gray: warm }
+
+:root {
+  --font-size: 14px;
+  --font-heading: "Iowan Old Style", "Palatino Linotype", Palatino, Georgia, serif;
+  --paper: #f3ead8;
+}
+
+html, body { height: 100%; overflow: hidden; background: #04161d; }
+canvas { position: fixed; inset: 0; width: 100%; height: 100%; touch-action: none; cursor: crosshair; }
+.no-gpu { position: fixed; inset: 45% 0 auto; text-align: center; color: var(--paper); }
+
+/* The words lie over the picture, and presses go through them. */
+header, footer {
+  position: fixed;
+  inset-inline: 0;
+  display: flex;
+  padding: 12px 20px;
+  color: var(--paper);
+  text-shadow: 0 1px 6px #000c;
+  pointer-events: none;
+  user-select: none;
+}
+
+header { top: 0; justify-content: space-between; align-items: center; gap: 6px 20px; flex-wrap: wrap; }
+h1 { margin: 0; font-size: 22px; font-weight: 400; line-height: 1.2; }
+header p { margin: 0; color: #f3ead8cc; }
+
+.floating { --tone: #79c6d6; }
+.settled { --tone: var(--paper); }
+.spilled { --tone: #e0795a; }
+.account { width: 310px; font-size: 12px; font-variant-numeric: tabular-nums; }
+.account .bar { display: flex; height: 6px; border-radius: 3px; overflow: hidden; background: #fff2; }
+.account span { background: var(--tone); }
+.account ul { display: flex; justify-content: space-between; margin: 5px 0 0; padding: 0; list-style: none; }
+.account li { margin: 0; color: var(--tone); }
+
+footer { bottom: 0; flex-direction: column; align-items: center; gap: 4px; padding: 8px; }
+.hint { margin: 0; font-size: 13px; text-align: center; }
+
+.bench {
+  display: flex;
+  flex-wrap: wrap;
+  justify-content: center;
+  gap: 6px 16px;
+  padding: 6px 8px;
+  border: 1px solid #ffffff1c;
+  border-radius: 14px;
+  background: #0d1214e0;
+  text-shadow: none;
+  pointer-events: auto;
+}
+
+.bench > div { display: flex; gap: 4px; }
+.bench select { width: auto; }
+.bench .ghost { padding-inline: 9px; }
+.bench [aria-pressed="true"] { background: #f3ead82e; box-shadow: inset 0 0 0 1px #f3ead870; }
+.lift { min-width: 9.8em; }
+
+.swatch { width: 17px; height: 17px; border-radius: 50%; background: var(--dye); }
+.tool-cotton { --dye: var(--paper); }
+.tool-indigo { --dye: #3f6fc0; }
+.tool-madder { --dye: #cf4348; }
+.tool-weld { --dye: #ecb63a; }
+
+@media (max-width: 1060px) {
+  .bench .ghost span { display: none; }
+}
+
+@media (max-width: 600px) {
+  .account { width: 100%; }
+}

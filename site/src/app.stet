@@ -2,29 +2,21 @@
 import browser
 import gpu
 import graphics
-import shading
+import shading { vec2 }
 import site
-import ./hand { Hand, Tool }
+import widgets/tooltips { Tooltips }
+import ./controls { Bench, Heading }
+import ./input
+import ./status { Status }
+import ./workshop
 import ./world { World }
 
 const config = site.Config { wasm: ["site/src/mold"] }
-const step_seconds = 1.0 / 60.0
+const step_seconds = F64(workshop.step_seconds)
 
 var screen: HTMLCanvasElement? = none
 var has_gpu: Bool? = none
-var pointer: Pointer? = none
-var tool = Tool.tilt
-var orders: List<Order> = []
-
-type Order = dip | hold_to_light
-
-// `at` runs from (0, 0) to (1, 1) across the window.
-data Pointer { at: shading.Vec2, is_pressed: Bool }
-
-fn follow(event: PointerEvent, is_pressed: Bool) {
-  at = shading.vec2(F32(event.x / max(event.width, 1.0)), F32(event.y / max(event.height, 1.0)))
-  @pointer = Pointer { at, is_pressed }
-}
+var shown = Status {}
 
 // A browser may take its GPU away, as after a long sleep, and then have none for a while.
 task find_gpu {
@@ -51,46 +43,42 @@ task play {
     unspent = min(unspent + (now - last_frame) / 1000.0, 4.25 * step_seconds)
     last_frame = now
     graphics.resize_to_display(canvas)
-    world.resize(shading.vec2(F32(max(canvas.client_width, 1)), F32(max(canvas.client_height, 1))))
-    var hand = Hand { tool: @tool }
-    if @pointer is some(seen) {
-      (hand.at, hand.is_pressed) = (world.place_at(seen.at), seen.is_pressed)
-    }
-
-    for order in replace(edit @orders, []) {
-      match order {
-        :dip => world.workshop.dip()
-        :hold_to_light => world.workshop.hold_to_light()
-      }
-    }
-
+    world.resize(vec2(F32(max(canvas.client_width, 1)), F32(max(canvas.client_height, 1))))
+    for order in input.take_orders() { world.obey(order) }
     while unspent >= step_seconds {
-      world.step(hand)
+      world.step(input.take_hand(world.view))
       unspent -= step_seconds
     }
 
     world.draw(canvas)
+    @shown = world.status()
   }
 }
 
 view Page() {
-  <main>
+  <main
+    class="dark"
+    on.keydown={
+      input.key_down(event)
+      controls.run_shortcut(event, @shown)
+    }
+    on.keyup={input.key_up(event)}
+  >
     <canvas
       role="img"
-      aria-label="A papermaker's screen, held over a vat of pulp. Drag to tilt it."
+      aria-label="A papermaker's screen, held over a vat of pulp. Drag or use the arrow keys to tilt it."
       on.mount={@screen = element}
-      on.pointerdown={follow(event, true)}
-      on.pointermove={follow(event, @pointer?.is_pressed == true)}
-      on.pointerup={follow(event, false)}
-      on.pointercancel={follow(event, false)}
+      on.pointerdown={input.press(event)}
+      on.pointermove={input.follow(event)}
+      on.pointerup={input.release()}
+      on.pointercancel={input.release()}
     ></canvas>
-    <footer>
-      for choice in Tool.all {
-        <button on.click={@tool = choice}>{choice.title}</button>
-      }
-      <button on.click={@orders.push(:dip)}>"Dip"</button>
-      <button on.click={@orders.push(:hold_to_light)}>"Hold to the light"</button>
-    </footer>
-    if @has_gpu == false { <p>"This page needs WebGPU."</p> }
+    if @has_gpu == false {
+      <p class="no-gpu">"This page needs WebGPU."</p>
+    } else {
+      <Heading status={@shown}/>
+      <Bench status={@shown}/>
+    }
+    <Tooltips/>
   </main>
 }

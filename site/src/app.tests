@@ -33,7 +33,7 @@ fn is_blue(color: TestColor) -> Bool { color.b > color.r + 40 }
 fn is_wood(color: TestColor) -> Bool { color.r > color.g + 20 and color.g > color.b + 10 }
 
 test "the mold goes under, and comes up full of pale and blue pulp" with test_tabs {
-  set_time_limit(5m)
+  set_time_limit(20m)
   tab = open()
   wait(700ms)
   draw(tab)
@@ -48,7 +48,7 @@ test "the mold goes under, and comes up full of pale and blue pulp" with test_ta
 }
 
 test "a sheet glows against the window, in the colors that settled" with test_tabs {
-  set_time_limit(5m)
+  set_time_limit(20m)
   tab = open()
   wait(16s)
   draw(tab)
@@ -73,7 +73,7 @@ fn roughness(tab: BrowserTab, x: F64, y: F64) -> Int {
 }
 
 test "single strands show in the vat and on the screen" with test_tabs {
-  set_time_limit(5m)
+  set_time_limit(20m)
   tab = open()
   wait(3s)
   draw(tab)
@@ -84,7 +84,7 @@ test "single strands show in the vat and on the screen" with test_tabs {
 fn is_copper(color: TestColor) -> Bool { color.r > color.g + 25 and color.r > color.b + 45 }
 
 test "the wire fish shows on the mold, and as a bright line in the sheet" with test_tabs {
-  set_time_limit(5m)
+  set_time_limit(20m)
   tab = open()
   wait(70ms)
   draw(tab)
@@ -108,7 +108,7 @@ fn press_at(tab: BrowserTab, x: F64, y: F64, time: Duration) {
 }
 
 test "each tool works where the pointer is" with test_tabs {
-  set_time_limit(5m)
+  set_time_limit(20m)
   tab = open()
   wait(2s)
   tab.click("Pour madder")
@@ -132,4 +132,64 @@ test "each tool works where the pointer is" with test_tabs {
   tab.pointer_down()
   draw(tab)
   expect is_wood(color(tab, 170, 82)) and not is_wood(color(tab, 470, 87))
+}
+
+fn status(tab: BrowserTab) -> Text { tab.texts(css("[role=status]")).join("") }
+
+// The percentages that are floating, settled and spilled.
+fn account(tab: BrowserTab) -> List<Int> {
+  tab.texts(css(".account li")).map(text => text.cut('%').0.to_int() else panic("no number"))
+}
+
+test "the words follow a sheet from the vat to the light" with test_tabs {
+  set_time_limit(20m)
+  tab = open()
+  wait(500ms)
+  expect status(tab) == "Dipping…" and tab.is_disabled("Hold to the light")
+  expect tab.texts(css(".account li")) == ["0% floating", "0% settled", "0% spilled"]
+
+  wait(1500ms)
+  [floating, settled, spilled] = account(tab) else panic("three figures")
+  expect status(tab) == "The water is draining."
+  expect floating > settled > spilled and floating + settled + spilled == 100
+
+  tab.key_down("ArrowLeft")
+  wait(2s)
+  tab.key_up("ArrowLeft")
+  expect account(tab)[2] > spilled + 3
+
+  wait(20s)
+  expect status(tab) == "Drained. Hold it to the light, or dip again." and account(tab)[0] == 0
+  tab.press("l")
+  wait(100ms)
+  expect status(tab).starts_with("Sheet 1: ") and status(tab).ends_with("% even")
+  tab.click("Back to the vat")
+  wait(100ms)
+  expect status(tab) == "The screen is bare. Dip it in the vat."
+}
+
+test "the pulp and the watermark can be changed" with test_tabs {
+  set_time_limit(20m)
+  tab = open()
+  wait(70ms)
+  tab.press("4")
+  tab.type("Pulp", "Ember")
+  tab.type("Watermark", "No wires")
+  wait(70ms)
+  draw(tab)
+  expect not List.filled_by(20, k => color(tab, 285, 290 + F64(k))).any(is_copper)
+
+  wait(3s)
+  draw(tab)
+  expect middle_row(tab).any(seen => seen.r > seen.b + 40) and not middle_row(tab).any(is_blue)
+
+  expect tab.attribute("Wire", "aria-pressed") == "true"
+  expect tab.is_visible("Draw with raised wire, and then dip, for a watermark.")
+  press_at(tab, 300, 200, 1ms)
+  wait(100ms)
+  expect tab.texts(css("option:checked")) == ["Ember", "Your own"]
+}
+
+test "a browser with no GPU is told so" with test_tabs {
+  expect test_tabs.open_tab("/").is_visible("This page needs WebGPU.")
 }

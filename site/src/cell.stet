@@ -9,11 +9,11 @@ pub const dip_depth = 1_000_000
 pub const sheet_thickness = 1_000_000
 
 // The bare mesh holds water back as much as this much mat does.
-const mesh_resistance = 350_000
+const mesh_resistance = 450_000
 
 // Lifting the screen sucks water through it, as if the water were this much deeper.
-const suction = 450_000
-const permeability = 1700
+const suction = 2_000_000
+const permeability = 450
 
 pub data Cell { water: Size = 0, floating: Fiber = Fiber {}, mat: Mat = Mat {} }
 

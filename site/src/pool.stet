@@ -24,10 +24,13 @@ pub fn Pool.color_at(self, place: Vec2, pixel: F32) -> Rgb {
   slope = (swell * 24 + ripples.slope_at(rippled, @time) * (chop * 0.75)) * wetness
 
   floor = @floor_at(place + slope.map(tanh) * (min(depth, 1) * 0.9), pixel)
-  seen_floor = floor * (rgb(2, 0.6, 0.35) * -depth).map(exp) * (1 - wetness * 0.12)
+
+  // The water is clearer over a wire than it would really be, so that the figure can be seen.
+  murk = 1 - smoothstep(0.1, 0.4, water.y) * 0.65
+  seen_floor = floor * (rgb(2, 0.6, 0.35) * (-depth * murk)).map(exp) * (1 - wetness * 0.12)
   floating = @floating.smooth_at(place)
   milk = dyes.color_of(floating) * (rgb(0.66, 0.12, 0) * -depth).map(exp)
-  body = seen_floor.mix(milk, 1 - exp(measures.total(floating) * -0.72))
+  body = seen_floor.mix(milk, 1 - exp(measures.total(floating) * murk * -0.8))
 
   // A crest gathers light as a lens does, and a trough spreads it.
   focus = tanh(bulge * 30) * 0.3 * wetness + ripples.caustics(rippled, @time) * chop * 0.5

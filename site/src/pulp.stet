@@ -8,6 +8,10 @@ pub data Recipe { ground: Vec4, cloud: Vec4, vein: Vec4 }
 
 fn recipe(ground: Vec4, cloud: Vec4, vein: Vec4) -> Recipe { Recipe { ground, cloud, vein } }
 
+pub fn Recipe.mix(self, other: Recipe, t: F32) -> Recipe {
+  recipe(@ground.mix(other.ground, t), @cloud.mix(other.cloud, t), @vein.mix(other.vein, t))
+}
+
 const plain = vec4(1, 0, 0, 0)
 const cream = vec4(0.93, 0, 0.01, 0.06)
 const sky = vec4(0.72, 0.28, 0, 0)

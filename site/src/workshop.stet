@@ -4,10 +4,11 @@ import math { pi }
 import shading { Vec2, Vec4, saturate, sin, smoothstep, vec2 }
 import ./hand { Hand, pulp_in }
 import ./layout { Layout }
-import ./mold { Mold, Pulled }
+import ./mold { Label, Mold, Pulled }
 import ./pose { Pose }
 import ./pulp { Pulp, Recipe }
 import ./ring { Ring }
+import ./status { Phase, Status }
 import ./vat { Vat }
 import ./watermarks { Watermark }
 import ./wire { Wire }
@@ -24,7 +25,8 @@ const most_wires = 4000
 // Where on the screen a pressed tool has got to, and how long it has been down.
 data Stroke { at: Vec2, steps: Int }
 
-pub type Stage = dipping(step: Int) | forming | at_light
+pub type Stage = dipping(step: Int) | forming | at_light(Label)
+pub type Order = dip | hold_to_light | return_to_vat | fill_vat(Pulp) | fit(Watermark)
 
 // `recipe` is what's in the vat, which follows `pulp` gradually. `pulled` holds the sheets that
 // haven't been collected yet.
@@ -32,14 +34,16 @@ pub type Workshop {
   layout: Layout,
   pub readonly mold: Mold,
   pub readonly stage: Stage = :forming,
-  pub readonly pulp: Pulp = :tide,
+  pulp: Pulp = :tide,
   recipe: Recipe = Pulp.tide.recipe,
   pub readonly wires: List<Wire> = [],
+  watermark: Watermark? = :bare,
   pub readonly rings: List<Ring> = [],
   stroke: Stroke? = none,
   pose: Pose = Pose {},
   dripping: F32 = 0,
   steps: Int = 0,
+  sheets_made: Int = 0,
   pulled: List<Pulled> = [],
 }
 
@@ -56,34 +60,63 @@ pub fn Workshop.vat(self) -> Vat {
 
 pub fn Workshop.collect_sheets(edit self) -> List<Pulled> { replace(edit @pulled, []) }
 
+pub fn Workshop.status(self) -> Status {
+  tally = if @stage is :at_light(label) { label.tally } else { @mold.tally() }
+  Status {
+    phase: @phase(),
+    can_lift: @can_lift(),
+    pulp: @pulp,
+    watermark: @watermark,
+    tally: tally.in_percent(),
+  }
+}
+
+fn Workshop.phase(self) -> Phase {
+  match @stage {
+    :dipping(_) => :dipping
+    :at_light(label) => :lit(@sheets_made, label)
+    :forming if @mold.is_wet() => :draining
+    :forming => if @mold.has_mat() { :drained } else { :bare }
+  }
+}
+
+pub fn Workshop.obey(edit self, order: Order) {
+  match order {
+    :dip => @dip()
+    :hold_to_light => @hold_to_light()
+    :return_to_vat => if @stage is :at_light(_) { @stage = :forming }
+    :fill_vat(pulp) => @pulp = pulp
+    :fit(watermark) => @fit(watermark)
+  }
+}
+
 // The wires stay on the mold from one sheet to the next.
-pub fn Workshop.fit(edit self, watermark: Watermark) {
-  @wires = watermark.wires()
+fn Workshop.fit(edit self, watermark: Watermark) {
+  (@watermark, @wires) = (watermark, watermark.wires())
   @mold.remove_wires()
   @mold.add_wires(@wires)
 }
 
 // A second dip lays more fiber over the first.
-pub fn Workshop.dip(edit self) {
+fn Workshop.dip(edit self) {
   if @stage is not :dipping(_) { @stage = :dipping(0) }
 }
 
 // A bare screen has nothing to show, so this is refused until some fiber has settled.
-pub fn Workshop.hold_to_light(edit self) {
+fn Workshop.hold_to_light(edit self) {
   if not @can_lift() { return }
-  @pulled.push(@mold.pull_sheet())
+  sheet = @mold.pull_sheet()
   @mold.add_wires(@wires)
-  @stage = :at_light
+  @stage = :at_light(sheet.label)
+  @sheets_made += 1
+  @pulled.push(sheet)
 }
 
-pub fn Workshop.can_lift(self) -> Bool { @stage is :forming and @mold.has_mat() }
-
-pub fn Workshop.return_to_vat(edit self) {
-  if @stage is :at_light { @stage = :forming }
-}
+fn Workshop.can_lift(self) -> Bool { @stage is :forming and @mold.has_mat() }
 
 pub fn Workshop.step(edit self, hand: Hand) {
   @steps += 1
+  @recipe = @recipe.mix(@pulp.recipe, 0.08)
   @move_mold(hand.tilt())
   if hand.is_pressed and @stage is :forming { @use_tool(hand) } else { @stroke = none }
 
@@ -137,6 +170,7 @@ fn Workshop.draw_wire(edit self, stroke: Stroke, to: Vec2) {
 
   if @wires.size == most_wires or min(@layout.inset(stroke.at), @layout.inset(to)) < 2 { return }
   wire = Wire { from: stroke.at, to: to + vec2(0.01, 0) }
+  @watermark = none
   @wires.push(wire)
   @mold.add_wires([wire])
 }

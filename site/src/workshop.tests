@@ -27,7 +27,7 @@ fn weight_after(dips: Int, seconds: Int) -> Int {
   }
 
   workshop.hold_to_light()
-  expect workshop.stage is :at_light and not workshop.mold.has_mat()
+  expect workshop.stage is :at_light(_) and not workshop.mold.has_mat()
   workshop.collect_sheets()[0].label.weight
 }
 
@@ -56,7 +56,7 @@ fn Workshop.settled_at(edit self, x: Int, y: Int) -> Vec4 {
 
 fn dipped_for(seconds: Int) -> Workshop {
   var workshop = small_workshop()
-  workshop.recipe = Pulp.cotton.recipe
+  workshop.obey(:fill_vat(:cotton))
   workshop.dip()
   workshop.run(seconds)
   workshop
@@ -100,7 +100,7 @@ test "a wire that's drawn by hand marks the next sheet too" {
 }
 
 fn second_sheet(edit workshop: Workshop) -> F32 {
-  workshop.recipe = Pulp.cotton.recipe
+  workshop.obey(:fill_vat(:cotton))
   workshop.dip()
   workshop.run(3)
   workshop.hold_to_light()

@@ -6,34 +6,36 @@ import ./camera
 import ./hand { Hand }
 import ./layout
 import ./painter { Painter }
+import ./status { Status }
 import ./viewing { Viewing }
-import ./workshop { Workshop }
+import ./workshop { Order, Workshop }
 
 pub type World {
-  pub workshop: Workshop,
+  workshop: Workshop,
   painter: Painter,
   viewing: Viewing,
-  view: Camera2d = camera.for_window(vec2(960, 600)),
+  pub readonly view: Camera2d = camera.for_window(vec2(960, 600)),
   undrawn_steps: Size = 0,
 }
 
 pub fn World.new(seed: u16) -> World {
   var workshop = Workshop(layout.full, seed)
-  workshop.fit(:fish)
-  workshop.dip()
+  workshop.obey(:fit(:fish))
+  workshop.obey(:dip)
   World { workshop, painter: Painter(), viewing: Viewing() }
 }
 
 // `window` is its size in CSS pixels.
 pub fn World.resize(edit self, window: Vec2) { @view = camera.for_window(window) }
 
-// The place in the scene for a point that runs from (0, 0) to (1, 1) across the window.
-pub fn World.place_at(self, point: Vec2) -> Vec2 { @view.top_left + point * @view.size }
+pub fn World.obey(edit self, order: Order) { @workshop.obey(order) }
+
+pub fn World.status(self) -> Status { @workshop.status() }
 
 pub fn World.step(edit self, hand: Hand) {
   @workshop.step(hand)
   for pulled in @workshop.collect_sheets() { @viewing.add(pulled) }
-  @viewing.step(@workshop.stage is :at_light)
+  @viewing.step(@workshop.stage is :at_light(_))
   @undrawn_steps += 1
 }
 

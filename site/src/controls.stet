@@ -1,0 +1,141 @@
+// The words and buttons that lie over the picture.
+import icons { Icon }
+import widgets/shortcuts { Command }
+import ./hand { Tool }
+import ./input
+import ./pulp { Pulp }
+import ./status { Status }
+import ./tally { Tally }
+import ./watermarks { Watermark }
+import ./workshop { Order }
+
+type Shortcut = choose(Tool) | give(Order)
+
+var listener = shortcuts.Listener()
+
+fn key_for(tool: Tool) -> shortcuts.Keys { "{Int(tool) + 1}" }
+
+pub fn run_shortcut(event: KeyEvent, status: Status) {
+  var commands = Tool.all.map(tool => Command {
+    id: Shortcut.choose(tool),
+    label: tool.title,
+    keys: key_for(tool),
+  })
+
+  commands.push(Command { id: :give(:dip), label: "Dip", keys: "d" })
+  commands.push(Command { id: :give(light_order(status)), label: "Light", keys: "l" })
+  match @listener.press(event, commands) else return {
+    :choose(tool) => input.choose(tool)
+    :give(order) => input.give(order)
+  }
+}
+
+fn light_order(status: Status) -> Order {
+  if status.phase is :lit(_, _) { :return_to_vat } else { :hold_to_light }
+}
+
+pub view Heading(status: Status) {
+  <header>
+    <hgroup>
+      <h1>"Pulling a Paper Sheet"</h1>
+      <p role="status">{status.phase.describe()}</p>
+    </hgroup>
+    <Account tally={status.tally}/>
+  </header>
+}
+
+view Account(tally: Tally) {
+  <div class="account">
+    <div class="bar" aria-hidden="true">
+      <span class="floating" style.width="{tally.floating}%"></span>
+      <span class="settled" style.width="{tally.settled}%"></span>
+      <span class="spilled" style.width="{tally.spilled}%"></span>
+    </div>
+    <ul aria-label="Where the fiber is">
+      <li class="floating">"{tally.floating}% floating"</li>
+      <li class="settled">"{tally.settled}% settled"</li>
+      <li class="spilled">"{tally.spilled}% spilled"</li>
+    </ul>
+  </div>
+}
+
+pub view Bench(status: Status) {
+  <footer>
+    <p class="hint">{input.tool.hint}</p>
+    <div class="bench">
+      <div role="group" aria-label="Tools">
+        for tool in Tool.all { <ToolButton tool={tool}/> }
+      </div>
+      <Choices status={status}/>
+      <Steps status={status}/>
+    </div>
+  </footer>
+}
+
+view ToolButton(tool: Tool) {
+  <button
+    class="ghost tool-{tool.name}"
+    aria-label={tool.title}
+    aria-pressed={input.tool == tool}
+    data-tip={tool.title}
+    data-tip-keys={key_for(tool)}
+    on.click={input.choose(tool)}
+  >
+    match tool {
+      :tilt => { <Icon name={icons.move}/><span>{tool.title}</span> }
+      :stir => { <Icon name={icons.shell}/><span>{tool.title}</span> }
+      :drip => { <Icon name={icons.droplet}/><span>{tool.title}</span> }
+      :wire => { <Icon name={icons.spline}/><span>{tool.title}</span> }
+      else => <i class="swatch"></i>
+    }
+  </button>
+}
+
+view Choices(status: Status) {
+  <div>
+    <select
+      aria-label="Pulp"
+      data-tip="The pulp in the vat"
+      value={status.pulp}
+      on.change={input.give(:fill_vat(value))}
+    >
+      for pulp in Pulp.all { <option value={pulp.name}>{pulp.title}</option> }
+    </select>
+    <select
+      aria-label="Watermark"
+      data-tip="The wires on the screen"
+      value={status.watermark}
+      on.change={if value is some(chosen) { input.give(:fit(chosen)) }}
+    >
+      if status.watermark is none { <option value="">"Your own"</option> }
+      for watermark in Watermark.all {
+        <option value={watermark.name}>{watermark.title}</option>
+      }
+    </select>
+  </div>
+}
+
+view Steps(status: Status) {
+  is_lit = status.phase is :lit(_, _)
+
+  <div>
+    <button
+      class.primary={is_lit or status.phase is :bare}
+      data-tip="Scoop up pulp"
+      data-tip-keys="D"
+      on.click={input.give(:dip)}
+    >
+      "Dip"
+    </button>
+    <button
+      class="lift"
+      class.primary={status.phase is :drained}
+      disabled={not is_lit and not status.can_lift}
+      data-tip="Between the vat and the window"
+      data-tip-keys="L"
+      on.click={input.give(light_order(status))}
+    >
+      if is_lit { "Back to the vat" } else { "Hold to the light" }
+    </button>
+  </div>
+}

@@ -1,0 +1,64 @@
+// What the person is doing with the pointer, the keys and the buttons. The world reads it once a
+// frame.
+import shading { Camera2d, Vec2, vec2 }
+import ./hand { Hand, Tool }
+import ./workshop { Order }
+
+pub var tool = Tool.tilt
+var orders: List<Order> = []
+var arrows = Set<Text>()
+
+// This runs from (0, 0) to (1, 1) across the window.
+var point = vec2(0.5, 0.5)
+var is_pressed = false
+
+// A tap can begin and end between two steps, so it's remembered until one has seen it.
+var has_tapped = false
+
+pub fn choose(choice: Tool) { @tool = choice }
+
+pub fn give(order: Order) { @orders.push(order) }
+
+pub fn press(event: PointerEvent) {
+  follow(event)
+  @is_pressed = true
+  @has_tapped = true
+}
+
+pub fn follow(event: PointerEvent) {
+  @point = vec2(F32(event.x / max(event.width, 1.0)), F32(event.y / max(event.height, 1.0)))
+}
+
+pub fn release() { @is_pressed = false }
+
+pub fn key_down(event: KeyEvent) {
+  if event.in_text_field or not event.key.starts_with("Arrow") { return }
+  event.prevent_default()
+  _ = @arrows.add(event.key)
+}
+
+pub fn key_up(event: KeyEvent) { _ = @arrows.swap_remove(event.key) }
+
+// A key that's let go in another window is never reported.
+task release_keys {
+  loop {
+    await Window.wait_for(["blur"])
+    @arrows = Set<Text>()
+  }
+}
+
+pub fn take_orders() -> List<Order> { replace(edit @orders, []) }
+
+pub fn take_hand(view: Camera2d) -> Hand {
+  has_tapped_now = replace(edit @has_tapped, false)
+  Hand {
+    tool: @tool,
+    at: view.top_left + @point * view.size,
+    is_pressed: @is_pressed or has_tapped_now,
+    lean: vec2(held("ArrowRight") - held("ArrowLeft"), held("ArrowDown") - held("ArrowUp")) * 0.7,
+  }
+}
+
+fn held(key: Str) -> F32 {
+  if @arrows.has(key) { 1 } else { 0 }
+}
