@@ -24,8 +24,8 @@ fn color(tab: BrowserTab, x: F64, y: F64) -> TestColor { tab.color_at(css("canva
 fn brightness(color: TestColor) -> Int { (color.r + color.g + color.b) / 3 }
 
 // The row of pixels across the middle of the screen, or of the sheet.
-fn middle_row(tab: BrowserTab) -> List<TestColor> {
-  List.filled_by(18, k => color(tab, 150 + F64(k) * 20, 250))
+fn middle_row(tab: BrowserTab, lower_by: F64 = 0) -> List<TestColor> {
+  List.filled_by(18, k => color(tab, 150 + F64(k) * 20, 250 + lower_by))
 }
 
 fn is_blue(color: TestColor) -> Bool { color.b > color.r + 40 }
@@ -56,7 +56,9 @@ test "a sheet glows against the window, in the colors that settled" with test_ta
   tab.click("Hold to the light")
   wait(2s)
   draw(tab)
-  lit = middle_row(tab)
+
+  // The sheet is held a little lower than it lay.
+  lit = middle_row(tab, lower_by: 20)
   expect lit.any(seen => brightness(seen) > 190 and seen.r > seen.b + 20)
   bluest = on_mold.find(on_mold.max_by(seen => seen.b - seen.r) else panic("no pixels")) else 0
   expect lit[bluest].b > lit[bluest].r
@@ -95,7 +97,7 @@ test "the wire fish shows on the mold, and as a bright line in the sheet" with t
   tab.click("Hold to the light")
   wait(2s)
   draw(tab)
-  expect brightness(color(tab, 282, 300)) > brightness(color(tab, 282, 285)) + 25
+  expect brightness(color(tab, 285, 318)) > brightness(color(tab, 285, 326)) + 25
 }
 
 fn point(tab: BrowserTab, x: F64, y: F64) { tab.point_at(css("canvas"), x, y) }
@@ -192,4 +194,33 @@ test "the pulp and the watermark can be changed" with test_tabs {
 
 test "a browser with no GPU is told so" with test_tabs {
   expect test_tabs.open_tab("/").is_visible("This page needs WebGPU.")
+}
+
+test "an earlier sheet hangs on the line, and can be taken down and brought closer" with test_tabs {
+  set_time_limit(20m)
+  tab = open()
+  for pulp in ["Night sky", "Ember"] {
+    tab.type("Pulp", pulp)
+    tab.click("Dip")
+    wait(8s)
+    tab.click("Hold to the light")
+    wait(2s)
+  }
+
+  draw(tab)
+  (first_peg, third_peg) = (color(tab, 95, 100), color(tab, 240, 100))
+  expect status(tab).starts_with("Sheet 2: ") and not middle_row(tab).any(is_blue)
+  expect first_peg.b > first_peg.r and first_peg.b > third_peg.b + 40
+
+  press_at(tab, 115, 95, 100ms)
+  wait(1s)
+  draw(tab)
+  expect status(tab).starts_with("Sheet 1: ") and middle_row(tab).any(is_blue)
+
+  loft = color(tab, 40, 250)
+  point(tab, 320, 270)
+  tab.pointer_down()
+  wait(1s)
+  draw(tab)
+  expect color(tab, 40, 250).b > loft.b + 40
 }

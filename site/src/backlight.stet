@@ -22,15 +22,15 @@ pub fn transmitted(amounts: Vec4, weight: F32) -> Rgb {
   (sunlight * (-lost).map(exp)).map(light => 1 - exp(-light))
 }
 
-// Where a sheet is in the scene. `lit` runs from 0, lit from the front, to 1, lit from behind.
-pub data Held { paper: Paper, weight: F32, center: Vec2, across: Vec2, lit: F32 }
+// Where a sheet is in the scene. `from_behind` runs from 0 to 1 as the light moves round it.
+pub data Lit { paper: Paper, weight: F32, center: Vec2, across: Vec2, from_behind: F32 }
 
-pub fn Held.quad(self) -> Quad {
+pub fn Lit.quad(self) -> Quad {
   half = full.size() / 2
   Quad { center: @center, across: @across * half.x, down: @across.perpendicular() * half.y }
 }
 
-pub fn Held.color_at(self, pixel: g.Fragment) -> Rgba {
+pub fn Lit.color_at(self, pixel: g.Fragment) -> Rgba {
   // Fiber isn't spread evenly inside a cell, and that frays every edge.
   place = pixel.uv * full.size()
   fray = vec2(noise(place * 1.3), noise(place * 1.3 + 50)) - 0.5
@@ -38,17 +38,17 @@ pub fn Held.color_at(self, pixel: g.Fragment) -> Rgba {
   @shade(amounts).with_alpha(smoothstep(0.02, 0.26, measures.total(amounts)))
 }
 
-fn Held.shade(self, amounts: Vec4) -> Rgb {
-  (dyes.color_of(amounts) * 0.84).mix(transmitted(amounts, @weight), @lit)
+fn Lit.shade(self, amounts: Vec4) -> Rgb {
+  (dyes.color_of(amounts) * 0.84).mix(transmitted(amounts, @weight), @from_behind)
 }
 
-pub fn Held.strand_quad(self, strand: Strand) -> Quad {
+pub fn Lit.strand_quad(self, strand: Strand) -> Quad {
   at = @center + (strand.at - full.size() / 2).rotate(@across)
   Strand { ..strand, at, reach: strand.reach.rotate(@across) }.quad()
 }
 
 // Some strands are bundles that block more light than the mat around them, and some block less.
-pub fn Held.strand_color(self, pixel: g.Fragment, strand: Strand, pixel_size: F32) -> Rgba {
+pub fn Lit.strand_color(self, pixel: g.Fragment, strand: Strand, pixel_size: F32) -> Rgba {
   around = @paper.fiber.at(strand.at)
   bulk = 0.78 + fract(strand.curl * 7) * 0.44
   amounts = around.mix(strand.dye * measures.total(around), 0.7) * bulk

@@ -31,7 +31,15 @@ pub fn run_shortcut(event: KeyEvent, status: Status) {
 }
 
 fn light_order(status: Status) -> Order {
-  if status.phase is :lit(_, _) { :return_to_vat } else { :hold_to_light }
+  if status.phase is :lit(_) { :return_to_vat } else { :hold_to_light }
+}
+
+fn hint(status: Status) -> Text {
+  if status.phase is :lit(_) {
+    return "Press the sheet to look closer, or take another from the line."
+  }
+
+  input.tool.hint
 }
 
 pub view Heading(status: Status) {
@@ -61,7 +69,7 @@ view Account(tally: Tally) {
 
 pub view Bench(status: Status) {
   <footer>
-    <p class="hint">{input.tool.hint}</p>
+    <p class="hint">{hint(status)}</p>
     <div class="bench">
       <div role="group" aria-label="Tools">
         for tool in Tool.all { <ToolButton tool={tool}/> }
@@ -116,7 +124,7 @@ view Choices(status: Status) {
 }
 
 view Steps(status: Status) {
-  is_lit = status.phase is :lit(_, _)
+  is_lit = status.phase is :lit(_)
 
   <div>
     <button

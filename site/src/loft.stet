@@ -2,6 +2,7 @@
 import shading {
   Rgb, Vec2, direction, exp, floor, fract, noise, random, rgb, sin, smoothstep, vec2,
 }
+import ./line
 
 const wall = rgb(0.006, 0.004, 0.004)
 const pane = vec2(62, 58)
@@ -10,7 +11,9 @@ const pane = vec2(62, 58)
 pub fn color_at(seen: Vec2, time: F32) -> Rgb {
   glare = exp((seen * vec2(0.74, 1.05)).length() * -0.034)
   outside = outdoors(seen, time) + rgb(5, 3.3, 1.6) * glare.powi(2)
-  wall.mix(outside, glass_at(seen)) + rgb(1, 0.46, 0.14) * (glare.pow(1.25) * beams(seen, time))
+  cord = smoothstep(0.4, 0.15, (seen.y - line.cord_at(seen.x)).abs())
+  wall.mix(outside, glass_at(seen)).mix(rgb(0.25, 0.17, 0.09), cord)
+    + rgb(1, 0.46, 0.14) * (glare.pow(1.25) * beams(seen, time))
 }
 
 fn outdoors(seen: Vec2, time: F32) -> Rgb {

@@ -1,10 +1,10 @@
 // What the page's words and buttons need to know about the workshop.
-import ./mold { Label }
+import ./line { Hanging }
 import ./pulp { Pulp }
 import ./tally { Tally }
 import ./watermarks { Watermark }
 
-pub type Phase = bare | dipping | draining | drained | lit(number: Int, label: Label)
+pub type Phase = bare | dipping | draining | drained | lit(Hanging)
 
 // `watermark` is none once the wires have been added to by hand. `tally` is in percent.
 pub data Status {
@@ -21,6 +21,6 @@ pub fn Phase.describe(self) -> Text {
     :dipping => "Dipping…"
     :draining => "The water is draining."
     :drained => "Drained. Hold it to the light, or dip again."
-    :lit(number, label) => "Sheet {number}: {label.weight} g/m², {label.evenness}% even"
+    :lit(sheet) => "Sheet {sheet.number}: {sheet.label.weight} g/m², {sheet.label.evenness}% even"
   }
 }

@@ -1,49 +1,90 @@
-// Looking at a finished sheet. The eye rises from the vat to the window, and the sheet comes along.
+// Draws the loft, with the sheets on the line and the one that's held to the light.
 import gpu
 import graphics as g
-import shading { Camera2d, Vec2, direction, mix, saturate, sin, smoothstep, vec2 }
-import ./backlight { Held }
+import shading { Camera2d, Quad, Vec2, rgb, smoothstep, vec2 }
+import ./backlight { Lit }
+import ./line { Line, Peg }
 import ./loft
-import ./mold { Pulled }
 import ./paper { Paper }
+import ./snapshot { Snapshot }
 import ./strand { Strand }
 
-// `progress` runs from 0 at the vat to 1 at the window.
-pub type Viewing { paper: Paper, weight: F32 = 0, strands: gpu.Buffer<Strand>, progress: F32 = 0 }
+// There's a Paper for each peg, but only the held sheet is large enough to need `strands`.
+pub type Viewing { papers: List<Paper>, strands: gpu.Buffer<Strand>, strands_of: Peg? = none }
 
 pub fn Viewing.new() -> Viewing {
-  Viewing { paper: Paper(), strands: gpu.Buffer.filled_by(110_000, _ => Strand {}) }
+  Viewing {
+    papers: List.filled_by(line.peg_count, _ => Paper()),
+    strands: gpu.Buffer.filled_by(110_000, _ => Strand {}),
+  }
 }
 
-pub fn Viewing.add(edit self, pulled: Pulled) {
-  @paper.load(pulled.picture)
-  @paper.lay(edit @strands)
-  @weight = F32(pulled.label.weight)
+pub fn Viewing.load(edit self, peg: Peg, sheet: Snapshot) {
+  @papers[peg].load(sheet)
+  @strands_of = none
 }
 
-pub fn Viewing.step(edit self, is_at_light: Bool) {
-  @progress = saturate(@progress + (if is_at_light { 0.012 } else { -0.016 }))
+pub fn Viewing.follow(edit self, line: Line) {
+  if @strands_of == line.held { return }
+  @papers[line.held].lay(edit @strands)
+  @strands_of = line.held
 }
 
-pub fn Viewing.raised(self) -> F32 { smoothstep(0, 1, @progress) }
-
-pub fn Viewing.draw(self, edit pass: g.RenderPass, view: Camera2d, pixel_size: F32, time: F32) {
-  raised = @raised()
-  sun = vec2(0, (raised - 1) * view.size.y * 1.2)
+pub fn Viewing.draw(
+  self,
+  edit pass: g.RenderPass,
+  line: Line,
+  view: Camera2d,
+  pixel_size: F32,
+  time: F32,
+) {
+  loft_at = vec2(0, (line.raised() - 1) * view.size.y * 1.2)
   pass.camera = view
   pass.fill_with_alpha(:alpha, pixel => {
-    seen = pixel.position_2d() - sun
+    seen = pixel.position_2d() - loft_at
     loft.color_at(seen, time).with_alpha(smoothstep(0.7, 0.5, seen.y / view.size.y))
   })
 
-  // Nobody's hands are quite still.
-  across = direction(sin(time * 0.5) * 0.006 * raised) * mix(1, 1.08, raised)
-  held = Held { paper: @paper, weight: @weight, center: Vec2.zero(), across, lit: raised * raised }
-  pass.draw_quads(gpu.Buffer.of([0]), :alpha, _ => held.quad(), (pixel, _) => held.color_at(pixel))
+  for peg in 0..line.sheets.size {
+    if peg != line.held { draw_sheet(edit pass, @lit(line, peg, loft_at, time)) }
+  }
+
+  draw_pegs(edit pass, loft_at)
+  held = @lit(line, line.held, loft_at, time)
+  draw_sheet(edit pass, held)
   pass.draw_quads(
     @strands,
     :alpha,
     strand => held.strand_quad(strand),
     (pixel, strand) => held.strand_color(pixel, strand, pixel_size),
+  )
+}
+
+fn Viewing.lit(self, line: Line, peg: Size, loft_at: Vec2, time: F32) -> Lit {
+  (sheet, placed) = (line.sheets[peg], line.place(peg, loft_at, time))
+  Lit {
+    paper: @papers[peg],
+    weight: F32(sheet.label.weight),
+    center: placed.center,
+    across: placed.across,
+    from_behind: max(line.raised().powi(2), sheet.hung),
+  }
+}
+
+fn draw_sheet(edit pass: g.RenderPass, sheet: Lit) {
+  pass.draw_quads(
+    gpu.Buffer.of([0]),
+    :alpha,
+    _ => sheet.quad(),
+    (pixel, _) => sheet.color_at(pixel),
+  )
+}
+
+fn draw_pegs(edit pass: g.RenderPass, loft_at: Vec2) {
+  pass.draw_quads(
+    gpu.Buffer.of(List.filled_by(line.peg_count, peg => loft_at + line.peg_place(peg))),
+    :alpha,
+    at => Quad.rectangle(at + vec2(0, 0.3), vec2(1.5, 4.6), 0),
+    (pixel, _) => (rgb(0.3, 0.16, 0.06) * (0.35 + (pixel.uv.x - 0.5).abs() * 1.6)).opaque(),
   )
 }

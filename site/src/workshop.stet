@@ -4,10 +4,12 @@ import math { pi }
 import shading { Vec2, Vec4, saturate, sin, smoothstep, vec2 }
 import ./hand { Hand, pulp_in }
 import ./layout { Layout }
-import ./mold { Label, Mold, Pulled }
+import ./line { Line, Peg }
+import ./mold { Mold }
 import ./pose { Pose }
 import ./pulp { Pulp, Recipe }
 import ./ring { Ring }
+import ./snapshot { Snapshot }
 import ./status { Phase, Status }
 import ./vat { Vat }
 import ./watermarks { Watermark }
@@ -25,15 +27,16 @@ const most_wires = 4000
 // Where on the screen a pressed tool has got to, and how long it has been down.
 data Stroke { at: Vec2, steps: Int }
 
-pub type Stage = dipping(step: Int) | forming | at_light(Label)
+pub type Stage = dipping(step: Int) | forming | at_light
 pub type Order = dip | hold_to_light | return_to_vat | fill_vat(Pulp) | fit(Watermark)
 
-// `recipe` is what's in the vat, which follows `pulp` gradually. `pulled` holds the sheets that
-// haven't been collected yet.
+// `recipe` is what's in the vat, which follows `pulp` gradually. `pulled` holds the pictures of
+// new sheets, until they're collected.
 pub type Workshop {
   layout: Layout,
   pub readonly mold: Mold,
-  pub readonly stage: Stage = :forming,
+  pub readonly line: Line = Line(),
+  stage: Stage = :forming,
   pulp: Pulp = :tide,
   recipe: Recipe = Pulp.tide.recipe,
   pub readonly wires: List<Wire> = [],
@@ -43,8 +46,7 @@ pub type Workshop {
   pose: Pose = Pose {},
   dripping: F32 = 0,
   steps: Int = 0,
-  sheets_made: Int = 0,
-  pulled: List<Pulled> = [],
+  pulled: List<(Peg, Snapshot)> = [],
 }
 
 pub fn Workshop.new(layout: Layout, seed: u16) -> Workshop {
@@ -58,10 +60,10 @@ pub fn Workshop.vat(self) -> Vat {
   Vat { recipe: @recipe, time: @time(), pose: @pose, dripping: @dripping }
 }
 
-pub fn Workshop.collect_sheets(edit self) -> List<Pulled> { replace(edit @pulled, []) }
+pub fn Workshop.collect_sheets(edit self) -> List<(Peg, Snapshot)> { replace(edit @pulled, []) }
 
 pub fn Workshop.status(self) -> Status {
-  tally = if @stage is :at_light(label) { label.tally } else { @mold.tally() }
+  tally = if @stage is :at_light { @line.sheets[@line.held].label.tally } else { @mold.tally() }
   Status {
     phase: @phase(),
     can_lift: @can_lift(),
@@ -74,7 +76,7 @@ pub fn Workshop.status(self) -> Status {
 fn Workshop.phase(self) -> Phase {
   match @stage {
     :dipping(_) => :dipping
-    :at_light(label) => :lit(@sheets_made, label)
+    :at_light => :lit(@line.sheets[@line.held])
     :forming if @mold.is_wet() => :draining
     :forming => if @mold.has_mat() { :drained } else { :bare }
   }
@@ -84,7 +86,7 @@ pub fn Workshop.obey(edit self, order: Order) {
   match order {
     :dip => @dip()
     :hold_to_light => @hold_to_light()
-    :return_to_vat => if @stage is :at_light(_) { @stage = :forming }
+    :return_to_vat => if @stage is :at_light { @stage = :forming }
     :fill_vat(pulp) => @pulp = pulp
     :fit(watermark) => @fit(watermark)
   }
@@ -102,22 +104,26 @@ fn Workshop.dip(edit self) {
   if @stage is not :dipping(_) { @stage = :dipping(0) }
 }
 
-// A bare screen has nothing to show, so this is refused until some fiber has settled.
+// If the screen is bare, this only goes to look at the sheets that are already made.
 fn Workshop.hold_to_light(edit self) {
   if not @can_lift() { return }
+  @stage = :at_light
+  if not @mold.has_mat() { return }
   sheet = @mold.pull_sheet()
   @mold.add_wires(@wires)
-  @stage = :at_light(sheet.label)
-  @sheets_made += 1
-  @pulled.push(sheet)
+  @line.add(sheet.label)
+  @pulled.push((@line.held, sheet.picture))
 }
 
-fn Workshop.can_lift(self) -> Bool { @stage is :forming and @mold.has_mat() }
+fn Workshop.can_lift(self) -> Bool {
+  @stage is :forming and (@mold.has_mat() or not @line.sheets.is_empty())
+}
 
 pub fn Workshop.step(edit self, hand: Hand) {
   @steps += 1
   @recipe = @recipe.mix(@pulp.recipe, 0.08)
-  @move_mold(hand.tilt())
+  @line.step(@stage is :at_light, hand)
+  @move_mold(if @stage is :at_light { Vec2.zero() } else { hand.tilt() })
   if hand.is_pressed and @stage is :forming { @use_tool(hand) } else { @stroke = none }
 
   is_wet = @mold.is_wet()

@@ -13,10 +13,18 @@ test "a dip fills the mold, which then drains" {
   expect not workshop.mold.is_wet() and workshop.can_lift()
 }
 
-test "a bare screen can't be held to the light" {
+test "a bare screen makes no sheet" {
   var workshop = small_workshop()
   workshop.hold_to_light()
   expect workshop.stage is :forming and workshop.collect_sheets().is_empty()
+
+  workshop.dip()
+  workshop.run(3)
+  for order in [Order.hold_to_light, Order.return_to_vat, Order.hold_to_light] {
+    workshop.obey(order)
+  }
+
+  expect workshop.stage is :at_light and workshop.collect_sheets().size == 1
 }
 
 fn weight_after(dips: Int, seconds: Int) -> Int {
@@ -27,8 +35,8 @@ fn weight_after(dips: Int, seconds: Int) -> Int {
   }
 
   workshop.hold_to_light()
-  expect workshop.stage is :at_light(_) and not workshop.mold.has_mat()
-  workshop.collect_sheets()[0].label.weight
+  expect workshop.stage is :at_light and not workshop.mold.has_mat()
+  workshop.line.sheets[0].label.weight
 }
 
 test "a sheet that's lifted early is thinner, and one that's dipped twice is thicker" {

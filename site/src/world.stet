@@ -28,20 +28,21 @@ pub fn World.new(seed: u16) -> World {
 // `window` is its size in CSS pixels.
 pub fn World.resize(edit self, window: Vec2) { @view = camera.for_window(window) }
 
-pub fn World.obey(edit self, order: Order) { @workshop.obey(order) }
+pub fn World.obey(edit self, order: Order) {
+  @workshop.obey(order)
+  for (peg, sheet) in @workshop.collect_sheets() { @viewing.load(peg, sheet) }
+}
 
 pub fn World.status(self) -> Status { @workshop.status() }
 
 pub fn World.step(edit self, hand: Hand) {
   @workshop.step(hand)
-  for pulled in @workshop.collect_sheets() { @viewing.add(pulled) }
-  @viewing.step(@workshop.stage is :at_light(_))
   @undrawn_steps += 1
 }
 
 pub fn World.draw(edit self, canvas: HTMLCanvasElement) {
   var picture = g.Frame.new(canvas)
-  (vat, raised) = (@workshop.vat(), @viewing.raised())
+  (vat, raised) = (@workshop.vat(), @workshop.line.raised())
   pixel_size = @view.size.y / F32(picture.height)
   steps = replace(edit @undrawn_steps, 0)
   var overlay: g.Texture? = none
@@ -50,6 +51,7 @@ pub fn World.draw(edit self, canvas: HTMLCanvasElement) {
     overlay = @painter.draw_overlay(edit picture, @workshop.wires, pixel_size)
   }
 
+  @viewing.follow(@workshop.line)
   picture.render_to_screen(shading.black, (edit pass) => {
     // The vat drops out of view as the eye rises.
     pass.camera = Camera2d { ..@view, top_left: @view.top_left - vec2(0, raised * @view.size.y) }
@@ -58,6 +60,8 @@ pub fn World.draw(edit self, canvas: HTMLCanvasElement) {
       painter.draw_rings(edit pass, @workshop.rings)
     }
 
-    if raised > 0 { @viewing.draw(edit pass, @view, pixel_size, vat.time) }
+    if raised > 0 {
+      @viewing.draw(edit pass, @workshop.line, @view, pixel_size, vat.time)
+    }
   })
 }

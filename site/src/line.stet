@@ -1,0 +1,94 @@
+// The drying line in the loft, and the one sheet that's taken down from it to look at.
+import shading { Vec2, direction, mix, saturate, sin, smoothstep, vec2 }
+import ./hand { Hand }
+import ./layout { full }
+import ./mold { Label }
+
+// When every peg is taken, the oldest sheet makes way.
+pub const peg_count = 7
+pub type Peg = Int where 0 <= it < peg_count
+
+const peg_spacing: F32 = 27
+const hanging_scale: F32 = 0.15
+const held_at = vec2(0, 8)
+const closest_scale: F32 = 3
+
+// `hung` runs from 0 in the hands to 1 on the line.
+pub data Hanging { number: Int, label: Label, hung: F32 = 0 }
+
+// `sheets` are in the order of their pegs. `rise` runs from 0, looking down at the vat, to 1,
+// looking at the window. `closeness` is how far the held sheet has been brought up to the eye.
+pub type Line {
+  pub readonly sheets: List<Hanging> = [],
+  pub readonly held: Peg = 0,
+  sheets_made: Size = 0,
+  rise: F32 = 0,
+  closeness: F32 = 0,
+  focus: Vec2 = Vec2.zero(),
+}
+
+pub fn Line.new() -> Line { Line {} }
+
+// Adds a sheet, which begins in the hands.
+pub fn Line.add(edit self, label: Label) {
+  @held = @sheets_made % peg_count
+  @sheets_made += 1
+  sheet = Hanging { number: @sheets_made, label }
+  if @held < @sheets.size { @sheets[@held] = sheet } else { @sheets.push(sheet) }
+}
+
+pub fn Line.raised(self) -> F32 { smoothstep(0, 1, @rise) }
+
+// Pressing a sheet on the line takes it down, and pressing the held one brings it closer.
+pub fn Line.step(edit self, is_at_light: Bool, hand: Hand) {
+  @rise = saturate(@rise + (if is_at_light { 0.012 } else { -0.014 }))
+  is_pressing = is_at_light and hand.is_pressed and @rise == 1
+  if is_pressing and @closeness == 0 and @peg_near(hand.at) is some(peg) { @held = peg }
+
+  is_peering =
+    is_pressing and (@closeness > 0 or full.inset(hand.at - held_at + full.size() / 2) > 4)
+  if is_peering {
+    @focus = if @closeness == 0 { hand.at } else { @focus.mix(hand.at, 0.2) }
+  }
+
+  @closeness = saturate(@closeness + (if is_peering { 0.04 } else { -0.04 }))
+  for peg, edit sheet in @sheets {
+    sheet.hung = saturate(sheet.hung + (if is_at_light and peg == @held { -0.03 } else { 0.03 }))
+  }
+}
+
+fn Line.peg_near(self, seen: Vec2) -> Peg? {
+  for peg in 0..@sheets.size {
+    offset = (seen - below_peg(peg)).abs() / hanging_scale
+    if offset.x < full.size().x / 2 and offset.y < full.size().y / 2 { return Peg.of(peg) }
+  }
+
+  none
+}
+
+// The height of the cord, which sags in the middle.
+pub fn cord_at(x: F32) -> F32 { -68 - x * x * 0.0003 }
+
+pub fn peg_place(peg: Int) -> Vec2 {
+  x = F32(peg - peg_count / 2) * peg_spacing
+  vec2(x, cord_at(x))
+}
+
+fn below_peg(peg: Int) -> Vec2 { peg_place(peg) + vec2(0, full.size().y * hanging_scale / 2) }
+
+// Where a sheet is seen. `across` is the way that its width runs, and its length is the scale.
+pub data Placement { center: Vec2, across: Vec2 }
+
+// `loft_at` is where the middle of the loft is, as it slides into view.
+pub fn Line.place(self, peg: Size, loft_at: Vec2, time: F32) -> Placement {
+  hung = smoothstep(0, 1, @sheets[peg].hung)
+  scale = mix(1, closest_scale, smoothstep(0, 1, @closeness))
+  in_hands = @focus + (held_at * @raised() - @focus) * scale
+
+  // Nobody's hands are quite still, and there's a draft along the line.
+  sway = mix(sin(time * 0.5) * 0.006 * @raised(), sin(time * 1.1 + F32(peg) * 1.9) * 0.04, hung)
+  Placement {
+    center: in_hands.mix(loft_at + below_peg(peg), hung),
+    across: direction(sway) * mix(scale, hanging_scale, hung),
+  }
+}
