@@ -23,7 +23,7 @@ header, footer {
   user-select: none;
 }
 
-header { top: 0; justify-content: space-between; align-items: center; gap: 6px 20px; flex-wrap: wrap; }
+header { top: 0; background: linear-gradient(#000a, #0006 60%, #0000); justify-content: space-between; align-items: center; gap: 6px 20px; flex-wrap: wrap; }
 h1 { margin: 0; font-size: 22px; font-weight: 400; line-height: 1.2; }
 header p { margin: 0; color: #f3ead8cc; }
 
@@ -37,7 +37,7 @@ header p { margin: 0; color: #f3ead8cc; }
 .account li { margin: 0; color: var(--tone); }
 
 footer { bottom: 0; flex-direction: column; align-items: center; gap: 4px; padding: 8px; }
-.hint { margin: 0; font-size: 13px; text-align: center; }
+.hint { margin: 0; padding: 0 10px; border-radius: 10px; background: #0d121490; font-size: 13px; text-align: center; }
 
 .bench {
   display: flex;

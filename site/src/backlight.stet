@@ -9,10 +9,10 @@ import ./paper { Paper }
 import ./sheet
 import ./strand { Strand }
 
-const sunlight = rgb(12.5, 10.8, 8.2)
+const sunlight = rgb(12.5, 11.2, 9.4)
 
 // Even white fiber scatters this much light out of the way, and blue the most.
-const scattering = rgb(1.95, 2.05, 2.15)
+const scattering = rgb(1.95, 2.04, 2.12)
 
 // The light that gets through these amounts of fiber. The eye adjusts to a heavy sheet, so that
 // isn't simply black.

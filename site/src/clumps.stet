@@ -8,7 +8,7 @@ import ./waves { Current }
 
 // Clumping is slow, so each step sees to only one row in this many.
 const turns = 4
-const creep: F32 = 0.11
+const creep: F32 = 0.07
 
 // Water that's as fast as this halves the clumping.
 const tearing_speed: F32 = 0.03

@@ -6,7 +6,7 @@ import ./measures
 // How much of each color of light these amounts of cotton, indigo, madder and weld soak up.
 pub fn absorption(amounts: Vec4) -> Rgb {
   rgb(0.1, 0.15, 0.27) * amounts.x
-    + rgb(4.4, 2.6, 0.95) * amounts.y
+    + rgb(4.6, 2.5, 0.75) * amounts.y
     + rgb(0.4, 3.5, 3.1) * amounts.z
     + rgb(0.05, 0.75, 4.2) * amounts.w
 }

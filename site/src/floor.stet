@@ -4,7 +4,7 @@ import ./layout { Layout }
 import ./wire { Wire }
 
 // Water that rises above the deckle's rim goes over the side.
-const rim_height: F32 = 1.15
+pub const rim_height: F32 = 1.15
 
 // The mesh is tied to ribs, this many cells apart, and the ties leave faint lines in every sheet.
 const rib_spacing: F32 = 21

@@ -14,7 +14,7 @@ import ./touch { Touch }
 import ./waves { Waves }
 import ./wire { Wire }
 
-// `outside` lists the cells that are beyond the deckle's rim.
+// `outside` lists the cells on the deckle's rim, where water runs off into the vat.
 pub unique type Mold {
   layout: Layout,
   screen: Screen,
@@ -27,9 +27,10 @@ pub unique type Mold {
 
 export fn Mold.new(layout: Layout, seed: u16) -> Mold {
   count = layout.cell_count()
+  heights = floor.bare(layout, seed)
   var outside = List<Size>()
-  for at in 0..count {
-    if layout.inset(layout.center_of(at)) < 1 { outside.push(at) }
+  for at, height in heights {
+    if height == floor.rim_height { outside.push(at) }
   }
 
   Mold {
@@ -37,7 +38,7 @@ export fn Mold.new(layout: Layout, seed: u16) -> Mold {
     screen: Screen(count),
     waves: Waves(layout),
     clumps: Clumps(layout, seed),
-    floor: floor.bare(layout, seed),
+    floor: heights,
     outside,
     seed,
   }

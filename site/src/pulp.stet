@@ -29,7 +29,7 @@ pub table Pulp | title: Str     | recipe: Recipe {
   meadow       | "Meadow"       | recipe(cream, leaf, gold)
   cotton       | "Plain cotton" | recipe(plain, cream, plain)
   dusk         | "Dusk"         | recipe(rose, plum, cream)
-  night        | "Night sky"    | recipe(sky, night, plain)
+  night        | "Night sky"    | recipe(blue, night, sky)
 }
 
 // The fiber in a dip's depth of pulp, at a place in the vat.
