@@ -224,3 +224,13 @@ test "an earlier sheet hangs on the line, and can be taken down and brought clos
   draw(tab)
   expect color(tab, 40, 250).b > loft.b + 40
 }
+
+test "spilled fiber clouds the vat on the low side" with test_tabs {
+  set_time_limit(20m)
+  tab = open()
+  tab.type("Pulp", "Plain cotton")
+  wait(1700ms)
+  press_at(tab, 600, 250, 1500ms)
+  draw(tab)
+  expect brightness(color(tab, 570, 250)) > brightness(color(tab, 70, 250)) + 40
+}

@@ -5,7 +5,9 @@ import ./drift
 import ./floor
 import ./layout { Layout }
 import ./measures
+import ./plume { Spill }
 import ./pulp { Recipe }
+import ./rim { Rim }
 import ./screen { Screen }
 import ./sheet { Sheet }
 import ./snapshot { Snapshot }
@@ -14,32 +16,27 @@ import ./touch { Touch }
 import ./waves { Waves }
 import ./wire { Wire }
 
-// `outside` lists the cells on the deckle's rim, where water runs off into the vat.
+// `floor` has the height of each cell.
 pub unique type Mold {
   layout: Layout,
   screen: Screen,
   waves: Waves,
   clumps: Clumps,
   floor: List<F32>,
-  outside: List<Size>,
+  rim: Rim,
   seed: u16,
 }
 
 export fn Mold.new(layout: Layout, seed: u16) -> Mold {
   count = layout.cell_count()
   heights = floor.bare(layout, seed)
-  var outside = List<Size>()
-  for at, height in heights {
-    if height == floor.rim_height { outside.push(at) }
-  }
-
   Mold {
     layout,
     screen: Screen(count),
     waves: Waves(layout),
     clumps: Clumps(layout, seed),
+    rim: Rim(layout, heights),
     floor: heights,
-    outside,
     seed,
   }
 }
@@ -70,9 +67,11 @@ export fn Mold.step(edit self, tilt: Vec2) {
   @waves.step(@screen.cells, @floor, tilt)
   drift.carry(edit @screen, @layout, @waves.currents)
   @clumps.gather(edit @screen, @waves.currents)
-  for at in @outside { @screen.spill(at) }
+  @rim.run_off(edit @screen)
   for at, current in @waves.currents { @screen.drain(at, drift.lean_in(current)) }
 }
+
+export fn Mold.take_spills(edit self) -> List<Spill> { @rim.report() }
 
 export fn Mold.is_wet(self) -> Bool { @screen.cells.any(cell => cell.water > 0) }
 

@@ -9,12 +9,14 @@ import ./frame
 import ./layout { full }
 import ./mold { Mold }
 import ./paper { Paper }
+import ./plume { Plume }
 import ./pool { Pool }
 import ./pose { Pose }
 import ./ring { Ring }
 import ./strand { Strand }
 import ./vat { Vat }
 import ./wire { Wire }
+import ./workshop { Workshop }
 
 pub type Painter {
   floating: Field,
@@ -46,11 +48,20 @@ pub fn Painter.follow(edit self, mold: Mold, vat: Vat, view: Camera2d, steps: Si
 }
 
 // `overlay` is what `draw_overlay` drew for this frame.
-pub fn Painter.draw(self, edit pass: g.RenderPass, vat: Vat, overlay: g.Texture, pixel_size: F32) {
+pub fn Painter.draw(
+  self,
+  edit pass: g.RenderPass,
+  workshop: Workshop,
+  overlay: g.Texture,
+  pixel_size: F32,
+) {
+  vat = workshop.vat()
   pool = Pool { floating: @floating, water: @water, settled: @paper.fiber, overlay, time: vat.time }
   @draw_vat(edit pass, vat, pixel_size)
+  draw_plumes(edit pass, workshop.plumes)
   draw_mold(edit pass, pool, vat.pose, pixel_size)
   @draw_floaters(edit pass, vat.pose, pixel_size)
+  draw_rings(edit pass, workshop.rings)
 }
 
 fn Painter.draw_vat(self, edit pass: g.RenderPass, vat: Vat, pixel_size: F32) {
@@ -60,6 +71,15 @@ fn Painter.draw_vat(self, edit pass: g.RenderPass, vat: Vat, pixel_size: F32) {
     :alpha,
     strand => strand.quad(),
     (pixel, strand) => vat.strand_color(strand).with_alpha(strand.cover(pixel, pixel_size)),
+  )
+}
+
+fn draw_plumes(edit pass: g.RenderPass, plumes: [Plume]) {
+  pass.draw_quads(
+    gpu.Buffer.of(plumes),
+    :alpha,
+    plume => plume.quad(),
+    (pixel, plume) => plume.color_at(pixel),
   )
 }
 
@@ -84,7 +104,7 @@ fn Painter.draw_floaters(self, edit pass: g.RenderPass, pose: Pose, pixel_size: 
   )
 }
 
-pub fn draw_rings(edit pass: g.RenderPass, rings: [Ring]) {
+fn draw_rings(edit pass: g.RenderPass, rings: [Ring]) {
   pass.draw_quads(
     gpu.Buffer.of(rings),
     :alpha,

@@ -6,6 +6,7 @@ import ./hand { Hand, pulp_in }
 import ./layout { Layout }
 import ./line { Line, Peg }
 import ./mold { Mold }
+import ./plume { Plume }
 import ./pose { Pose }
 import ./pulp { Pulp, Recipe }
 import ./ring { Ring }
@@ -42,6 +43,7 @@ pub type Workshop {
   pub readonly wires: List<Wire> = [],
   watermark: Watermark? = :bare,
   pub readonly rings: List<Ring> = [],
+  pub readonly plumes: List<Plume> = [],
   stroke: Stroke? = none,
   pose: Pose = Pose {},
   dripping: F32 = 0,
@@ -128,9 +130,20 @@ pub fn Workshop.step(edit self, hand: Hand) {
 
   is_wet = @mold.is_wet()
   if is_wet { @mold.step(@pose.tilt) }
+  @disturb_vat(is_wet)
+}
+
+fn Workshop.disturb_vat(edit self, is_wet: Bool) {
   @dripping = saturate(@dripping + (if is_wet { 0.05 } else { -0.01 }))
   for edit ring in @rings { ring.age += 0.035 }
   @rings.retain(ring => ring.age < 1)
+
+  if @steps % 6 == 0 {
+    @plumes += @mold.take_spills().map(spill => Plume.from(spill, @steps))
+  }
+
+  for edit plume in @plumes { plume.age += 0.005 }
+  @plumes.retain(plume => plume.age < 1)
 }
 
 fn Workshop.move_mold(edit self, tilt: Vec2) {

@@ -55,11 +55,7 @@ pub fn World.draw(edit self, canvas: HTMLCanvasElement) {
   picture.render_to_screen(shading.black, (edit pass) => {
     // The vat drops out of view as the eye rises.
     pass.camera = Camera2d { ..@view, top_left: @view.top_left - vec2(0, raised * @view.size.y) }
-    if overlay is some(drawn) {
-      @painter.draw(edit pass, vat, drawn, pixel_size)
-      painter.draw_rings(edit pass, @workshop.rings)
-    }
-
+    if overlay is some(drawn) { @painter.draw(edit pass, @workshop, drawn, pixel_size) }
     if raised > 0 {
       @viewing.draw(edit pass, @workshop.line, @view, pixel_size, vat.time)
     }
