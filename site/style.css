@@ -64,7 +64,7 @@ footer { bottom: 0; flex-direction: column; align-items: center; gap: 4px; paddi
 .tool-madder { --dye: #cf4348; }
 .tool-weld { --dye: #ecb63a; }
 
-@media (max-width: 1060px) {
+@media (max-width: 1020px) {
   .bench .ghost span { display: none; }
 }
 

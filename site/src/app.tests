@@ -2,13 +2,20 @@ import test_tabs { BrowserTab, TestColor, css, open_blank_tab, wait }
 
 // In a window of this size, a cell is about 2.5 pixels wide, and the screen covers from (107, 103)
 // to (533, 397).
-fn open() -> BrowserTab {
+fn open_to_watch() -> BrowserTab {
   tab = open_blank_tab()
   tab.add_gpu()
   tab.resize(640, 500)
   tab.visit("/")
   tab.set_gpu_drawing(false)
   tab.set_frame_rate(15)
+  tab
+}
+
+// The same, but it takes over from the apprentice as the first dip begins.
+fn open() -> BrowserTab {
+  tab = open_to_watch()
+  tab.click("Tilt")
   tab
 }
 
@@ -233,4 +240,20 @@ test "spilled fiber clouds the vat on the low side" with test_tabs {
   press_at(tab, 600, 250, 1500ms)
   draw(tab)
   expect brightness(color(tab, 570, 250)) > brightness(color(tab, 70, 250)) + 40
+}
+
+test "the apprentice works until the person takes over, and again when asked" with test_tabs {
+  set_time_limit(20m)
+  tab = open_to_watch()
+  expect tab.is_visible("The apprentice is at work. Touch anything to take over.")
+  expect test_tabs.becomes_true(30s, () => status(tab).starts_with("Sheet 1: "))
+
+  press_at(tab, 30, 250, 100ms)
+  wait(12s)
+  expect status(tab).starts_with("Sheet 1: ") and tab.attribute("Watch", "aria-pressed") == "false"
+
+  tab.click("Watch")
+  wait(5s)
+  expect status(tab) == "The water is draining."
+  expect tab.texts(css("option:checked")) == ["Ember", "Fern"]
 }

@@ -35,6 +35,10 @@ fn light_order(status: Status) -> Order {
 }
 
 fn hint(status: Status) -> Text {
+  if input.is_watching {
+    return "The apprentice is at work. Touch anything to take over."
+  }
+
   if status.phase is :lit(_) {
     return "Press the sheet to look closer, or take another from the line."
   }
@@ -84,7 +88,7 @@ view ToolButton(tool: Tool) {
   <button
     class="ghost tool-{tool.name}"
     aria-label={tool.title}
-    aria-pressed={input.tool == tool}
+    aria-pressed={input.tool == tool and not input.is_watching}
     data-tip={tool.title}
     data-tip-keys={key_for(tool)}
     on.click={input.choose(tool)}
@@ -144,6 +148,15 @@ view Steps(status: Status) {
       on.click={input.give(light_order(status))}
     >
       if is_lit { "Back to the vat" } else { "Hold to the light" }
+    </button>
+    <button
+      class="ghost"
+      aria-label="Watch"
+      aria-pressed={input.is_watching}
+      data-tip="Let the apprentice work"
+      on.click={input.toggle_watching()}
+    >
+      <Icon name={icons.eye}/><span>"Watch"</span>
     </button>
   </div>
 }

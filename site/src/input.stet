@@ -5,6 +5,10 @@ import ./hand { Hand, Tool }
 import ./workshop { Order }
 
 pub var tool = Tool.tilt
+
+// The apprentice works until the person does anything, and again when they ask to watch.
+pub var is_watching = true
+
 var orders: List<Order> = []
 var arrows = Set<Text>()
 
@@ -15,14 +19,20 @@ var is_pressed = false
 // A tap can begin and end between two steps, so it's remembered until one has seen it.
 var has_tapped = false
 
-pub fn choose(choice: Tool) { @tool = choice }
+pub fn choose(choice: Tool) { (@tool, @is_watching) = (choice, false) }
 
-pub fn give(order: Order) { @orders.push(order) }
+pub fn give(order: Order) {
+  @is_watching = false
+  @orders.push(order)
+}
+
+pub fn toggle_watching() { @is_watching = not @is_watching }
 
 pub fn press(event: PointerEvent) {
   follow(event)
   @is_pressed = true
   @has_tapped = true
+  @is_watching = false
 }
 
 pub fn follow(event: PointerEvent) {
@@ -34,6 +44,7 @@ pub fn release() { @is_pressed = false }
 pub fn key_down(event: KeyEvent) {
   if event.in_text_field or not event.key.starts_with("Arrow") { return }
   event.prevent_default()
+  @is_watching = false
   _ = @arrows.add(event.key)
 }
 
@@ -49,7 +60,8 @@ task release_keys {
 
 pub fn take_orders() -> List<Order> { replace(edit @orders, []) }
 
-pub fn take_hand(view: Camera2d) -> Hand {
+pub fn take_hand(view: Camera2d) -> Hand? {
+  if @is_watching { return none }
   has_tapped_now = replace(edit @has_tapped, false)
   Hand {
     tool: @tool,

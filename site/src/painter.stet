@@ -6,6 +6,7 @@ import ./dyes
 import ./field { Field }
 import ./floaters
 import ./frame
+import ./hand { Hand }
 import ./layout { full }
 import ./mold { Mold }
 import ./paper { Paper }
@@ -110,6 +111,20 @@ fn draw_rings(edit pass: g.RenderPass, rings: [Ring]) {
     :alpha,
     ring => ring.quad(),
     (pixel, ring) => ring.color_at(pixel),
+  )
+}
+
+// A ring shows where the apprentice is pressing.
+pub fn draw_hand(edit pass: g.RenderPass, hand: Hand) {
+  pass.draw_quads(
+    gpu.Buffer.of([hand.at]),
+    :alpha,
+    at => shading.Quad.square(at, 5),
+    (pixel, at) => {
+      from_ring = ((pixel.position_2d() - at).length() - 3).abs()
+      shading.gray(smoothstep(0.4, 0.2, from_ring))
+        .with_alpha(smoothstep(1.1, 0.2, from_ring) * 0.85)
+    },
   )
 }
 

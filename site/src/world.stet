@@ -2,8 +2,9 @@
 import browser
 import graphics as g
 import shading { Camera2d, Vec2, vec2 }
+import ./apprentice { Apprentice }
 import ./camera
-import ./hand { Hand }
+import ./hand { Hand, Tool }
 import ./layout
 import ./painter { Painter }
 import ./status { Status }
@@ -12,6 +13,8 @@ import ./workshop { Order, Workshop }
 
 pub type World {
   workshop: Workshop,
+  apprentice: Apprentice = Apprentice(),
+  apprentice_hand: Hand? = Hand {},
   painter: Painter,
   viewing: Viewing,
   pub readonly view: Camera2d = camera.for_window(vec2(960, 600)),
@@ -28,15 +31,17 @@ pub fn World.new(seed: u16) -> World {
 // `window` is its size in CSS pixels.
 pub fn World.resize(edit self, window: Vec2) { @view = camera.for_window(window) }
 
-pub fn World.obey(edit self, order: Order) {
-  @workshop.obey(order)
-  for (peg, sheet) in @workshop.collect_sheets() { @viewing.load(peg, sheet) }
-}
+pub fn World.obey(edit self, order: Order) { @workshop.obey(order) }
 
 pub fn World.status(self) -> Status { @workshop.status() }
 
-pub fn World.step(edit self, hand: Hand) {
-  @workshop.step(hand)
+// Moves on by a step. With no hand, the apprentice takes over.
+pub fn World.step(edit self, hand: Hand?) {
+  if hand is none and @apprentice_hand is none { @apprentice.resume(@workshop) }
+  working = hand else @apprentice.step(edit @workshop)
+  @apprentice_hand = if hand is none { working } else { none }
+  @workshop.step(working)
+  for (peg, sheet) in @workshop.collect_sheets() { @viewing.load(peg, sheet) }
   @undrawn_steps += 1
 }
 
@@ -56,6 +61,7 @@ pub fn World.draw(edit self, canvas: HTMLCanvasElement) {
     // The vat drops out of view as the eye rises.
     pass.camera = Camera2d { ..@view, top_left: @view.top_left - vec2(0, raised * @view.size.y) }
     if overlay is some(drawn) { @painter.draw(edit pass, @workshop, drawn, pixel_size) }
+    if @apprentice_hand is some(hand) and hand.is_pressed { painter.draw_hand(edit pass, hand) }
     if raised > 0 {
       @viewing.draw(edit pass, @workshop.line, @view, pixel_size, vat.time)
     }
