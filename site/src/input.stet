@@ -29,6 +29,8 @@ pub fn give(order: Order) {
 pub fn toggle_watching() { @is_watching = not @is_watching }
 
 pub fn press(event: PointerEvent) {
+  // The other buttons may open a menu, and then the page never hears them let go.
+  if event.button != 0 { return }
   follow(event)
   @is_pressed = true
   @has_tapped = true

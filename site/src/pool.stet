@@ -27,9 +27,9 @@ pub fn Pool.color_at(self, place: Vec2, pixel: F32) -> Rgb {
 
   // The water is clearer over a wire than it would really be, so that the figure can be seen.
   murk = 1 - smoothstep(0.1, 0.4, water.y) * 0.65
-  seen_floor = floor * (rgb(2, 0.6, 0.35) * (-depth * murk)).map(exp) * (1 - wetness * 0.12)
+  seen_floor = floor * (rgb(1.5, 0.6, 0.4) * (-depth * murk)).map(exp) * (1 - wetness * 0.12)
   floating = @floating.smooth_at(place)
-  milk = dyes.color_of(floating) * (rgb(0.66, 0.12, 0) * -depth).map(exp)
+  milk = dyes.color_of(floating) * (rgb(0.4, 0.08, 0) * -depth).map(exp)
   body = seen_floor.mix(milk, 1 - exp(measures.total(floating) * murk * -0.8))
 
   // A crest gathers light as a lens does, and a trough spreads it.

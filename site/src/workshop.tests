@@ -116,3 +116,39 @@ fn second_sheet(edit workshop: Workshop) -> F32 {
   workshop.run(3)
   workshop.settled_at(25, 16).x
 }
+
+// A press may land well outside the screen.
+type Coordinate = Int where -20 <= it <= 60
+type Move = give(Order) | drag(hand.Tool, Coordinate, Coordinate, Coordinate, Coordinate)
+
+// The Screen's account is proved. This tries the code around it, which isn't.
+test "whatever is done, the screen drains in the end and the sheet is what settled" (
+  moves: List<Move>,
+) {
+  set_time_limit(5m)
+  var workshop = Workshop(Layout { width: 20, height: 18 }, 1)
+  workshop.dip()
+  workshop.run(2)
+  for move in moves[..min(moves.size, 12)] {
+    match move {
+      :give(order) => workshop.obey(order)
+      :drag(tool, x, y, to_x, to_y) =>
+        workshop.drag(tool, vec2(F32(x), F32(y)), vec2(F32(to_x), F32(to_y)), 8)
+    }
+  }
+
+  workshop.run(2)
+  for _ in 0..120 {
+    if workshop.mold.is_wet() { workshop.run(1) }
+  }
+
+  tally = workshop.mold.tally()
+  expect not workshop.mold.is_wet() and tally.floating == 0
+
+  var pictured: F64 = 0
+  for at, number in workshop.mold.sheet_snapshot().numbers {
+    if at % 8 < 4 { pictured += number }
+  }
+
+  expect pictured.is_near(F64(tally.settled) / 1_000_000, 0.01)
+}
