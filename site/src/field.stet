@@ -3,7 +3,7 @@ import gpu
 import graphics as g
 import shading { Rgba, Vec2, Vec4, floor, rgba, vec2, vec4 }
 import ./layout { full }
-import ./snapshot { Snapshot }
+import ./snapshot { Snapshot, numbers_per_cell }
 
 pub type Field { texture: g.Texture }
 
@@ -13,14 +13,14 @@ pub fn Field.new() -> Field {
 
 // Fills two fields from the two layers of a snapshot.
 pub fn load(first: Field, second: Field, snapshot: Snapshot) {
-  numbers = gpu.Buffer.of(snapshot.numbers)
+  numbers = gpu.Buffer.of(snapshot)
   first.load(numbers, 0)
   second.load(numbers, 4)
 }
 
 fn Field.load(self, numbers: gpu.Buffer<F32>, offset: u8) {
   @texture.fill((x, y) => {
-    (all, at) = (numbers.items(), (y * full.width + x) * 8 + offset)
+    (all, at) = (numbers.items(), (y * full.width + x) * numbers_per_cell + offset)
     rgba(all[at], all[at + 1], all[at + 2], all[at + 3])
   })
 }

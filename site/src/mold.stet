@@ -77,14 +77,11 @@ export fn Mold.is_wet(self) -> Bool { @screen.cells.any(cell => cell.water > 0) 
 
 // The first layer is the floating fiber. The second is the depth, the floor and the velocity.
 export fn Mold.water_snapshot(self) -> Snapshot {
-  var snapshot = Snapshot(@screen.cells.size, 2)
-  for at, cell in @screen.cells {
-    velocity = @waves.currents[at].velocity
-    snapshot.set(at, 0, measures.amounts_of(cell.floating))
-    snapshot.set(at, 1, vec4(measures.depth_of(cell.water), @floor[at], velocity.x, velocity.y))
-  }
-
-  snapshot
+  snapshot.of(@screen.cells.size, at => {
+    (cell, velocity) = (@screen.cells[at], @waves.currents[at].velocity)
+    water = vec4(measures.depth_of(cell.water), @floor[at], velocity.x, velocity.y)
+    (measures.amounts_of(cell.floating), water)
+  })
 }
 
 export fn Mold.sheet_snapshot(self) -> Snapshot { Sheet.on(@screen).snapshot() }

@@ -19,6 +19,9 @@ import ./vat { Vat }
 import ./wire { Wire }
 import ./workshop { Workshop }
 
+// The mat changes slowly, so it needn't be copied to the GPU at every step.
+const steps_between_mats = 3
+
 pub type Painter {
   floating: Field,
   water: Field,
@@ -26,6 +29,7 @@ pub type Painter {
   floaters: gpu.Buffer<Strand>,
   laid: gpu.Buffer<Strand>,
   adrift: gpu.Buffer<Strand>,
+  mat_age: Size = 0,
 }
 
 pub fn Painter.new() -> Painter {
@@ -41,9 +45,16 @@ pub fn Painter.new() -> Painter {
 
 // Catches up with a mold that has moved on by some steps.
 pub fn Painter.follow(edit self, mold: Mold, vat: Vat, view: Camera2d, steps: Size) {
+  // A fast display has frames between steps.
+  if steps == 0 { return }
   field.load(@floating, @water, mold.water_snapshot())
-  @paper.load(mold.sheet_snapshot())
-  @paper.lay(edit @laid)
+  @mat_age += steps
+  if @mat_age >= steps_between_mats {
+    @paper.load(mold.sheet_snapshot())
+    @paper.lay(edit @laid)
+    @mat_age = 0
+  }
+
   floaters.drift(edit @floaters, @floating, @water, F32(steps), vat.time)
   @adrift.each((k, edit strand) => { strand = vat.strand(k, view) })
 }

@@ -20,14 +20,11 @@ pub fn Sheet.on(screen: Screen) -> Sheet {
 
 // The first layer is the fiber, and the second is its grain, as a share of it.
 pub fn Sheet.snapshot(self) -> Snapshot {
-  var snapshot = Snapshot(@mats.size, 2)
-  for at, mat in @mats {
+  snapshot.of(@mats.size, at => {
+    mat = @mats[at]
     grain = vec4(F32(mat.grain.x), F32(mat.grain.y), 0, 0) / F32(max(mat.fiber.total(), 1))
-    snapshot.set(at, 0, measures.amounts_of(mat.fiber))
-    snapshot.set(at, 1, grain)
-  }
-
-  snapshot
+    (measures.amounts_of(mat.fiber), grain)
+  })
 }
 
 // In grams for each square meter of the part that has any fiber.

@@ -1,18 +1,25 @@
-// A picture's worth of numbers about each cell, on their way from the mold's Wasm to the GPU. They
-// go as one flat list, which crosses far faster than a list of records.
+// Two layers of four numbers for each cell, on their way from the mold's Wasm to the GPU. They go
+// as one flat list, which crosses far faster than a list of records.
 import shading { Vec4 }
 
-// It has `layers` Vec4s for each cell.
-pub data Snapshot { layers: Size, numbers: List<F32> }
+pub const numbers_per_cell = 8
 
-pub fn Snapshot.new(cell_count: Size, layers: Size) -> Snapshot {
-  Snapshot { layers, numbers: List.filled(cell_count * layers * 4, F32(0)) }
+pub type Snapshot = List<F32>
+
+pub inline fn of(cell_count: Size, layers_at: fn(Size) -> (Vec4, Vec4)) -> Snapshot {
+  var numbers = List.filled(cell_count * numbers_per_cell, F32(0))
+  for at in 0..cell_count {
+    (first, second) = layers_at(at)
+    put(edit numbers, at * numbers_per_cell, first)
+    put(edit numbers, at * numbers_per_cell + 4, second)
+  }
+
+  numbers
 }
 
-pub fn Snapshot.set(edit self, at: Size, layer: Size, value: Vec4) {
-  first = (at * @layers + layer) * 4
-  @numbers[first] = value.x
-  @numbers[first + 1] = value.y
-  @numbers[first + 2] = value.z
-  @numbers[first + 3] = value.w
+inline fn put(edit numbers: [F32], at: Size, layer: Vec4) {
+  numbers[at] = layer.x
+  numbers[at + 1] = layer.y
+  numbers[at + 2] = layer.z
+  numbers[at + 3] = layer.w
 }

@@ -58,7 +58,7 @@ fn Workshop.drag(edit self, tool: hand.Tool, from: Vec2, to: Vec2, steps: Int) {
 // Waits for the screen to drain, and returns the amount of each color that settled in a cell.
 fn Workshop.settled_at(edit self, x: Int, y: Int) -> Vec4 {
   while @mold.is_wet() { @step(Hand {}) }
-  found = @mold.sheet_snapshot().numbers[@layout.index(x, y) * 8..]
+  found = @mold.sheet_snapshot()[@layout.index(x, y) * 8..]
   shading.vec4(found[0], found[1], found[2], found[3])
 }
 
@@ -146,7 +146,7 @@ test "whatever is done, the screen drains in the end and the sheet is what settl
   expect not workshop.mold.is_wet() and tally.floating == 0
 
   var pictured: F64 = 0
-  for at, number in workshop.mold.sheet_snapshot().numbers {
+  for at, number in workshop.mold.sheet_snapshot() {
     if at % 8 < 4 { pictured += number }
   }
 
