@@ -4,6 +4,7 @@ import shading { Vec2 }
 import ./gesture { Gesture }
 import ./hand { Hand, Tool }
 import ./pulp { Pulp }
+import ./status { Status }
 import ./watermarks { Watermark }
 import ./workshop { Order, Workshop, step_seconds }
 
@@ -36,7 +37,7 @@ pub fn Apprentice.step(edit self, edit workshop: Workshop) -> Hand {
       true
     }
     :rest(length) => @seconds >= length
-    :let_drain => workshop.status().phase is not :dipping | :draining
+    :let_drain => has_settled(workshop.status())
     :work(tool, gesture, length) => {
       hand = Hand { tool, at: gesture.place(@seconds / length, @seconds), is_pressed: true }
       @seconds >= length
@@ -49,6 +50,11 @@ pub fn Apprentice.step(edit self, edit workshop: Workshop) -> Hand {
   }
 
   hand
+}
+
+// The last few puddles take a while, and hold too little to wait for.
+fn has_settled(status: Status) -> Bool {
+  status.phase is not :dipping and status.tally.floating == 0
 }
 
 // There are six pulps, seven watermarks and five ways to form a sheet, so it's 210 sheets before
@@ -78,7 +84,7 @@ fn forming(sheet: Size) -> List<Job> {
   jug = jug_for(pulp_for(sheet))
   dip: List<Job> = [:give(:dip), :rest(1.7)]
   flourish: List<Job> = match sheet % 5 {
-    0 => [:work(:tilt, :sideways, 5), :work(:tilt, :to_and_fro, 4)]
+    0 => [:work(:tilt, :sideways, 6), :work(:tilt, :to_and_fro, 5)]
     1 => [:work(:stir, :spiral, 4), :work(:tilt, :round, 5), :let_drain, :work(:drip, :wreath, 4.5)]
     2 => [
       :work(jug, :sweep(-30), 1.5),
@@ -88,7 +94,7 @@ fn forming(sheet: Size) -> List<Job> {
       :work(:stir, :comb, 4),
       :work(:tilt, :sideways, 4),
     ]
-    3 => [:work(jug, :wreath, 3), :work(:tilt, :round, 7)]
+    3 => [:work(jug, :wreath, 3), :work(:tilt, :round, 9)]
     else => [:work(:tilt, :to_and_fro, 6), :work(:drip, :rain, 7)]
   }
 

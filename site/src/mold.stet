@@ -28,11 +28,10 @@ pub unique type Mold {
 }
 
 export fn Mold.new(layout: Layout, seed: u16) -> Mold {
-  count = layout.cell_count()
   heights = floor.bare(layout, seed)
   Mold {
     layout,
-    screen: Screen(count),
+    screen: Screen(layout.cell_count()),
     waves: Waves(layout),
     clumps: Clumps(layout, seed),
     rim: Rim(layout, heights),

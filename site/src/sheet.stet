@@ -28,15 +28,18 @@ pub fn Sheet.snapshot(self) -> Snapshot {
 }
 
 // In grams for each square meter of the part that has any fiber.
-pub fn Sheet.weight(self) -> Int { @mean_thickness() * ordinary_weight / sheet_thickness }
-
-// The percentage of that part whose thickness is within a tenth of the mean.
-pub fn Sheet.evenness(self) -> Int {
-  mean = @mean_thickness()
-  even = @mats.count(mat => mat.fiber.total() > 0 and (mat.fiber.total() - mean).abs() <= mean / 10)
-  even * 100 / max(@area(), 1)
+pub fn Sheet.weight(self) -> Int {
+  thicknesses = @thicknesses()
+  thicknesses.sum() / max(thicknesses.size, 1) * ordinary_weight / sheet_thickness
 }
 
-fn Sheet.area(self) -> Int { @mats.count(mat => mat.fiber.total() > 0) }
+// The percentage of that part whose thickness is within a tenth of the median.
+pub fn Sheet.evenness(self) -> Int {
+  thicknesses = @thicknesses().sorted()
+  median = thicknesses.get(thicknesses.size / 2) else return 0
+  thicknesses.count(thickness => (thickness - median).abs() <= median / 10) * 100 / thicknesses.size
+}
 
-fn Sheet.mean_thickness(self) -> Int { @mats.sum(mat => mat.fiber.total()) / max(@area(), 1) }
+fn Sheet.thicknesses(self) -> List<Size> {
+  @mats.map(mat => mat.fiber.total()).filter(thickness => thickness > 0)
+}

@@ -14,3 +14,7 @@ test "weight and evenness leave out the bare margin" {
 test "an empty sheet weighs nothing" {
   expect sheet_of([0, 0]).weight() == 0 and sheet_of([]).evenness() == 0
 }
+
+test "a few thin places don't count against the rest" {
+  expect sheet_of([1_000_000, 20, 1_000_000, 1_050_000]).evenness() == 75
+}

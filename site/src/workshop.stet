@@ -56,7 +56,7 @@ pub fn Workshop.new(layout: Layout, seed: u16) -> Workshop {
 }
 
 // An F32 would grow too coarse for smooth motion, so the clock starts over every two hours.
-pub fn Workshop.time(self) -> F32 { F32(@steps % (2 * 60 * 60 * 60)) * step_seconds }
+fn Workshop.time(self) -> F32 { F32(@steps % (2 * 60 * 60 * 60)) * step_seconds }
 
 pub fn Workshop.vat(self) -> Vat {
   Vat { recipe: @recipe, time: @time(), pose: @pose, dripping: @dripping }
@@ -188,6 +188,8 @@ fn Workshop.draw_wire(edit self, stroke: Stroke, to: Vec2) {
   }
 
   if @wires.size == most_wires or min(@layout.inset(stroke.at), @layout.inset(to)) < 2 { return }
+
+  // A tap leaves a dot, which needs a little length to be drawn.
   wire = Wire { from: stroke.at, to: to + vec2(0.01, 0) }
   @watermark = none
   @wires.push(wire)

@@ -4,7 +4,7 @@ import graphics as g
 import shading { Camera2d, Vec2, vec2 }
 import ./apprentice { Apprentice }
 import ./camera
-import ./hand { Hand, Tool }
+import ./hand { Hand }
 import ./layout
 import ./painter { Painter }
 import ./status { Status }
