@@ -37,6 +37,8 @@ fn middle_row(tab: BrowserTab, lower_by: F64 = 0) -> List<TestColor> {
 
 fn is_blue(color: TestColor) -> Bool { color.b > color.r + 40 }
 
+fn is_white(color: TestColor) -> Bool { min(color.r, min(color.g, color.b)) > 222 }
+
 fn is_wood(color: TestColor) -> Bool { color.r > color.g + 20 and color.g > color.b + 10 }
 
 test "the mold goes under, and comes up full of pale and blue pulp" with test_tabs {
@@ -60,6 +62,7 @@ test "a sheet glows against the window, in the colors that settled" with test_ta
   wait(16s)
   draw(tab)
   on_mold = middle_row(tab)
+  expect roughness(tab, 130, 350) > 8
   tab.click("Hold to the light")
   wait(2s)
   draw(tab)
@@ -69,6 +72,11 @@ test "a sheet glows against the window, in the colors that settled" with test_ta
   expect lit.any(seen => brightness(seen) > 190 and seen.r > seen.b + 20)
   bluest = on_mold.find(on_mold.max_by(seen => seen.b - seen.r) else panic("no pixels")) else 0
   expect lit[bluest].b > lit[bluest].r
+
+  // It has strands in it, and a ragged edge that a straight row of pixels goes in and out of.
+  expect roughness(tab, 135, 370) > 12
+  fringe = List.filled_by(35, k => brightness(color(tab, 150 + F64(k) * 10, 408)))
+  expect fringe.any(level => level > 190) and fringe.any(level => level < 130)
 
   // The loft is dim and warm, where the vat was blue.
   loft = color(tab, 60, 250)
@@ -84,7 +92,9 @@ fn roughness(tab: BrowserTab, x: F64, y: F64) -> Int {
 test "single strands show in the vat and on the screen" with test_tabs {
   set_time_limit(20m)
   tab = open()
-  wait(3s)
+
+  // The mold has only just come up, so its strands are nearly all afloat.
+  wait(1600ms)
   draw(tab)
   expect roughness(tab, 20, 250) > 8
   expect roughness(tab, 130, 350) > 8
@@ -217,6 +227,7 @@ test "an earlier sheet hangs on the line, and can be taken down and brought clos
   draw(tab)
   (first_peg, third_peg) = (color(tab, 95, 100), color(tab, 240, 100))
   expect status(tab).starts_with("Sheet 2: ") and not middle_row(tab).any(is_blue)
+  expect is_wood(color(tab, 321, 80)) and not is_wood(color(tab, 321, 60))
   expect first_peg.b > first_peg.r and first_peg.b > third_peg.b + 40
 
   press_at(tab, 115, 95, 100ms)
@@ -246,6 +257,11 @@ test "the apprentice works until the person takes over, and again when asked" wi
   set_time_limit(20m)
   tab = open_to_watch()
   expect tab.is_visible("The apprentice is at work. Touch anything to take over.")
+
+  // Their hand is a white ring, which goes from side to side along this row.
+  wait(3s)
+  draw(tab)
+  expect List.filled_by(100, k => color(tab, 170 + F64(k) * 3, 242)).any(is_white)
   expect test_tabs.becomes_true(30s, () => status(tab).starts_with("Sheet 1: "))
 
   press_at(tab, 30, 250, 100ms)
@@ -256,4 +272,24 @@ test "the apprentice works until the person takes over, and again when asked" wi
   wait(5s)
   expect status(tab) == "The water is draining."
   expect tab.texts(css("option:checked")) == ["Ember", "Fern"]
+}
+
+test "a drop makes a ring, and on a drained sheet it leaves a bright tear" with test_tabs {
+  set_time_limit(20m)
+  tab = open()
+  wait(17s)
+  tab.click("Drip")
+  press_at(tab, 160, 350, 70ms)
+  wait(200ms)
+
+  // A drop in the vat moves no fiber, so there's only its ring to see.
+  press_at(tab, 50, 250, 1ms)
+  draw(tab)
+  expect List.filled_by(14, k => color(tab, 50 + F64(k), 250)).any(seen => seen.r > 140)
+
+  wait(2s)
+  tab.click("Hold to the light")
+  wait(2s)
+  draw(tab)
+  expect color(tab, 160, 370).r > color(tab, 145, 370).r + 60
 }
