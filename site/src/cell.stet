@@ -46,18 +46,4 @@ pub fn Cell.drain(edit self, lean: Grain) {
 pub proof fn thicker_never_drains_faster(depth: Size, thin: Size, thick: Size) {
   require thin <= thick
   claim outflow(depth, thick) <= outflow(depth, thin)
-
-  larger_divisor_gives_less(
-    (depth + suction) * permeability,
-    mesh_resistance + thin,
-    mesh_resistance + thick,
-  )
-}
-
-proof fn larger_divisor_gives_less(n: Int, small: Int, large: Int) {
-  require n >= 0 and 0 < small <= large
-  claim n / large <= n / small
-
-  quotient_bound(n, small, n / large)
-  product_grows(n / large, small, n / large, large)
 }
