@@ -97,7 +97,7 @@ test "single strands show in the vat and on the screen" with test_tabs {
   wait(1600ms)
   draw(tab)
   expect roughness(tab, 20, 250) > 8
-  expect roughness(tab, 130, 350) > 8
+  expect roughness(tab, 130, 340) > 20
 }
 
 fn is_copper(color: TestColor) -> Bool { color.r > color.g + 25 and color.r > color.b + 45 }
