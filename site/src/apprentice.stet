@@ -1,6 +1,5 @@
 // An apprentice, who makes one sheet after another while nobody else is working. They use the same
 // orders and tools as a person does.
-import shading { Vec2 }
 import ./gesture { Gesture }
 import ./hand { Hand, Tool }
 import ./pulp { Pulp }

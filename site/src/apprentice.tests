@@ -1,3 +1,4 @@
+import shading { vec2 }
 import ./layout { Layout }
 
 fn Apprentice.work_for(edit self, edit workshop: Workshop, seconds: Int) {
@@ -17,7 +18,7 @@ test "the apprentice keeps making sheets, and lets each one drain" {
 
 test "the apprentice finishes a sheet that was left, and keeps wires that were drawn" {
   var apprentice = Apprentice(), workshop = small_workshop()
-  workshop.step(Hand { tool: :wire, at: shading.vec2(-70, -46), is_pressed: true })
+  workshop.step(Hand { tool: :wire, at: vec2(-70, -46), is_pressed: true })
   workshop.obey(:dip)
   apprentice.resume(workshop)
   apprentice.work_for(edit workshop, 30)
