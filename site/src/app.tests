@@ -293,3 +293,116 @@ test "a drop makes a ring, and on a drained sheet it leaves a bright tear" with 
   draw(tab)
   expect color(tab, 160, 370).r > color(tab, 145, 370).r + 60
 }
+
+fn open_to_drain() -> BrowserTab {
+  tab = open()
+  wait(3s)
+  expect status(tab) == "The water is draining."
+  tab
+}
+
+// Presses a key, and gives the page a frame in which to show what it did.
+fn press(tab: BrowserTab, key: Str) {
+  tab.press(key)
+  wait(100ms)
+}
+
+// No step of a test can point into an open list. So this drops the list open with the mouse, sets
+// the choice, and closes it.
+fn pick(tab: BrowserTab, list: Str, choice: Str) {
+  tab.click(list)
+  tab.type(list, choice)
+  press(tab, "escape")
+}
+
+fn tab_to(tab: BrowserTab, target: Str) {
+  for _ in 0..20 {
+    tab.press("tab")
+    if tab.is_focused(target) { return }
+  }
+
+  panic("Tab never reaches {target}")
+}
+
+fn choices(tab: BrowserTab) -> List<Text> { tab.texts(css("option:checked")) }
+
+// Which side of the mold is down, going by the two ends of its far edge. A raised end looks larger,
+// and a lowered one smaller.
+fn slope(tab: BrowserTab) -> Str {
+  wait(400ms)
+  draw(tab)
+  expect is_wood(color(tab, 320, 94))
+  is_raised = [170.0, 470.0].map(x => is_wood(color(tab, x, 83)))
+  is_lowered = [170.0, 470.0].map(x => is_wood(color(tab, x, 104)))
+  match (is_raised[0], is_raised[1], is_lowered[0], is_lowered[1]) {
+    (false, false, false, false) => "level"
+    (false, true, true, false) => "left"
+    (true, false, false, true) => "right"
+    (true, true, false, false) => "up"
+    (false, false, true, true) => "down"
+    else => "askew"
+  }
+}
+
+fn slope_under(tab: BrowserTab, key: Str) -> Str {
+  tab.key_down(key)
+  seen = slope(tab)
+  tab.key_up(key)
+  seen
+}
+
+test "after a pulp is picked, D dips" with test_tabs {
+  set_time_limit(20m)
+  tab = open_to_drain()
+  pick(tab, "Pulp", "Ember")
+  press(tab, "d")
+  expect status(tab) == "Dipping…" and choices(tab) == ["Ember", "Fish"]
+}
+
+test "after a pulp is picked, L lifts the sheet and goes back" with test_tabs {
+  set_time_limit(20m)
+  tab = open_to_drain()
+  pick(tab, "Pulp", "Ember")
+  press(tab, "l")
+  expect status(tab).starts_with("Sheet 1: ")
+  press(tab, "l")
+  expect status(tab) == "The screen is bare. Dip it in the vat."
+}
+
+test "after a watermark is picked, 4 takes up the wire" with test_tabs {
+  set_time_limit(20m)
+  tab = open_to_drain()
+  pick(tab, "Watermark", "Fern")
+  press(tab, "4")
+  expect tab.attribute("Wire", "aria-pressed") == "true" and choices(tab) == ["Indigo tide", "Fern"]
+}
+
+test "after a watermark is picked, an arrow tilts the screen while it's held" with test_tabs {
+  set_time_limit(20m)
+  tab = open_to_drain()
+  pick(tab, "Watermark", "Fern")
+  tab.key_down("left")
+  wait(2s)
+  expect slope(tab) == "left"
+  tab.key_up("left")
+  expect slope(tab) == "level" and choices(tab) == ["Indigo tide", "Fern"]
+}
+
+test "in a list that Tab reached, the arrows choose and don't tilt" with test_tabs {
+  set_time_limit(20m)
+  tab = open_to_drain()
+  tab_to(tab, "Pulp")
+  tab.press("down")
+  expect slope_under(tab, "down") == "level"
+  expect choices(tab) == ["Meadow", "Fish"] and tab.is_focused("Pulp")
+  tab.press("tab")
+  expect tab.is_focused("Watermark")
+}
+
+test "in a list that Tab reached, D dips" with test_tabs {
+  set_time_limit(20m)
+  tab = open_to_drain()
+  tab_to(tab, "Pulp")
+  press(tab, "d")
+  expect status(tab) == "Dipping…" and choices(tab) == ["Indigo tide", "Fish"]
+}
