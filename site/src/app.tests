@@ -1,4 +1,7 @@
 import test_tabs { BrowserTab, TestColor, css, open_blank_tab, wait }
+import ./hand { Tool }
+import ./pulp { Pulp }
+import ./watermarks { Watermark }
 
 // In a window of this size, a cell is about 2.5 pixels wide, and the screen covers from (107, 103)
 // to (533, 397).
@@ -405,4 +408,149 @@ test "in a list that Tab reached, D dips" with test_tabs {
   tab_to(tab, "Pulp")
   press(tab, "d")
   expect status(tab) == "Dipping…" and choices(tab) == ["Indigo tide", "Fish"]
+}
+
+const lists: List<Text> = ["Pulp", "Watermark"]
+
+// The ways to leave the focus on a closed list.
+table Way              | is_by_pointer: Bool {
+  mouse                | true
+  tab                  | false
+  finger               | true
+  space_and_then_enter | false
+  same_choice_again    | true
+  space_and_then_tab   | false
+  space_and_then_mouse | true
+  only_a_change        | true
+}
+
+// Each way ends on the list's second or third choice, so an arrow could change it in either
+// direction.
+fn use_list(tab: BrowserTab, list: Str, way: Way) {
+  other = titles(list)[if choices(tab).has(titles(list)[1]) { 2 } else { 1 }]
+  if way is :mouse | :finger | :same_choice_again { tab.click("Tilt") } else { tab_to(tab, list) }
+  match way {
+    :mouse => pick(tab, list, other)
+    :tab => {}
+    :finger => {
+      tab.tap(list)
+      tab.type(list, other)
+      tab.press("escape")
+    }
+    :space_and_then_enter => for key in ["space", "down", "enter", "space", "up", "enter"] {
+      press(tab, key)
+    }
+    :same_choice_again => {
+      tab.click(list)
+      tab.press("enter")
+    }
+    :space_and_then_tab => for key in ["space", "down", "tab", "space", "up", "tab"] {
+      press(tab, key)
+    }
+
+    // A press on an open list's choice reaches the page as a click, with no key let go after it.
+    :space_and_then_mouse => {
+      tab.press("space")
+      tab.key_down("enter")
+    }
+    :only_a_change => tab.type(list, other)
+  }
+
+  wait(100ms)
+  expect tab.count(css("select:open")) == 0
+}
+
+fn titles(list: Str) -> List<Text> {
+  if list == "Pulp" {
+    Pulp.all.map(pulp => pulp.title)
+  } else {
+    Watermark.all.map(mark => mark.title)
+  }
+}
+
+// Presses every key that a tip names, and expects each to do its job and leave the lists alone.
+fn try_shortcuts(tab: BrowserTab, dip_key: Str) {
+  before = choices(tab)
+  for k, tool in reverse Tool.all {
+    tab.press("{k + 1}")
+    expect tab.attribute(tool.title, "aria-pressed") == "true"
+  }
+
+  press(tab, dip_key)
+  expect status(tab) == "Dipping…" and choices(tab) == before
+  wait(1700ms)
+  press(tab, "l")
+  expect status(tab).starts_with("Sheet ") and choices(tab) == before
+}
+
+test "the tips' keys work wherever Tab stops, and change no list" with test_tabs {
+  set_time_limit(20m)
+  tab = open_to_drain()
+  var stops = Set<Text>()
+  for _ in 1..tab.count(css("button, select")) {
+    tab.press("tab")
+    _ = stops.add(tab.name_of(css(":focus")))
+    try_shortcuts(tab, "d")
+  }
+
+  expect stops.has("Pulp") and stops.has("Watermark") and stops.has("Watch")
+}
+
+test "however a list was used, a key works the screen or the list, and never both" with test_tabs {
+  set_time_limit(20m)
+  list = each("Pulp", "Watermark")
+  tab = open_to_drain()
+  for turn, way in Way.all {
+    use_list(tab, list, way)
+    before = choices(tab)
+    (arrow, opposite) =
+      [("down", "up"), ("left", "right"), ("up", "down"), ("right", "left")][turn / 2]
+
+    seen = slope_under(tab, arrow)
+    has_changed = choices(tab) != before
+    expect (way, seen, has_changed)
+      == (way, if way.is_by_pointer { arrow } else { "level" }, not way.is_by_pointer)
+
+    // Let go of any key that's still down.
+    if way is :space_and_then_mouse { tab.key_up("enter") }
+    press(tab, opposite)
+    expect choices(tab) == before
+
+    // A capital D would find "Dusk" too.
+    try_shortcuts(tab, if turn % 2 == 0 { "d" } else { "shift+d" })
+    press(tab, "l")
+  }
+}
+
+test "every pulp and every watermark can be chosen with the keyboard alone" with test_tabs {
+  set_time_limit(20m)
+  tab = open_to_watch()
+  for place, list in lists {
+    tab_to(tab, list)
+    for title in titles(list) {
+      expect choices(tab)[place] == title and tab.is_focused(list)
+      press(tab, "down")
+    }
+
+    // A key that's held goes on through the list.
+    tab.key_down("up")
+    tab.key_repeat("up")
+    tab.key_up("up")
+    wait(100ms)
+  }
+
+  tab.press("tab")
+  expect tab.is_focused("Dip") and choices(tab) == ["Plain cotton", "Moon"]
+}
+
+test "an open list keeps its keys until it closes" with test_tabs {
+  set_time_limit(20m)
+  tab = open_to_drain()
+  tab.click("Pulp")
+  for key in ["d", "up", "4", "l"] { press(tab, key) }
+  expect slope_under(tab, "up") == "level"
+  expect status(tab) == "The water is draining." and tab.attribute("Tilt", "aria-pressed") == "true"
+  press(tab, "enter")
+  press(tab, "d")
+  expect status(tab) == "Dipping…" and choices(tab) == ["Meadow", "Fish"]
 }
