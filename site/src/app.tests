@@ -422,6 +422,7 @@ table Way              | is_by_pointer: Bool {
   space_and_then_tab   | false
   space_and_then_mouse | true
   only_a_change        | true
+  space_and_a_change   | true
 }
 
 // Each way ends on the list's second or third choice, so an arrow could change it in either
@@ -453,7 +454,14 @@ fn use_list(tab: BrowserTab, list: Str, way: Way) {
       tab.press("space")
       tab.key_down("enter")
     }
+
+    // Another browser may tell the page of nothing but the new choice.
     :only_a_change => tab.type(list, other)
+    :space_and_a_change => {
+      tab.press("space")
+      tab.type(list, other)
+      tab.key_down("escape")
+    }
   }
 
   wait(100ms)
@@ -504,7 +512,7 @@ test "however a list was used, a key works the screen or the list, and never bot
     use_list(tab, list, way)
     before = choices(tab)
     (arrow, opposite) =
-      [("down", "up"), ("left", "right"), ("up", "down"), ("right", "left")][turn / 2]
+      [("down", "up"), ("left", "right"), ("up", "down"), ("right", "left")][turn / 2 % 4]
 
     seen = slope_under(tab, arrow)
     has_changed = choices(tab) != before
@@ -513,6 +521,7 @@ test "however a list was used, a key works the screen or the list, and never bot
 
     // Let go of any key that's still down.
     if way is :space_and_then_mouse { tab.key_up("enter") }
+    if way is :space_and_a_change { tab.key_up("escape") }
     press(tab, opposite)
     expect choices(tab) == before
 

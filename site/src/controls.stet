@@ -3,6 +3,7 @@ import icons { Icon }
 import widgets/shortcuts { Command }
 import ./hand { Tool }
 import ./input
+import ./lists { ListKeys }
 import ./pulp { Pulp }
 import ./status { Status }
 import ./tally { Tally }
@@ -24,7 +25,10 @@ pub fn run_shortcut(event: KeyEvent, status: Status) {
 
   commands.push(Command { id: :give(:dip), label: "Dip", keys: "d" })
   commands.push(Command { id: :give(light_order(status)), label: "Light", keys: "l" })
-  match @listener.press(event, commands) else return {
+
+  // A closed list counts as a text field, and would take a D, even a capital, to mean "Dusk".
+  key = KeyEvent { ..event, in_text_field: false, shift: false }
+  match @listener.press(key, commands) else return {
     :choose(tool) => input.choose(tool)
     :give(order) => input.give(order)
   }
@@ -105,25 +109,29 @@ view ToolButton(tool: Tool) {
 
 view Choices(status: Status) {
   <div>
-    <select
-      aria-label="Pulp"
-      data-tip="The pulp in the vat"
-      value={status.pulp}
-      on.change={input.give(:fill_vat(value))}
-    >
-      for pulp in Pulp.all { <option value={pulp.name}>{pulp.title}</option> }
-    </select>
-    <select
-      aria-label="Watermark"
-      data-tip="The wires on the screen"
-      value={status.watermark}
-      on.change={if value is some(chosen) { input.give(:fit(chosen)) }}
-    >
-      if status.watermark is none { <option value="">"Your own"</option> }
-      for watermark in Watermark.all {
-        <option value={watermark.name}>{watermark.title}</option>
-      }
-    </select>
+    <ListKeys>
+      <select
+        aria-label="Pulp"
+        data-tip="The pulp in the vat"
+        value={status.pulp}
+        on.change={input.give(:fill_vat(value))}
+      >
+        for pulp in Pulp.all { <option value={pulp.name}>{pulp.title}</option> }
+      </select>
+    </ListKeys>
+    <ListKeys>
+      <select
+        aria-label="Watermark"
+        data-tip="The wires on the screen"
+        value={status.watermark}
+        on.change={if value is some(chosen) { input.give(:fit(chosen)) }}
+      >
+        if status.watermark is none { <option value="">"Your own"</option> }
+        for watermark in Watermark.all {
+          <option value={watermark.name}>{watermark.title}</option>
+        }
+      </select>
+    </ListKeys>
   </div>
 }
 

@@ -44,7 +44,7 @@ pub fn follow(event: PointerEvent) {
 pub fn release() { @is_pressed = false }
 
 pub fn key_down(event: KeyEvent) {
-  if event.in_text_field or not event.key.starts_with("Arrow") { return }
+  if not event.key.starts_with("Arrow") { return }
   event.prevent_default()
   @is_watching = false
   _ = @arrows.add(event.key)

@@ -1,0 +1,61 @@
+// Which keys a drop-down list keeps from the rest of the page. An open one keeps them all, and a
+// closed one keeps the arrows, unless it was used with a mouse or a finger.
+import browser
+
+// Who is working a list. The page can't see into an open one, so it's `unsure` who chose from it
+// until the next key. If that key comes up without having gone down, it made the choice.
+type Driver = keyboard | held_key | unsure | pointer
+type Sign = pointer_down | key_down | key_up | changed | chosen_while_open
+
+table driver_after(driver: Driver, sign: Sign) -> Driver {
+  :pointer  | _                  => :pointer
+  _         | :pointer_down      => :pointer
+  :unsure   | :key_down          => :pointer
+  _         | :key_down          => :held_key
+  _         | :key_up            => :keyboard
+  :held_key | :changed           => :held_key
+  _         | :changed           => :unsure
+  _         | :chosen_while_open => :unsure
+}
+
+// `:is` lets a browser that doesn't know `:open` answer no, where it would otherwise throw.
+fn is_in_open_list(event: KeyEvent) -> Bool {
+  list = browser.event_of(event.handle)?.target?.as<HTMLElement>() else return false
+  list.matches(":is(:open, :open *)")
+}
+
+// Goes round one `<select>`.
+pub view ListKeys(children: view()) {
+  var driver = Driver.keyboard
+
+  fn notice(sign: Sign) { @driver = driver_after(@driver, sign) }
+
+  fn key_down(event: KeyEvent) {
+    if is_in_open_list(event) {
+      event.stop_propagation()
+      return
+    }
+
+    // These drop the list open, and it's the list that hears them come up.
+    if event.key is " " | "Enter" { return }
+    notice(:key_down)
+    if event.key.starts_with("Arrow") and @driver is not :pointer { event.stop_propagation() }
+  }
+
+  // Going to another window leaves the focus on the list, for when the person comes back.
+  fn lose_focus() {
+    if document.has_focus() { @driver = :keyboard }
+  }
+
+  <div
+    role="presentation"
+    on.mousedown={notice(:pointer_down)}
+    on.click={notice(:chosen_while_open)}
+    on.change={notice(:changed)}
+    on.keydown={key_down(event)}
+    on.keyup={notice(:key_up)}
+    on.focusout={lose_focus()}
+  >
+    children()
+  </div>
+}
