@@ -563,3 +563,37 @@ test "an open list keeps its keys until it closes" with test_tabs {
   press(tab, "d")
   expect status(tab) == "Dipping…" and choices(tab) == ["Meadow", "Fish"]
 }
+
+test "keys with Ctrl, Alt or Command stay the browser's" with test_tabs {
+  set_time_limit(20m)
+  tab = open_to_drain()
+  pick(tab, "Pulp", "Ember")
+  press(tab, "alt+down")
+  expect tab.count(css("select:open")) == 1
+  press(tab, "escape")
+
+  // Any key that the page took would take over from the apprentice.
+  tab.click("Watch")
+  for modifier in ["ctrl", "alt", "meta"] {
+    for key in ["up", "down", "right", "d", "l", "4"] {
+      tab.press("{modifier}+{key}")
+      expect (modifier, key, tab.attribute("Watch", "aria-pressed")) == (modifier, key, "true")
+    }
+  }
+
+  tab.press("up")
+  expect tab.attribute("Watch", "aria-pressed") == "false"
+}
+
+test "an arrow that's let go in an open list doesn't leave the screen tilted" with test_tabs {
+  set_time_limit(20m)
+  tab = open_to_drain()
+  for opener in ["mouse", "space", "enter", "f4", "alt+down"] {
+    tab.key_down("left")
+    if opener == "mouse" { tab.click("Pulp") } else { tab.press(opener) }
+    expect tab.count(css("select:open")) == 1
+    tab.key_up("left")
+    tab.press("escape")
+    expect (opener, slope(tab)) == (opener, "level")
+  }
+}
