@@ -44,7 +44,7 @@ pub fn follow(event: PointerEvent) {
 pub fn release() { @is_pressed = false }
 
 pub fn key_down(event: KeyEvent) {
-  if not event.key.starts_with("Arrow") { return }
+  if event.ctrl or event.alt or event.meta or not event.key.starts_with("Arrow") { return }
   event.prevent_default()
   @is_watching = false
   _ = @arrows.add(event.key)
@@ -52,11 +52,13 @@ pub fn key_down(event: KeyEvent) {
 
 pub fn key_up(event: KeyEvent) { _ = @arrows.swap_remove(event.key) }
 
-// A key that's let go in another window is never reported.
+// A key that's let go in another window, or in an open list, is never reported.
+pub fn release_arrows() { @arrows = Set<Text>() }
+
 task release_keys {
   loop {
     await Window.wait_for(["blur"])
-    @arrows = Set<Text>()
+    release_arrows()
   }
 }
 

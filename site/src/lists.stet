@@ -1,6 +1,7 @@
 // Which keys a drop-down list keeps from the rest of the page. An open one keeps them all, and a
 // closed one keeps the arrows, unless it was used with a mouse or a finger.
 import browser
+import ./input
 
 // Who is working a list. The page can't see into an open one, so it's `unsure` who chose from it
 // until the next key. If that key comes up without having gone down, it made the choice.
@@ -16,6 +17,10 @@ table driver_after(driver: Driver, sign: Sign) -> Driver {
   :held_key | :changed           => :held_key
   _         | :changed           => :unsure
   _         | :chosen_while_open => :unsure
+}
+
+fn opens_list(event: KeyEvent) -> Bool {
+  event.key is " " | "Enter" | "F4" or (event.alt and event.key is "ArrowUp" | "ArrowDown")
 }
 
 // `:is` lets a browser that doesn't know `:open` answer no, where it would otherwise throw.
@@ -36,8 +41,12 @@ pub view ListKeys(children: view()) {
       return
     }
 
-    // These drop the list open, and it's the list that hears them come up.
-    if event.key is " " | "Enter" { return }
+    // From here on, it's the open list that hears keys come up, including this one.
+    if opens_list(event) {
+      input.release_arrows()
+      return
+    }
+
     notice(:key_down)
     if event.key.starts_with("Arrow") and @driver is not :pointer { event.stop_propagation() }
   }
@@ -49,7 +58,10 @@ pub view ListKeys(children: view()) {
 
   <div
     role="presentation"
-    on.mousedown={notice(:pointer_down)}
+    on.mousedown={
+      input.release_arrows()
+      notice(:pointer_down)
+    }
     on.click={notice(:chosen_while_open)}
     on.change={notice(:changed)}
     on.keydown={key_down(event)}
