@@ -28,7 +28,7 @@ pub spec fn outflow(depth: Int, thickness: Int) -> Int {
 // Drains for one step. The water that leaves can't take its fiber along, so that joins the mat,
 // lying the way that `lean` says.
 pub fn Cell.drain(edit self, lean: Grain) {
-  claim @water == old @water - outflow(old @water, old @mat.fiber.total())
+  claim @water == old @water - outflow(old @water, old @mat.fiber.units())
   claim every dye: Dye { @holds(dye) == (old self).holds(dye) }
   claim every dye: Dye { @mat.fiber.of(dye) >= (old @mat.fiber).of(dye) }
 

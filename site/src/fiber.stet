@@ -13,9 +13,18 @@ pub fn Fiber.of(self, dye: Dye) -> Size {
   }
 }
 
-pub fn Fiber.total(self) -> Size { @cotton + @indigo + @madder + @weld }
+// Claims count with this, so that they share no slip with `total`.
+pub spec fn Fiber.units(self) -> Int { @of(:cotton) + @of(:indigo) + @of(:madder) + @of(:weld) }
+
+pub fn Fiber.total(self) -> Size {
+  claim result == @units()
+
+  @cotton + @indigo + @madder + @weld
+}
 
 pub fn Fiber.plus(self, other: Fiber) -> Fiber {
+  claim every dye: Dye { result.of(dye) == @of(dye) + other.of(dye) }
+
   Fiber {
     cotton: @cotton + other.cotton,
     indigo: @indigo + other.indigo,

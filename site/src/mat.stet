@@ -22,6 +22,10 @@ pub fn Mat.add(edit self, fiber: Fiber, lean: Grain) {
 
 pub fn Mat.remove(edit self, share: Share) -> Fiber {
   claim every dye: Dye { @fiber.of(dye) + result.of(dye) == (old @fiber).of(dye) }
+  claim every dye: Dye { result.of(dye) == (old @fiber).of(dye) * share / whole }
+
+  // Fiber that has gone leaves no grain behind.
+  claim if old @fiber != Fiber {} and @fiber == Fiber {} { @grain == Grain {} }
 
   @grain.x -= @grain.x * share / whole
   @grain.y -= @grain.y * share / whole

@@ -16,8 +16,14 @@ pub type Screen {
 
 pub fn Screen.new(cell_count: Size) -> Screen {
   claim result.cells.size == cell_count and result.taken == Fiber {}
+  claim every cell in result.cells { cell == Cell {} }
 
   Screen { cells: List.filled(cell_count, Cell {}) }
+}
+
+// Whether every cell but these is as it was.
+spec fn differ_only_at(cells: [Cell], before: [Cell], changed: [Size]) -> Bool {
+  cells.size == before.size and every at, cell in before { changed.has(at) or cells[at] == cell }
 }
 
 // Adds water and fiber from the vat. This is the only way that fiber gets onto the screen.
@@ -25,6 +31,8 @@ pub fn Screen.add(edit self, at: Size, water: Size, fiber: Fiber) {
   require at < @cells.size
   claim @taken == (old @taken).plus(fiber) and @spilled == old @spilled
   claim @cells[at].floating == (old @cells[at].floating).plus(fiber)
+  claim @cells[at].water == old @cells[at].water + water and @cells[at].mat == old @cells[at].mat
+  claim differ_only_at(@cells, old @cells, [at])
 
   @cells[at].water += water
   @cells[at].floating = @cells[at].floating.plus(fiber)
@@ -37,6 +45,14 @@ pub fn Screen.pass(edit self, from: Size, to: Size, water: Size, fiber: Fiber) {
   claim @taken == old @taken and @spilled == old @spilled
   claim @cells.sum(cell => cell.water) == (old @cells).sum(cell => cell.water)
   claim every at, cell in old @cells { @cells[at].mat == cell.mat }
+  claim differ_only_at(@cells, old @cells, [from, to])
+
+  // The account then says that the other cell gets just what this one loses.
+  claim if from != to {
+    @cells[from].water == max(old @cells[from].water - water, 0) and every dye: Dye {
+      @cells[from].floating.of(dye) == max((old @cells[from].floating).of(dye) - fiber.of(dye), 0)
+    }
+  }
 
   moved_water = min(water, @cells[from].water)
   moved_fiber = @cells[from].floating.remove(fiber)
@@ -49,7 +65,8 @@ pub fn Screen.drain(edit self, at: Size, lean: Grain) {
   require at < @cells.size
   claim @taken == old @taken and @spilled == old @spilled
   claim @cells[at].water
-    == old @cells[at].water - cell.outflow(old @cells[at].water, old @cells[at].mat.fiber.total())
+    == old @cells[at].water - cell.outflow(old @cells[at].water, old @cells[at].mat.fiber.units())
+  claim differ_only_at(@cells, old @cells, [at])
 
   @cells[at].drain(lean)
 }
@@ -58,6 +75,13 @@ pub fn Screen.drain(edit self, at: Size, lean: Grain) {
 pub fn Screen.loosen(edit self, at: Size, share: Share) {
   require at < @cells.size
   claim @taken == old @taken and @spilled == old @spilled
+  claim @cells[at].water == old @cells[at].water
+  claim every dye: Dye {
+    @cells[at].floating.of(dye) - (old @cells[at].floating).of(dye)
+      == (old @cells[at].mat.fiber).of(dye) * share / fiber.whole
+  }
+
+  claim differ_only_at(@cells, old @cells, [at])
 
   edit cell = @cells[at]
   cell.floating = cell.floating.plus(cell.mat.remove(share))
@@ -68,6 +92,7 @@ pub fn Screen.spill(edit self, at: Size) {
   require at < @cells.size
   claim @taken == old @taken and @spilled == (old @spilled).plus(old @cells[at].floating)
   claim @cells[at] == Cell { mat: old @cells[at].mat }
+  claim differ_only_at(@cells, old @cells, [at])
 
   @spilled = @spilled.plus(@cells[at].floating)
   @cells[at].water = 0

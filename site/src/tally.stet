@@ -7,9 +7,9 @@ pub data Tally { floating: Size = 0, settled: Size = 0, spilled: Size = 0 }
 
 // Each part is counted by itself, and none is worked out from the others.
 pub fn Tally.of(screen: Screen) -> Tally {
-  claim result.floating == screen.cells.sum(cell => cell.floating.total())
-  claim result.settled == screen.cells.sum(cell => cell.mat.fiber.total())
-  claim result.floating + result.settled + result.spilled == screen.taken.total()
+  claim result.floating == screen.cells.sum(cell => cell.floating.units())
+  claim result.settled == screen.cells.sum(cell => cell.mat.fiber.units())
+  claim result.floating + result.settled + result.spilled == screen.taken.units()
 
   var tally = Tally { spilled: screen.spilled.total() }
   for at, cell in screen.cells {
