@@ -32,6 +32,9 @@ fn pull_at(place: Vec2) -> F32 {
 }
 
 pub fn Clumps.gather(edit self, edit screen: Screen, currents: [Current]) {
+  claim screen.has_only_flowed(old screen) and screen.spilled == old screen.spilled
+  claim every at, cell in old screen.cells { screen.cells[at].water == cell.water }
+
   @turn = (@turn + 1) % turns
   width = @layout.width
   for y in @turn..@layout.height - 1 by turns {

@@ -9,6 +9,9 @@ import ./waves { Current }
 
 // Has each cell pass its neighbors the water that crossed to them, and the fiber that was in it.
 pub fn carry(edit screen: Screen, layout: Layout, currents: [Current]) {
+  claim screen.has_only_flowed(old screen) and screen.spilled == old screen.spilled
+  claim screen.cells.sum(cell => cell.water) == (old screen.cells).sum(cell => cell.water)
+
   // These are all taken first, so that the order of the cells makes no difference.
   strengths = screen.cells.map(strength_of)
   width = layout.width

@@ -63,11 +63,19 @@ export fn Mold.touch(edit self, touch: Touch, place: Vec2) {
 
 // `tilt` points downhill, and is 1 long at the steepest.
 export fn Mold.step(edit self, tilt: Vec2) {
+  // The screen drains once, through the mats that it had, and the step ends with what that leaves.
+  claim Screen.drain.calls.size == 1
+  claim before Screen.drain(sloshed, _) { sloshed.has_only_flowed(old @screen) }
+  claim last Screen.drain(drained, _) returned _ and @screen == drained
+
+  // The only other way off the screen is over the rim.
+  claim never uses Screen.spill except [Rim.run_off]
+
   @waves.step(@screen.cells, @floor, tilt)
   drift.carry(edit @screen, @layout, @waves.currents)
   @clumps.gather(edit @screen, @waves.currents)
   @rim.run_off(edit @screen)
-  for at, current in @waves.currents { @screen.drain(at, drift.lean_in(current)) }
+  @screen.drain(at => drift.lean_in(@waves.currents[at]))
 }
 
 export fn Mold.take_spills(edit self) -> List<Spill> { @rim.report() }

@@ -1,5 +1,6 @@
 // The deckle's rim, where water runs off into the vat.
 import shading { Vec4 }
+import ./cell { Cell }
 import ./floor
 import ./layout { Layout }
 import ./measures
@@ -22,6 +23,11 @@ pub fn Rim.new(layout: Layout, heights: [F32]) -> Rim {
 }
 
 pub fn Rim.run_off(edit self, edit screen: Screen) {
+  claim screen.has_only_flowed(old screen)
+  claim every at, cell in old screen.cells {
+    screen.cells[at] == (if @cells.has(at) { Cell { mat: cell.mat } } else { cell })
+  }
+
   for k, at in @cells {
     @lost[k] += measures.amounts_of(screen.cells[at].floating)
     screen.spill(at)

@@ -26,6 +26,13 @@ spec fn differ_only_at(cells: [Cell], before: [Cell], changed: [Size]) -> Bool {
   cells.size == before.size and every at, cell in before { changed.has(at) or cells[at] == cell }
 }
 
+// Whether it's the same fiber from the vat, with the same part of it settled in the same places.
+pub spec fn Screen.has_only_flowed(self, before: Screen) -> Bool {
+  @taken == before.taken
+    and @cells.size == before.cells.size
+    and every at, cell in before.cells { @cells[at].mat == cell.mat }
+}
+
 // Adds water and fiber from the vat. This is the only way that fiber gets onto the screen.
 pub fn Screen.add(edit self, at: Size, water: Size, fiber: Fiber) {
   require at < @cells.size
@@ -61,14 +68,33 @@ pub fn Screen.pass(edit self, from: Size, to: Size, water: Size, fiber: Fiber) {
   @cells[to].floating = @cells[to].floating.plus(moved_fiber)
 }
 
-pub fn Screen.drain(edit self, at: Size, lean: Grain) {
-  require at < @cells.size
+// Drains the whole screen for a step. There's no way to drain one cell, so none can get ahead.
+pub fn Screen.drain(edit self, lean_at: fn(Size) -> Grain) {
   claim @taken == old @taken and @spilled == old @spilled
-  claim @cells[at].water
-    == old @cells[at].water - cell.outflow(old @cells[at].water, old @cells[at].mat.fiber.units())
-  claim differ_only_at(@cells, old @cells, [at])
+  claim @cells.size == old @cells.size
 
-  @cells[at].drain(lean)
+  // Each cell loses one step's water, keeps its fiber, and takes none from its mat.
+  claim every at, was in old @cells {
+    @cells[at].water == was.water - cell.outflow(was.water, was.mat.fiber.units())
+  }
+
+  claim every at, was in old @cells {
+    every dye: Dye {
+      @cells[at].holds(dye) == was.holds(dye)
+        and @cells[at].mat.fiber.of(dye) >= was.mat.fiber.of(dye)
+    }
+  }
+
+  // Of two cells with the same depth of water, the one with the thicker mat is left with no less.
+  claim every a, thin in old @cells {
+    every b, thick in old @cells {
+      if thin.water == thick.water and thin.mat.fiber.units() <= thick.mat.fiber.units() {
+        @cells[b].water >= @cells[a].water
+      }
+    }
+  }
+
+  for at, edit cell in @cells { cell.drain(lean_at(at)) }
 }
 
 // Knocks a share of a cell's mat back into the water.
