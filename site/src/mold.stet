@@ -1,5 +1,6 @@
 // The papermaker's mold: a screen in its frame, with water moving over it.
 import shading { Vec2, Vec4, vec4 }
+import ./cell { Cell }
 import ./clumps { Clumps }
 import ./drift
 import ./floor
@@ -41,12 +42,23 @@ export fn Mold.new(layout: Layout, seed: u16) -> Mold {
 }
 
 export fn Mold.add_wires(edit self, wires: [Wire]) {
+  claim @screen == old @screen
+
   for wire in wires { floor.raise(edit @floor, @layout, wire) }
 }
 
-export fn Mold.remove_wires(edit self) { @floor = floor.bare(@layout, @seed) }
+export fn Mold.remove_wires(edit self) {
+  claim @screen == old @screen
 
-export fn Mold.dip(edit self, recipe: Recipe, time: F32) { @scoop(place => recipe.at(place, time)) }
+  @floor = floor.bare(@layout, @seed)
+}
+
+export fn Mold.dip(edit self, recipe: Recipe, time: F32) {
+  // New fiber floats over the mats. It gets into them only by draining.
+  claim @screen.spilled == old @screen.spilled and Sheet.on(@screen) == Sheet.on(old @screen)
+
+  @scoop(place => recipe.at(place, time))
+}
 
 // Tops the screen up to a dip's depth, with pulp whose strength may vary from place to place.
 fn Mold.scoop(edit self, pulp_at: fn(Vec2) -> Vec4) {
@@ -58,6 +70,10 @@ fn Mold.scoop(edit self, pulp_at: fn(Vec2) -> Vec4) {
 }
 
 export fn Mold.touch(edit self, touch: Touch, place: Vec2) {
+  claim @screen.spilled == old @screen.spilled
+  claim if touch is not :pour(_) { @screen.taken == old @screen.taken }
+  claim if touch is not :drop { Sheet.on(@screen) == Sheet.on(old @screen) }
+
   touch.apply(edit @screen, edit @waves, @layout, place)
 }
 
@@ -97,14 +113,37 @@ export fn Mold.sheet_snapshot(self) -> Snapshot { Sheet.on(@screen).snapshot() }
 pub data Pulled { picture: Snapshot, label: Label }
 pub data Label { weight: Int, evenness: Int, tally: Tally }
 
-export fn Mold.tally(self) -> Tally { Tally.of(@screen) }
+export fn Mold.tally(self) -> Tally {
+  claim result.floating == @screen.cells.sum(cell => cell.floating.units())
+  claim result.settled == @screen.cells.sum(cell => cell.mat.fiber.units())
+  claim result.spilled == @screen.spilled.units()
+
+  Tally.of(@screen)
+}
 
 export fn Mold.has_mat(self) -> Bool { @screen.cells.any(cell => cell.mat.fiber.total() > 0) }
 
 // Takes off what has settled, and leaves a bare screen. Whatever still floats runs back to the
 // vat.
 export fn Mold.pull_sheet(edit self) -> Pulled {
-  for at in 0..@screen.cells.size { @screen.spill(at) }
+  // All that the light is given comes from the mats, as they lay before the sheet was lifted.
+  spec settled = Sheet.on(old @screen)
+  claim identical(result.picture, settled.snapshot())
+  claim result.label.weight == settled.weight() and result.label.evenness == settled.evenness()
+
+  // The label accounts for all of the fiber, and none is left over for the next sheet.
+  spec tally = result.label.tally
+  claim tally.floating == 0
+    and tally.settled == (old @screen.cells).sum(cell => cell.mat.fiber.units())
+  claim tally.settled + tally.spilled == (old @screen.taken).units()
+  claim @screen.taken.units() == 0 and every cell in @screen.cells { cell == Cell {} }
+
+  for at in 0..@screen.cells.size {
+    invariant every cell in @screen.cells[..at] { cell.floating.units() == 0 }
+
+    @screen.spill(at)
+  }
+
   sheet = Sheet.on(@screen)
   label = Label { weight: sheet.weight(), evenness: sheet.evenness(), tally: @tally() }
   self = Mold(@layout, @seed +% 1)

@@ -9,6 +9,7 @@ pub data Tally { floating: Size = 0, settled: Size = 0, spilled: Size = 0 }
 pub fn Tally.of(screen: Screen) -> Tally {
   claim result.floating == screen.cells.sum(cell => cell.floating.units())
   claim result.settled == screen.cells.sum(cell => cell.mat.fiber.units())
+  claim result.spilled == screen.spilled.units()
   claim result.floating + result.settled + result.spilled == screen.taken.units()
 
   var tally = Tally { spilled: screen.spilled.total() }
@@ -33,10 +34,18 @@ spec fn held(cells: [Cell], dye: Dye) -> Int { cells.sum(cell => cell.holds(dye)
 pub fn Tally.in_percent(self) -> Tally {
   spec all = @floating + @settled + @spilled
   claim result.floating + result.settled + result.spilled == (if all == 0 { 0 } else { 100 })
+  claim is_within_one(result.floating, @floating, all)
+  claim is_within_one(result.settled, @settled, all)
+  claim is_within_one(result.spilled, @spilled, all)
 
   total = @floating + @settled + @spilled
   if total == 0 { return Tally {} }
   floating = (@floating * 100 + total / 2) / total
   on_screen = ((@floating + @settled) * 100 + total / 2) / total
   Tally { floating, settled: on_screen - floating, spilled: 100 - on_screen }
+}
+
+// Whether a percentage is less than one from the truth. So nothing at all is always 0%.
+spec fn is_within_one(percent: Int, part: Int, all: Int) -> Bool {
+  all == 0 or (percent - 1) * all < part * 100 < (percent + 1) * all
 }
