@@ -26,11 +26,22 @@ pub type Line {
   closeness: F32 = 0,
   focus: Vec2 = Vec2.zero(),
 }
+  // The line has the latest sheets, as many as it has pegs for, and each takes the next peg round.
+  claim @sheets.size == min(@sheets_made, peg_count)
+  claim every peg, sheet in @sheets {
+    @sheets_made - @sheets.size < sheet.number <= @sheets_made
+      and (sheet.number - 1) % peg_count == peg
+  }
+  claim @sheets.is_empty() or @held < @sheets.size
 
 pub fn Line.new() -> Line { Line {} }
 
 // Adds a sheet, which begins in the hands.
 pub fn Line.add(edit self, label: Label) {
+  claim @sheets_made == old @sheets_made + 1
+  claim @sheets[@held].number == @sheets_made and @sheets[@held].label == label
+  claim every peg, sheet in old @sheets { peg == @held or identical(@sheets[peg], sheet) }
+
   @held = @sheets_made % peg_count
   @sheets_made += 1
   sheet = Hanging { number: @sheets_made, label }
@@ -41,6 +52,12 @@ pub fn Line.raised(self) -> F32 { smoothstep(0, 1, @rise) }
 
 // Pressing a sheet on the line takes it down, and pressing the held one brings it closer.
 pub fn Line.step(edit self, is_at_light: Bool, hand: Hand) {
+  // Looking at the sheets never changes which is on which peg.
+  claim @sheets.size == old @sheets.size
+  claim every peg, sheet in old @sheets {
+    @sheets[peg].number == sheet.number and @sheets[peg].label == sheet.label
+  }
+
   @rise = saturate(@rise + (if is_at_light { 0.012 } else { -0.014 }))
   is_pressing = is_at_light and hand.is_pressed and @rise == 1
   if is_pressing and @closeness == 0 and @peg_near(hand.at) is some(peg) { @held = peg }

@@ -108,6 +108,15 @@ fn Workshop.dip(edit self) {
 
 // If the screen is bare, this only goes to look at the sheets that are already made.
 fn Workshop.hold_to_light(edit self) {
+  // A new sheet's picture is the mold's, and is sent to the peg where its label hangs.
+  claim if old @can_lift() and old @mold.has_mat() {
+    identical(@pulled, old @pulled + [(@line.held, old @mold.sheet_snapshot())])
+      and last Mold.pull_sheet returned sheet
+      and @line.sheets[@line.held].label == sheet.label
+  } else {
+    identical(@pulled, old @pulled) and identical(@line, old @line)
+  }
+
   if not @can_lift() { return }
   @stage = :at_light
   if not @mold.has_mat() { return }
@@ -122,6 +131,8 @@ fn Workshop.can_lift(self) -> Bool {
 }
 
 pub fn Workshop.step(edit self, hand: Hand) {
+  claim Mold.step.calls.size <= 1
+
   @steps += 1
   @recipe = @recipe.mix(@pulp.recipe, 0.08)
   @line.step(@stage is :at_light, hand)
