@@ -1,37 +1,8 @@
-import test_tabs { BrowserTab, TestColor, css, open_blank_tab, wait }
+import test_tabs { BrowserTab, TestColor, css, wait }
 import ./hand { Tool }
+import ./helpers { account, brightness, color, draw, open, open_to_watch, point, press_at, status }
 import ./pulp { Pulp }
 import ./watermarks { Watermark }
-
-// In a window of this size, a cell is about 2.5 pixels wide, and the screen covers from (107, 103)
-// to (533, 397).
-fn open_to_watch() -> BrowserTab {
-  tab = open_blank_tab()
-  tab.add_gpu()
-  tab.resize(640, 500)
-  tab.visit("/")
-  tab.set_gpu_drawing(false)
-  tab.set_frame_rate(15)
-  tab
-}
-
-// The same, but it takes over from the apprentice as the first dip begins.
-fn open() -> BrowserTab {
-  tab = open_to_watch()
-  tab.click("Tilt")
-  tab
-}
-
-// The GPU is drawn in software, so it only draws when a test is about to look.
-fn draw(tab: BrowserTab) {
-  tab.set_gpu_drawing(true)
-  wait(70ms)
-  tab.set_gpu_drawing(false)
-}
-
-fn color(tab: BrowserTab, x: F64, y: F64) -> TestColor { tab.color_at(css("canvas"), x, y) }
-
-fn brightness(color: TestColor) -> Int { (color.r + color.g + color.b) / 3 }
 
 // The row of pixels across the middle of the screen, or of the sheet.
 fn middle_row(tab: BrowserTab, lower_by: F64 = 0) -> List<TestColor> {
@@ -120,15 +91,6 @@ test "the wire fish shows on the mold, and as a bright line in the sheet" with t
   expect brightness(color(tab, 285, 318)) > brightness(color(tab, 285, 326)) + 25
 }
 
-fn point(tab: BrowserTab, x: F64, y: F64) { tab.point_at(css("canvas"), x, y) }
-
-fn press_at(tab: BrowserTab, x: F64, y: F64, time: Duration) {
-  point(tab, x, y)
-  tab.pointer_down()
-  wait(time)
-  tab.pointer_up()
-}
-
 test "each tool works where the pointer is" with test_tabs {
   set_time_limit(20m)
   tab = open()
@@ -154,13 +116,6 @@ test "each tool works where the pointer is" with test_tabs {
   tab.pointer_down()
   draw(tab)
   expect is_wood(color(tab, 170, 82)) and not is_wood(color(tab, 470, 87))
-}
-
-fn status(tab: BrowserTab) -> Text { tab.texts(css("[role=status]")).join("") }
-
-// The percentages that are floating, settled and spilled.
-fn account(tab: BrowserTab) -> List<Int> {
-  tab.texts(css(".account li")).map(text => text.cut('%').0.to_int() else panic("no number"))
 }
 
 test "the words follow a sheet from the vat to the light" with test_tabs {
