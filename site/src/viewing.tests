@@ -1,6 +1,7 @@
 // These open the page, and look closely at sheets that are held to the light.
 import test_tabs { BrowserTab, wait }
-import ./helpers { brightness, color, draw, open, point }
+import ./fiber { Dye }
+import ./helpers { brightness, color, draw, open, point, press_at, status }
 
 // The mold has just come up with plain cotton, and has no wires, so little but its handling shows.
 fn open_plain() -> BrowserTab {
@@ -85,4 +86,103 @@ test "clouds show against the light, and brisk shaking breaks them up" with test
   still = cloudiness(_ => wait(10s))
   shaken = cloudiness(tab => shake(tab, 190, 0, strokes: 20))
   expect still > 55 and shaken < still * 3 / 4
+}
+
+fn dye_at(tab: BrowserTab, x: F64, y: F64) -> Dye? {
+  seen = color(tab, x, y)
+  if seen.b > seen.r + 50 { return :indigo }
+  if seen.r > seen.g + 50 and seen.r > 220 and seen.g < seen.b + 20 { return :madder }
+  if seen.g > seen.b + 80 and seen.r > 220 { :weld } else { none }
+}
+
+// The fish's wires dam whatever is poured inside them. So the colors of its head and its tail can
+// tell nine sheets apart.
+type Fish = (Dye?, Dye?)
+
+fn fish_in_hands(tab: BrowserTab) -> Fish { (dye_at(tab, 222, 276), dye_at(tab, 425, 272)) }
+
+// The middle of the sheet that hangs from a peg.
+fn below_peg(peg: Int) -> (F64, F64) {
+  from_middle = F64(peg - 3)
+  (320 + from_middle * 68.4, 99 - from_middle * from_middle * 0.45)
+}
+
+fn fish_on_peg(tab: BrowserTab, peg: Int) -> Fish {
+  (x, y) = below_peg(peg)
+  (dye_at(tab, x - 15, y), dye_at(tab, x + 15, y))
+}
+
+fn lift(tab: BrowserTab) {
+  tab.click("Hold to the light")
+  wait(70ms)
+}
+
+// Makes a first sheet that's blue all over.
+fn open_with_blue_sheet() -> BrowserTab {
+  tab = open()
+  tab.type("Pulp", "Night sky")
+  wait(6s)
+  lift(tab)
+  tab
+}
+
+// Makes a sheet that's only a fish, on a screen that's otherwise bare.
+fn make_fish(tab: BrowserTab, head: Dye, tail: Dye) {
+  tab.click("Back to the vat")
+  tab.click("Pour {head.name}")
+  press_at(tab, 220, 250, 1s)
+  tab.click("Pour {tail.name}")
+  press_at(tab, 430, 250, 1s)
+  wait(3s)
+  lift(tab)
+}
+
+fn take_down(tab: BrowserTab, peg: Int) {
+  (x, y) = below_peg(peg)
+  press_at(tab, x, y, 100ms)
+  wait(1s)
+}
+
+test "each peg shows its own sheet, after the eighth has replaced the first" with test_tabs {
+  set_time_limit(20m)
+  made: List<(Dye, Dye)> = [
+    (:indigo, :indigo),
+    (:indigo, :madder),
+    (:indigo, :weld),
+    (:madder, :indigo),
+    (:madder, :weld),
+    (:weld, :indigo),
+    (:weld, :madder),
+    (:madder, :madder),
+  ]
+
+  tab = open_with_blue_sheet()
+  for (head, tail) in made[1..7] { make_fish(tab, head, tail) }
+
+  // The first is the last to be looked at, so its strands are the ones that were last laid out.
+  wait(2s)
+  take_down(tab, 0)
+  draw(tab)
+  expect status(tab).starts_with("Sheet 1: ") and fish_in_hands(tab) == (:indigo, :indigo)
+  expect not is_bare_below_fish(tab)
+
+  make_fish(tab, made[7].0, made[7].1)
+  wait(2s)
+  on_pegs = [8, 2, 3, 4, 5, 6, 7]
+  for held, number in on_pegs {
+    if held > 0 { take_down(tab, held) }
+    draw(tab)
+    expect status(tab).starts_with("Sheet {number}: ") and is_bare_below_fish(tab)
+    for peg, other in on_pegs {
+      (head, tail) = made[other - 1]
+      seen = if peg == held { fish_in_hands(tab) } else { fish_on_peg(tab, peg) }
+      expect (held, peg, seen) == (held, peg, (head, tail))
+      if peg == held { expect fish_on_peg(tab, peg) == (none, none) }
+    }
+  }
+}
+
+// Whether only the loft shows along the foot of the held sheet, with not so much as a strand.
+fn is_bare_below_fish(tab: BrowserTab) -> Bool {
+  List.filled_by(100, k => color(tab, 130 + F64(k), 385)).all(seen => seen.b < 110)
 }
