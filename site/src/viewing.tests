@@ -186,3 +186,33 @@ test "each peg shows its own sheet, after the eighth has replaced the first" wit
 fn is_bare_below_fish(tab: BrowserTab) -> Bool {
   List.filled_by(100, k => color(tab, 130 + F64(k), 385)).all(seen => seen.b < 110)
 }
+
+fn pour_a_dab(tab: BrowserTab) {
+  tab.click("Back to the vat")
+  tab.click("Pour madder")
+  press_at(tab, 220, 250, 70ms)
+}
+
+// Most of a fast display's frames come between two steps.
+test "a new sheet never shows the one that it replaced, even for a frame" with test_tabs {
+  set_time_limit(20m)
+  tab = open_with_blue_sheet()
+  for _ in 2..=7 {
+    pour_a_dab(tab)
+    lift(tab)
+  }
+
+  // The eighth is made so quickly that the loft is still in view.
+  wait(2s)
+  pour_a_dab(tab)
+  tab.set_frame_rate(500)
+  wait(70ms)
+  tab.set_gpu_drawing(true)
+  tab.click("Hold to the light")
+  wait(2ms)
+  expect status(tab).starts_with("Sheet 8: ")
+
+  // Away from its dab there's only the warm loft to see, where the first sheet was blue.
+  seen = color(tab, 200, 200)
+  expect seen.r > seen.b + 50
+}

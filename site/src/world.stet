@@ -41,7 +41,6 @@ pub fn World.step(edit self, hand: Hand?) {
   working = hand else @apprentice.step(edit @workshop)
   @apprentice_hand = if hand is none { working } else { none }
   @workshop.step(working)
-  for (peg, sheet) in @workshop.collect_sheets() { @viewing.load(peg, sheet) }
   @undrawn_steps += 1
 }
 
@@ -56,6 +55,8 @@ pub fn World.draw(edit self, canvas: HTMLCanvasElement) {
     overlay = @painter.draw_overlay(edit picture, @workshop.wires, pixel_size)
   }
 
+  // An order can lift a sheet between two steps, so this can't wait for the next.
+  for (peg, sheet) in @workshop.collect_sheets() { @viewing.load(peg, sheet) }
   @viewing.follow(@workshop.line)
   picture.render_to_screen(shading.black, (edit pass) => {
     // The vat drops out of view as the eye rises.
