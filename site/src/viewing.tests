@@ -1,5 +1,5 @@
 // These open the page, and look closely at sheets that are held to the light.
-import test_tabs { BrowserTab, wait }
+import test_tabs { BrowserTab, TestColor, becomes_true, css, wait }
 import ./fiber { Dye }
 import ./helpers { brightness, color, draw, open, point, press_at, status }
 
@@ -215,4 +215,74 @@ test "a new sheet never shows the one that it replaced, even for a frame" with t
   // Away from its dab there's only the warm loft to see, where the first sheet was blue.
   seen = color(tab, 200, 200)
   expect seen.r > seen.b + 50
+}
+
+// Pixels from all over the held sheet. They stop short of its ragged edge, where the loft shows.
+fn sheet_pixels(tab: BrowserTab) -> List<TestColor> {
+  List.filled_by(54 * 36, k => color(tab, 135 + F64(k % 54) * 7, 148 + F64(k / 54) * 7))
+}
+
+fn differences(a: [TestColor], b: [TestColor]) -> Int {
+  List.filled_by(a.size, k => a[k] != b[k]).count(differs => differs)
+}
+
+// Drags a tool across the middle of the screen, in 400 ms.
+fn drag(tab: BrowserTab, tool: Str) {
+  tab.click(tool)
+  point(tab, 200, 220)
+  tab.pointer_down()
+  wait(200ms)
+  point(tab, 440, 280)
+  wait(200ms)
+  tab.pointer_up()
+}
+
+// The two tabs run side by side, so their first sheets have the same mats, and sway together.
+test "sheets with the same mats have the same pixels, whatever else was done" with test_tabs {
+  set_time_limit(20m)
+  (quiet, busy) = (open(), open())
+  expect becomes_true(30s, () => status(quiet).starts_with("Drained."))
+
+  // On a dry screen, none of this can move any fiber.
+  busy.type("Pulp", "Ember")
+  busy.type("Watermark", "Sun")
+  for tool in ["Wire", "Stir", "Tilt"] { drag(busy, tool) }
+  expect busy.texts(css("option:checked")) == ["Ember", "Your own"]
+  for tab in [quiet, busy] { tab.click("Hold to the light") }
+  wait(2s)
+  (expected, seen) = sheet_pixels_in_both(quiet, busy)
+  expect expected.any(pixel => pixel.b > pixel.r + 40) and expected.any(pixel => pixel.r > 220)
+  expect differences(seen, expected) == 0
+
+  // Another sheet is made in between, and lifted while it's wet.
+  busy.click("Dip")
+  wait(3s)
+  busy.click("Hold to the light")
+  wait(2s)
+  (first, second) = sheet_pixels_in_both(quiet, busy)
+  expect differences(second, first) > first.size * 9 / 10
+  take_down(busy, 0)
+  (kept, taken_down) = sheet_pixels_in_both(quiet, busy)
+  expect differences(taken_down, kept) == 0
+}
+
+fn sheet_pixels_in_both(a: BrowserTab, b: BrowserTab) -> (List<TestColor>, List<TestColor>) {
+  a.set_gpu_drawing(true)
+  draw(b)
+  a.set_gpu_drawing(false)
+  (sheet_pixels(a), sheet_pixels(b))
+}
+
+test "poured fiber shows against the light only once it has settled" with test_tabs {
+  set_time_limit(20m)
+  has_settled = each(false, true)
+  tab = open_plain()
+  wait(5s)
+  tab.click("Pour madder")
+  press_at(tab, 320, 250, 300ms)
+  if has_settled { wait(8s) }
+  hold_to_light(tab)
+  row = List.filled_by(60, k => color(tab, 290 + F64(k), 270))
+  redness = row.sum(seen => seen.r - seen.g) / row.size
+  if has_settled { expect redness > 50 } else { expect redness < 15 }
 }
