@@ -171,6 +171,68 @@ test "a browser with no GPU is told so" with test_tabs {
   expect test_tabs.open_tab("/").is_visible("This page needs WebGPU.")
 }
 
+test "a lost GPU starts the work over when it comes back, each time" with test_tabs {
+  set_time_limit(20m)
+  tab = open()
+  tab.type("Pulp", "Ember")
+  wait(3s)
+  press(tab, "l")
+
+  // It's lost first with a sheet held to the light, and then with one draining on the mold.
+  for is_draining in [false, true] {
+    if is_draining {
+      tab.click("Dip")
+      wait(2s)
+    }
+
+    expect status(tab).starts_with(if is_draining { "The water is draining." } else { "Sheet 1: " })
+    tab.lose_gpu(missing_for: 5s)
+    wait(3s)
+    expect tab.is_visible("This page needs WebGPU.") and tab.count(css("button")) == 0
+
+    expect test_tabs.becomes_true(5s, () => status(tab) == "Dipping…")
+    expect not tab.is_visible("This page needs WebGPU.")
+    expect choices(tab) == ["Indigo tide", "Fish"] and account(tab) == [0, 0, 0]
+    wait(3s)
+    draw(tab)
+    expect is_wood(color(tab, 320, 96)) and middle_row(tab).any(is_blue)
+
+    // The line was emptied, so this is the first sheet again.
+    wait(3s)
+    tab.click("Hold to the light")
+    wait(2s)
+    draw(tab)
+    lit = middle_row(tab, lower_by: 20)
+    expect status(tab).starts_with("Sheet 1: ")
+    expect lit.any(is_blue) and lit.any(seen => brightness(seen) > 190)
+  }
+}
+
+test "the apprentice goes on after a GPU that's lost only for a moment" with test_tabs {
+  set_time_limit(20m)
+  tab = open_to_watch()
+  wait(3s)
+  expect status(tab) == "The water is draining."
+  tab.lose_gpu(missing_for: 100ms)
+  expect test_tabs.becomes_true(3s, () => status(tab) == "Dipping…")
+  wait(3s)
+  draw(tab)
+  expect tab.attribute("Watch", "aria-pressed") == "true"
+  expect List.filled_by(100, k => color(tab, 170 + F64(k) * 3, 242)).any(is_white)
+}
+
+test "an arrow that's let go while the GPU is away doesn't leave the screen tilted" with test_tabs {
+  set_time_limit(20m)
+  tab = open_to_drain()
+  tab.key_down("left")
+  expect slope(tab) == "left"
+  tab.lose_gpu(missing_for: 5s)
+  wait(3s)
+  tab.key_up("left")
+  wait(6s)
+  expect slope(tab) == "level" and tab.attribute("Watch", "aria-pressed") == "false"
+}
+
 test "an earlier sheet hangs on the line, and can be taken down and brought closer" with test_tabs {
   set_time_limit(20m)
   tab = open()
