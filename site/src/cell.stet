@@ -31,6 +31,7 @@ pub fn Cell.drain(edit self, lean: Grain) {
   claim @water == old @water - outflow(old @water, old @mat.fiber.units())
   claim every dye: Dye { @holds(dye) == (old self).holds(dye) }
   claim every dye: Dye { @mat.fiber.of(dye) >= (old @mat.fiber).of(dye) }
+  claim if @mat.fiber == old @mat.fiber { @mat == old @mat }
 
   // No mat is so thick that water stands on it forever, and no fiber is left floating on nothing.
   claim @water < old @water or @water == 0

@@ -85,6 +85,15 @@ pub fn Screen.drain(edit self, lean_at: fn(Size) -> Grain) {
     }
   }
 
+  // Water marks a mat only by the fiber that it leaves, and it leaves it all as it dries.
+  claim every at, was in old @cells {
+    if @cells[at].mat.fiber == was.mat.fiber { @cells[at].mat == was.mat }
+  }
+
+  claim every at, was in old @cells {
+    if @cells[at].water == 0 { @cells[at].floating == Fiber {} } else { @cells[at].water < was.water }
+  }
+
   // Of two cells with the same depth of water, the one with the thicker mat is left with no less.
   claim every a, thin in old @cells {
     every b, thick in old @cells {

@@ -1,3 +1,5 @@
+import ./tally { Tally }
+
 fn small_workshop() -> Workshop { Workshop(Layout { width: 44, height: 32 }, 1) }
 
 fn Workshop.run(edit self, seconds: Int) {
@@ -25,6 +27,27 @@ test "a bare screen makes no sheet" {
   }
 
   expect workshop.stage is :at_light and workshop.collect_sheets().size == 1
+}
+
+test "the figures are the mold's at the vat, and the held sheet's at the light" {
+  var workshop = small_workshop()
+  workshop.dip()
+  workshop.run(3)
+  wet = workshop.status().tally
+  workshop.hold_to_light()
+  lifted = workshop.status().tally
+  expect wet.floating > 50 and lifted.floating == 0 and (lifted.settled - wet.settled).abs() <= 1
+
+  workshop.obey(:return_to_vat)
+  expect workshop.status().tally == Tally {}
+  workshop.dip()
+  workshop.run(20)
+  workshop.hold_to_light()
+  workshop.run(2)
+  expect workshop.status().tally.settled > lifted.settled + 30
+
+  workshop.step(Hand { at: line.peg_place(0) + vec2(0, 8), is_pressed: true })
+  expect workshop.status().tally == lifted
 }
 
 fn weight_after(dips: Int, seconds: Int) -> Int {
