@@ -91,7 +91,11 @@ pub fn Screen.drain(edit self, lean_at: fn(Size) -> Grain) {
   }
 
   claim every at, was in old @cells {
-    if @cells[at].water == 0 { @cells[at].floating == Fiber {} } else { @cells[at].water < was.water }
+    if @cells[at].water == 0 {
+      @cells[at].floating == Fiber {}
+    } else {
+      @cells[at].water < was.water
+    }
   }
 
   // Of two cells with the same depth of water, the one with the thicker mat is left with no less.
