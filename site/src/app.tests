@@ -171,6 +171,19 @@ test "a browser with no GPU is told so" with test_tabs {
   expect test_tabs.open_tab("/").is_visible("This page needs WebGPU.")
 }
 
+test "a sheet and the wires that were drawn outlast a lost GPU" with test_tabs {
+  set_time_limit(20m)
+  tab = open_to_drain()
+  tab.click("Wire")
+  press_at(tab, 300, 200, 100ms)
+  press(tab, "l")
+  label = status(tab)
+  expect label.starts_with("Sheet 1: ")
+  tab.lose_gpu(missing_for: 100ms)
+  wait(3s)
+  expect (status(tab), choices(tab)) == (label, ["Indigo tide", "Your own"])
+}
+
 test "a lost GPU starts the work over when it comes back, each time" with test_tabs {
   set_time_limit(20m)
   tab = open()
