@@ -184,41 +184,59 @@ test "a sheet and the wires that were drawn outlast a lost GPU" with test_tabs {
   expect (status(tab), choices(tab)) == (label, ["Indigo tide", "Your own"])
 }
 
-test "a lost GPU starts the work over when it comes back, each time" with test_tabs {
+// Takes the GPU away for a while, and expects the work to go on from where it was.
+fn interrupt(tab: BrowserTab) {
+  (words, chosen, figures) = (status(tab), choices(tab), account(tab))
+  tab.lose_gpu(missing_for: 5s)
+  wait(3s)
+  expect tab.is_visible("This page needs WebGPU.") and tab.count(css("button")) == 0
+
+  expect test_tabs.becomes_true(5s, () => tab.count(css("button")) > 0)
+  wait(150ms)
+  draw(tab)
+  expect not tab.is_visible("This page needs WebGPU.")
+  expect (status(tab), choices(tab)) == (words, chosen)
+
+  // Wet fiber has had those few frames in which to settle.
+  slack = if words == "The water is draining." { 4 } else { 0 }
+  for k, figure in account(tab) { expect (figure - figures[k]).abs() <= slack }
+}
+
+test "at every stage, the work and its picture outlast a lost GPU" with test_tabs {
   set_time_limit(20m)
   tab = open()
+  wait(70ms)
+  interrupt(tab)
+  expect status(tab) == "Dipping…"
+
+  wait(3s)
   tab.type("Pulp", "Ember")
+  tab.type("Watermark", "Sun")
+  wait(100ms)
+  interrupt(tab)
+  expect status(tab) == "The water is draining."
+  expect is_wood(color(tab, 320, 96)) and middle_row(tab).any(is_blue)
+
+  expect test_tabs.becomes_true(30s, () => status(tab).starts_with("Drained."))
+  wait(200ms)
+  draw(tab)
+  on_mold = middle_row(tab)
+  interrupt(tab)
+  expect middle_row(tab) == on_mold
+
+  press(tab, "l")
+  wait(2s)
+  interrupt(tab)
+  lit = middle_row(tab, lower_by: 20)
+  expect status(tab).starts_with("Sheet 1: ")
+  expect lit.any(is_blue) and lit.any(seen => brightness(seen) > 190)
+
+  press(tab, "l")
+  interrupt(tab)
+  tab.click("Dip")
   wait(3s)
   press(tab, "l")
-
-  // It's lost first with a sheet held to the light, and then with one draining on the mold.
-  for is_draining in [false, true] {
-    if is_draining {
-      tab.click("Dip")
-      wait(2s)
-    }
-
-    expect status(tab).starts_with(if is_draining { "The water is draining." } else { "Sheet 1: " })
-    tab.lose_gpu(missing_for: 5s)
-    wait(3s)
-    expect tab.is_visible("This page needs WebGPU.") and tab.count(css("button")) == 0
-
-    expect test_tabs.becomes_true(5s, () => status(tab) == "Dipping…")
-    expect not tab.is_visible("This page needs WebGPU.")
-    expect choices(tab) == ["Indigo tide", "Fish"] and account(tab) == [0, 0, 0]
-    wait(3s)
-    draw(tab)
-    expect is_wood(color(tab, 320, 96)) and middle_row(tab).any(is_blue)
-
-    // The line was emptied, so this is the first sheet again.
-    wait(3s)
-    tab.click("Hold to the light")
-    wait(2s)
-    draw(tab)
-    lit = middle_row(tab, lower_by: 20)
-    expect status(tab).starts_with("Sheet 1: ")
-    expect lit.any(is_blue) and lit.any(seen => brightness(seen) > 190)
-  }
+  expect status(tab).starts_with("Sheet 2: ")
 }
 
 test "the apprentice goes on after a GPU that's lost only for a moment" with test_tabs {
@@ -227,10 +245,10 @@ test "the apprentice goes on after a GPU that's lost only for a moment" with tes
   wait(3s)
   expect status(tab) == "The water is draining."
   tab.lose_gpu(missing_for: 100ms)
-  expect test_tabs.becomes_true(3s, () => status(tab) == "Dipping…")
   wait(3s)
   draw(tab)
-  expect tab.attribute("Watch", "aria-pressed") == "true"
+  expect status(tab) == "The water is draining."
+    and tab.attribute("Watch", "aria-pressed") == "true"
   expect List.filled_by(100, k => color(tab, 170 + F64(k) * 3, 242)).any(is_white)
 }
 

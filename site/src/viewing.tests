@@ -171,6 +171,13 @@ test "each peg shows its own sheet, after the eighth has replaced the first" wit
   on_pegs = [8, 2, 3, 4, 5, 6, 7]
   for held, number in on_pegs {
     if held > 0 { take_down(tab, held) }
+
+    // Partway along the line, every picture has to be sent to a new GPU.
+    if held == 4 {
+      tab.lose_gpu(missing_for: 100ms)
+      wait(3s)
+    }
+
     draw(tab)
     expect status(tab).starts_with("Sheet {number}: ") and is_bare_below_fish(tab)
     for peg, other in on_pegs {
