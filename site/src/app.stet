@@ -9,13 +9,14 @@ import ./controls { Bench, Heading }
 import ./input
 import ./status { Status }
 import ./workshop
-import ./world { World }
+import ./world { Scenery, World }
 
 const config = site.Config { wasm: ["site/src/mold"] }
 const step_seconds = F64(workshop.step_seconds)
 
 var screen: HTMLCanvasElement? = none
 var has_gpu: Bool? = none
+var gpus_lost = 0
 var shown = Status {}
 
 // A browser may take its GPU away, as after a long sleep, and then have none for a while.
@@ -25,19 +26,32 @@ task find_gpu {
     if @has_gpu == true {
       await gpu.lost()
       @has_gpu = none
+      @gpus_lost += 1
     }
 
     await sleep(2s)
   }
 }
 
-task play {
-  run while @has_gpu == true and @screen is some(canvas)
+// The world outlasts each GPU, and stands still while there's none.
+task keep_world {
+  run while @screen is some(canvas)
 
   var world = World.new(1)
-  var last_frame = await Window.next_frame(), unspent = step_seconds / 4.0
   loop {
     now = await Window.next_frame()
+    if @has_gpu == true { await play(edit world, canvas, now) }
+  }
+}
+
+// Returns once this GPU is lost. A hidden tab may have found another by its next frame.
+fn play(edit world: World, canvas: HTMLCanvasElement, start: F64) {
+  lost_before = @gpus_lost
+  var scenery = Scenery()
+  var last_frame = start, unspent = step_seconds / 4.0
+  loop {
+    now = await Window.next_frame()
+    if @gpus_lost != lost_before { return }
 
     // Steps are all the same length. A hidden tab gets no frames, so the gap is limited.
     unspent = min(unspent + (now - last_frame) / 1000.0, 4.25 * step_seconds)
@@ -50,7 +64,7 @@ task play {
       unspent -= step_seconds
     }
 
-    world.draw(canvas)
+    world.draw(edit scenery, canvas)
     @shown = world.status()
   }
 }

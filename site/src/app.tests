@@ -239,6 +239,18 @@ test "at every stage, the work and its picture outlast a lost GPU" with test_tab
   expect status(tab).starts_with("Sheet 2: ")
 }
 
+test "a hidden tab can lose its GPU and find another between two frames" with test_tabs {
+  set_time_limit(20m)
+  tab = open_to_drain()
+  tab.hide()
+  tab.lose_gpu(missing_for: 100ms)
+  wait(5s)
+  tab.show()
+  wait(200ms)
+  draw(tab)
+  expect status(tab) == "The water is draining." and middle_row(tab).any(is_blue)
+}
+
 test "the apprentice goes on after a GPU that's lost only for a moment" with test_tabs {
   set_time_limit(20m)
   tab = open_to_watch()

@@ -2,7 +2,8 @@
 import shading { Vec2, direction, mix, saturate, sin, smoothstep, vec2 }
 import ./hand { Hand }
 import ./layout { full }
-import ./mold { Label }
+import ./mold { Label, Pulled }
+import ./snapshot { Snapshot }
 
 // When every peg is taken, the oldest sheet makes way.
 pub const peg_count = 7
@@ -16,10 +17,12 @@ const closest_scale: F32 = 3
 // `hung` runs from 0 in the hands to 1 on the line.
 pub data Hanging { number: Int, label: Label, hung: F32 = 0 }
 
-// `sheets` are in the order of their pegs. `rise` runs from 0, looking down at the vat, to 1,
-// looking at the window. `closeness` is how far the held sheet has been brought up to the eye.
+// `sheets` and their `pictures` are in the order of their pegs. `rise` runs from 0, looking down at
+// the vat, to 1, looking at the window. `closeness` is how far the held sheet has been brought up
+// to the eye.
 pub type Line {
   pub readonly sheets: List<Hanging> = [],
+  pub readonly pictures: List<Snapshot> = [],
   pub readonly held: Peg = 0,
   sheets_made: Size = 0,
   rise: F32 = 0,
@@ -27,7 +30,7 @@ pub type Line {
   focus: Vec2 = Vec2.zero(),
 }
   // The line has the latest sheets, as many as it has pegs for, and each takes the next peg round.
-  claim @sheets.size == min(@sheets_made, peg_count)
+  claim @sheets.size == min(@sheets_made, peg_count) and @pictures.size == @sheets.size
   claim every peg, sheet in @sheets {
     @sheets_made - @sheets.size < sheet.number <= @sheets_made
       and (sheet.number - 1) % peg_count == peg
@@ -37,15 +40,23 @@ pub type Line {
 pub fn Line.new() -> Line { Line {} }
 
 // Adds a sheet, which begins in the hands.
-pub fn Line.add(edit self, label: Label) {
+pub fn Line.add(edit self, take pulled: Pulled) {
   claim @sheets_made == old @sheets_made + 1
-  claim @sheets[@held].number == @sheets_made and @sheets[@held].label == label
+  claim @sheets[@held].number == @sheets_made and @sheets[@held].label == pulled.label
+  claim identical(@pictures[@held], pulled.picture)
   claim every peg, sheet in old @sheets { peg == @held or identical(@sheets[peg], sheet) }
+  claim every peg, picture in old @pictures { peg == @held or identical(@pictures[peg], picture) }
 
   @held = @sheets_made % peg_count
   @sheets_made += 1
-  sheet = Hanging { number: @sheets_made, label }
-  if @held < @sheets.size { @sheets[@held] = sheet } else { @sheets.push(sheet) }
+  sheet = Hanging { number: @sheets_made, label: pulled.label }
+  if @held < @sheets.size {
+    @sheets[@held] = sheet
+    @pictures[@held] = pulled.picture
+  } else {
+    @sheets.push(sheet)
+    @pictures.push(pulled.picture)
+  }
 }
 
 pub fn Line.raised(self) -> F32 { smoothstep(0, 1, @rise) }
@@ -53,7 +64,7 @@ pub fn Line.raised(self) -> F32 { smoothstep(0, 1, @rise) }
 // Pressing a sheet on the line takes it down, and pressing the held one brings it closer.
 pub fn Line.step(edit self, is_at_light: Bool, hand: Hand) {
   // Looking at the sheets never changes which is on which peg.
-  claim @sheets.size == old @sheets.size
+  claim @sheets.size == old @sheets.size and identical(@pictures, old @pictures)
   claim every peg, sheet in old @sheets {
     @sheets[peg].number == sheet.number and @sheets[peg].label == sheet.label
   }

@@ -2,7 +2,11 @@ import ./tally { Tally }
 
 fn line_of(count: Int) -> Line {
   var line = Line()
-  for weight in 1..=count { line.add(Label { weight, evenness: 0, tally: Tally {} }) }
+  for weight in 1..=count {
+    label = Label { weight, evenness: 0, tally: Tally {} }
+    line.add(Pulled { label, picture: [F32(weight)] })
+  }
+
   line.run(Hand {})
   line
 }
@@ -14,6 +18,7 @@ fn Line.run(edit self, hand: Hand) {
 test "the oldest sheets make way once the line is full" {
   line = line_of(9)
   expect line.sheets.map(sheet => sheet.number) == [8, 9, 3, 4, 5, 6, 7] and line.held == 1
+  expect line.pictures.map(picture => picture[0]) == [8, 9, 3, 4, 5, 6, 7]
 }
 
 test "pressing a hanging sheet takes it down, and an empty peg does nothing" {

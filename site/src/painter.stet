@@ -29,7 +29,7 @@ pub type Painter {
   floaters: gpu.Buffer<Strand>,
   laid: gpu.Buffer<Strand>,
   adrift: gpu.Buffer<Strand>,
-  mat_age: Size = 0,
+  mat_age: Size = steps_between_mats,
 }
 
 pub fn Painter.new() -> Painter {

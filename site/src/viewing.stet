@@ -6,25 +6,34 @@ import ./backlight { Lit }
 import ./line { Line, Peg }
 import ./loft
 import ./paper { Paper }
-import ./snapshot { Snapshot }
 import ./strand { Strand }
 
 // There's a Paper for each peg, but only the held sheet is large enough to need `strands`.
-pub type Viewing { papers: List<Paper>, strands: gpu.Buffer<Strand>, strands_of: Peg? = none }
+// `numbers` says which sheet each Paper has in it.
+pub type Viewing {
+  papers: List<Paper>,
+  numbers: List<Int?>,
+  strands: gpu.Buffer<Strand>,
+  strands_of: Peg? = none,
+}
 
 pub fn Viewing.new() -> Viewing {
   Viewing {
     papers: List.filled_by(line.peg_count, _ => Paper()),
+    numbers: List.filled(line.peg_count, none),
     strands: gpu.Buffer.filled_by(110_000, _ => Strand {}),
   }
 }
 
-pub fn Viewing.load(edit self, peg: Peg, sheet: Snapshot) {
-  @papers[peg].load(sheet)
-  @strands_of = none
-}
-
+// Sends the GPU any of the line's sheets that it hasn't got.
 pub fn Viewing.follow(edit self, line: Line) {
+  for peg, sheet in line.sheets {
+    if @numbers[peg] == sheet.number { continue }
+    @papers[peg].load(line.pictures[peg])
+    @numbers[peg] = sheet.number
+    @strands_of = none
+  }
+
   if @strands_of == line.held { return }
   @papers[line.held].lay(edit @strands)
   @strands_of = line.held

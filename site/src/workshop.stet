@@ -4,13 +4,12 @@ import math { pi }
 import shading { Vec2, Vec4, saturate, sin, smoothstep, vec2 }
 import ./hand { Hand, pulp_in }
 import ./layout { Layout }
-import ./line { Line, Peg }
+import ./line { Line }
 import ./mold { Mold }
 import ./plume { Plume }
 import ./pose { Pose }
 import ./pulp { Pulp, Recipe }
 import ./ring { Ring }
-import ./snapshot { Snapshot }
 import ./status { Phase, Status }
 import ./vat { Vat }
 import ./watermarks { Watermark }
@@ -31,8 +30,7 @@ data Stroke { at: Vec2, steps: Int }
 pub type Stage = dipping(step: Int) | forming | at_light
 pub type Order = dip | hold_to_light | return_to_vat | fill_vat(Pulp) | fit(Watermark)
 
-// `recipe` is what's in the vat, which follows `pulp` gradually. `pulled` holds the pictures of
-// new sheets, until they're collected.
+// `recipe` is what's in the vat, which follows `pulp` gradually.
 pub type Workshop {
   layout: Layout,
   pub readonly mold: Mold,
@@ -48,7 +46,6 @@ pub type Workshop {
   pose: Pose = Pose {},
   dripping: F32 = 0,
   steps: Int = 0,
-  pulled: List<(Peg, Snapshot)> = [],
 }
 
 pub fn Workshop.new(layout: Layout, seed: u16) -> Workshop {
@@ -61,8 +58,6 @@ fn Workshop.time(self) -> F32 { F32(@steps % (2 * 60 * 60 * 60)) * step_seconds 
 pub fn Workshop.vat(self) -> Vat {
   Vat { recipe: @recipe, time: @time(), pose: @pose, dripping: @dripping }
 }
-
-pub fn Workshop.collect_sheets(edit self) -> List<(Peg, Snapshot)> { replace(edit @pulled, []) }
 
 pub fn Workshop.status(self) -> Status {
   tally = if @stage is :at_light { @line.sheets[@line.held].label.tally } else { @mold.tally() }
@@ -108,22 +103,21 @@ fn Workshop.dip(edit self) {
 
 // If the screen is bare, this only goes to look at the sheets that are already made.
 fn Workshop.hold_to_light(edit self) {
-  // A new sheet's picture is the mold's, and is sent to the peg where its label hangs.
+  // A new sheet's picture is the mold's, and hangs on the same peg as its label.
   claim if old @can_lift() and old @mold.has_mat() {
-    identical(@pulled, old @pulled + [(@line.held, old @mold.sheet_snapshot())])
+    identical(@line.pictures[@line.held], old @mold.sheet_snapshot())
       and last Mold.pull_sheet returned sheet
       and @line.sheets[@line.held].label == sheet.label
+      and Line.add.calls.size == 1
   } else {
-    identical(@pulled, old @pulled) and identical(@line, old @line)
+    identical(@line, old @line)
   }
 
   if not @can_lift() { return }
   @stage = :at_light
   if not @mold.has_mat() { return }
-  sheet = @mold.pull_sheet()
+  @line.add(@mold.pull_sheet())
   @mold.add_wires(@wires)
-  @line.add(sheet.label)
-  @pulled.push((@line.held, sheet.picture))
 }
 
 fn Workshop.can_lift(self) -> Bool {

@@ -18,7 +18,7 @@ test "a dip fills the mold, which then drains" {
 test "a bare screen makes no sheet" {
   var workshop = small_workshop()
   workshop.hold_to_light()
-  expect workshop.stage is :forming and workshop.collect_sheets().is_empty()
+  expect workshop.stage is :forming and workshop.line.sheets.is_empty()
 
   workshop.dip()
   workshop.run(3)
@@ -26,7 +26,7 @@ test "a bare screen makes no sheet" {
     workshop.obey(order)
   }
 
-  expect workshop.stage is :at_light and workshop.collect_sheets().size == 1
+  expect workshop.stage is :at_light and workshop.line.sheets.size == 1
 }
 
 test "the figures are the mold's at the vat, and the held sheet's at the light" {

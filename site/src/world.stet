@@ -11,12 +11,15 @@ import ./status { Status }
 import ./viewing { Viewing }
 import ./workshop { Order, Workshop }
 
+// All that's on the GPU. It only shows the World, so it can be made again if the GPU is lost.
+pub type Scenery { painter: Painter, viewing: Viewing }
+
+pub fn Scenery.new() -> Scenery { Scenery { painter: Painter(), viewing: Viewing() } }
+
 pub type World {
   workshop: Workshop,
   apprentice: Apprentice = Apprentice(),
   apprentice_hand: Hand? = Hand {},
-  painter: Painter,
-  viewing: Viewing,
   pub readonly view: Camera2d = camera.for_window(vec2(960, 600)),
   undrawn_steps: Size = 0,
 }
@@ -25,7 +28,7 @@ pub fn World.new(seed: u16) -> World {
   var workshop = Workshop(layout.full, seed)
   workshop.obey(:fit(:fish))
   workshop.obey(:dip)
-  World { workshop, painter: Painter(), viewing: Viewing() }
+  World { workshop }
 }
 
 // `window` is its size in CSS pixels.
@@ -44,27 +47,29 @@ pub fn World.step(edit self, hand: Hand?) {
   @undrawn_steps += 1
 }
 
-pub fn World.draw(edit self, canvas: HTMLCanvasElement) {
+pub fn World.draw(edit self, edit scenery: Scenery, canvas: HTMLCanvasElement) {
   var picture = g.Frame.new(canvas)
   (vat, raised) = (@workshop.vat(), @workshop.line.raised())
   pixel_size = @view.size.y / F32(picture.height)
   steps = replace(edit @undrawn_steps, 0)
   var overlay: g.Texture? = none
   if raised < 1 {
-    @painter.follow(@workshop.mold, vat, @view, steps)
-    overlay = @painter.draw_overlay(edit picture, @workshop.wires, pixel_size)
+    scenery.painter.follow(@workshop.mold, vat, @view, steps)
+    overlay = scenery.painter.draw_overlay(edit picture, @workshop.wires, pixel_size)
   }
 
   // An order can lift a sheet between two steps, so this can't wait for the next.
-  for (peg, sheet) in @workshop.collect_sheets() { @viewing.load(peg, sheet) }
-  @viewing.follow(@workshop.line)
+  scenery.viewing.follow(@workshop.line)
   picture.render_to_screen(shading.black, (edit pass) => {
     // The vat drops out of view as the eye rises.
     pass.camera = Camera2d { ..@view, top_left: @view.top_left - vec2(0, raised * @view.size.y) }
-    if overlay is some(drawn) { @painter.draw(edit pass, @workshop, drawn, pixel_size) }
+    if overlay is some(drawn) {
+      scenery.painter.draw(edit pass, @workshop, drawn, pixel_size)
+    }
+
     if @apprentice_hand is some(hand) and hand.is_pressed { painter.draw_hand(edit pass, hand) }
     if raised > 0 {
-      @viewing.draw(edit pass, @workshop.line, @view, pixel_size, vat.time)
+      scenery.viewing.draw(edit pass, @workshop.line, @view, pixel_size, vat.time)
     }
   })
 }
