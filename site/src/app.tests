@@ -118,6 +118,51 @@ test "each tool works where the pointer is" with test_tabs {
   expect is_wood(color(tab, 170, 82)) and not is_wood(color(tab, 470, 87))
 }
 
+// The screen is bare and has no wires, and the wire is in hand.
+fn open_to_lay_wire() -> BrowserTab {
+  tab = open()
+  tab.type("Watermark", "No wires")
+  wait(2s)
+  for key in ["l", "l", "4"] { press(tab, key) }
+  wait(500ms)
+  tab
+}
+
+// Whether there's wire at each of these places, or within a few pixels above or below it.
+fn wired(tab: BrowserTab, places: [(F64, F64)]) -> List<Bool> {
+  wait(300ms)
+  draw(tab)
+  places.map(((x, y)) => List.filled_by(7, k => color(tab, x, y - 3 + F64(k))).any(is_copper))
+}
+
+test "a second finger neither drags the first one's wire nor ends it" with test_tabs {
+  set_time_limit(20m)
+  tab = open_to_lay_wire()
+  tab.finger_down(css("canvas"), 150, 150)
+  wait(100ms)
+  tab.finger_down(css("canvas"), 450, 350, finger: 2)
+  wait(100ms)
+  tab.finger_up(finger: 2)
+  tab.finger_move(css("canvas"), 450, 150)
+  wait(100ms)
+  tab.finger_up()
+  expect wired(tab, [(300, 150), (300, 250)]) == [true, false]
+}
+
+test "strokes that are quicker than the frames are laid whole, and aren't joined" with test_tabs {
+  set_time_limit(20m)
+  tab = open_to_lay_wire()
+  for y in [150.0, 350.0] {
+    point(tab, 150, y)
+    tab.pointer_down()
+    wait(100ms)
+    point(tab, 450, y)
+    tab.pointer_up()
+  }
+
+  expect wired(tab, [(300, 150), (300, 350), (150, 250), (300, 250)]) == [true, true, false, false]
+}
+
 test "the words follow a sheet from the vat to the light" with test_tabs {
   set_time_limit(20m)
   tab = open()
