@@ -84,8 +84,8 @@ view Page() {
       on.mount={@screen = element}
       on.pointerdown={input.press(event)}
       on.pointermove={input.follow(event)}
-      on.pointerup={input.release()}
-      on.pointercancel={input.release()}
+      on.pointerup={input.release(event)}
+      on.pointercancel={input.release(event)}
     ></canvas>
     if @has_gpu == false {
       <p class="no-gpu">"This page needs WebGPU."</p>

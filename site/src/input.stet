@@ -2,6 +2,7 @@
 // frame.
 import shading { Camera2d, Vec2, vec2 }
 import ./hand { Hand, Tool }
+import ./pointer { Pointer }
 import ./workshop { Order }
 
 pub var tool = Tool.tilt
@@ -11,13 +12,7 @@ pub var is_watching = true
 
 var orders: List<Order> = []
 var arrows = Set<Text>()
-
-// This runs from (0, 0) to (1, 1) across the window.
-var point = vec2(0.5, 0.5)
-var is_pressed = false
-
-// A tap can begin and end between two steps, so it's remembered until one has seen it.
-var has_tapped = false
+var pointer = Pointer()
 
 pub fn choose(choice: Tool) { (@tool, @is_watching) = (choice, false) }
 
@@ -31,17 +26,18 @@ pub fn toggle_watching() { @is_watching = not @is_watching }
 pub fn press(event: PointerEvent) {
   // The other buttons may open a menu, and then the page never hears them let go.
   if event.button != 0 { return }
-  follow(event)
-  @is_pressed = true
-  @has_tapped = true
+  @pointer.press(event.id, place_of(event))
   @is_watching = false
 }
 
-pub fn follow(event: PointerEvent) {
-  @point = vec2(F32(event.x / max(event.width, 1.0)), F32(event.y / max(event.height, 1.0)))
-}
+pub fn follow(event: PointerEvent) { @pointer.follow(event.id, place_of(event)) }
 
-pub fn release() { @is_pressed = false }
+pub fn release(event: PointerEvent) { @pointer.release(event.id) }
+
+// This runs from (0, 0) to (1, 1) across the window.
+fn place_of(event: PointerEvent) -> Vec2 {
+  vec2(F32(event.x / max(event.width, 1.0)), F32(event.y / max(event.height, 1.0)))
+}
 
 pub fn key_down(event: KeyEvent) {
   if event.ctrl or event.alt or event.meta or not event.key.starts_with("Arrow") { return }
@@ -65,12 +61,12 @@ task release_keys {
 pub fn take_orders() -> List<Order> { replace(edit @orders, []) }
 
 pub fn take_hand(view: Camera2d) -> Hand? {
+  pressed = @pointer.step()
   if @is_watching { return none }
-  has_tapped_now = replace(edit @has_tapped, false)
   Hand {
     tool: @tool,
-    at: view.top_left + @point * view.size,
-    is_pressed: @is_pressed or has_tapped_now,
+    at: view.top_left + (pressed else Vec2.zero()) * view.size,
+    is_pressed: pressed is not none,
     lean: vec2(held("ArrowRight") - held("ArrowLeft"), held("ArrowDown") - held("ArrowUp")) * 0.7,
   }
 }
