@@ -48,6 +48,9 @@ task keep_world {
 fn play(edit world: World, canvas: HTMLCanvasElement, start: F64) {
   lost_before = @gpus_lost
   var scenery = Scenery()
+
+  // There has been nothing to see, so no press was aimed at anything.
+  input.forget_presses()
   var last_frame = start, unspent = step_seconds / 4.0
   loop {
     now = await Window.next_frame()

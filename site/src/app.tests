@@ -163,6 +163,18 @@ test "strokes that are quicker than the frames are laid whole, and aren't joined
   expect wired(tab, [(300, 150), (300, 350), (150, 250), (300, 250)]) == [true, true, false, false]
 }
 
+test "a press while the GPU is away lays no wire when it's back" with test_tabs {
+  set_time_limit(20m)
+  tab = open_to_lay_wire()
+  tab.lose_gpu(missing_for: 100ms)
+  wait(500ms)
+  press_at(tab, 300, 200, 100ms)
+  wait(3s)
+  expect choices(tab)[1] == "No wires"
+  press_at(tab, 300, 200, 100ms)
+  expect choices(tab)[1] == "Your own"
+}
+
 test "the words follow a sheet from the vat to the light" with test_tabs {
   set_time_limit(20m)
   tab = open()

@@ -34,6 +34,8 @@ pub fn follow(event: PointerEvent) { @pointer.follow(event.id, place_of(event)) 
 
 pub fn release(event: PointerEvent) { @pointer.release(event.id) }
 
+pub fn forget_presses() { @pointer = Pointer() }
+
 // This runs from (0, 0) to (1, 1) across the window.
 fn place_of(event: PointerEvent) -> Vec2 {
   vec2(F32(event.x / max(event.width, 1.0)), F32(event.y / max(event.height, 1.0)))

@@ -1,20 +1,44 @@
-// What the mouse, a pen or a finger has done, on its way from the page's events to the world's
-// steps.
+// The mouse, a pen or a finger, on its way from the page's events to the world's steps.
 import shading { Vec2 }
 
-pub type Pointer { at: Vec2 = Vec2.zero(), is_pressed: Bool = false, has_tapped: Bool = false }
+type Change = down(Vec2) | moved(Vec2) | up
+
+// There's only one tool, so the `holder` is the first pointer down, and any others are ignored.
+// Several changes can come between two steps, so they wait in `unseen`, and each step takes one.
+pub type Pointer { holder: Int? = none, unseen: List<Change> = [], pressed_at: Vec2? = none }
 
 pub fn Pointer.new() -> Pointer { Pointer {} }
 
-pub fn Pointer.press(edit self, _id: Int, at: Vec2) {
-  (@at, @is_pressed, @has_tapped) = (at, true, true)
+pub fn Pointer.press(edit self, id: Int, at: Vec2) {
+  // The page doesn't hear a mouse that's let go over a menu.
+  @release(id)
+  if @holder is not none { return }
+  @holder = id
+  @unseen.push(:down(at))
 }
 
-pub fn Pointer.follow(edit self, _id: Int, at: Vec2) { @at = at }
+pub fn Pointer.follow(edit self, id: Int, at: Vec2) {
+  if @holder != id { return }
 
-pub fn Pointer.release(edit self, _id: Int) { @is_pressed = false }
+  // A mouse can move many times in a step, which would leave the tool ever farther behind.
+  if @unseen.last() is some(:moved(_)) { _ = @unseen.pop() }
+  @unseen.push(:moved(at))
+}
+
+pub fn Pointer.release(edit self, id: Int) {
+  if @holder != id { return }
+  @holder = none
+  @unseen.push(:up)
+}
 
 // Where the next step finds it pressed, if anywhere.
 pub fn Pointer.step(edit self) -> Vec2? {
-  if replace(edit @has_tapped, false) or @is_pressed { @at } else { none }
+  if not @unseen.is_empty() {
+    @pressed_at = match @unseen.remove(0) {
+      :down(at) | :moved(at) => at
+      :up => none
+    }
+  }
+
+  @pressed_at
 }

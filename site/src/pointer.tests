@@ -53,3 +53,13 @@ test "however fingers and steps interleave, the world sees each stroke that was 
     expect stroke.all(at => made[k].has(at))
   }
 }
+
+test "the tool keeps up with a mouse that moves many times in each step" {
+  var pointer = Pointer()
+  pointer.press(1, Vec2.zero())
+  expect pointer.step() == Vec2.zero()
+  for row in 1..=3 {
+    for x in 1..=16 { pointer.follow(1, vec2(F32(x), F32(row))) }
+    expect pointer.step() == vec2(16, F32(row))
+  }
+}
