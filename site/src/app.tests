@@ -527,6 +527,13 @@ test "in a list that Tab reached, D dips" with test_tabs {
   expect status(tab) == "Dipping…" and choices(tab) == ["Indigo tide", "Fish"]
 }
 
+test "Shift and 4 takes up the wire, though it types a dollar sign" with test_tabs {
+  set_time_limit(20m)
+  tab = open()
+  press(tab, "shift+4")
+  expect tab.attribute("Wire", "aria-pressed") == "true"
+}
+
 const lists: List<Text> = ["Pulp", "Watermark"]
 
 // The ways to leave the focus on a closed list.
