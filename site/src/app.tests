@@ -601,17 +601,17 @@ fn titles(list: Str) -> List<Text> {
 }
 
 // Presses every key that a tip names, and expects each to do its job and leave the lists alone.
-fn try_shortcuts(tab: BrowserTab, dip_key: Str) {
+fn try_shortcuts(tab: BrowserTab, modifier: Str) {
   before = choices(tab)
   for k, tool in reverse Tool.all {
-    tab.press("{k + 1}")
+    tab.press("{modifier}{k + 1}")
     expect tab.attribute(tool.title, "aria-pressed") == "true"
   }
 
-  press(tab, dip_key)
+  press(tab, "{modifier}d")
   expect status(tab) == "Dipping…" and choices(tab) == before
   wait(1700ms)
-  press(tab, "l")
+  press(tab, "{modifier}l")
   expect status(tab).starts_with("Sheet ") and choices(tab) == before
 }
 
@@ -622,7 +622,7 @@ test "the tips' keys work wherever Tab stops, and change no list" with test_tabs
   for _ in 1..tab.count(css("button, select")) {
     tab.press("tab")
     _ = stops.add(tab.name_of(css(":focus")))
-    try_shortcuts(tab, "d")
+    try_shortcuts(tab, "")
   }
 
   expect stops.has("Pulp") and stops.has("Watermark") and stops.has("Watch")
@@ -650,7 +650,7 @@ test "however a list was used, a key works the screen or the list, and never bot
     expect choices(tab) == before
 
     // A capital D would find "Dusk" too.
-    try_shortcuts(tab, if turn % 2 == 0 { "d" } else { "shift+d" })
+    try_shortcuts(tab, if turn % 2 == 0 { "" } else { "shift+" })
     press(tab, "l")
   }
 }
