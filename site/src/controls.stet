@@ -27,11 +27,17 @@ pub fn run_shortcut(event: KeyEvent, status: Status) {
   commands.push(Command { id: :give(light_order(status)), label: "Light", keys: "l" })
 
   // A closed list counts as a text field, and would take a D, even a capital, to mean "Dusk".
-  key = KeyEvent { ..event, in_text_field: false, shift: false }
+  key = KeyEvent { ..event, key: unshifted(event), in_text_field: false, shift: false }
   match @listener.press(key, commands) else return {
     :choose(tool) => input.choose(tool)
     :give(order) => input.give(order)
   }
+}
+
+// With Shift, the key for 4 says that it's "$", or whatever else a keyboard has there.
+fn unshifted(event: KeyEvent) -> Str {
+  if event.key.parse_digits(10) is not none { return event.key }
+  event.code.strip_prefix("Digit") else event.key
 }
 
 fn light_order(status: Status) -> Order {
