@@ -534,6 +534,17 @@ test "Shift and 4 takes up the wire, though it types a dollar sign" with test_ta
   expect tab.attribute("Wire", "aria-pressed") == "true"
 }
 
+test "L that's held a little too long leaves the sheet at the light" with test_tabs {
+  set_time_limit(20m)
+  tab = open_to_drain()
+  tab.key_down("l")
+  wait(500ms)
+  tab.key_repeat("l")
+  tab.key_up("l")
+  wait(100ms)
+  expect status(tab).starts_with("Sheet 1: ")
+}
+
 const lists: List<Text> = ["Pulp", "Watermark"]
 
 // The ways to leave the focus on a closed list.
