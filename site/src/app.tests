@@ -666,6 +666,24 @@ test "however a list was used, a key works the screen or the list, and never bot
   }
 }
 
+// The focus is on a list, which would take a repeat that the page let through.
+test "a shortcut that's held does its job once, and changes no list" with test_tabs {
+  set_time_limit(20m)
+  tab = open_to_drain()
+  tab_to(tab, "Pulp")
+  for key in Tool.all.map(tool => "{Int(tool) + 1}") + ["d", "l", "l"] {
+    tab.key_down(key)
+
+    // A dip has to be over before there can be another.
+    wait(if key == "d" { 2s } else { 100ms })
+    before = (key, status(tab), choices(tab), tab.name_of(css("[aria-pressed=true]")))
+    tab.key_repeat(key)
+    wait(100ms)
+    expect (key, status(tab), choices(tab), tab.name_of(css("[aria-pressed=true]"))) == before
+    tab.key_up(key)
+  }
+}
+
 test "every pulp and every watermark can be chosen with the keyboard alone" with test_tabs {
   set_time_limit(20m)
   tab = open_to_watch()
