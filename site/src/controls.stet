@@ -28,7 +28,11 @@ pub fn run_shortcut(event: KeyEvent, status: Status) {
 
   // A closed list counts as a text field, and would take a D, even a capital, to mean "Dusk".
   key = KeyEvent { ..event, key: unshifted(event), in_text_field: false, shift: false }
-  match @listener.press(key, commands) else return {
+  shortcut = @listener.press(key, commands) else return
+
+  // A held key does its job once. The listener has still kept the repeat from the list.
+  if event.repeat { return }
+  match shortcut {
     :choose(tool) => input.choose(tool)
     :give(order) => input.give(order)
   }
