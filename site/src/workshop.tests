@@ -122,6 +122,20 @@ test "stirring carries color along with the finger" {
   expect stirred.settled_at(27, 16).y > still.settled_at(27, 16).y + 0.05
 }
 
+test "stirring a bare screen doesn't swirl a dip that comes ten seconds later" {
+  var stirred = small_workshop(), still = small_workshop()
+  stirred.drag(:stir, vec2(12, 16), vec2(32, 16), 10)
+  still.drag(:stir, vec2(-32, 16), vec2(-12, 16), 10)
+  expect next_dip_at_middle(edit stirred) == next_dip_at_middle(edit still)
+}
+
+fn next_dip_at_middle(edit workshop: Workshop) -> Vec4 {
+  workshop.run(10)
+  workshop.dip()
+  workshop.run(2)
+  workshop.settled_at(22, 16)
+}
+
 test "a wire that's drawn by hand marks the next sheet too" {
   var marked = small_workshop(), plain = small_workshop()
   marked.drag(:wire, vec2(12, 16.5), vec2(32, 16.5), 100)
