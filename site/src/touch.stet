@@ -18,6 +18,11 @@ fn Touch.radius(self) -> F32 {
 }
 
 pub fn Touch.apply(self, edit screen: Screen, edit waves: Waves, layout: Layout, place: Vec2) {
+  // A current that had no water would wait for the next dip, and swirl that.
+  claim every at, cell in screen.cells {
+    cell.water > 0 or identical(waves.currents.get(at), old waves.currents.get(at))
+  }
+
   for at in layout.cells_near(place, @radius()) {
     offset = layout.center_of(at) - place
     nearness = smoothstep(@radius(), @radius() * 0.2, offset.length())
