@@ -29,14 +29,14 @@ pub fn Touch.apply(self, edit screen: Screen, edit waves: Waves, layout: Layout,
     match self {
       :drop => {
         splash(edit screen, at, nearness)
-        waves.drag_along(at, (offset + 0.5) * 0.3, nearness)
+        waves.drag_along(screen.cells, at, (offset + 0.5) * 0.3, nearness)
       }
       :pour(amounts) => screen.add(
         at,
         measures.water_for(nearness * 0.06),
         measures.fiber_for(amounts * (nearness * 0.075)),
       )
-      :stir(velocity) => waves.drag_along(at, velocity, nearness * 0.4)
+      :stir(velocity) => waves.drag_along(screen.cells, at, velocity, nearness * 0.4)
     }
   }
 }

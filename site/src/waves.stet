@@ -30,8 +30,9 @@ pub fn Waves.new(layout: Layout) -> Waves {
   Waves { layout, currents: List.filled(count, Current {}), columns: List.filled(count, Column {}) }
 }
 
-// Brings a cell's water part of the way to a velocity, which is in cells for each step.
-pub fn Waves.drag_along(edit self, at: Size, velocity: Vec2, grip: F32) {
+// Brings any water in a cell part of the way to a velocity, which is in cells for each step.
+pub fn Waves.drag_along(edit self, cells: [Cell], at: Size, velocity: Vec2, grip: F32) {
+  if cells[at].water == 0 { return }
   edit current = @currents[at]
   current.velocity = current.velocity.mix(velocity / F32(ticks_per_step), grip)
 }
