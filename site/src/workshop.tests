@@ -154,6 +154,16 @@ fn second_sheet(edit workshop: Workshop) -> F32 {
   workshop.settled_at(25, 16).x
 }
 
+fn Workshop.has_wire_at(self, place: Vec2) -> Bool {
+  @wires.any(wire => wire.height_at(place) > 0.2)
+}
+
+test "a quick stroke that runs off the screen lays wire as far as the edge" {
+  var workshop = small_workshop()
+  workshop.drag(:wire, vec2(20, 16), vec2(-10, 16), 1)
+  expect workshop.has_wire_at(vec2(10, 16))
+}
+
 // A press may land well outside the screen.
 type Coordinate = Int where -20 <= it <= 60
 type Move = give(Order) | drag(hand.Tool, Coordinate, Coordinate, Coordinate, Coordinate)
