@@ -199,3 +199,26 @@ test "whatever is done, the screen drains in the end and the sheet is what settl
 
   expect pictured.is_near(F64(tally.settled) / 1_000_000, 0.01)
 }
+
+type Pace = Int where 1 <= it <= 6
+
+test "at any pace, wire lies all along a stroke and nowhere else, and stays off the frame" (
+  start: (Coordinate, Coordinate),
+  end: (Coordinate, Coordinate),
+  steps: Pace,
+) {
+  var workshop = small_workshop()
+  (from, to) = (vec2(F32(start.0), F32(start.1)), vec2(F32(end.0), F32(end.1)))
+  workshop.drag(:wire, from, to, steps)
+  for k in 0..=40 {
+    place = from.mix(to, F32(k) / 40)
+    expect workshop.layout.inset(place) < 3 or workshop.has_wire_at(place)
+  }
+
+  stroke = Wire { from, to }
+  for wire in workshop.wires {
+    for tip in [wire.from, wire.to] {
+      expect stroke.height_at(tip) > 0.5 and workshop.layout.inset(tip) > 1.9
+    }
+  }
+}
