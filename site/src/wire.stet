@@ -23,6 +23,22 @@ pub fn Wire.height_at(self, place: Vec2) -> F32 {
   height * smoothstep(reach, 0.35, @offset_to(place).length())
 }
 
+// The part of it that's inside the rectangle with these corners.
+pub fn Wire.within(self, low: Vec2, high: Vec2) -> Wire? {
+  span = @to - @from
+  across = try part_between(low.x, high.x, @from.x, span.x)
+  down = try part_between(low.y, high.y, @from.y, span.y)
+  (start, end) = (saturate(max(across.0, down.0)), saturate(min(across.1, down.1)))
+  if start < end { Wire { from: @from + span * start, to: @from + span * end } } else { none }
+}
+
+// The least and the most of `span` that can be added to `from` for a number between two others.
+fn part_between(low: F32, high: F32, from: F32, span: F32) -> (F32, F32)? {
+  if span == 0 { return if low <= from <= high { (0, 1) } else { none } }
+  (a, b) = ((low - from) / span, (high - from) / span)
+  (min(a, b), max(a, b))
+}
+
 const radius: F32 = 0.5
 
 pub fn Wire.quad(self) -> Quad { Quad.stroke(@from, @to, radius * 1.5) }

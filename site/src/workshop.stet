@@ -24,6 +24,9 @@ const filling_step = 56
 const steps_between_drops = 9
 const most_wires = 4000
 
+// Wire stays this many cells from the frame.
+const wire_margin = vec2(2, 2)
+
 // Where on the screen a pressed tool has got to, and how long it has been down.
 data Stroke { at: Vec2, steps: Int }
 
@@ -192,10 +195,11 @@ fn Workshop.draw_wire(edit self, stroke: Stroke, to: Vec2) {
     return
   }
 
-  if @wires.size == most_wires or min(@layout.inset(stroke.at), @layout.inset(to)) < 2 { return }
+  if @wires.size == most_wires { return }
 
   // A tap leaves a dot, which needs a little length to be drawn.
-  wire = Wire { from: stroke.at, to: to + vec2(0.01, 0) }
+  drawn = Wire { from: stroke.at, to: to + vec2(0.01, 0) }
+  wire = drawn.within(wire_margin, @layout.size() - wire_margin) else return
   @watermark = none
   @wires.push(wire)
   @mold.add_wires([wire])
