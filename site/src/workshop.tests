@@ -222,3 +222,11 @@ test "at any pace, wire lies all along a stroke and nowhere else, and stays off 
     }
   }
 }
+
+test "the page is told when the wire runs out" {
+  var workshop = small_workshop()
+  workshop.drag(:wire, vec2(12, 16), vec2(32, 16), 10)
+  with_wire = workshop.status()
+  while workshop.wires.size < most_wires { workshop.drag(:wire, vec2(12, 16), vec2(32, 16), 10) }
+  expect workshop.status() != with_wire
+}
