@@ -53,11 +53,7 @@ fn hint(status: Status) -> Text {
     return "The apprentice is at work. Touch anything to take over."
   }
 
-  if status.phase is :lit(_) {
-    return "Press the sheet to look closer, or take another from the line."
-  }
-
-  input.tool.hint
+  status.hint(input.tool)
 }
 
 pub view Heading(status: Status) {

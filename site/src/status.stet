@@ -1,4 +1,5 @@
 // What the page's words and buttons need to know about the workshop.
+import ./hand { Tool }
 import ./line { Hanging }
 import ./pulp { Pulp }
 import ./tally { Tally }
@@ -13,6 +14,15 @@ pub data Status {
   pulp: Pulp = :tide,
   watermark: Watermark? = :bare,
   tally: Tally = Tally {},
+}
+
+// What a press would do.
+pub fn Status.hint(self, tool: Tool) -> Str {
+  if @phase is :lit(_) {
+    return "Press the sheet to look closer, or take another from the line."
+  }
+
+  tool.hint
 }
 
 pub fn Phase.describe(self) -> Text {

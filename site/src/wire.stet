@@ -34,7 +34,10 @@ pub fn Wire.within(self, low: Vec2, high: Vec2) -> Wire? {
 
 // The least and the most of `span` that can be added to `from` for a number between two others.
 fn part_between(low: F32, high: F32, from: F32, span: F32) -> (F32, F32)? {
-  if span == 0 { return if low <= from <= high { (0, 1) } else { none } }
+  if span == 0 {
+    return if low <= from <= high { (0, 1) } else { none }
+  }
+
   (a, b) = ((low - from) / span, (high - from) / span)
   (min(a, b), max(a, b))
 }

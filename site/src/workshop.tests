@@ -230,3 +230,19 @@ test "the page is told when the wire runs out" {
   while workshop.wires.size < most_wires { workshop.drag(:wire, vec2(12, 16), vec2(32, 16), 10) }
   expect workshop.status() != with_wire
 }
+
+test "the hint offers wire just when a press would lay some, and again once a figure is picked" {
+  watermark = each(Watermark.bare, Watermark.moth)
+  var workshop = small_workshop()
+  for presses in [most_wires + 1, 1] {
+    workshop.obey(:fit(watermark))
+    expect workshop.status().hint(:wire) == hand.Tool.wire.hint
+    for _ in 0..presses {
+      is_offered = workshop.status().hint(:wire) == hand.Tool.wire.hint
+      pieces = workshop.wires.size
+      workshop.drag(:wire, vec2(20, 16), vec2(20, 16), 1)
+      expect is_offered == (workshop.wires.size > pieces)
+      expect workshop.status().hint(:drip) == hand.Tool.drip.hint
+    }
+  }
+}
