@@ -11,6 +11,7 @@ pub type Phase = bare | dipping | draining | drained | lit(Hanging)
 pub data Status {
   phase: Phase = :bare,
   can_lift: Bool = false,
+  has_wire_left: Bool = true,
   pulp: Pulp = :tide,
   watermark: Watermark? = :bare,
   tally: Tally = Tally {},
@@ -20,6 +21,10 @@ pub data Status {
 pub fn Status.hint(self, tool: Tool) -> Str {
   if @phase is :lit(_) {
     return "Press the sheet to look closer, or take another from the line."
+  }
+
+  if tool is :wire and not @has_wire_left {
+    return "The wire has run out. Pick a watermark, or No wires, to start again."
   }
 
   tool.hint

@@ -67,6 +67,7 @@ pub fn Workshop.status(self) -> Status {
   Status {
     phase: @phase(),
     can_lift: @can_lift(),
+    has_wire_left: @has_wire_left(),
     pulp: @pulp,
     watermark: @watermark,
     tally: tally.in_percent(),
@@ -188,6 +189,8 @@ fn Workshop.pour(edit self, amounts: Vec4, from: Vec2, to: Vec2) {
   for k in 1..=4 { @mold.touch(:pour(amounts), from.mix(to, F32(k) / 4)) }
 }
 
+fn Workshop.has_wire_left(self) -> Bool { @wires.size < most_wires }
+
 fn Workshop.draw_wire(edit self, stroke: Stroke, to: Vec2) {
   // The stroke stays where it was until there's enough for a piece, so a slow hand wastes no wire.
   if stroke.steps > 0 and (to - stroke.at).length() < 1 {
@@ -195,7 +198,7 @@ fn Workshop.draw_wire(edit self, stroke: Stroke, to: Vec2) {
     return
   }
 
-  if @wires.size == most_wires { return }
+  if not @has_wire_left() { return }
 
   // A tap leaves a dot, which needs a little length to be drawn.
   drawn = Wire { from: stroke.at, to: to + vec2(0.01, 0) }
