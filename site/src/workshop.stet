@@ -10,6 +10,7 @@ import ./plume { Plume }
 import ./pose { Pose }
 import ./pulp { Pulp, Recipe }
 import ./ring { Ring }
+import ./screen { Screen }
 import ./status { Phase, Status }
 import ./vat { Vat }
 import ./watermarks { Watermark }
@@ -84,6 +85,10 @@ fn Workshop.phase(self) -> Phase {
 }
 
 pub fn Workshop.obey(edit self, order: Order) {
+  // A fresh screen or line would balance, but it would have lost the work. Only lifting makes one.
+  claim never uses Screen.new except [Workshop.hold_to_light]
+  claim never uses Line.new
+
   match order {
     :dip => @dip()
     :hold_to_light => @hold_to_light()
@@ -130,6 +135,8 @@ fn Workshop.can_lift(self) -> Bool {
 
 pub fn Workshop.step(edit self, hand: Hand) {
   claim Mold.step.calls.size <= 1
+  claim never uses Screen.new
+  claim never uses Line.new
 
   @steps += 1
   @recipe = @recipe.mix(@pulp.recipe, 0.08)
