@@ -1,6 +1,9 @@
 import test_tabs { BrowserTab, TestColor, css, wait }
 import ./hand { Tool }
-import ./helpers { account, brightness, color, draw, open, open_to_watch, point, press_at, status }
+import ./helpers {
+  account, brightness, choices, color, draw, is_copper, open, open_to_watch, point, press, press_at,
+  status, tab_to, wired,
+}
 import ./pulp { Pulp }
 import ./watermarks { Watermark }
 
@@ -74,8 +77,6 @@ test "single strands show in the vat and on the screen" with test_tabs {
   expect roughness(tab, 130, 340) > 20
 }
 
-fn is_copper(color: TestColor) -> Bool { color.r > color.g + 25 and color.r > color.b + 45 }
-
 test "the wire fish shows on the mold, and as a bright line in the sheet" with test_tabs {
   set_time_limit(20m)
   tab = open()
@@ -126,13 +127,6 @@ fn open_to_lay_wire() -> BrowserTab {
   for key in ["l", "l", "4"] { press(tab, key) }
   wait(500ms)
   tab
-}
-
-// Whether there's wire at each of these places, or within a few pixels above or below it.
-fn wired(tab: BrowserTab, places: [(F64, F64)]) -> List<Bool> {
-  wait(300ms)
-  draw(tab)
-  places.map(((x, y)) => List.filled_by(7, k => color(tab, x, y - 3 + F64(k))).any(is_copper))
 }
 
 test "a second finger neither drags the first one's wire nor ends it" with test_tabs {
@@ -421,12 +415,6 @@ fn open_to_drain() -> BrowserTab {
   tab
 }
 
-// Presses a key, and gives the page a frame in which to show what it did.
-fn press(tab: BrowserTab, key: Str) {
-  tab.press(key)
-  wait(100ms)
-}
-
 // No step of a test can point into an open list. So this drops the list open with the mouse, sets
 // the choice, and closes it.
 fn pick(tab: BrowserTab, list: Str, choice: Str) {
@@ -434,17 +422,6 @@ fn pick(tab: BrowserTab, list: Str, choice: Str) {
   tab.type(list, choice)
   press(tab, "escape")
 }
-
-fn tab_to(tab: BrowserTab, target: Str) {
-  for _ in 0..20 {
-    tab.press("tab")
-    if tab.is_focused(target) { return }
-  }
-
-  panic("Tab never reaches {target}")
-}
-
-fn choices(tab: BrowserTab) -> List<Text> { tab.texts(css("option:checked")) }
 
 // Which side of the mold is down, going by the two ends of its far edge. A raised end looks larger,
 // and a lowered one smaller.

@@ -1,12 +1,12 @@
 // What the tests that open the page have in common.
 import test_tabs { BrowserTab, TestColor, css, open_blank_tab, wait }
 
-// In a window of this size, a cell is about 2.5 pixels wide, and the screen covers from (107, 103)
+// In a window of 640 by 500, a cell is about 2.5 pixels wide, and the screen covers from (107, 103)
 // to (533, 397).
-pub fn open_to_watch() -> BrowserTab {
+pub fn open_to_watch(width: Int = 640, height: Int = 500) -> BrowserTab {
   tab = open_blank_tab()
   tab.add_gpu()
-  tab.resize(640, 500)
+  tab.resize(width, height)
   tab.visit("/")
   tab.set_gpu_drawing(false)
   tab.set_frame_rate(15)
@@ -14,8 +14,8 @@ pub fn open_to_watch() -> BrowserTab {
 }
 
 // The same, but it takes over from the apprentice as the first dip begins.
-pub fn open() -> BrowserTab {
-  tab = open_to_watch()
+pub fn open(width: Int = 640, height: Int = 500) -> BrowserTab {
+  tab = open_to_watch(width: width, height: height)
   tab.click("Tilt")
   tab
 }
@@ -45,4 +45,40 @@ pub fn status(tab: BrowserTab) -> Text { tab.texts(css("[role=status]")).join(""
 // The percentages that are floating, settled and spilled.
 pub fn account(tab: BrowserTab) -> List<Int> {
   tab.texts(css(".account li")).map(text => text.cut('%').0.to_int() else panic("no number"))
+}
+
+pub fn is_copper(color: TestColor) -> Bool { color.r > color.g + 25 and color.r > color.b + 45 }
+
+// Whether there's wire at each of these places, or within a few pixels above or below it.
+pub fn wired(tab: BrowserTab, places: [(F64, F64)]) -> List<Bool> {
+  wait(300ms)
+  draw(tab)
+  places.map(((x, y)) => List.filled_by(7, k => color(tab, x, y - 3 + F64(k))).any(is_copper))
+}
+
+// Presses a key, and gives the page a frame in which to show what it did.
+pub fn press(tab: BrowserTab, key: Str) {
+  tab.press(key)
+  wait(100ms)
+}
+
+pub fn tab_to(tab: BrowserTab, target: Str) {
+  for _ in 0..20 {
+    tab.press("tab")
+    if tab.is_focused(target) { return }
+  }
+
+  panic("Tab never reaches {target}")
+}
+
+pub fn choices(tab: BrowserTab) -> List<Text> { tab.texts(css("option:checked")) }
+
+// Draws a straight stroke, in 400 ms.
+pub fn stroke(tab: BrowserTab, from: (F64, F64), to: (F64, F64)) {
+  point(tab, from.0, from.1)
+  tab.pointer_down()
+  wait(200ms)
+  point(tab, to.0, to.1)
+  wait(200ms)
+  tab.pointer_up()
 }
