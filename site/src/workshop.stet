@@ -59,6 +59,11 @@ pub fn Workshop.new(layout: Layout, seed: u16) -> Workshop {
 // An F32 would grow too coarse for smooth motion, so the clock starts over every two hours.
 fn Workshop.time(self) -> F32 { F32(@steps % (2 * 60 * 60 * 60)) * step_seconds }
 
+// The wires that were on the screen when the last piece was laid by hand.
+pub fn Workshop.drawing(self) -> [Wire] {
+  if @watermark is none { @wires } else { [] }
+}
+
 pub fn Workshop.vat(self) -> Vat {
   Vat { recipe: @recipe, time: @time(), pose: @pose, dripping: @dripping }
 }
@@ -88,6 +93,7 @@ pub fn Workshop.obey(edit self, order: Order) {
   // A fresh screen or line would balance, but it would have lost the work. Only lifting makes one.
   claim never uses Screen.new except [Workshop.hold_to_light]
   claim never uses Line.new
+  claim identical(@drawing(), old @drawing())
 
   match order {
     :dip => @dip()
@@ -137,6 +143,17 @@ pub fn Workshop.step(edit self, hand: Hand) {
   claim Mold.step.calls.size <= 1
   claim never uses Screen.new
   claim never uses Line.new
+
+  // Only laying wire changes the drawing, which is then all that was on the screen and one piece.
+  claim if identical(@wires, old @wires) {
+    identical(@drawing(), old @drawing()) and @watermark == old @watermark
+  } else {
+    hand.is_pressed
+      and hand.tool is :wire
+      and @wires.size == old @wires.size + 1
+      and identical(@wires[..old @wires.size], old @wires)
+      and identical(@drawing(), @wires)
+  }
 
   @steps += 1
   @recipe = @recipe.mix(@pulp.recipe, 0.08)
