@@ -26,3 +26,30 @@ test "the apprentice finishes a sheet that was left, and keeps wires that were d
   expect workshop.status().phase is :dipping | :draining
   expect workshop.wires.size == 1
 }
+
+test "a drawing that used all the wire comes back whole after the apprentice's sheets" {
+  set_time_limit(5m)
+  var apprentice = Apprentice(), workshop = small_workshop()
+  var x: F32 = -70
+  while workshop.status().has_wire_left {
+    workshop.step(Hand { tool: :wire, at: vec2(x, -46), is_pressed: true })
+    x = if x < -64 { x + 2 } else { -72 }
+  }
+
+  (drawn, run_out) = (workshop.wires, workshop.status().hint(:wire))
+  expect drawn.size == 4000 and run_out.starts_with("The wire has run out.")
+  workshop.obey(:fit(:fish))
+  expect workshop.status().hint(:wire) == Tool.wire.hint
+
+  apprentice.resume(workshop)
+  while workshop.line.sheets.size < 2 { apprentice.work_for(edit workshop, 1) }
+  expect workshop.status().watermark == :sun
+  workshop.obey(:return_to_vat)
+  workshop.obey(:fit_drawing)
+  expect workshop.wires == drawn and workshop.status().hint(:wire) == run_out
+
+  // Once it's back on the screen, they leave it there.
+  apprentice.resume(workshop)
+  while workshop.line.sheets.size < 4 { apprentice.work_for(edit workshop, 1) }
+  expect workshop.wires == drawn and workshop.status().watermark is none
+}

@@ -130,9 +130,9 @@ view Choices(status: Status) {
         aria-label="Watermark"
         data-tip="The wires on the screen"
         value={status.watermark}
-        on.change={if value is some(chosen) { input.give(:fit(chosen)) }}
+        on.change={input.give(if value is some(chosen) { :fit(chosen) } else { :fit_drawing })}
       >
-        if status.watermark is none { <option value="">"Your own"</option> }
+        if status.has_drawing { <option value="">"Your own"</option> }
         for watermark in Watermark.all {
           <option value={watermark.name}>{watermark.title}</option>
         }

@@ -7,11 +7,12 @@ import ./watermarks { Watermark }
 
 pub type Phase = bare | dipping | draining | drained | lit(Hanging)
 
-// `watermark` is none once the wires have been added to by hand. `tally` is in percent.
+// `watermark` is none while the person's own drawing is on the screen. `tally` is in percent.
 pub data Status {
   phase: Phase = :bare,
   can_lift: Bool = false,
   has_wire_left: Bool = true,
+  has_drawing: Bool = false,
   pulp: Pulp = :tide,
   watermark: Watermark? = :bare,
   tally: Tally = Tally {},

@@ -32,9 +32,10 @@ const wire_margin = vec2(2, 2)
 data Stroke { at: Vec2, steps: Int }
 
 pub type Stage = dipping(step: Int) | forming | at_light
-pub type Order = dip | hold_to_light | return_to_vat | fill_vat(Pulp) | fit(Watermark)
+pub type Order = dip | hold_to_light | return_to_vat | fill_vat(Pulp) | fit(Watermark) | fit_drawing
 
-// `recipe` is what's in the vat, which follows `pulp` gradually.
+// `recipe` is what's in the vat, which follows `pulp` gradually. `wires` are on the screen, and
+// while they're a `watermark`, the person's own drawing is `set_aside`.
 pub type Workshop {
   layout: Layout,
   pub readonly mold: Mold,
@@ -44,6 +45,7 @@ pub type Workshop {
   recipe: Recipe = Pulp.tide.recipe,
   pub readonly wires: List<Wire> = [],
   watermark: Watermark? = :bare,
+  set_aside: List<Wire> = [],
   pub readonly rings: List<Ring> = [],
   pub readonly plumes: List<Plume> = [],
   stroke: Stroke? = none,
@@ -61,7 +63,7 @@ fn Workshop.time(self) -> F32 { F32(@steps % (2 * 60 * 60 * 60)) * step_seconds 
 
 // The wires that were on the screen when the last piece was laid by hand.
 pub fn Workshop.drawing(self) -> [Wire] {
-  if @watermark is none { @wires } else { [] }
+  if @watermark is none { @wires } else { @set_aside }
 }
 
 pub fn Workshop.vat(self) -> Vat {
@@ -74,6 +76,7 @@ pub fn Workshop.status(self) -> Status {
     phase: @phase(),
     can_lift: @can_lift(),
     has_wire_left: @has_wire_left(),
+    has_drawing: not @drawing().is_empty(),
     pulp: @pulp,
     watermark: @watermark,
     tally: tally.in_percent(),
@@ -93,20 +96,26 @@ pub fn Workshop.obey(edit self, order: Order) {
   // A fresh screen or line would balance, but it would have lost the work. Only lifting makes one.
   claim never uses Screen.new except [Workshop.hold_to_light]
   claim never uses Line.new
+
+  // No order changes the drawing, and one puts it back on the screen.
   claim identical(@drawing(), old @drawing())
+  claim if order is :fit_drawing and not @drawing().is_empty() {
+    @watermark is none and identical(@wires, @drawing())
+  }
 
   match order {
     :dip => @dip()
     :hold_to_light => @hold_to_light()
     :return_to_vat => if @stage is :at_light { @stage = :forming }
     :fill_vat(pulp) => @pulp = pulp
-    :fit(watermark) => @fit(watermark)
+    :fit(watermark) => @fit(watermark, watermark.wires())
+    :fit_drawing => if not @drawing().is_empty() { @fit(none, @drawing()) }
   }
 }
 
 // The wires stay on the mold from one sheet to the next.
-fn Workshop.fit(edit self, watermark: Watermark) {
-  (@watermark, @wires) = (watermark, watermark.wires())
+fn Workshop.fit(edit self, watermark: Watermark?, take wires: List<Wire>) {
+  (@watermark, @wires, @set_aside) = (watermark, wires, @drawing())
   @mold.remove_wires()
   @mold.add_wires(@wires)
 }

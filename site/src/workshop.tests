@@ -144,6 +144,15 @@ test "a wire that's drawn by hand marks the next sheet too" {
   expect second_sheet(edit marked) < second_sheet(edit plain) * 0.75
 }
 
+test "a drawing that's put back makes the same sheet as one that never left" {
+  var swapped = small_workshop(), kept = small_workshop()
+  swapped.drag(:wire, vec2(12, 16.5), vec2(32, 16.5), 10)
+  kept.drag(:wire, vec2(12, 16.5), vec2(32, 16.5), 10)
+  for order in [Order.fit(:fern), :fit(:sun), :fit_drawing] { swapped.obey(order) }
+  expect swapped.mold.water_snapshot() == kept.mold.water_snapshot()
+  expect second_sheet(edit swapped) == second_sheet(edit kept)
+}
+
 fn second_sheet(edit workshop: Workshop) -> F32 {
   workshop.obey(:fill_vat(:cotton))
   workshop.dip()
