@@ -164,6 +164,11 @@ pub fn Workshop.step(edit self, hand: Hand) {
       and identical(@drawing(), @wires)
   }
 
+  // While the screen is drawn out of its place, nothing touches it, and no stroke is under way.
+  claim if @line.raised() > 0 {
+    Mold.touch never called and identical(@wires, old @wires) and @stroke is none
+  }
+
   @steps += 1
   @recipe = @recipe.mix(@pulp.recipe, 0.08)
   @line.step(@stage is :at_light, hand)
