@@ -126,9 +126,14 @@ fn open_with_blue_sheet() -> BrowserTab {
   tab
 }
 
+fn return_to_vat(tab: BrowserTab) {
+  tab.click("Back to the vat")
+  wait(1300ms)
+}
+
 // Makes a sheet that's only a fish, on a screen that's otherwise bare.
 fn make_fish(tab: BrowserTab, head: Dye, tail: Dye) {
-  tab.click("Back to the vat")
+  return_to_vat(tab)
   tab.click("Pour {head.name}")
   press_at(tab, 220, 250, 1s)
   tab.click("Pour {tail.name}")
@@ -195,7 +200,7 @@ fn is_bare_below_fish(tab: BrowserTab) -> Bool {
 }
 
 fn pour_a_dab(tab: BrowserTab) {
-  tab.click("Back to the vat")
+  return_to_vat(tab)
   tab.click("Pour madder")
   press_at(tab, 220, 250, 70ms)
 }
@@ -209,17 +214,23 @@ test "a new sheet never shows the one that it replaced, even for a frame" with t
     lift(tab)
   }
 
-  // The eighth is made so quickly that the loft is still in view.
-  wait(2s)
   pour_a_dab(tab)
   tab.set_frame_rate(500)
   wait(70ms)
   tab.set_gpu_drawing(true)
   tab.click("Hold to the light")
-  wait(2ms)
-  expect status(tab).starts_with("Sheet 8: ")
 
-  // Away from its dab there's only the warm loft to see, where the first sheet was blue.
+  // The first sheet was blue. Away from this one's dab there's the brown mesh, and then the loft.
+  for _ in 0..12 {
+    wait(2ms)
+    mesh = color(tab, 200, 200)
+    expect status(tab).starts_with("Sheet 8: ") and mesh.r > mesh.b
+  }
+
+  tab.set_gpu_drawing(false)
+  tab.set_frame_rate(15)
+  wait(2s)
+  draw(tab)
   seen = color(tab, 200, 200)
   expect seen.r > seen.b + 50
 }

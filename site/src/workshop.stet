@@ -173,7 +173,8 @@ pub fn Workshop.step(edit self, hand: Hand) {
   @recipe = @recipe.mix(@pulp.recipe, 0.08)
   @line.step(@stage is :at_light, hand)
   @move_mold(if @stage is :at_light { Vec2.zero() } else { hand.tilt() })
-  if hand.is_pressed and @stage is :forming { @use_tool(hand) } else { @stroke = none }
+  is_in_reach = @stage is :forming and @line.raised() == 0
+  if hand.is_pressed and is_in_reach { @use_tool(hand) } else { @stroke = none }
 
   is_wet = @mold.is_wet()
   if is_wet { @mold.step(@pose.tilt) }
