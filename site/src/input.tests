@@ -1,6 +1,6 @@
 // These open the page, and check when a press works the screen and when it doesn't.
 import test_tabs { BrowserTab, wait }
-import ./helpers { choices, open, point, status, stroke, wired }
+import ./helpers { choices, open, open_to_watch, point, press_at, status, stroke, wired }
 
 const bare = "The screen is bare. Dip it in the vat."
 
@@ -48,4 +48,42 @@ test "a press that's held through the slide begins where the pointer is by then"
   along: List<(F64, F64)> = [(400, 400), (480, 400), (559, 400)]
   above: List<(F64, F64)> = [(400, 200), (400, 300), (400, 390)]
   expect wired(tab, along + above) == [true, true, true, false, false, false]
+}
+
+test "a press that takes over from the apprentice lays no wire from their hand" with test_tabs {
+  set_time_limit(20m)
+  tab = open_to_watch()
+  tab.click("Wire")
+  tab.click("Watch")
+
+  // They're shaking the screen, with their hand near its middle row.
+  wait(6s)
+  press_at(tab, 130, 380, 70ms)
+  wait(1s)
+  tab.press("l")
+  wait(100ms)
+  tab.press("l")
+  expect not wired(tab, List.filled_by(50, k => (120 + F64(k) * 2, 350.0))).has(true)
+  expect choices(tab)[1] == "Your own"
+}
+
+test "a press that's held while the window changes size lays wire only under it" with test_tabs {
+  set_time_limit(20m)
+  tab = open()
+  tab.type("Watermark", "No wires")
+  wait(2s)
+  for key in ["l", "l", "4"] {
+    tab.press(key)
+    wait(100ms)
+  }
+
+  point(tab, 450, 200)
+  tab.pointer_down()
+  wait(100ms)
+  tab.resize(900, 500)
+  wait(300ms)
+  tab.pointer_up()
+
+  // The screen has moved 130 pixels to the right, and taken the first dot with it.
+  expect wired(tab, [(450, 200), (515, 200), (580, 200), (605, 200)]) == [true, false, true, false]
 }
