@@ -60,10 +60,11 @@ fn play(edit world: World, canvas: HTMLCanvasElement, start: F64) {
     unspent = min(unspent + (now - last_frame) / 1000.0, 4.25 * step_seconds)
     last_frame = now
     graphics.resize_to_display(canvas)
-    world.resize(vec2(F32(max(canvas.client_width, 1)), F32(max(canvas.client_height, 1))))
+    window_size = vec2(F32(max(canvas.client_width, 1)), F32(max(canvas.client_height, 1)))
+    world.resize(window_size)
     for order in input.take_orders() { world.obey(order) }
     while unspent >= step_seconds {
-      world.step(input.take_hand(world.view))
+      world.step(input.take_hand(world.view, window_size))
       unspent -= step_seconds
     }
 

@@ -36,10 +36,8 @@ pub fn release(event: PointerEvent) { @pointer.release(event.id) }
 
 pub fn forget_presses() { @pointer = Pointer() }
 
-// This runs from (0, 0) to (1, 1) across the window.
-fn place_of(event: PointerEvent) -> Vec2 {
-  vec2(F32(event.x / max(event.width, 1.0)), F32(event.y / max(event.height, 1.0)))
-}
+// In CSS pixels, which still say where a resting pointer is after the window has changed size.
+fn place_of(event: PointerEvent) -> Vec2 { vec2(F32(event.x), F32(event.y)) }
 
 pub fn key_down(event: KeyEvent) {
   if event.ctrl or event.alt or event.meta or not event.key.starts_with("Arrow") { return }
@@ -62,12 +60,12 @@ task release_keys {
 
 pub fn take_orders() -> List<Order> { replace(edit @orders, []) }
 
-pub fn take_hand(view: Camera2d) -> Hand? {
+pub fn take_hand(view: Camera2d, window: Vec2) -> Hand? {
   pressed = @pointer.step()
   if @is_watching { return none }
   Hand {
     tool: @tool,
-    at: view.top_left + (pressed else Vec2.zero()) * view.size,
+    at: view.top_left + (pressed else Vec2.zero()) / window * view.size,
     is_pressed: pressed is not none,
     lean: vec2(held("ArrowRight") - held("ArrowLeft"), held("ArrowDown") - held("ArrowUp")) * 0.7,
   }

@@ -181,6 +181,9 @@ pub fn Workshop.step(edit self, hand: Hand) {
   @disturb_vat(is_wet)
 }
 
+// A tool that's still pressed begins again at the next step, wherever it is then.
+pub fn Workshop.end_stroke(edit self) { @stroke = none }
+
 fn Workshop.disturb_vat(edit self, is_wet: Bool) {
   @dripping = saturate(@dripping + (if is_wet { 0.05 } else { -0.01 }))
   for edit ring in @rings { ring.age += 0.035 }

@@ -32,7 +32,12 @@ pub fn World.new(seed: u16) -> World {
 }
 
 // `window` is its size in CSS pixels.
-pub fn World.resize(edit self, window: Vec2) { @view = camera.for_window(window) }
+pub fn World.resize(edit self, window: Vec2) {
+  // The picture may move under a pointer that hasn't.
+  resized = camera.for_window(window)
+  if resized != @view { @workshop.end_stroke() }
+  @view = resized
+}
 
 pub fn World.obey(edit self, order: Order) { @workshop.obey(order) }
 
@@ -41,6 +46,7 @@ pub fn World.status(self) -> Status { @workshop.status() }
 // Moves on by a step. With no hand, the apprentice takes over.
 pub fn World.step(edit self, hand: Hand?) {
   if hand is none and @apprentice_hand is none { @apprentice.resume(@workshop) }
+  if hand is not none and @apprentice_hand is not none { @workshop.end_stroke() }
   working = hand else @apprentice.step(edit @workshop)
   @apprentice_hand = if hand is none { working } else { none }
   @workshop.step(working)
