@@ -1,7 +1,7 @@
 // These open the page, and look closely at sheets that are held to the light.
 import test_tabs { BrowserTab, TestColor, becomes_true, css, wait }
 import ./fiber { Dye }
-import ./helpers { brightness, color, draw, open, point, press_at, status }
+import ./helpers { brightness, color, draw, open, point, press, press_at, status }
 
 // The mold has just come up with plain cotton, and has no wires, so little but its handling shows.
 fn open_plain() -> BrowserTab {
@@ -303,4 +303,52 @@ test "poured fiber shows against the light only once it has settled" with test_t
   row = List.filled_by(60, k => color(tab, 290 + F64(k), 270))
   redness = row.sum(seen => seen.r - seen.g) / row.size
   if has_settled { expect redness > 50 } else { expect redness < 15 }
+}
+
+fn light_at(tab: BrowserTab, x: F64, y: F64) -> Int { brightness(color(tab, x, y)) }
+
+// The dimmest pixel within two of a place.
+fn dimmest_near(tab: BrowserTab, x: F64, y: F64) -> Int {
+  List.filled_by(25, k => light_at(tab, x + F64(k % 5 - 2), y + F64(k / 5 - 2))).min() else 0
+}
+
+test "holes are as bright as their paper in the hands, in a closer look and on the line"
+    with test_tabs {
+  set_time_limit(20m)
+  tab = open(width: 960, height: 680)
+  tab.type("Pulp", "Plain cotton")
+  tab.type("Watermark", "No wires")
+  expect becomes_true(30s, () => status(tab).starts_with("Drained."))
+  tab.click("Drip")
+  holes: List<(F64, F64)> = [(260, 460), (480, 340), (700, 200)]
+  for (x, y) in holes { press_at(tab, x, y, 2s) }
+  wait(6s)
+  hold_to_light(tab)
+  for (x, y) in holes {
+    paper = max(light_at(tab, x - 30, y + 30), light_at(tab, x + 30, y + 30))
+    expect paper > 180 and dimmest_near(tab, x, y + 30) >= paper
+  }
+
+  // These are on the sheet's rectangle, but outside its ragged edge.
+  for x in [160.0, 800.0] { expect dimmest_near(tab, x, 420) < 130 }
+
+  // The place that's pressed stays under the pointer, and all else is three times as far from it.
+  point(tab, 260, 490)
+  tab.pointer_down()
+  wait(1s)
+  draw(tab)
+  tab.pointer_up()
+  expect dimmest_near(tab, 260, 490) >= max(light_at(tab, 170, 490), light_at(tab, 350, 490))
+
+  // On the first peg, the sheet's middle is at (169, 105), and a hole is three pixels wide.
+  press(tab, "d")
+  wait(3s)
+  hold_to_light(tab)
+  for (x, y) in holes {
+    (near_x, near_y) = (169 + (x - 480) * 0.15, 105 + (y - 340) * 0.15)
+    expect dimmest_near(tab, near_x, near_y) > 170
+    expect List
+      .filled_by(25, k => light_at(tab, near_x + F64(k % 5 - 2), near_y + F64(k / 5 - 2)))
+      .has(255)
+  }
 }
