@@ -1,4 +1,5 @@
 // These open the page, and look closely at sheets that are held to the light.
+import math
 import test_tabs { BrowserTab, TestColor, becomes_true, css, wait }
 import ./fiber { Dye }
 import ./helpers { brightness, color, draw, open, point, press, press_at, status }
@@ -350,5 +351,76 @@ test "holes are as bright as their paper in the hands, in a closer look and on t
     expect List
       .filled_by(25, k => light_at(tab, near_x + F64(k % 5 - 2), near_y + F64(k / 5 - 2)))
       .has(255)
+  }
+}
+
+type Making = lifted_at_once | dark_and_double | poured_ring
+
+// A hole has the middle, and paper lies this many pixels away on each side.
+data Hole { x: F64, y: F64, across: F64 = 24, down: F64 = 24 }
+
+// Leaves a sheet on the screen, and says where its holes are. They lie in front of the sun, the
+// window's bars and its darkest panes.
+fn make_holes(tab: BrowserTab, making: Making) -> List<Hole> {
+  var holes = [(163, 156), (241, 304), (320, 230), (399, 350), (480, 180)].map(((x, y)) => Hole {
+    x: F64(x),
+    y: F64(y),
+  })
+
+  match making {
+    :lifted_at_once => {
+      wait(1700ms)
+      tab.click("Drip")
+      for hole in holes { press_at(tab, hole.x, hole.y, 70ms) }
+    }
+    :dark_and_double => {
+      tab.type("Pulp", "Night sky")
+      wait(6s)
+      press(tab, "d")
+      expect becomes_true(60s, () => status(tab).starts_with("Drained."))
+      tab.click("Drip")
+      for hole in holes { press_at(tab, hole.x, hole.y, 2s) }
+    }
+    :poured_ring => {
+      wait(2s)
+      for key in ["l", "l", "6"] { press(tab, key) }
+      point(tab, 440, 250)
+      tab.pointer_down()
+      for k in 0..=48 {
+        angle = F64(k) / 48 * math.tau
+        point(tab, 320 + angle.cos() * 120, 250 + angle.sin() * 90)
+        wait(70ms)
+      }
+
+      tab.pointer_up()
+      wait(5s)
+      holes = [Hole { x: 290, y: 230, across: 130, down: 90 }]
+    }
+  }
+
+  holes
+}
+
+test "however a sheet was made, and whatever is behind it, no hole is darker than its paper"
+    with test_tabs {
+  set_time_limit(20m)
+  making = each(Making.lifted_at_once, Making.dark_and_double, Making.poured_ring)
+  tab = open()
+  tab.type("Watermark", "No wires")
+  holes = make_holes(tab, making)
+  hold_to_light(tab)
+  for hole in holes {
+    // The sheet is held a little lower than it lay.
+    (x, y) = (hole.x, hole.y + 20)
+    around = [(x - hole.across, y), (x + hole.across, y), (x, y - hole.down), (x, y + hole.down)]
+    paper = around.map(((at_x, at_y)) => light_at(tab, at_x, at_y))
+    expect paper.all(level => dimmest_near(tab, x, y) >= level)
+  }
+
+  // Paper that's thin all over hides the loft too, and a ring has no lit rectangle round it.
+  if making is :lifted_at_once { expect sheet_pixels(tab).all(seen => brightness(seen) > 240) }
+  if making is :poured_ring {
+    corners: List<(F64, F64)> = [(125, 140), (515, 140), (125, 400), (515, 400)]
+    expect corners.all(((x, y)) => light_at(tab, x, y) < 130)
   }
 }
