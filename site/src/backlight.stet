@@ -1,10 +1,11 @@
 // A sheet with the light behind it. Its colors come from its Paper and its weight alone, and both
 // of those come from a Sheet.
 import graphics as g
-import shading { Quad, Rgb, Rgba, Vec2, Vec4, exp, fract, noise, rgb, smoothstep, vec2 }
+import shading { Quad, Rgb, Rgba, Vec2, Vec4, exp, fract, gray, noise, rgb, smoothstep, vec2 }
 import ./dyes
 import ./layout { full }
 import ./measures
+import ./outline
 import ./paper { Paper }
 import ./sheet
 import ./strand { Strand }
@@ -30,12 +31,26 @@ pub fn Lit.quad(self) -> Quad {
   Quad { center: @center, across: @across * half.x, down: @across.perpendicular() * half.y }
 }
 
+// Inside the sheet, what shows through thin paper is an even white light, and not the loft. The
+// color is premultiplied.
 pub fn Lit.color_at(self, pixel: g.Fragment) -> Rgba {
   // Fiber isn't spread evenly inside a cell, and that frays every edge.
   place = pixel.uv * full.size()
-  fray = vec2(noise(place * 1.3), noise(place * 1.3 + 50)) - 0.5
-  amounts = @paper.fiber.smooth_at(place + fray * 0.7)
-  @shade(amounts).with_alpha(smoothstep(0.02, 0.26, measures.total(amounts)))
+  frayed = place + (vec2(noise(place * 1.3), noise(place * 1.3 + 50)) - 0.5) * 0.7
+  amounts = @paper.fiber.smooth_at(frayed)
+  (cover, glare) = (cover_of(amounts), @glare_at(frayed, amounts))
+  (@shade(amounts) * cover + gray(glare)).with_alpha(cover + glare)
+}
+
+// How much of what's behind them these amounts of fiber hide.
+fn cover_of(amounts: Vec4) -> F32 {
+  smoothstep(outline.thinnest_paper, 0.26, measures.total(amounts))
+}
+
+// How much of the white light shows at a place that has these amounts.
+fn Lit.glare_at(self, place: Vec2, amounts: Vec4) -> F32 {
+  cover = cover_of(amounts)
+  if cover == 1 { 0 } else { (1 - cover) * @paper.inside_at(place) }
 }
 
 fn Lit.shade(self, amounts: Vec4) -> Rgb {
@@ -52,5 +67,10 @@ pub fn Lit.strand_color(self, pixel: g.Fragment, strand: Strand, pixel_size: F32
   around = @paper.fiber.at(strand.at)
   bulk = 0.78 + fract(strand.curl * 7) * 0.44
   amounts = around.mix(strand.dye * measures.total(around), 0.7) * bulk
-  @shade(amounts).with_alpha(strand.cover(pixel, pixel_size / @across.length()) * 0.85)
+
+  // One that reaches across a hole is lost in the glare.
+  unturned = vec2(@across.x, -@across.y) / @across.length_squared()
+  place = (pixel.position_2d() - @center).rotate(unturned) + full.size() / 2
+  showing = 1 - @glare_at(place, @paper.fiber.at(place))
+  @shade(amounts).with_alpha(strand.cover(pixel, pixel_size / @across.length()) * showing * 0.85)
 }

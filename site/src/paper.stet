@@ -1,6 +1,6 @@
 // A Sheet on the GPU, and the strands that show in it.
 import gpu
-import shading { Vec2, direction, saturate, vec2 }
+import shading { Vec2, direction, saturate, smoothstep, vec2 }
 import ./field { Field }
 import ./layout { full }
 import ./measures
@@ -12,6 +12,11 @@ pub data Paper { fiber: Field, grain: Field }
 pub fn Paper.new() -> Paper { Paper { fiber: Field(), grain: Field() } }
 
 pub fn Paper.load(self, sheet: Snapshot) { field.load(@fiber, @grain, sheet) }
+
+// How far a place is inside the sheet, from 0 to 1, if its picture was marked by outline.stet.
+pub fn Paper.inside_at(self, place: Vec2) -> F32 {
+  smoothstep(0.5, 0.95, @grain.smooth_at(place).z)
+}
 
 // Each strand has its own place, and appears once the mat there is thick enough to hold it.
 pub fn Paper.lay(self, edit strands: gpu.Buffer<Strand>) {

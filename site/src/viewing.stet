@@ -3,8 +3,10 @@ import gpu
 import graphics as g
 import shading { Camera2d, Quad, Vec2, rgb, smoothstep, vec2 }
 import ./backlight { Lit }
+import ./layout
 import ./line { Line, Peg }
 import ./loft
+import ./outline
 import ./paper { Paper }
 import ./strand { Strand }
 
@@ -29,7 +31,7 @@ pub fn Viewing.new() -> Viewing {
 pub fn Viewing.follow(edit self, line: Line) {
   for peg, sheet in line.sheets {
     if @numbers[peg] == sheet.number { continue }
-    @papers[peg].load(line.pictures[peg])
+    @papers[peg].load(outline.marked(layout.full, line.pictures[peg]))
     @numbers[peg] = sheet.number
     @strands_of = none
   }
@@ -83,7 +85,7 @@ fn Viewing.lit(self, line: Line, peg: Size, loft_at: Vec2, time: F32) -> Lit {
 fn draw_sheet(edit pass: g.RenderPass, sheet: Lit) {
   pass.draw_quads(
     gpu.Buffer.of([0]),
-    :alpha,
+    :premultiplied,
     _ => sheet.quad(),
     (pixel, _) => sheet.color_at(pixel),
   )
