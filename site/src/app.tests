@@ -1,8 +1,8 @@
 import test_tabs { BrowserTab, TestColor, css, wait }
 import ./hand { Tool }
 import ./helpers {
-  account, brightness, choices, color, draw, is_copper, open, open_to_watch, point, press, press_at,
-  status, tab_to, wired,
+  account, brightness, choices, color, draw, is_copper, is_white, is_wood, open, open_to_watch,
+  point, press, press_at, status, tab_to, wired,
 }
 import ./pulp { Pulp }
 import ./watermarks { Watermark }
@@ -13,10 +13,6 @@ fn middle_row(tab: BrowserTab, lower_by: F64 = 0) -> List<TestColor> {
 }
 
 fn is_blue(color: TestColor) -> Bool { color.b > color.r + 40 }
-
-fn is_white(color: TestColor) -> Bool { min(color.r, min(color.g, color.b)) > 222 }
-
-fn is_wood(color: TestColor) -> Bool { color.r > color.g + 20 and color.g > color.b + 10 }
 
 test "the mold goes under, and comes up full of pale and blue pulp" with test_tabs {
   set_time_limit(20m)

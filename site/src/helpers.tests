@@ -47,6 +47,10 @@ pub fn account(tab: BrowserTab) -> List<Int> {
   tab.texts(css(".account li")).map(text => text.cut('%').0.to_int() else panic("no number"))
 }
 
+pub fn is_white(color: TestColor) -> Bool { min(color.r, min(color.g, color.b)) > 222 }
+
+pub fn is_wood(color: TestColor) -> Bool { color.r > color.g + 20 and color.g > color.b + 10 }
+
 pub fn is_copper(color: TestColor) -> Bool { color.r > color.g + 25 and color.r > color.b + 45 }
 
 // Whether there's wire at each of these places, or within a few pixels above or below it.
