@@ -2,9 +2,11 @@
 import browser
 import gpu
 import graphics
+import page
 import shading { vec2 }
 import site
 import widgets/tooltips { Tooltips }
+import ./camera { Viewport }
 import ./controls { Bench, Heading }
 import ./input
 import ./status { Status }
@@ -60,16 +62,25 @@ fn play(edit world: World, canvas: HTMLCanvasElement, start: F64) {
     unspent = min(unspent + (now - last_frame) / 1000.0, 4.25 * step_seconds)
     last_frame = now
     graphics.resize_to_display(canvas)
-    window_size = vec2(F32(max(canvas.client_width, 1)), F32(max(canvas.client_height, 1)))
-    world.resize(window_size)
+    viewport = measure(canvas)
+    world.resize(viewport)
     for order in input.take_orders() { world.obey(order) }
     while unspent >= step_seconds {
-      world.step(input.take_hand(world.view, window_size))
+      world.step(input.take_hand(world.view, viewport.size))
       unspent -= step_seconds
     }
 
     world.draw(edit scenery, canvas)
     @shown = world.status()
+  }
+}
+
+// The controls' size depends on the device and its fonts, as well as on the window.
+fn measure(canvas: HTMLCanvasElement) -> Viewport {
+  Viewport {
+    size: vec2(F32(max(canvas.client_width, 1)), F32(max(canvas.client_height, 1))),
+    header: F32(page.rect("header")?.height else 0),
+    footer: F32(page.rect("footer")?.height else 0),
   }
 }
 

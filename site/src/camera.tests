@@ -1,6 +1,66 @@
 import test_tabs { BrowserTab, TestColor, css, wait }
-import ./hand { Tool }
+import ./hand { Hand, Tool }
 import ./helpers { color, draw, is_white, is_wood, open, press, stroke, wired }
+import ./line { Line }
+import ./mold { Label, Pulled }
+import ./tally { Tally }
+
+fn full_line() -> Line {
+  var sheets = Line()
+  for _ in 0..line.peg_count {
+    sheets.add(Pulled { picture: [], label: Label { weight: 0, evenness: 0, tally: Tally {} } })
+  }
+
+  sheets
+}
+
+// The corners of the level frame, and of every sheet when the one from `peg` is held.
+fn corners(peg: line.Peg, time: F32) -> List<Vec2> {
+  var sheets = full_line()
+  taking = Hand { at: line.peg_place(peg) + vec2(0, 8), is_pressed: true }
+  for step in 0..150 {
+    sheets.step(true, if step == 100 { taking } else { Hand {} })
+  }
+
+  expect sheets.held == peg
+
+  var found = List<Vec2>()
+  for side in [vec2(-1, -1), vec2(-1, 1), vec2(1, -1), vec2(1, 1)] {
+    found.push((full.size() / 2 + frame.width) * side)
+    for other in 0..line.peg_count {
+      placed = sheets.place(other, Vec2.zero(), time)
+      found.push(placed.center + (full.size() / 2 * side).rotate(placed.across))
+    }
+  }
+
+  found
+}
+
+type Pixels = Int where 320 <= it <= 4000
+type Percent = Int where 0 <= it <= 45
+
+test "in any window, the level screen and the swaying sheets are seen whole between the controls" (
+  width: Pixels,
+  height: Pixels,
+  header: Percent,
+  footer: Percent,
+  peg: line.Peg,
+  time: u8,
+) {
+  size = vec2(F32(width), F32(height))
+  viewport = Viewport {
+    size,
+    header: size.y * F32(header) / 100,
+    footer: size.y * F32(footer) / 100,
+  }
+
+  view = for_viewport(viewport)
+  expect (view.size.x / size.x / (view.size.y / size.y) - 1).abs() < 0.0001
+  for corner in corners(peg, F32(time)) {
+    seen = (corner - view.top_left) / view.size * size
+    expect 0 < seen.x < size.x and viewport.header < seen.y < size.y - viewport.footer
+  }
+}
 
 const small_windows = [(667, 375), (568, 320), (844, 390), (320, 568)]
 

@@ -1,9 +1,9 @@
 // The workshop, and all that draws it. app.stet calls these methods.
 import browser
 import graphics as g
-import shading { Camera2d, Vec2, vec2 }
+import shading { Camera2d, vec2 }
 import ./apprentice { Apprentice }
-import ./camera
+import ./camera { Viewport }
 import ./hand { Hand }
 import ./layout
 import ./painter { Painter }
@@ -20,7 +20,7 @@ pub type World {
   workshop: Workshop,
   apprentice: Apprentice = Apprentice(),
   apprentice_hand: Hand? = Hand {},
-  pub readonly view: Camera2d = camera.for_window(vec2(960, 600)),
+  pub readonly view: Camera2d = camera.for_viewport(Viewport { size: vec2(960, 600) }),
   undrawn_steps: Size = 0,
 }
 
@@ -31,10 +31,9 @@ pub fn World.new(seed: u16) -> World {
   World { workshop }
 }
 
-// `window` is its size in CSS pixels.
-pub fn World.resize(edit self, window: Vec2) {
+pub fn World.resize(edit self, viewport: Viewport) {
   // The picture may move under a pointer that hasn't.
-  resized = camera.for_window(window)
+  resized = camera.for_viewport(viewport)
   if resized != @view { @workshop.end_stroke() }
   @view = resized
 }

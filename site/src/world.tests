@@ -1,3 +1,4 @@
+import shading { Vec2 }
 import ./layout { Layout }
 
 type Seconds = Int where 1 <= it <= 8
@@ -13,7 +14,7 @@ test "whatever else moves, no piece of wire is longer than the pointer's own mov
   set_time_limit(5m)
   var world = World { workshop: Workshop(Layout { width: 20, height: 20 }, 1) }
   var window = vec2(640, 640), pointer: Vec2? = none
-  world.resize(window)
+  world.resize(Viewport { size: window })
   for happening in happenings {
     before = pointer
     match happening {
@@ -30,7 +31,7 @@ test "whatever else moves, no piece of wire is longer than the pointer's own mov
       :resize(width, height) => window = vec2(F32(width), F32(height))
     }
 
-    world.resize(window)
+    world.resize(Viewport { size: window })
     (pixel, cells_per_pixel) = (pointer else Vec2.zero(), world.view.size.x / window.x)
     at = world.view.top_left + pixel * cells_per_pixel
     pieces = world.workshop.wires.size
