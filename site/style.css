@@ -11,19 +11,20 @@ html, body { height: 100%; overflow: hidden; background: #04161d; }
 canvas { position: fixed; inset: 0; width: 100%; height: 100%; touch-action: none; cursor: crosshair; }
 .no-gpu { position: fixed; inset: 45% 0 auto; text-align: center; color: var(--paper); }
 
-/* The words lie over the picture, and presses go through them. */
+/* The words lie over the picture, and presses go through them. The camera keeps the screen and the
+   sheets between these two boxes, so their heights mustn't change with what they say. */
 header, footer {
   position: fixed;
   inset-inline: 0;
-  display: flex;
-  padding: 12px 20px;
   color: var(--paper);
   text-shadow: 0 1px 6px #000c;
   pointer-events: none;
   user-select: none;
 }
 
-header { top: 0; background: linear-gradient(#000a, #0006 60%, #0000); justify-content: space-between; align-items: center; gap: 6px 20px; flex-wrap: wrap; }
+header { top: 0; display: flex; justify-content: space-between; align-items: center; gap: 6px 20px; padding: 12px 20px 0; }
+header::before { content: ""; position: absolute; inset: 0 0 -12px; z-index: -1; background: linear-gradient(#000a, #0006 60%, #0000); }
+hgroup { flex: none; }
 h1 { margin: 0; font-size: 22px; font-weight: 400; line-height: 1.2; }
 header p { margin: 0; color: #f3ead8cc; }
 
@@ -36,7 +37,7 @@ header p { margin: 0; color: #f3ead8cc; }
 .account ul { display: flex; justify-content: space-between; margin: 5px 0 0; padding: 0; list-style: none; }
 .account li { margin: 0; color: var(--tone); }
 
-footer { bottom: 0; flex-direction: column; align-items: center; gap: 4px; padding: 8px; }
+footer { bottom: 0; display: grid; place-items: end center; gap: 4px; padding: 0 8px 8px; }
 .hint { margin: 0; padding: 0 10px; border-radius: 10px; background: #0d121490; font-size: 13px; text-align: center; }
 
 .bench {
@@ -53,7 +54,7 @@ footer { bottom: 0; flex-direction: column; align-items: center; gap: 4px; paddi
 }
 
 .bench > div { display: flex; gap: 4px; }
-.bench select { width: auto; }
+.bench select { width: auto; min-width: 7em; }
 .bench .ghost { padding-inline: 9px; }
 .bench [aria-pressed="true"] { background: #f3ead82e; box-shadow: inset 0 0 0 1px #f3ead870; }
 .lift { min-width: 9.8em; }
@@ -68,6 +69,40 @@ footer { bottom: 0; flex-direction: column; align-items: center; gap: 4px; paddi
   .bench .ghost span { display: none; }
 }
 
-@media (max-width: 600px) {
+/* A finger gets taller buttons, so there's less room round them. */
+@media (pointer: coarse) {
+  footer { padding-bottom: 4px; }
+  .bench { row-gap: 4px; padding-block: 2px; }
+}
+
+@media (max-width: 800px) {
+  footer { padding-inline: 4px; }
+  .bench { column-gap: 6px; padding-inline: 4px; }
+  .bench > div { gap: 2px; }
+}
+
+/* With a mouse, this keeps the bench to one row. */
+@media (min-width: 630px) and (max-width: 800px) and (not (pointer: coarse)) {
+  .bench :is(button, select) { font-size: 13px; }
+  .bench button { padding-inline: 7px; }
+  .bench .ghost { min-width: 24px; padding-inline: 5px; }
+  .lift { min-width: 9em; }
+}
+
+@media (max-width: 560px), (max-width: 600px) and (min-height: 481px) {
+  header { flex-wrap: wrap; }
   .account { width: 100%; }
+}
+
+/* The longer hints take two lines here. */
+@media (max-width: 480px) {
+  footer { grid-template-rows: minmax(38px, auto) auto; }
+}
+
+@media (max-height: 480px) {
+  header { padding: 4px 12px 0; }
+  h1 { font-size: 16px; }
+  header p { font-size: 12px; }
+  footer { gap: 2px; padding-bottom: 4px; }
+  .bench { row-gap: 2px; padding-block: 2px; }
 }

@@ -83,8 +83,8 @@ fn frame_rows(tab: BrowserTab, width: Int, height: Int) -> (F64, F64) {
 }
 
 // The line is full of sheets that are so thin that they're white all over.
-fn open_with_full_line(width: Int, height: Int) -> BrowserTab {
-  tab = open(width: width, height: height)
+fn open_with_full_line(has_touch: Bool) -> BrowserTab {
+  tab = open(has_touch: has_touch)
   tab.type("Watermark", "No wires")
   for _ in 0..7 {
     press(tab, "d")
@@ -100,7 +100,7 @@ fn open_with_full_line(width: Int, height: Int) -> BrowserTab {
 test "in a small window, the words leave the screen and the sheets clear, and wire lands true"
     with test_tabs {
   set_time_limit(20m)
-  tab = open_with_full_line(568, 320)
+  tab = open_with_full_line(each(false, true))
   for (width, height) in small_windows {
     tab.resize(width, height)
     wait(100ms)
@@ -137,5 +137,50 @@ test "in a small window, the words leave the screen and the sheets clear, and wi
 
     tab.click("Back to the vat")
     wait(1300ms)
+  }
+}
+
+test "at 960 by 680, the picture keeps its size and place" with test_tabs {
+  set_time_limit(20m)
+  tab = open(width: 960, height: 680, has_touch: each(false, true))
+  wait(3s)
+  draw(tab)
+  (first, last) = clear_rows(tab)
+
+  // A cell is 530 / 138 pixels high, so the frame reaches 249.6 pixels each way from the middle.
+  expect frame_rows(tab, 960, 680) == (90, 588) and first < 64 and last > 596
+}
+
+// How much of the window the header and the footer take, once all that's in them is known to fit.
+fn controls_in(tab: BrowserTab, width: Int, height: Int) -> (F64, F64) {
+  (header, footer) = (tab.bounding_box(css("header")), tab.bounding_box(css("footer")))
+  for box in tab.bounding_boxes(css("h1, [role=status], li, .hint, button, select")) {
+    expect box.x >= 0 and box.x + box.width <= F64(width) and box.y + box.height <= F64(height)
+    expect box.y >= 0 and (box.y + box.height <= header.height or box.y >= footer.y)
+  }
+
+  expect tab.count(css("button, select")) == 13 and footer.y - header.height > F64(height) * 0.4
+  (header.height, footer.height)
+}
+
+// Otherwise the picture would jump in the middle of the work.
+test "every control is in the window, and nothing that they say changes their height"
+    with test_tabs {
+  set_time_limit(20m)
+  tab = open(has_touch: each(false, true))
+  windows =
+    List.filled_by(16, k => (320 + k * 47, 568)) + List.filled_by(12, k => (568 + k * 33, 320))
+  var heights = List<(F64, F64)>()
+  for key in ["1", "3", "4", "l"] {
+    tab.resize(640, 500)
+    tab.press(key)
+    if key == "4" { stroke(tab, (200, 200), (300, 200)) }
+    wait(if key == "3" { 20s } else { 100ms })
+    found = windows.map(((width, height)) => {
+      tab.resize(width, height)
+      controls_in(tab, width, height)
+    })
+
+    if heights.is_empty() { heights = found } else { expect found == heights }
   }
 }

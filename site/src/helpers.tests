@@ -3,9 +3,10 @@ import test_tabs { BrowserTab, TestColor, css, open_blank_tab, wait }
 
 // In a window of 640 by 500, a cell is about 2.5 pixels wide, and the screen covers from (107, 103)
 // to (533, 397).
-pub fn open_to_watch(width: Int = 640, height: Int = 500) -> BrowserTab {
+pub fn open_to_watch(width: Int = 640, height: Int = 500, has_touch: Bool = false) -> BrowserTab {
   tab = open_blank_tab()
   tab.add_gpu()
+  if has_touch { tab.add_touch_screen() }
   tab.resize(width, height)
   tab.visit("/")
   tab.set_gpu_drawing(false)
@@ -14,8 +15,8 @@ pub fn open_to_watch(width: Int = 640, height: Int = 500) -> BrowserTab {
 }
 
 // The same, but it takes over from the apprentice as the first dip begins.
-pub fn open(width: Int = 640, height: Int = 500) -> BrowserTab {
-  tab = open_to_watch(width: width, height: height)
+pub fn open(width: Int = 640, height: Int = 500, has_touch: Bool = false) -> BrowserTab {
+  tab = open_to_watch(width: width, height: height, has_touch: has_touch)
   tab.click("Tilt")
   tab
 }

@@ -53,7 +53,8 @@ pub fn Viewing.draw(
   pass.camera = view
   pass.fill_with_alpha(:alpha, pixel => {
     seen = pixel.position_2d() - loft_at
-    loft.color_at(seen, time).with_alpha(smoothstep(0.7, 0.5, seen.y / view.size.y))
+    depth = (seen.y - view.top_left.y) / view.size.y
+    loft.color_at(seen, time).with_alpha(smoothstep(1.2, 1, depth))
   })
 
   for peg in 0..line.sheets.size {
