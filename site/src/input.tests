@@ -1,6 +1,8 @@
 // These open the page, and check when a press works the screen and when it doesn't.
-import test_tabs { BrowserTab, wait }
-import ./helpers { choices, open, open_to_watch, point, press_at, status, stroke, wired }
+import test_tabs { BrowserTab, becomes_true, css, wait }
+import ./helpers {
+  choices, color, draw, open, open_to_watch, point, press_at, status, stroke, wired,
+}
 
 const bare = "The screen is bare. Dip it in the vat."
 
@@ -69,14 +71,7 @@ test "a press that takes over from the apprentice lays no wire from their hand" 
 
 test "a press that's held while the window changes size lays wire only under it" with test_tabs {
   set_time_limit(20m)
-  tab = open()
-  tab.type("Watermark", "No wires")
-  wait(2s)
-  for key in ["l", "l", "4"] {
-    tab.press(key)
-    wait(100ms)
-  }
-
+  tab = open_bare("Wire", 640, 500)
   point(tab, 450, 200)
   tab.pointer_down()
   wait(100ms)
@@ -86,4 +81,39 @@ test "a press that's held while the window changes size lays wire only under it"
 
   // The screen has moved 130 pixels to the right, and taken the first dot with it.
   expect wired(tab, [(450, 200), (515, 200), (580, 200), (605, 200)]) == [true, false, true, false]
+}
+
+// The screen is bare and has no wires.
+fn open_bare(title: Str, width: Int, height: Int) -> BrowserTab {
+  tab = open(width: width, height: height)
+  tab.type("Watermark", "No wires")
+  wait(2s)
+  for step in ["Hold to the light", "Back to the vat", title] {
+    tab.click(step)
+    wait(200ms)
+  }
+
+  tab
+}
+
+fn is_red_at(tab: BrowserTab, x: F64, y: F64) -> Bool {
+  draw(tab)
+  seen = color(tab, x, y)
+  seen.r > seen.g + 50
+}
+
+test "a jug stops pouring when the context menu opens, and pours at the next press" with test_tabs {
+  set_time_limit(20m)
+  tab = open_bare("Pour madder", 960, 680)
+  point(tab, 280, 340)
+  tab.pointer_down()
+  wait(1s)
+  tab.fire_event(css("canvas"), "contextmenu")
+  point(tab, 680, 340)
+  expect becomes_true(10s, () => status(tab).starts_with("Drained."))
+  expect is_red_at(tab, 280, 340) and not is_red_at(tab, 680, 340)
+
+  tab.pointer_up()
+  press_at(tab, 680, 340, 1s)
+  expect is_red_at(tab, 680, 340)
 }
