@@ -1,7 +1,7 @@
 // These open the page, and check when a press works the screen and when it doesn't.
 import test_tabs { BrowserTab, becomes_true, css, wait }
 import ./helpers {
-  choices, color, draw, open, open_to_watch, point, press_at, status, stroke, wired,
+  choices, color, draw, is_wood, open, open_to_watch, point, press_at, status, stroke, wired,
 }
 
 const bare = "The screen is bare. Dip it in the vat."
@@ -116,4 +116,33 @@ test "a jug stops pouring when the context menu opens, and pours at the next pre
   tab.pointer_up()
   press_at(tab, 680, 340, 1s)
   expect is_red_at(tab, 680, 340)
+}
+
+type Opening = right_click | menu_key | over_a_button | with_nothing_focused
+
+// The menu takes the keys too, so an arrow that's let go in it is never heard either. A finger
+// holds the tool here, since a test can't press both of a mouse's buttons.
+test "however the context menu opens, nothing stays held" with test_tabs {
+  set_time_limit(20m)
+  tab = open_bare("Wire", 640, 500)
+  for opening in Opening.all {
+    // This is on the water, so there's no wire unless the press lasts until it's over the screen.
+    tab.finger_down(css("canvas"), 30, 250)
+    tab.key_down("left")
+    wait(200ms)
+    match opening {
+      :right_click => tab.right_click(css("canvas"))
+      :menu_key => tab.press("ContextMenu")
+      :over_a_button => tab.fire_event("Dip", "contextmenu")
+      :with_nothing_focused => tab.fire_event(css("body"), "contextmenu")
+    }
+
+    tab.finger_move(css("canvas"), 300, 250)
+    wait(500ms)
+    draw(tab)
+    is_level = is_wood(color(tab, 170, 88)) and not is_wood(color(tab, 470, 83))
+    expect (opening, choices(tab)[1], is_level) == (opening, "No wires", true)
+    tab.finger_up()
+    tab.key_up("left")
+  }
 }
