@@ -1,5 +1,6 @@
 // What the person is doing with the pointer, the keys and the buttons. The world reads it once a
 // frame.
+import browser
 import shading { Camera2d, Vec2, vec2 }
 import ./hand { Hand, Tool }
 import ./pointer { Pointer }
@@ -56,6 +57,16 @@ task release_keys {
     await Window.wait_for(["blur"])
     release_arrows()
   }
+}
+
+// The page doesn't hear a button or a key that's let go over the context menu.
+task release_for_menu {
+  document.on_contextmenu(event => {
+    // A finger that's held still sends this even if no menu opens, and is canceled if one does.
+    if event.pointer_type == "touch" { return }
+    @pointer.let_go()
+    release_arrows()
+  })
 }
 
 pub fn take_orders() -> List<Order> { replace(edit @orders, []) }

@@ -10,7 +10,7 @@ pub type Pointer { holder: Int? = none, unseen: List<Change> = [], pressed_at: V
 pub fn Pointer.new() -> Pointer { Pointer {} }
 
 pub fn Pointer.press(edit self, id: Int, at: Vec2) {
-  // The page doesn't hear a mouse that's let go over a menu.
+  // If it's already down, the page didn't hear it come up.
   @release(id)
   if @holder is not none { return }
   @holder = id
@@ -29,6 +29,10 @@ pub fn Pointer.release(edit self, id: Int) {
   if @holder != id { return }
   @holder = none
   @unseen.push(:up)
+}
+
+pub fn Pointer.let_go(edit self) {
+  if @holder is some(id) { @release(id) }
 }
 
 // Where the next step finds it pressed, if anywhere.

@@ -1,7 +1,7 @@
 import shading { vec2 }
 
 type Finger = Int where 1 <= it <= 3
-type Happening = down(Finger) | move(Finger) | up(Finger) | step
+type Happening = down(Finger) | move(Finger) | up(Finger) | menu | step
 
 // The places where steps found the pointer, with one list for each unbroken press.
 type Strokes = List<List<Vec2>>
@@ -17,7 +17,7 @@ fn strokes_in(found: [Vec2?]) -> Strokes {
   strokes
 }
 
-// A finger that comes down again without coming up is a mouse that was let go over a menu.
+// A finger that comes down again without coming up is a mouse that was let go unheard.
 test "however fingers and steps interleave, the world sees each stroke that was made, and no other" (
   happenings: List<Happening>,
 ) {
@@ -39,6 +39,10 @@ test "however fingers and steps interleave, the world sees each stroke that was 
       :up(finger) => {
         pointer.release(finger)
         if drawing == finger { drawing = none }
+      }
+      :menu => {
+        pointer.let_go()
+        drawing = none
       }
       :step => found.push(pointer.step())
     }
