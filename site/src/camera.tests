@@ -103,8 +103,13 @@ test "in a small window, the words leave the screen and the sheets clear, and wi
   tab = open_with_full_line(each(false, true))
   for (width, height) in small_windows {
     tab.resize(width, height)
-    wait(100ms)
-    draw(tab)
+    tab.click("Wire")
+    (x, low) = (F64(width / 2), (clear_rows(tab).0 + clear_rows(tab).1) / 2 + 45)
+    stroke(tab, (x - 80, low), (x - 20, low))
+    places = [(x - 78, low), (x - 22, low), (x - 12, low), (x - 50, low - 9)]
+    expect wired(tab, places) == [true, true, false, false]
+    tab.type("Watermark", "No wires")
+
     (top, bottom) = frame_rows(tab, width, height)
     for tool in Tool.all {
       tab.click(tool.title)
@@ -113,18 +118,7 @@ test "in a small window, the words leave the screen and the sheets clear, and wi
     }
 
     // The frame is 130 cells high.
-    (cell, x, y) = ((bottom - top) / 130, F64(width / 2), (top + bottom) / 2)
-    tab.click("Wire")
-    stroke(tab, (x - cell * 70, y + cell * 40), (x - cell * 20, y + cell * 40))
-    places = [
-      (x - cell * 68, y + cell * 40),
-      (x - cell * 22, y + cell * 40),
-      (x - cell * 14, y + cell * 40),
-      (x - cell * 45, y + cell * 32),
-    ]
-    expect wired(tab, places) == [true, true, false, false]
-    tab.type("Watermark", "No wires")
-
+    (cell, y) = ((bottom - top) / 130, (top + bottom) / 2)
     tab.click("Hold to the light")
     wait(2s)
     draw(tab)
