@@ -8,6 +8,7 @@ import site
 import widgets/tooltips { Tooltips }
 import ./camera { Viewport }
 import ./controls { Bench, Heading }
+import ./drawing
 import ./input
 import ./status { Status }
 import ./workshop
@@ -39,7 +40,7 @@ task find_gpu {
 task keep_world {
   run while @screen is some(canvas)
 
-  var world = World.new(1)
+  var world = World.new(1, drawing.load())
   loop {
     now = await Window.next_frame()
     if @has_gpu == true { await play(edit world, canvas, now) }
@@ -70,6 +71,7 @@ fn play(edit world: World, canvas: HTMLCanvasElement, start: F64) {
       unspent -= step_seconds
     }
 
+    if world.take_new_drawing() is some(wires) { drawing.save(wires) }
     world.draw(edit scenery, canvas)
     @shown = world.status()
   }

@@ -21,6 +21,15 @@ pub fn open(width: Int = 640, height: Int = 500, has_touch: Bool = false) -> Bro
   tab
 }
 
+// Loads the page again, and takes over as `open` does.
+pub fn reload(tab: BrowserTab) {
+  tab.reload()
+  tab.set_gpu_drawing(false)
+  tab.set_frame_rate(15)
+  tab.click("Tilt")
+  wait(200ms)
+}
+
 // The GPU is drawn in software, so it only draws when a test is about to look.
 pub fn draw(tab: BrowserTab) {
   tab.set_gpu_drawing(true)

@@ -23,7 +23,7 @@ const dip_steps = 100
 const filling_step = 56
 
 const steps_between_drops = 9
-const most_wires = 4000
+pub const most_wires = 4000
 
 // Wire stays this many cells from the frame.
 const wire_margin = vec2(2, 2)
@@ -54,8 +54,9 @@ pub type Workshop {
   steps: Int = 0,
 }
 
-pub fn Workshop.new(layout: Layout, seed: u16) -> Workshop {
-  Workshop { layout, mold: Mold(layout, seed) }
+// `drawing` is the person's own, from an earlier visit.
+pub fn Workshop.new(layout: Layout, seed: u16, take drawing: List<Wire> = []) -> Workshop {
+  Workshop { layout, mold: Mold(layout, seed), set_aside: drawing }
 }
 
 // An F32 would grow too coarse for smooth motion, so the clock starts over every two hours.

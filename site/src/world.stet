@@ -9,6 +9,7 @@ import ./layout
 import ./painter { Painter }
 import ./status { Status }
 import ./viewing { Viewing }
+import ./wire { Wire }
 import ./workshop { Order, Workshop }
 
 // All that's on the GPU. It only shows the World, so it can be made again if the GPU is lost.
@@ -22,10 +23,11 @@ pub type World {
   apprentice_hand: Hand? = Hand {},
   pub readonly view: Camera2d = camera.for_viewport(Viewport { size: vec2(960, 600) }),
   undrawn_steps: Size = 0,
+  has_laid_wire: Bool = false,
 }
 
-pub fn World.new(seed: u16) -> World {
-  var workshop = Workshop(layout.full, seed)
+pub fn World.new(seed: u16, take drawing: List<Wire>) -> World {
+  var workshop = Workshop(layout.full, seed, drawing: drawing)
   workshop.obey(:fit(:fish))
   workshop.obey(:dip)
   World { workshop }
@@ -48,8 +50,15 @@ pub fn World.step(edit self, hand: Hand?) {
   if hand is not none and @apprentice_hand is not none { @workshop.end_stroke() }
   working = hand else @apprentice.step(edit @workshop)
   @apprentice_hand = if hand is none { working } else { none }
+  pieces = @workshop.wires.size
   @workshop.step(working)
+  if @workshop.wires.size > pieces { @has_laid_wire = true }
   @undrawn_steps += 1
+}
+
+// The person's drawing, if they've drawn on it since this was last asked.
+pub fn World.take_new_drawing(edit self) -> List<Wire>? {
+  if replace(edit @has_laid_wire, false) { @workshop.drawing() } else { none }
 }
 
 pub fn World.draw(edit self, edit scenery: Scenery, canvas: HTMLCanvasElement) {

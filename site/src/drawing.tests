@@ -1,0 +1,86 @@
+import shading { vec2 }
+import test_tabs { BrowserTab, css, wait }
+import ./helpers { choices, open, press, stroke, wired }
+import ./watermarks { Watermark }
+
+test "a drawing reads back exactly, over any figure and with all the wire used" {
+  var wires = Watermark.all[each(0..Watermark.all.size)].wires()
+  while wires.size < most_wires {
+    wires.push(Wire { from: vec2(2, 2 + F32(wires.size) / 37), to: vec2(166, 114) })
+  }
+
+  expect from_text(to_text(wires)) == wires
+}
+
+test "a drawing that's spoiled, or that no hand could have laid, can't be read" {
+  wire = Wire { from: vec2(10, 10), to: vec2(20, 10) }
+  text = to_text([wire, wire])
+  for size in 0..text.cut('=').0.size { expect from_text(text[..size]) is none }
+  expect from_text(to_text(List.filled(most_wires + 1, wire))) is none
+  expect from_text(to_text([Wire { ..wire, to: vec2(1e30, 10) }])) is none
+}
+
+fn stored(tab: BrowserTab) -> List<Wire>? { from_text(try tab.stored(:local, key)) }
+
+fn offers_own(tab: BrowserTab) -> Bool { tab.count(css("option", text: "Your own")) == 1 }
+
+fn pick(tab: BrowserTab, title: Str) {
+  tab.type("Watermark", title)
+  wait(100ms)
+}
+
+// Lifts the first sheet, so that no fiber hides the wires.
+fn clear_screen(tab: BrowserTab) {
+  wait(2s)
+  for pressed in ["l", "l", "4"] { press(tab, pressed) }
+  wait(300ms)
+}
+
+test "after a reload, the page opens with the fish, and Your own puts the drawing back"
+    with test_tabs {
+  set_time_limit(20m)
+  tab = open(width: 960, height: 680)
+  clear_screen(tab)
+  pick(tab, "No wires")
+  stroke(tab, (400, 400), (560, 400))
+  pick(tab, "Fern")
+  drawn = stored(tab) else panic("nothing was stored")
+
+  helpers.reload(tab)
+  expect choices(tab)[1] == "Fish" and offers_own(tab)
+  clear_screen(tab)
+  pick(tab, "Your own")
+
+  // The last two places are on the fish and on the fern.
+  places: List<(F64, F64)> = [(402, 400), (480, 400), (558, 400), (345, 330), (480, 308)]
+  expect wired(tab, places) == [true, true, true, false, false]
+
+  // One more piece shows how many were put back, and so how much wire is left.
+  helpers.press_at(tab, 300, 200, 100ms)
+  added_to = stored(tab) else panic("nothing was stored")
+  expect added_to.size == drawn.size + 1 and added_to[..drawn.size] == drawn
+}
+
+test "the drawing that's stored is the last that was drawn on, in any tab" with test_tabs {
+  set_time_limit(20m)
+  (first, second) = (open(), open())
+  for tab in [first, second] { pick(tab, "No wires") }
+  wait(2s)
+  for tab in [first, second] { press(tab, "4") }
+  stroke(first, (200, 200), (300, 200))
+  of_first = stored(first)
+  stroke(second, (200, 300), (300, 300))
+  of_second = stored(second)
+  expect of_first is not none and of_second is not none and of_second != of_first
+
+  // Neither picking a drawing nor leaving the page is drawing on it.
+  pick(first, "Sun")
+  pick(first, "Your own")
+  helpers.reload(first)
+  expect stored(first) == of_second and offers_own(first)
+
+  second.close()
+  first.store(:local, key, "spoiled")
+  helpers.reload(first)
+  expect choices(first)[1] == "Fish" and not offers_own(first)
+}
