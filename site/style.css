@@ -28,10 +28,15 @@ hgroup { flex: none; }
 h1 { margin: 0; font-size: 22px; font-weight: 400; line-height: 1.2; }
 header p { margin: 0; color: #f3ead8cc; }
 
+/* The height is fixed, since some of these buttons come and go. */
+.keepsakes { flex: none; display: flex; gap: 4px; height: 32px; margin-left: auto; text-shadow: none; }
+.keepsakes button { height: 100%; min-height: 0; padding: 0 9px; border: 1px solid #ffffff2c; background: #0d1214e0; font-size: 14px; pointer-events: auto; }
+.keepsakes button:hover { background: #2c2b27; }
+
 .floating { --tone: #79c6d6; }
 .settled { --tone: var(--paper); }
 .spilled { --tone: #e0795a; }
-.account { width: 310px; font-size: 12px; font-variant-numeric: tabular-nums; }
+.account { flex: none; width: 310px; font-size: 12px; font-variant-numeric: tabular-nums; }
 .account .bar { display: flex; height: 6px; border-radius: 3px; overflow: hidden; background: #fff2; }
 .account span { background: var(--tone); }
 .account ul { display: flex; justify-content: space-between; margin: 5px 0 0; padding: 0; list-style: none; }
@@ -67,10 +72,20 @@ footer { bottom: 0; display: grid; place-items: end center; gap: 4px; padding: 0
 
 @media (max-width: 1020px) {
   .bench .ghost span { display: none; }
+  header { column-gap: 12px; }
+  .account { width: 260px; }
+}
+
+@media (max-width: 900px) {
+  header { column-gap: 8px; padding-inline: 12px; }
+  header p { font-size: 14px; }
+  .keepsakes span { display: none; }
+  .account { width: 210px; }
 }
 
 /* A finger gets taller buttons, so there's less room round them. */
 @media (pointer: coarse) {
+  .keepsakes { height: 44px; }
   footer { padding-bottom: 4px; }
   .bench { row-gap: 4px; padding-block: 2px; }
 }
@@ -91,7 +106,9 @@ footer { bottom: 0; display: grid; place-items: end center; gap: 4px; padding: 0
 
 @media (max-width: 560px), (max-width: 600px) and (min-height: 481px) {
   header { flex-wrap: wrap; }
-  .account { width: 100%; }
+  hgroup { width: 100%; }
+  .account { flex: 1; min-width: 200px; }
+  .keepsakes { order: 1; justify-content: end; width: 138px; }
 }
 
 /* The longer hints take two lines here. */
@@ -103,6 +120,7 @@ footer { bottom: 0; display: grid; place-items: end center; gap: 4px; padding: 0
   header { padding: 4px 12px 0; }
   h1 { font-size: 16px; }
   header p { font-size: 12px; }
+  .keepsakes { max-height: 36px; }
   footer { gap: 2px; padding-bottom: 4px; }
   .bench { row-gap: 2px; padding-block: 2px; }
 }

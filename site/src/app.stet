@@ -9,7 +9,8 @@ import widgets/tooltips { Tooltips }
 import ./camera { Viewport }
 import ./controls { Bench, Heading }
 import ./drawing
-import ./input
+import ./input { Request }
+import ./portrait
 import ./status { Status }
 import ./workshop
 import ./world { Scenery, World }
@@ -65,7 +66,7 @@ fn play(edit world: World, canvas: HTMLCanvasElement, start: F64) {
     graphics.resize_to_display(canvas)
     viewport = measure(canvas)
     world.resize(viewport)
-    for order in input.take_orders() { world.obey(order) }
+    for request in input.take_requests() { meet(request, edit world) }
     while unspent >= step_seconds {
       world.step(input.take_hand(world.view, viewport.size))
       unspent -= step_seconds
@@ -74,6 +75,16 @@ fn play(edit world: World, canvas: HTMLCanvasElement, start: F64) {
     if world.take_new_drawing() is some(wires) { drawing.save(wires) }
     world.draw(edit scenery, canvas)
     @shown = world.status()
+  }
+}
+
+fn meet(request: Request, edit world: World) {
+  match request {
+    :give(order) => world.obey(order)
+    :save_picture => if world.workshop.in_hands() is some(sheet) {
+      input.take_over()
+      portrait.download(sheet)
+    }
   }
 }
 

@@ -62,8 +62,23 @@ pub view Heading(status: Status) {
       <h1>"Pulling a Paper Sheet"</h1>
       <p role="status">{status.phase.describe()}</p>
     </hgroup>
+    <Keepsakes status={status}/>
     <Account tally={status.tally}/>
   </header>
+}
+
+view Keepsakes(status: Status) {
+  <div class="keepsakes">
+    if status.phase is :lit(_) {
+      <button
+        aria-label="Save picture"
+        data-tip="Save a picture of this sheet"
+        on.click={input.ask(:save_picture)}
+      >
+        <Icon name={icons.download}/><span>"Save picture"</span>
+      </button>
+    }
+  </div>
 }
 
 view Account(tally: Tally) {

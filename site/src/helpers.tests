@@ -96,3 +96,16 @@ pub fn stroke(tab: BrowserTab, from: (F64, F64), to: (F64, F64)) {
   wait(200ms)
   tab.pointer_up()
 }
+
+// Presses Save picture, and returns the PNG.
+pub fn save_picture(tab: BrowserTab) -> List<u8> {
+  saved_before = tab.downloads().size
+  tab.set_gpu_drawing(true)
+  tab.click("Save picture")
+  wait(70ms)
+  tab.set_gpu_drawing(false)
+  expect test_tabs.becomes_true(60s, () => tab.downloads().size > saved_before)
+  [file] = tab.downloads()[saved_before..] else panic("more than one file")
+  expect file.name == "paper-sheet.png"
+  file.body
+}

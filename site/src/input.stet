@@ -6,21 +6,28 @@ import ./hand { Hand, Tool }
 import ./pointer { Pointer }
 import ./workshop { Order }
 
+// Requests are met in the order that they were made, so each finds the sheet that it was meant for.
+pub type Request = give(Order) | save_picture
+
 pub var tool = Tool.tilt
 
 // The apprentice works until the person does anything, and again when they ask to watch.
 pub var is_watching = true
 
-var orders: List<Order> = []
+var requests: List<Request> = []
 var arrows = Set<Text>()
 var pointer = Pointer()
 
 pub fn choose(choice: Tool) { (@tool, @is_watching) = (choice, false) }
 
 pub fn give(order: Order) {
-  @is_watching = false
-  @orders.push(order)
+  take_over()
+  ask(:give(order))
 }
+
+pub fn ask(take request: Request) { @requests.push(request) }
+
+pub fn take_over() { @is_watching = false }
 
 pub fn toggle_watching() { @is_watching = not @is_watching }
 
@@ -69,7 +76,7 @@ task release_for_menu {
   })
 }
 
-pub fn take_orders() -> List<Order> { replace(edit @orders, []) }
+pub fn take_requests() -> List<Request> { replace(edit @requests, []) }
 
 pub fn take_hand(view: Camera2d, window: Vec2) -> Hand? {
   pressed = @pointer.step()

@@ -23,9 +23,11 @@ pub fn Viewing.new() -> Viewing {
   Viewing {
     papers: List.filled_by(line.peg_count, _ => Paper()),
     numbers: List.filled(line.peg_count, none),
-    strands: gpu.Buffer.filled_by(110_000, _ => Strand {}),
+    strands: new_strands(),
   }
 }
+
+pub fn new_strands() -> gpu.Buffer<Strand> { gpu.Buffer.filled_by(110_000, _ => Strand {}) }
 
 // Sends the GPU any of the line's sheets that it hasn't got.
 pub fn Viewing.follow(edit self, line: Line) {
@@ -64,12 +66,7 @@ pub fn Viewing.draw(
   draw_pegs(edit pass, loft_at)
   held = @lit(line, line.held, loft_at, time)
   draw_sheet(edit pass, held)
-  pass.draw_quads(
-    @strands,
-    :alpha,
-    strand => held.strand_quad(strand),
-    (pixel, strand) => held.strand_color(pixel, strand, pixel_size),
-  )
+  draw_strands(edit pass, held, @strands, pixel_size)
 }
 
 fn Viewing.lit(self, line: Line, peg: Size, loft_at: Vec2, time: F32) -> Lit {
@@ -83,12 +80,26 @@ fn Viewing.lit(self, line: Line, peg: Size, loft_at: Vec2, time: F32) -> Lit {
   }
 }
 
-fn draw_sheet(edit pass: g.RenderPass, sheet: Lit) {
+pub fn draw_sheet(edit pass: g.RenderPass, sheet: Lit) {
   pass.draw_quads(
     gpu.Buffer.of([0]),
     :premultiplied,
     _ => sheet.quad(),
     (pixel, _) => sheet.color_at(pixel),
+  )
+}
+
+pub fn draw_strands(
+  edit pass: g.RenderPass,
+  sheet: Lit,
+  strands: gpu.Buffer<Strand>,
+  pixel_size: F32,
+) {
+  pass.draw_quads(
+    strands,
+    :alpha,
+    strand => sheet.strand_quad(strand),
+    (pixel, strand) => sheet.strand_color(pixel, strand, pixel_size),
   )
 }
 

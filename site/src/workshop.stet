@@ -5,7 +5,7 @@ import shading { Vec2, Vec4, saturate, sin, smoothstep, vec2 }
 import ./hand { Hand, pulp_in }
 import ./layout { Layout }
 import ./line { Line }
-import ./mold { Mold }
+import ./mold { Mold, Pulled }
 import ./plume { Plume }
 import ./pose { Pose }
 import ./pulp { Pulp, Recipe }
@@ -82,6 +82,12 @@ pub fn Workshop.status(self) -> Status {
     watermark: @watermark,
     tally: tally.in_percent(),
   }
+}
+
+// A copy of the sheet that's at the light.
+pub fn Workshop.in_hands(self) -> Pulled? {
+  if @stage is not :at_light { return none }
+  Pulled { picture: @line.pictures[@line.held], label: @line.sheets[@line.held].label }
 }
 
 fn Workshop.phase(self) -> Phase {

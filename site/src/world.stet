@@ -18,7 +18,7 @@ pub type Scenery { painter: Painter, viewing: Viewing }
 pub fn Scenery.new() -> Scenery { Scenery { painter: Painter(), viewing: Viewing() } }
 
 pub type World {
-  workshop: Workshop,
+  pub readonly workshop: Workshop,
   apprentice: Apprentice = Apprentice(),
   apprentice_hand: Hand? = Hand {},
   pub readonly view: Camera2d = camera.for_viewport(Viewport { size: vec2(960, 600) }),

@@ -1,0 +1,62 @@
+import test_tabs { BrowserTab, TestColor, becomes_true, wait }
+import ./helpers { brightness, open, point, press, press_at, save_picture, status }
+import ./png_reader { Png }
+
+fn row(png: Png, y: Int) -> List<TestColor> { List.filled_by(png.width, x => png.color(x, y)) }
+
+fn column(png: Png, x: Int) -> List<TestColor> { List.filled_by(png.height, y => png.color(x, y)) }
+
+// The first and the last pixel that have paper.
+fn ends(pixels: [TestColor]) -> (Int, Int) {
+  first = pixels.find_where(seen => brightness(seen) > 150) else panic("no paper")
+  (first, pixels.find_last_where(seen => brightness(seen) > 150) else first)
+}
+
+// The sheet is Plain cotton, with a hole in its middle.
+fn open_with_holed_sheet() -> BrowserTab {
+  tab = open(width: 960, height: 680)
+  tab.type("Pulp", "Plain cotton")
+  tab.type("Watermark", "No wires")
+  expect becomes_true(30s, () => status(tab).starts_with("Drained."))
+  tab.click("Drip")
+  press_at(tab, 480, 340, 2s)
+  wait(6s)
+  expect not tab.is_visible("Save picture")
+  press(tab, "l")
+  tab
+}
+
+test "a saved picture has the whole sheet on black, whatever the window and the closer look"
+    with test_tabs {
+  set_time_limit(20m)
+  tab = open_with_holed_sheet()
+
+  // The sheet is still on its way to the light.
+  saved = save_picture(tab)
+  png = Png.read(saved)
+  expect (png.width, png.height) == (1500, 1050)
+  for edge in [row(png, 0), row(png, 1049), column(png, 0), column(png, 1499)] {
+    expect edge.all(seen => seen == TestColor { a: 255 })
+  }
+
+  // It's level and nearly fills the picture, and its edges are ragged.
+  tops = List.filled_by(26, k => ends(column(png, 125 + k * 50)))
+  sides = List.filled_by(17, k => ends(row(png, 125 + k * 50)))
+  expect tops.all(((top, foot)) => top < 90 and foot > 960) and Set.of(tops).size > 10
+  expect sides.all(((left, right)) => left < 90 and right > 1410)
+
+  around = [(680, 525), (820, 525), (750, 455), (750, 595)].map(((x, y)) => png.color(x, y))
+  expect around.all(paper => 180 < brightness(paper) < brightness(png.color(750, 525)))
+
+  // Only strands change the brightness this much from one pixel to the next.
+  levels = row(png, 300)[200..1300].map(brightness)
+  expect List.filled_by(1099, k => (levels[k + 1] - levels[k]).abs()).count(step => step > 5) > 100
+
+  tab.resize(390, 800)
+  wait(2s)
+  point(tab, 195, 400)
+  tab.pointer_down()
+  wait(1s)
+  tab.pointer_up()
+  expect save_picture(tab) == saved
+}
