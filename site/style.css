@@ -32,6 +32,8 @@ header p { margin: 0; color: #f3ead8cc; }
 .keepsakes { flex: none; display: flex; gap: 4px; height: 32px; margin-left: auto; text-shadow: none; }
 .keepsakes button { height: 100%; min-height: 0; padding: 0 9px; border: 1px solid #ffffff2c; background: #0d1214e0; font-size: 14px; pointer-events: auto; }
 .keepsakes button:hover { background: #2c2b27; }
+.keepsakes .keep { width: 66px; padding: 0; }
+.keep[aria-disabled="true"] { color: #e2b266; opacity: 1; cursor: default; }
 
 .floating { --tone: #79c6d6; }
 .settled { --tone: var(--paper); }
@@ -44,6 +46,7 @@ header p { margin: 0; color: #f3ead8cc; }
 
 footer { bottom: 0; display: grid; place-items: end center; gap: 4px; padding: 0 8px 8px; }
 .hint { margin: 0; padding: 0 10px; border-radius: 10px; background: #0d121490; font-size: 13px; text-align: center; }
+.hint[role="alert"] { background: #e2b266; color: #1c1208; text-shadow: none; }
 
 .bench {
   display: flex;
@@ -108,7 +111,7 @@ footer { bottom: 0; display: grid; place-items: end center; gap: 4px; padding: 0
   header { flex-wrap: wrap; }
   hgroup { width: 100%; }
   .account { flex: 1; min-width: 200px; }
-  .keepsakes { order: 1; justify-content: end; width: 138px; }
+  .keepsakes { order: 1; justify-content: end; width: 142px; }
 }
 
 /* The longer hints take two lines here. */

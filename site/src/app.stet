@@ -11,6 +11,7 @@ import ./controls { Bench, Heading }
 import ./drawing
 import ./input { Request }
 import ./portrait
+import ./shelf
 import ./status { Status }
 import ./workshop
 import ./world { Scenery, World }
@@ -81,6 +82,10 @@ fn play(edit world: World, canvas: HTMLCanvasElement, start: F64) {
 fn meet(request: Request, edit world: World) {
   match request {
     :give(order) => world.obey(order)
+    :keep => if world.status().phase is :lit(held) and not shelf.has_copy_of(held.number) {
+      input.take_over()
+      shelf.keep(held.number, world.workshop.in_hands() else panic("it's at the light"))
+    }
     :save_picture => if world.workshop.in_hands() is some(sheet) {
       input.take_over()
       portrait.download(sheet)

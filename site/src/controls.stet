@@ -2,15 +2,16 @@
 import icons { Icon }
 import widgets/shortcuts { Command }
 import ./hand { Tool }
-import ./input
+import ./input { Request }
 import ./lists { ListKeys }
 import ./pulp { Pulp }
+import ./shelf
 import ./status { Status }
 import ./tally { Tally }
 import ./watermarks { Watermark }
 import ./workshop { Order }
 
-type Shortcut = choose(Tool) | give(Order)
+type Shortcut = choose(Tool) | give(Order) | ask(Request)
 
 var listener = shortcuts.Listener()
 
@@ -25,6 +26,7 @@ pub fn run_shortcut(event: KeyEvent, status: Status) {
 
   commands.push(Command { id: :give(:dip), label: "Dip", keys: "d" })
   commands.push(Command { id: :give(light_order(status)), label: "Light", keys: "l" })
+  commands.push(Command { id: :ask(:keep), label: "Keep", keys: "k" })
 
   // A closed list counts as a text field, and would take a D, even a capital, to mean "Dusk".
   key = KeyEvent { ..event, key: unshifted(event), in_text_field: false, shift: false }
@@ -35,6 +37,7 @@ pub fn run_shortcut(event: KeyEvent, status: Status) {
   match shortcut {
     :choose(tool) => input.choose(tool)
     :give(order) => input.give(order)
+    :ask(request) => input.ask(request)
   }
 }
 
@@ -69,6 +72,7 @@ pub view Heading(status: Status) {
 
 view Keepsakes(status: Status) {
   <div class="keepsakes">
+    if status.phase is :lit(held) { <KeepButton is_kept={shelf.has_copy_of(held.number)}/> }
     if status.phase is :lit(_) {
       <button
         aria-label="Save picture"
@@ -79,6 +83,19 @@ view Keepsakes(status: Status) {
       </button>
     }
   </div>
+}
+
+// It's never `disabled`, which would take the focus from it.
+view KeepButton(is_kept: Bool) {
+  <button
+    class="keep"
+    aria-disabled={is_kept}
+    data-tip={if is_kept { "Its copy is in the folio" } else { "Put a copy in the folio" }}
+    data-tip-keys="K"
+    on.click={input.ask(:keep)}
+  >
+    if is_kept { "Kept" } else { "Keep" }
+  </button>
 }
 
 view Account(tally: Tally) {
@@ -98,7 +115,11 @@ view Account(tally: Tally) {
 
 pub view Bench(status: Status) {
   <footer>
-    <p class="hint">{hint(status)}</p>
+    if shelf.notice is some(words) {
+      <p class="hint" role="alert">{words}</p>
+    } else {
+      <p class="hint">{hint(status)}</p>
+    }
     <div class="bench">
       <div role="group" aria-label="Tools">
         for tool in Tool.all { <ToolButton tool={tool}/> }

@@ -1,5 +1,11 @@
 // What the tests that open the page have in common.
+import shading { Vec4, vec4 }
 import test_tabs { BrowserTab, TestColor, css, open_blank_tab, wait }
+import ./folio { Leaf }
+import ./layout
+import ./mold { Label, Pulled }
+import ./snapshot
+import ./tally { Tally }
 
 // In a window of 640 by 500, a cell is about 2.5 pixels wide, and the screen covers from (107, 103)
 // to (533, 397).
@@ -108,4 +114,38 @@ pub fn save_picture(tab: BrowserTab) -> List<u8> {
   [file] = tab.downloads()[saved_before..] else panic("more than one file")
   expect file.name == "paper-sheet.png"
   file.body
+}
+
+// Makes a sheet in two seconds or more, and holds it to the light. A longer wait makes it heavier.
+pub fn make_sheet(tab: BrowserTab, draining: Duration = 0s) {
+  press(tab, "d")
+  wait(1700ms + draining)
+  press(tab, "l")
+}
+
+// Sheet 1 is thin, and is on its way to the light.
+pub fn open_at_light() -> BrowserTab {
+  tab = open()
+  wait(2s)
+  press(tab, "l")
+  tab
+}
+
+// The browser stores files in its own time.
+pub fn says(tab: BrowserTab, words: Str) -> Bool {
+  test_tabs.becomes_true(5s, () => tab.is_visible(words))
+}
+
+pub fn keep_held(tab: BrowserTab) {
+  tab.click("Keep")
+  expect says(tab, "Kept")
+}
+
+// Stores sheets of even cotton as another tab would. Each one's key and weight are its serial.
+pub fn store_sheets(tab: BrowserTab, count: Int) {
+  picture = snapshot.of(layout.full.cell_count(), _ => (vec4(0.7, 0, 0, 0), Vec4.zero()))
+  for serial in 1..=count {
+    label = Label { weight: serial, evenness: 100, tally: Tally { settled: 1 } }
+    tab.store_file("folio/{serial}", Leaf { serial, sheet: Pulled { picture, label } }.to_bytes())
+  }
 }

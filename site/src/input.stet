@@ -7,7 +7,7 @@ import ./pointer { Pointer }
 import ./workshop { Order }
 
 // Requests are met in the order that they were made, so each finds the sheet that it was meant for.
-pub type Request = give(Order) | save_picture
+pub type Request = give(Order) | keep | save_picture
 
 pub var tool = Tool.tilt
 
