@@ -8,7 +8,7 @@
 }
 
 html, body { height: 100%; overflow: hidden; background: #04161d; }
-canvas { position: fixed; inset: 0; width: 100%; height: 100%; touch-action: none; cursor: crosshair; }
+main > canvas { position: fixed; inset: 0; width: 100%; height: 100%; touch-action: none; cursor: crosshair; }
 .no-gpu { position: fixed; inset: 45% 0 auto; text-align: center; color: var(--paper); }
 
 /* The words lie over the picture, and presses go through them. The camera keeps the screen and the
@@ -72,6 +72,54 @@ footer { bottom: 0; display: grid; place-items: end center; gap: 4px; padding: 0
 .tool-indigo { --dye: #3f6fc0; }
 .tool-madder { --dye: #cf4348; }
 .tool-weld { --dye: #ecb63a; }
+
+/* The folio has the loft's colors: dusk above, and a low sun behind the sheets. */
+dialog.folio {
+  inset: 0;
+  width: 100%;
+  max-width: none;
+  height: 100%;
+  max-height: none;
+  margin: 0;
+  padding: 0 max(14px, 3vw, 50vw - 620px) 20px;
+  border: 0;
+  border-radius: 0;
+  overflow-y: auto;
+  scroll-padding-block: 76px 20px;
+  background:
+    radial-gradient(ellipse 62% 66% at 50% 54%, #e0964a80, #a85c2e38 55%, #0000),
+    linear-gradient(#171b30, #2a1f28 50%, #331b14);
+  color: var(--paper);
+  user-select: none;
+}
+
+.cover { position: sticky; top: 0; z-index: 1; display: flex; align-items: baseline; gap: 14px; padding: 14px 0; pointer-events: none; }
+.cover h2 { margin: 0; font-size: 26px; font-weight: 400; }
+.cover p { margin: 0; color: #f3ead8b0; }
+.cover button { margin-left: auto; align-self: center; border: 1px solid #ffffff2c; background: #0d1214; pointer-events: auto; }
+
+.folio ol { display: grid; grid-template-columns: repeat(auto-fill, minmax(clamp(136px, 20vw, 260px), 1fr)); gap: clamp(10px, 1.6vw, 24px); margin: 0; padding: 0; list-style: none; }
+.folio li { margin: 0; }
+
+.mount {
+  display: grid;
+  gap: 4px;
+  width: 100%;
+  padding: 8px 8px 7px;
+  border: 1px solid #e2b26648;
+  border-radius: 4px;
+  background: #000;
+  box-shadow: 0 8px 22px #0008;
+  color: #e9cf9f;
+  font: italic 15px var(--font-heading);
+  text-align: center;
+}
+
+.glow { aspect-ratio: 10 / 7; }
+.glow canvas { display: block; width: 100%; }
+
+.blank { max-width: 24em; margin: 16vh auto 0; padding: 40px 28px; border: 1px solid #e2b26648; border-radius: 4px; background: #0009; font-size: 15px; text-align: center; }
+.blank strong { display: block; margin-bottom: 8px; color: #e9cf9f; font: italic 22px var(--font-heading); }
 
 @media (max-width: 1020px) {
   .bench .ghost span { display: none; }

@@ -9,6 +9,7 @@ import widgets/tooltips { Tooltips }
 import ./camera { Viewport }
 import ./controls { Bench, Heading }
 import ./drawing
+import ./gallery { Gallery }
 import ./input { Request }
 import ./portrait
 import ./shelf
@@ -82,6 +83,8 @@ fn play(edit world: World, canvas: HTMLCanvasElement, start: F64) {
 fn meet(request: Request, edit world: World) {
   match request {
     :give(order) => world.obey(order)
+    :open_folio => world.open_folio()
+    :close_folio => world.close_folio()
     :keep => if world.status().phase is :lit(held) and not shelf.has_copy_of(held.number) {
       input.take_over()
       shelf.keep(held.number, world.workshop.in_hands() else panic("it's at the light"))
@@ -125,6 +128,7 @@ view Page() {
     } else {
       <Heading status={@shown}/>
       <Bench status={@shown}/>
+      if input.is_folio_open { <Gallery has_gpu={@has_gpu == true}/> }
     }
     <Tooltips/>
   </main>

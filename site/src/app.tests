@@ -603,13 +603,17 @@ test "the tips' keys work wherever Tab stops, and change no list" with test_tabs
   set_time_limit(20m)
   tab = open_to_drain()
   var stops = Set<Text>()
-  for _ in 1..tab.count(css("button, select")) {
+  for _ in 1..tab.count(css("footer :is(button, select)")) {
     tab.press("tab")
     _ = stops.add(tab.name_of(css(":focus")))
     try_shortcuts(tab, "")
   }
 
   expect stops.has("Pulp") and stops.has("Watermark") and stops.has("Watch")
+  for target in ["Keep", "Save picture", "Folio"] {
+    tab.focus(target)
+    try_shortcuts(tab, "")
+  }
 }
 
 test "however a list was used, a key works the screen or the list, and never both" with test_tabs {

@@ -153,7 +153,9 @@ fn controls_in(tab: BrowserTab, width: Int, height: Int) -> (F64, F64) {
     expect box.y >= 0 and (box.y + box.height <= header.height or box.y >= footer.y)
   }
 
-  expect tab.count(css("button, select")) == 13 and footer.y - header.height > F64(height) * 0.4
+  expect tab.count(css("button, select"))
+    == (if tab.is_visible("Back to the vat") { 16 } else { 14 })
+  expect footer.y - header.height > F64(height) * 0.4
   (header.height, footer.height)
 }
 

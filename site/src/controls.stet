@@ -11,7 +11,7 @@ import ./tally { Tally }
 import ./watermarks { Watermark }
 import ./workshop { Order }
 
-type Shortcut = choose(Tool) | give(Order) | ask(Request)
+type Shortcut = choose(Tool) | give(Order) | ask(Request) | open_folio | close_folio
 
 var listener = shortcuts.Listener()
 
@@ -27,7 +27,15 @@ pub fn run_shortcut(event: KeyEvent, status: Status) {
   commands.push(Command { id: :give(:dip), label: "Dip", keys: "d" })
   commands.push(Command { id: :give(light_order(status)), label: "Light", keys: "l" })
   commands.push(Command { id: :ask(:keep), label: "Keep", keys: "k" })
+  commands.push(Command { id: :open_folio, label: "Folio", keys: "f" })
+  run(event, commands)
+}
 
+pub fn run_folio_shortcut(event: KeyEvent) {
+  run(event, [Command { id: Shortcut.close_folio, label: "Close", keys: "f" }])
+}
+
+fn run(event: KeyEvent, commands: [Command<Shortcut>]) {
   // A closed list counts as a text field, and would take a D, even a capital, to mean "Dusk".
   key = KeyEvent { ..event, key: unshifted(event), in_text_field: false, shift: false }
   shortcut = @listener.press(key, commands) else return
@@ -38,6 +46,8 @@ pub fn run_shortcut(event: KeyEvent, status: Status) {
     :choose(tool) => input.choose(tool)
     :give(order) => input.give(order)
     :ask(request) => input.ask(request)
+    :open_folio => input.open_folio()
+    :close_folio => input.close_folio()
   }
 }
 
@@ -82,6 +92,14 @@ view Keepsakes(status: Status) {
         <Icon name={icons.download}/><span>"Save picture"</span>
       </button>
     }
+    <button
+      aria-label="Folio"
+      data-tip="The folio of sheets that you've kept"
+      data-tip-keys="F"
+      on.click={input.open_folio()}
+    >
+      <Icon name={icons.book_image}/><span>"Folio"</span>
+    </button>
   </div>
 }
 

@@ -149,3 +149,18 @@ pub fn store_sheets(tab: BrowserTab, count: Int) {
     tab.store_file("folio/{serial}", Leaf { serial, sheet: Pulled { picture, label } }.to_bytes())
   }
 }
+
+// The held sheet's weight and evenness.
+pub fn label(tab: BrowserTab) -> Text { status(tab).cut_text(": ").1 else panic("none is held") }
+
+// The labels in the open folio, once it has been read.
+pub fn folio_labels(tab: BrowserTab) -> List<Text> {
+  wait(200ms)
+  expect test_tabs.becomes_true(5s, () => tab.has_text(css("dialog.folio"), " of 12 sheets"))
+  tab.texts(css(".mount"))
+}
+
+pub fn open_folio(tab: BrowserTab) -> List<Text> {
+  tab.press("f")
+  folio_labels(tab)
+}

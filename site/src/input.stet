@@ -7,12 +7,14 @@ import ./pointer { Pointer }
 import ./workshop { Order }
 
 // Requests are met in the order that they were made, so each finds the sheet that it was meant for.
-pub type Request = give(Order) | keep | save_picture
+pub type Request = give(Order) | keep | save_picture | open_folio | close_folio
 
 pub var tool = Tool.tilt
 
 // The apprentice works until the person does anything, and again when they ask to watch.
 pub var is_watching = true
+
+pub var is_folio_open = false
 
 var requests: List<Request> = []
 var arrows = Set<Text>()
@@ -28,6 +30,19 @@ pub fn give(order: Order) {
 pub fn ask(take request: Request) { @requests.push(request) }
 
 pub fn take_over() { @is_watching = false }
+
+// The picture doesn't hear a button or a key that's let go over the folio.
+pub fn open_folio() {
+  @is_folio_open = true
+  @pointer.let_go()
+  release_arrows()
+  ask(:open_folio)
+}
+
+pub fn close_folio() {
+  @is_folio_open = false
+  ask(:close_folio)
+}
 
 pub fn toggle_watching() { @is_watching = not @is_watching }
 

@@ -51,9 +51,9 @@ pub view ListKeys(children: view()) {
     if event.key.starts_with("Arrow") and @driver is not :pointer { event.stop_propagation() }
   }
 
-  // Going to another window leaves the focus on the list, for when the person comes back.
+  // Going to another window, or to the folio, leaves the focus on the list for when they come back.
   fn lose_focus() {
-    if document.has_focus() { @driver = :keyboard }
+    if document.has_focus() and not input.is_folio_open { @driver = :keyboard }
   }
 
   <div

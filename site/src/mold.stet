@@ -113,6 +113,8 @@ export fn Mold.sheet_snapshot(self) -> Snapshot { Sheet.on(@screen).snapshot() }
 pub data Pulled { picture: Snapshot, label: Label }
 pub data Label { weight: Int, evenness: Int, tally: Tally }
 
+pub fn Label.describe(self) -> Text { "{@weight} g/m², {@evenness}% even" }
+
 export fn Mold.tally(self) -> Tally {
   claim result.floating == @screen.cells.sum(cell => cell.floating.units())
   claim result.settled == @screen.cells.sum(cell => cell.mat.fiber.units())

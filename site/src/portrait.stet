@@ -23,6 +23,15 @@ fn lit(sheet: Pulled) -> Lit {
   Lit { paper, weight, center: Vec2.zero(), across: vec2(1, 0), from_behind: 1 }
 }
 
+// Strands are too fine to see at this size, as they are on the line.
+pub fn draw_small(canvas: HTMLCanvasElement, sheet: Pulled) {
+  small = lit(sheet)
+  g.Frame.new(canvas).render_to_screen(black, (edit pass) => {
+    pass.camera = camera
+    viewing.draw_sheet(edit pass, small)
+  })
+}
+
 // It's drawn afresh, from the sheet alone, so the window and the loft have no part in it.
 fn draw_large(sheet: Pulled) -> g.Texture {
   held = lit(sheet)

@@ -4,6 +4,7 @@ import browser
 import page
 import storage
 import ./folio { Folio, Kept, Leaf }
+import ./input
 import ./mold { Pulled }
 
 const prefix = "folio/"
@@ -39,6 +40,14 @@ fn read() -> Folio? {
   }
 
   Folio.of(found)
+}
+
+// A tab that was asleep may not have heard of another's changes.
+task refresh_when_opened {
+  run while input.is_folio_open
+
+  dismiss_notice()
+  refresh()
 }
 
 pub action refresh() {

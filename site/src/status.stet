@@ -37,6 +37,6 @@ pub fn Phase.describe(self) -> Text {
     :dipping => "Dipping…"
     :draining => "The water is draining."
     :drained => "Drained. Hold it to the light, or dip again."
-    :lit(sheet) => "Sheet {sheet.number}: {sheet.label.weight} g/m², {sheet.label.evenness}% even"
+    :lit(sheet) => "Sheet {sheet.number}: {sheet.label.describe()}"
   }
 }

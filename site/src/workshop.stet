@@ -35,12 +35,15 @@ pub type Stage = dipping(step: Int) | forming | at_light
 pub type Order = dip | hold_to_light | return_to_vat | fill_vat(Pulp) | fit(Watermark) | fit_drawing
 
 // `recipe` is what's in the vat, which follows `pulp` gradually. `wires` are on the screen, and
-// while they're a `watermark`, the person's own drawing is `set_aside`.
+// while they're a `watermark`, the person's own drawing is `set_aside`. From when the folio opens
+// until they're back at the vat, the work is `paused`, and that's the stage that it will go on
+// from. Its `steps` stop too, since a dip scoops up the vat as it then is, but `loft_steps` don't.
 pub type Workshop {
   layout: Layout,
   pub readonly mold: Mold,
   pub readonly line: Line = Line(),
   stage: Stage = :forming,
+  paused: Stage? = none,
   pulp: Pulp = :tide,
   recipe: Recipe = Pulp.tide.recipe,
   pub readonly wires: List<Wire> = [],
@@ -52,6 +55,7 @@ pub type Workshop {
   pose: Pose = Pose {},
   dripping: F32 = 0,
   steps: Int = 0,
+  loft_steps: Int = 0,
 }
 
 // `drawing` is the person's own, from an earlier visit.
@@ -60,7 +64,11 @@ pub fn Workshop.new(layout: Layout, seed: u16, take drawing: List<Wire> = []) ->
 }
 
 // An F32 would grow too coarse for smooth motion, so the clock starts over every two hours.
-fn Workshop.time(self) -> F32 { F32(@steps % (2 * 60 * 60 * 60)) * step_seconds }
+fn time_after(steps: Int) -> F32 { F32(steps % (2 * 60 * 60 * 60)) * step_seconds }
+
+fn Workshop.time(self) -> F32 { time_after(@steps) }
+
+pub fn Workshop.loft_time(self) -> F32 { time_after(@loft_steps) }
 
 // The wires that were on the screen when the last piece was laid by hand.
 pub fn Workshop.drawing(self) -> [Wire] {
@@ -113,7 +121,7 @@ pub fn Workshop.obey(edit self, order: Order) {
   match order {
     :dip => @dip()
     :hold_to_light => @hold_to_light()
-    :return_to_vat => if @stage is :at_light { @stage = :forming }
+    :return_to_vat => @return_to_vat()
     :fill_vat(pulp) => @pulp = pulp
     :fit(watermark) => @fit(watermark, watermark.wires())
     :fit_drawing => if not @drawing().is_empty() { @fit(none, @drawing()) }
@@ -127,8 +135,23 @@ fn Workshop.fit(edit self, watermark: Watermark?, take wires: List<Wire>) {
   @mold.add_wires(@wires)
 }
 
+pub fn Workshop.open_folio(edit self) {
+  if @paused is none { @paused = @stage_at_vat() }
+}
+
+pub fn Workshop.close_folio(edit self) {
+  if @stage is not :at_light { @return_to_vat() }
+}
+
+fn Workshop.stage_at_vat(self) -> Stage {
+  @paused else (if @stage is :at_light { :forming } else { @stage })
+}
+
+fn Workshop.return_to_vat(edit self) { (@stage, @paused) = (@stage_at_vat(), none) }
+
 // A second dip lays more fiber over the first.
 fn Workshop.dip(edit self) {
+  @return_to_vat()
   if @stage is not :dipping(_) { @stage = :dipping(0) }
 }
 
@@ -152,7 +175,7 @@ fn Workshop.hold_to_light(edit self) {
 }
 
 fn Workshop.can_lift(self) -> Bool {
-  @stage is :forming and (@mold.has_mat() or not @line.sheets.is_empty())
+  @stage is :forming and @paused is none and (@mold.has_mat() or not @line.sheets.is_empty())
 }
 
 pub fn Workshop.step(edit self, hand: Hand) {
@@ -176,9 +199,12 @@ pub fn Workshop.step(edit self, hand: Hand) {
     Mold.touch never called and identical(@wires, old @wires) and @stroke is none
   }
 
+  @loft_steps += 1
+  @line.step(@stage is :at_light, hand)
+  if @paused is not none { return @end_stroke() }
+
   @steps += 1
   @recipe = @recipe.mix(@pulp.recipe, 0.08)
-  @line.step(@stage is :at_light, hand)
   @move_mold(if @stage is :at_light { Vec2.zero() } else { hand.tilt() })
   is_in_reach = @stage is :forming and @line.raised() == 0
   if hand.is_pressed and is_in_reach { @use_tool(hand) } else { @stroke = none }

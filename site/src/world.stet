@@ -24,6 +24,7 @@ pub type World {
   pub readonly view: Camera2d = camera.for_viewport(Viewport { size: vec2(960, 600) }),
   undrawn_steps: Size = 0,
   has_laid_wire: Bool = false,
+  is_folio_open: Bool = false,
 }
 
 pub fn World.new(seed: u16, take drawing: List<Wire>) -> World {
@@ -42,10 +43,24 @@ pub fn World.resize(edit self, viewport: Viewport) {
 
 pub fn World.obey(edit self, order: Order) { @workshop.obey(order) }
 
+pub fn World.open_folio(edit self) {
+  @is_folio_open = true
+  @workshop.open_folio()
+
+  // The apprentice's hand waits where it is, but a person's may be anywhere when the folio closes.
+  if @apprentice_hand is none { @workshop.end_stroke() }
+}
+
+pub fn World.close_folio(edit self) {
+  @is_folio_open = false
+  @workshop.close_folio()
+}
+
 pub fn World.status(self) -> Status { @workshop.status() }
 
 // Moves on by a step. With no hand, the apprentice takes over.
 pub fn World.step(edit self, hand: Hand?) {
+  if @is_folio_open { return }
   if hand is none and @apprentice_hand is none { @apprentice.resume(@workshop) }
   if hand is not none and @apprentice_hand is not none { @workshop.end_stroke() }
   working = hand else @apprentice.step(edit @workshop)
@@ -62,6 +77,8 @@ pub fn World.take_new_drawing(edit self) -> List<Wire>? {
 }
 
 pub fn World.draw(edit self, edit scenery: Scenery, canvas: HTMLCanvasElement) {
+  // The open folio covers the whole window.
+  if @is_folio_open { return }
   var picture = g.Frame.new(canvas)
   (vat, raised) = (@workshop.vat(), @workshop.line.raised())
   pixel_size = @view.size.y / F32(picture.height)
@@ -83,7 +100,7 @@ pub fn World.draw(edit self, edit scenery: Scenery, canvas: HTMLCanvasElement) {
 
     if @apprentice_hand is some(hand) and hand.is_pressed { painter.draw_hand(edit pass, hand) }
     if raised > 0 {
-      scenery.viewing.draw(edit pass, @workshop.line, @view, pixel_size, vat.time)
+      scenery.viewing.draw(edit pass, @workshop.line, @view, pixel_size, @workshop.loft_time())
     }
   })
 }

@@ -4,7 +4,14 @@ import ./layout { Layout }
 type Seconds = Int where 1 <= it <= 8
 type Coordinate = Int where 0 <= it <= 20
 type Pixels = Int where 600 <= it <= 700
-type Happening = watch(Seconds) | press_at(Coordinate, Coordinate) | lift | resize(Pixels, Pixels)
+
+type Happening =
+  | watch(Seconds)
+  | press_at(Coordinate, Coordinate)
+  | lift
+  | resize(Pixels, Pixels)
+  | look_in_folio
+
 type Happenings = List<Happening> where it.size <= 10
 
 // `pointer` is in the window's pixels, and stays where it is when the window changes size.
@@ -27,6 +34,13 @@ test "whatever else moves, no piece of wire is longer than the pointer's own mov
         seen = vec2(F32(x), F32(y)) - layout.full.size() / 2
         pointer = (seen - world.view.top_left) / world.view.size * window
       }
+      :look_in_folio => {
+        world.open_folio()
+        world.step(Hand {})
+        world.close_folio()
+        pointer = none
+        continue
+      }
       :lift => pointer = none
       :resize(width, height) => window = vec2(F32(width), F32(height))
     }
@@ -41,4 +55,30 @@ test "whatever else moves, no piece of wire is longer than the pointer's own mov
     longest = (pixel - (before else pixel)).length() * cells_per_pixel * 1.1 + 3
     for wire in world.workshop.wires[pieces..] { expect (wire.to - wire.from).length() < longest }
   }
+}
+
+fn small_world() -> World {
+  var world = World { workshop: Workshop(Layout { width: 30, height: 24 }, 1) }
+  world.obey(:dip)
+  world
+}
+
+test "the apprentice makes the very same sheet, whenever the folio is opened" {
+  set_time_limit(5m)
+  opened_at = each(0, 30, 56, 99, 150, 400, 800)
+  var looked_in = small_world(), plain = small_world()
+  for step in 0..2000 {
+    if step == opened_at {
+      looked_in.open_folio()
+      for _ in 0..100 { looked_in.step(none) }
+      looked_in.close_folio()
+    }
+
+    looked_in.step(none)
+    plain.step(none)
+  }
+
+  expect plain.workshop.line.sheets.size == 1
+  expect looked_in.workshop.line.pictures == plain.workshop.line.pictures
+  expect looked_in.status() == plain.status()
 }

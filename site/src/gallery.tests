@@ -1,0 +1,127 @@
+// These open the page, and look in the folio.
+import test_tabs { BrowserTab, css, wait }
+import ./helpers {
+  account, brightness, choices, keep_held, label, make_sheet, open, open_at_light, open_folio,
+  open_to_watch, point, press, status, tab_to,
+}
+
+fn is_open(tab: BrowserTab) -> Bool { tab.count(css("dialog.folio")) == 1 }
+
+test "an empty folio says how to keep a sheet, and F, Escape and Close each go back"
+    with test_tabs {
+  set_time_limit(20m)
+  tab = open()
+  wait(3s)
+  press(tab, "k")
+  for way in ["f", "escape", "Close"] {
+    expect open_folio(tab) == []
+    expect tab.has_text(
+      css("dialog"),
+      "To keep a sheet, hold it to the light, and press Keep or K.",
+    )
+    before = (status(tab), account(tab))
+    for key in ["d", "l", "k", "ctrl+f"] { press(tab, key) }
+    wait(2s)
+    expect is_open(tab) and (status(tab), account(tab)) == before
+
+    if way == "Close" { tab.click(way) } else { tab.press(way) }
+    wait(1s)
+    expect not is_open(tab) and status(tab) == before.0 and account(tab) != before.1
+  }
+}
+
+fn small_picture(tab: BrowserTab, place: Int, x: F64, y: F64) -> test_tabs.TestColor {
+  target = css("li:nth-child({place}) canvas")
+  box = tab.bounding_box(target)
+  tab.color_at(target, box.width * x, box.height * y)
+}
+
+test "the folio has each sheet's own backlit picture and label, latest kept first" with test_tabs {
+  set_time_limit(20m)
+  tab = open()
+  tab.type("Pulp", "Night sky")
+  wait(6s)
+  press(tab, "l")
+  keep_held(tab)
+  blue = label(tab)
+  tab.type("Pulp", "Plain cotton")
+  make_sheet(tab, draining: 6s)
+  keep_held(tab)
+  pale = label(tab)
+
+  // The second time, they have to be drawn on another GPU while the folio is open.
+  for has_lost_gpu in [false, true] {
+    if has_lost_gpu {
+      tab.lose_gpu(missing_for: 100ms)
+      wait(3s)
+    } else {
+      tab.set_gpu_drawing(true)
+      expect open_folio(tab) == [pale, blue] and pale != blue
+    }
+
+    (first, second) = (small_picture(tab, 1, 0.2, 0.2), small_picture(tab, 2, 0.2, 0.2))
+    expect brightness(first) > 190 and first.r > first.b and second.b > second.r + 40
+    expect brightness(small_picture(tab, 1, 0.012, 0.012)) == 0
+  }
+}
+
+test "F leaves a list as it was, does its job once if it's held, and leaves the arrows their job"
+    with test_tabs {
+  set_time_limit(20m)
+  tab = open()
+  tab.type("Watermark", "Sun")
+  tab.click("Tilt")
+  tab_to(tab, "Watermark")
+  for opens in [true, false] {
+    tab.key_down("f")
+    wait(100ms)
+    tab.key_repeat("f")
+    tab.key_up("f")
+    wait(100ms)
+    expect is_open(tab) == opens and choices(tab)[1] == "Sun"
+  }
+
+  press(tab, "down")
+  expect choices(tab)[1] == "Boat"
+
+  // Once the mouse has used the list, the arrows tilt. An open list keeps F and K.
+  tab.click("Watermark")
+  press(tab, "k")
+  tab.press("escape")
+  press(tab, "shift+f")
+  expect is_open(tab)
+  for key in ["shift+f", "down"] { press(tab, key) }
+  expect not is_open(tab) and choices(tab)[1] == "Boat"
+}
+
+test "a jug and an arrow that are let go in the folio don't stay held" with test_tabs {
+  set_time_limit(20m)
+  tab = open_at_light()
+  for key in ["l", "7"] { press(tab, key) }
+  wait(500ms)
+  point(tab, 320, 250)
+  tab.pointer_down()
+  tab.key_down("left")
+  wait(300ms)
+  press(tab, "f")
+  tab.pointer_up()
+  tab.key_up("left")
+  press(tab, "f")
+  expect test_tabs.becomes_true(10s, () => status(tab).starts_with("Drained."))
+  helpers.draw(tab)
+  expect helpers.is_wood(helpers.color(tab, 170, 88))
+    and not helpers.is_wood(helpers.color(tab, 470, 83))
+}
+
+test "the apprentice waits while the folio is open, and then goes on" with test_tabs {
+  set_time_limit(20m)
+  tab = open_to_watch()
+  wait(500ms)
+  tab.click("Folio")
+  wait(40s)
+  expect status(tab) == "Dipping…"
+  tab.click("Close")
+  wait(2s)
+  expect status(tab) == "The water is draining."
+    and tab.attribute("Watch", "aria-pressed") == "true"
+}
