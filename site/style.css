@@ -115,6 +115,7 @@ dialog.folio {
   text-align: center;
 }
 
+.mount:hover, .mount:focus-visible { border-color: #e2b266; background: #000; box-shadow: 0 0 26px #e2b26670; }
 .glow { aspect-ratio: 10 / 7; }
 .glow canvas { display: block; width: 100%; }
 

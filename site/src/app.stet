@@ -84,6 +84,7 @@ fn meet(request: Request, edit world: World) {
   match request {
     :give(order) => world.obey(order)
     :open_folio => world.open_folio()
+    :borrow(kept) => world.borrow(kept)
     :close_folio => world.close_folio()
     :keep => if world.status().phase is :lit(held) and not shelf.has_copy_of(held.number) {
       input.take_over()

@@ -19,7 +19,7 @@ pub fn Apprentice.new() -> Apprentice { Apprentice { jobs: forming(0) + showing(
 // Goes back to work, beginning with whatever has been left on the mold.
 pub fn Apprentice.resume(edit self, workshop: Workshop) {
   @seconds = 0
-  @jobs = if workshop.status().phase is :bare | :lit(_) { [] } else { showing() }
+  @jobs = if workshop.phase_at_vat() is :bare { [] } else { [:give(:return_to_vat)] + showing() }
 }
 
 // Does a step's worth of work, and returns what the hand is doing.

@@ -1,5 +1,8 @@
 import shading { vec2 }
+import ./folio { Kept, Leaf }
 import ./layout { Layout }
+import ./mold { Label, Pulled }
+import ./tally { Tally }
 
 fn Apprentice.work_for(edit self, edit workshop: Workshop, seconds: Int) {
   for _ in 0..seconds * 60 { workshop.step(@step(edit workshop)) }
@@ -52,4 +55,21 @@ test "a drawing that used all the wire comes back whole after the apprentice's s
   apprentice.resume(workshop)
   while workshop.line.sheets.size < 4 { apprentice.work_for(edit workshop, 1) }
   expect workshop.wires == drawn and workshop.status().watermark is none
+}
+
+test "from a folio sheet, the apprentice goes back and finishes what was left on the screen" {
+  var apprentice = Apprentice(), workshop = small_workshop()
+  workshop.obey(:fit(:moth))
+  workshop.obey(:dip)
+  for _ in 0..each(20, 180) { workshop.step(Hand {}) }
+  sheet = Pulled { picture: [], label: Label { weight: 1, evenness: 1, tally: Tally {} } }
+  workshop.borrow(Kept { key: "a", leaf: Frozen.of(Leaf { serial: 1, sheet }) })
+
+  apprentice.resume(workshop)
+  for _ in 0..30 {
+    if workshop.line.sheets.is_empty() { apprentice.work_for(edit workshop, 1) }
+  }
+
+  expect workshop.status().phase is :lit(first) and first.number == 1 and first.label.weight < 100
+  expect workshop.status().watermark == :moth
 }

@@ -58,7 +58,7 @@ fn unshifted(event: KeyEvent) -> Str {
 }
 
 fn light_order(status: Status) -> Order {
-  if status.phase is :lit(_) { :return_to_vat } else { :hold_to_light }
+  if status.phase.is_at_light() { :return_to_vat } else { :hold_to_light }
 }
 
 fn hint(status: Status) -> Text {
@@ -83,7 +83,7 @@ pub view Heading(status: Status) {
 view Keepsakes(status: Status) {
   <div class="keepsakes">
     if status.phase is :lit(held) { <KeepButton is_kept={shelf.has_copy_of(held.number)}/> }
-    if status.phase is :lit(_) {
+    if status.phase.is_at_light() {
       <button
         aria-label="Save picture"
         data-tip="Save a picture of this sheet"
@@ -196,7 +196,7 @@ view Choices(status: Status) {
 }
 
 view Steps(status: Status) {
-  is_lit = status.phase is :lit(_)
+  is_lit = status.phase.is_at_light()
 
   <div>
     <button

@@ -47,12 +47,12 @@ pub view Gallery(has_gpu: Bool) {
 view Mount(kept: Kept, has_gpu: Bool) {
   sheet = kept.leaf.sheet
 
-  <div class="mount">
+  <button class="plain mount" on.click={input.borrow(kept)}>
     <span class="glow">
       if has_gpu {
         <canvas width="400" height="280" on.mount={portrait.draw_small(element, sheet)}></canvas>
       }
     </span>
     <span>{sheet.label.describe()}</span>
-  </div>
+  </button>
 }

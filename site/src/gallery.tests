@@ -1,8 +1,8 @@
 // These open the page, and look in the folio.
 import test_tabs { BrowserTab, css, wait }
 import ./helpers {
-  account, brightness, choices, keep_held, label, make_sheet, open, open_at_light, open_folio,
-  open_to_watch, point, press, status, tab_to,
+  account, brightness, choices, choose, color, draw, press_at, save_picture, keep_held, label,
+  make_sheet, open, open_at_light, open_folio, open_to_watch, point, press, status, tab_to,
 }
 
 fn is_open(tab: BrowserTab) -> Bool { tab.count(css("dialog.folio")) == 1 }
@@ -124,4 +124,121 @@ test "the apprentice waits while the folio is open, and then goes on" with test_
   wait(2s)
   expect status(tab) == "The water is draining."
     and tab.attribute("Watch", "aria-pressed") == "true"
+}
+
+// Pixels from all over the held sheet, in a window of 640 by 500.
+fn held_pixels(tab: BrowserTab) -> List<test_tabs.TestColor> {
+  List.filled_by(18 * 12, k => color(tab, 135 + F64(k % 18) * 21, 148 + F64(k / 18) * 21))
+}
+
+// The two tabs run side by side, so their sheets sway together.
+test "a sheet from the folio has the same pixels in my hands as the one that was kept"
+    with test_tabs {
+  set_time_limit(20m)
+  (keeper, borrower) = (open(), open())
+  borrower.type("Pulp", "Ember")
+  wait(6s)
+  for tab in [keeper, borrower] { tab.press("l") }
+  wait(100ms)
+  keep_held(keeper)
+  for tab in [keeper, borrower] { tab.press("f") }
+  expect helpers.folio_labels(borrower) == [label(keeper)]
+  keeper.press("f")
+  choose(borrower, 1)
+  wait(2s)
+  keeper.set_gpu_drawing(true)
+  draw(borrower)
+  keeper.set_gpu_drawing(false)
+  expect held_pixels(borrower) == held_pixels(keeper)
+  expect held_pixels(borrower).any(seen => seen.b > seen.r + 40)
+
+  // The borrower's own sheet has gone up to the first peg, and comes down again when it's pressed.
+  expect brightness(color(borrower, 115, 95)) > brightness(color(keeper, 115, 95)) + 60
+  press_at(borrower, 115, 95, 100ms)
+  wait(1s)
+  draw(borrower)
+  expect status(borrower).starts_with("Sheet 1: ") and borrower.is_visible("Keep")
+  expect not held_pixels(borrower).any(seen => seen.b > seen.r + 40)
+}
+
+test "after a reload, a kept sheet is just as it was, and takes no number" with test_tabs {
+  set_time_limit(20m)
+  tab = open()
+  expect test_tabs.becomes_true(30s, () => status(tab).starts_with("Drained."))
+  press(tab, "l")
+  tab.press("k")
+  tab.press("k")
+  expect helpers.says(tab, "Kept")
+  (words, figures, saved) = (label(tab), account(tab), save_picture(tab))
+
+  tab.resize(390, 800)
+  helpers.reload(tab)
+  expect open_folio(tab) == [words]
+  choose(tab, 1)
+  expect (status(tab), account(tab)) == ("From the folio: {words}", figures)
+  point(tab, 195, 400)
+  tab.pointer_down()
+  wait(1s)
+  tab.pointer_up()
+  expect save_picture(tab) == saved
+
+  make_sheet(tab)
+  expect status(tab).starts_with("Sheet 1: ") and tab.is_visible("Keep")
+}
+
+test "a kept sheet outlasts its peg, and the apprentice keeps none" with test_tabs {
+  set_time_limit(20m)
+  tab = open_at_light()
+  keep_held(tab)
+  first = label(tab)
+  tab.click("Watch")
+  for _ in 0..120 {
+    if not status(tab).starts_with("Sheet 8: ") { wait(2s) }
+  }
+
+  eighth = status(tab)
+  expect eighth.starts_with("Sheet 8: ") and open_folio(tab) == [first]
+  choose(tab, 1)
+  wait(12s)
+  expect status(tab) == "From the folio: {first}" and not tab.is_visible("Keep")
+  press_at(tab, 115, 95, 100ms)
+  expect status(tab) == eighth and tab.is_visible("Keep")
+}
+
+// The two tabs run side by side, and only one opens the folio.
+test "a sheet that's draining when the folio opens comes out as if it hadn't" with test_tabs {
+  set_time_limit(20m)
+  (tab, plain) = (open(), open())
+  wait(2s)
+  for either in [tab, plain] { either.press("l") }
+  wait(100ms)
+  keep_held(tab)
+  for either in [tab, plain] { either.press("d") }
+  wait(3s)
+  tab.click("Pour madder")
+  expect account(tab)[0] > 20 and open_folio(tab).size == 1
+
+  tab.key_down("right")
+  tab.point_at(css("dialog"), 300, 400)
+  tab.pointer_down()
+  wait(200ms)
+  tab.point_at(css("dialog"), 400, 300)
+  tab.pointer_up()
+  choose(tab, 1)
+  tab.key_repeat("right")
+  helpers.stroke(tab, (300, 250), (400, 300))
+  tab.key_up("right")
+  wait(20s)
+  plain.press("l")
+  wait(100ms)
+  expected = (status(plain), account(plain), save_picture(plain))
+  plain.close()
+
+  tab.click("Back to the vat")
+  wait(100ms)
+  expect status(tab) == "The water is draining."
+  expect test_tabs.becomes_true(30s, () => status(tab).starts_with("Drained."))
+  press(tab, "l")
+  expect status(tab).starts_with("Sheet 2: ")
+  expect (status(tab), account(tab), save_picture(tab)) == expected
 }

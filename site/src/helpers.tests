@@ -164,3 +164,10 @@ pub fn open_folio(tab: BrowserTab) -> List<Text> {
   tab.press("f")
   folio_labels(tab)
 }
+
+// Chooses a sheet from the open folio. The first has place 1.
+pub fn choose(tab: BrowserTab, place: Int) {
+  tab.click(css("li:nth-child({place}) .mount"))
+  wait(100ms)
+  expect status(tab).starts_with("From the folio: ")
+}

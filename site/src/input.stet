@@ -2,12 +2,13 @@
 // frame.
 import browser
 import shading { Camera2d, Vec2, vec2 }
+import ./folio { Kept }
 import ./hand { Hand, Tool }
 import ./pointer { Pointer }
 import ./workshop { Order }
 
 // Requests are met in the order that they were made, so each finds the sheet that it was meant for.
-pub type Request = give(Order) | keep | save_picture | open_folio | close_folio
+pub type Request = give(Order) | keep | save_picture | open_folio | borrow(Kept) | close_folio
 
 pub var tool = Tool.tilt
 
@@ -37,6 +38,12 @@ pub fn open_folio() {
   @pointer.let_go()
   release_arrows()
   ask(:open_folio)
+}
+
+pub fn borrow(kept: Kept) {
+  take_over()
+  ask(:borrow(kept))
+  close_folio()
 }
 
 pub fn close_folio() {

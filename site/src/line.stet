@@ -61,17 +61,39 @@ pub fn Line.add(edit self, take pulled: Pulled) {
 
 pub fn Line.raised(self) -> F32 { smoothstep(0, 1, @rise) }
 
-// Pressing a sheet on the line takes it down, and pressing the held one brings it closer.
-pub fn Line.step(edit self, is_at_light: Bool, hand: Hand) {
+// Goes straight to the light with every sheet on its peg, to hold one that's from elsewhere.
+pub fn Line.hang_all(edit self) {
+  claim @has_sheets_of(old self)
+
+  (@rise, @closeness) = (1, 0)
+  for edit sheet in @sheets { sheet.hung = 1 }
+}
+
+// Whether the same sheets are on the same pegs, and the next would take the same number.
+pub spec fn Line.has_sheets_of(self, before: Line) -> Bool {
+  @sheets_made == before.sheets_made
+    and identical(@pictures, before.pictures)
+    and @sheets.size == before.sheets.size
+    and every peg, sheet in before.sheets {
+      @sheets[peg].number == sheet.number and @sheets[peg].label == sheet.label
+    }
+}
+
+// Pressing a sheet on the line takes it down, and pressing the held one brings it closer. Returns
+// whether one was taken down. With `holds_other`, they all stay up until then.
+pub fn Line.step(
+  edit self,
+  is_at_light: Bool,
+  hand: Hand,
+  holds_other: Bool = false,
+) -> ignorable Bool {
   // Looking at the sheets never changes which is on which peg.
-  claim @sheets.size == old @sheets.size and identical(@pictures, old @pictures)
-  claim every peg, sheet in old @sheets {
-    @sheets[peg].number == sheet.number and @sheets[peg].label == sheet.label
-  }
+  claim @has_sheets_of(old self)
 
   @rise = saturate(@rise + (if is_at_light { 0.012 } else { -0.014 }))
   is_pressing = is_at_light and hand.is_pressed and @rise == 1
-  if is_pressing and @closeness == 0 and @peg_near(hand.at) is some(peg) { @held = peg }
+  taken = if is_pressing and @closeness == 0 { @peg_near(hand.at) } else { none }
+  if taken is some(peg) { @held = peg }
 
   is_peering =
     is_pressing and (@closeness > 0 or full.inset(hand.at - held_at + full.size() / 2) > 4)
@@ -81,8 +103,11 @@ pub fn Line.step(edit self, is_at_light: Bool, hand: Hand) {
 
   @closeness = saturate(@closeness + (if is_peering { 0.04 } else { -0.04 }))
   for peg, edit sheet in @sheets {
-    sheet.hung = saturate(sheet.hung + (if is_at_light and peg == @held { -0.03 } else { 0.03 }))
+    is_down = is_at_light and peg == @held and not holds_other
+    sheet.hung = saturate(sheet.hung + (if is_down { -0.03 } else { 0.03 }))
   }
+
+  taken is not none
 }
 
 fn Line.peg_near(self, seen: Vec2) -> Peg? {
@@ -109,7 +134,16 @@ pub data Placement { center: Vec2, across: Vec2 }
 
 // `loft_at` is where the middle of the loft is, as it slides into view.
 pub fn Line.place(self, peg: Size, loft_at: Vec2, time: F32) -> Placement {
-  hung = smoothstep(0, 1, @sheets[peg].hung)
+  @place_between(peg, smoothstep(0, 1, @sheets[peg].hung), loft_at, time)
+}
+
+// A sheet that has no peg stays in the loft, and slides out of view with it.
+pub fn Line.place_other(self, loft_at: Vec2, time: F32) -> Placement {
+  placed = @place_between(0, 0, loft_at, time)
+  Placement { ..placed, center: placed.center + loft_at }
+}
+
+fn Line.place_between(self, peg: Size, hung: F32, loft_at: Vec2, time: F32) -> Placement {
   scale = mix(1, closest_scale, smoothstep(0, 1, @closeness))
   in_hands = @focus + (held_at * @raised() - @focus) * scale
 

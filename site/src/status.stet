@@ -1,11 +1,20 @@
 // What the page's words and buttons need to know about the workshop.
 import ./hand { Tool }
 import ./line { Hanging }
+import ./mold { Label }
 import ./pulp { Pulp }
 import ./tally { Tally }
 import ./watermarks { Watermark }
 
-pub type Phase = bare | dipping | draining | drained | lit(Hanging)
+pub type Phase =
+  | bare
+  | dipping
+  | draining
+  | drained
+  | lit(Hanging)
+  | from_folio(key: Text, label: Label)
+
+pub fn Phase.is_at_light(self) -> Bool { self is :lit(_) | :from_folio(_, _) }
 
 // `watermark` is none while the person's own drawing is on the screen. `tally` is in percent.
 pub data Status {
@@ -20,7 +29,7 @@ pub data Status {
 
 // What a press would do.
 pub fn Status.hint(self, tool: Tool) -> Str {
-  if @phase is :lit(_) {
+  if @phase.is_at_light() {
     return "Press the sheet to look closer, or take another from the line."
   }
 
@@ -38,5 +47,6 @@ pub fn Phase.describe(self) -> Text {
     :draining => "The water is draining."
     :drained => "Drained. Hold it to the light, or dip again."
     :lit(sheet) => "Sheet {sheet.number}: {sheet.label.describe()}"
+    :from_folio(_, label) => "From the folio: {label.describe()}"
   }
 }

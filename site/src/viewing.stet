@@ -3,12 +3,16 @@ import gpu
 import graphics as g
 import shading { Camera2d, Quad, Vec2, rgb, smoothstep, vec2 }
 import ./backlight { Lit }
+import ./folio { Kept }
 import ./layout
-import ./line { Line, Peg }
+import ./line { Line, Peg, Placement }
 import ./loft
 import ./outline
 import ./paper { Paper }
 import ./strand { Strand }
+
+// A sheet from the folio. `key` says which.
+data Borrowed { key: Text, paper: Paper, weight: Int }
 
 // There's a Paper for each peg, but only the held sheet is large enough to need `strands`.
 // `numbers` says which sheet each Paper has in it.
@@ -17,6 +21,7 @@ pub type Viewing {
   numbers: List<Int?>,
   strands: gpu.Buffer<Strand>,
   strands_of: Peg? = none,
+  borrowed: Borrowed? = none,
 }
 
 pub fn Viewing.new() -> Viewing {
@@ -29,8 +34,8 @@ pub fn Viewing.new() -> Viewing {
 
 pub fn new_strands() -> gpu.Buffer<Strand> { gpu.Buffer.filled_by(110_000, _ => Strand {}) }
 
-// Sends the GPU any of the line's sheets that it hasn't got.
-pub fn Viewing.follow(edit self, line: Line) {
+// Sends the GPU any of the sheets that it hasn't got.
+pub fn Viewing.follow(edit self, line: Line, borrowed: Kept?) {
   for peg, sheet in line.sheets {
     if @numbers[peg] == sheet.number { continue }
     @papers[peg].load(outline.marked(layout.full, line.pictures[peg]))
@@ -38,9 +43,20 @@ pub fn Viewing.follow(edit self, line: Line) {
     @strands_of = none
   }
 
+  if borrowed is some(kept) { return @follow_borrowed(kept) }
+  @borrowed = none
   if @strands_of == line.held { return }
   @papers[line.held].lay(edit @strands)
   @strands_of = line.held
+}
+
+fn Viewing.follow_borrowed(edit self, kept: Kept) {
+  if @borrowed?.key == kept.key { return }
+  paper = Paper()
+  paper.load(outline.marked(layout.full, kept.leaf.sheet.picture))
+  paper.lay(edit @strands)
+  @borrowed = Borrowed { key: kept.key, paper, weight: kept.leaf.sheet.label.weight }
+  @strands_of = none
 }
 
 pub fn Viewing.draw(
@@ -60,13 +76,22 @@ pub fn Viewing.draw(
   })
 
   for peg in 0..line.sheets.size {
-    if peg != line.held { draw_sheet(edit pass, @lit(line, peg, loft_at, time)) }
+    if peg != @strands_of { draw_sheet(edit pass, @lit(line, peg, loft_at, time)) }
   }
 
   draw_pegs(edit pass, loft_at)
-  held = @lit(line, line.held, loft_at, time)
+  held = @held(line, loft_at, time) else return
   draw_sheet(edit pass, held)
   draw_strands(edit pass, held, @strands, pixel_size)
+}
+
+fn Viewing.held(self, line: Line, loft_at: Vec2, time: F32) -> Lit? {
+  if @borrowed is some(sheet) {
+    Placement { center, across } = line.place_other(loft_at, time)
+    return Lit { paper: sheet.paper, weight: F32(sheet.weight), center, across, from_behind: 1 }
+  }
+
+  if line.sheets.is_empty() { none } else { @lit(line, line.held, loft_at, time) }
 }
 
 fn Viewing.lit(self, line: Line, peg: Size, loft_at: Vec2, time: F32) -> Lit {

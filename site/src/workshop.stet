@@ -2,6 +2,7 @@
 // Nothing here needs a GPU.
 import math { pi }
 import shading { Vec2, Vec4, saturate, sin, smoothstep, vec2 }
+import ./folio { Kept }
 import ./hand { Hand, pulp_in }
 import ./layout { Layout }
 import ./line { Line }
@@ -38,10 +39,13 @@ pub type Order = dip | hold_to_light | return_to_vat | fill_vat(Pulp) | fit(Wate
 // while they're a `watermark`, the person's own drawing is `set_aside`. From when the folio opens
 // until they're back at the vat, the work is `paused`, and that's the stage that it will go on
 // from. Its `steps` stop too, since a dip scoops up the vat as it then is, but `loft_steps` don't.
+// A sheet that's `borrowed` from the folio is held in place of the line's, or is sliding out of
+// view.
 pub type Workshop {
   layout: Layout,
   pub readonly mold: Mold,
   pub readonly line: Line = Line(),
+  pub readonly borrowed: Kept? = none,
   stage: Stage = :forming,
   paused: Stage? = none,
   pulp: Pulp = :tide,
@@ -80,9 +84,15 @@ pub fn Workshop.vat(self) -> Vat {
 }
 
 pub fn Workshop.status(self) -> Status {
-  tally = if @stage is :at_light { @line.sheets[@line.held].label.tally } else { @mold.tally() }
+  phase = @phase_in(@stage)
+  tally = match phase {
+    :lit(sheet) => sheet.label.tally
+    :from_folio(_, label) => label.tally
+    else => @mold.tally()
+  }
+
   Status {
-    phase: @phase(),
+    phase,
     can_lift: @can_lift(),
     has_wire_left: @has_wire_left(),
     has_drawing: not @drawing().is_empty(),
@@ -95,12 +105,17 @@ pub fn Workshop.status(self) -> Status {
 // A copy of the sheet that's at the light.
 pub fn Workshop.in_hands(self) -> Pulled? {
   if @stage is not :at_light { return none }
+  if @borrowed is some(kept) { return kept.leaf.sheet }
   Pulled { picture: @line.pictures[@line.held], label: @line.sheets[@line.held].label }
 }
 
-fn Workshop.phase(self) -> Phase {
-  match @stage {
+// How far the work on the screen has got, even if they're at the light.
+pub fn Workshop.phase_at_vat(self) -> Phase { @phase_in(@stage_at_vat()) }
+
+fn Workshop.phase_in(self, stage: Stage) -> Phase {
+  match stage {
     :dipping(_) => :dipping
+    :at_light if @borrowed is some(kept) => :from_folio(kept.key, kept.leaf.sheet.label)
     :at_light => :lit(@line.sheets[@line.held])
     :forming if @mold.is_wet() => :draining
     :forming => if @mold.has_mat() { :drained } else { :bare }
@@ -139,6 +154,13 @@ pub fn Workshop.open_folio(edit self) {
   if @paused is none { @paused = @stage_at_vat() }
 }
 
+// The folio covers the picture, so there's no rise to the light to be seen.
+pub fn Workshop.borrow(edit self, kept: Kept) {
+  @open_folio()
+  (@stage, @borrowed) = (:at_light, kept)
+  @line.hang_all()
+}
+
 pub fn Workshop.close_folio(edit self) {
   if @stage is not :at_light { @return_to_vat() }
 }
@@ -168,7 +190,7 @@ fn Workshop.hold_to_light(edit self) {
   }
 
   if not @can_lift() { return }
-  @stage = :at_light
+  (@stage, @borrowed) = (:at_light, none)
   if not @mold.has_mat() { return }
   @line.add(@mold.pull_sheet())
   @mold.add_wires(@wires)
@@ -200,7 +222,8 @@ pub fn Workshop.step(edit self, hand: Hand) {
   }
 
   @loft_steps += 1
-  @line.step(@stage is :at_light, hand)
+  has_taken_down = @line.step(@stage is :at_light, hand, holds_other: @borrowed is not none)
+  if has_taken_down or @line.raised() == 0 { @borrowed = none }
   if @paused is not none { return @end_stroke() }
 
   @steps += 1

@@ -1,3 +1,4 @@
+import ./folio
 import ./tally { Tally }
 
 fn small_workshop() -> Workshop { Workshop(Layout { width: 44, height: 32 }, 1) }
@@ -254,4 +255,78 @@ test "the hint offers wire just when a press would lay some, and again once a fi
       expect workshop.status().hint(:drip) == hand.Tool.drip.hint
     }
   }
+}
+
+fn kept_sheet() -> Kept {
+  label = mold.Label { weight: 73, evenness: 84, tally: Tally { settled: 9, spilled: 1 } }
+  Kept {
+    key: "a",
+    leaf: Frozen.of(folio.Leaf { serial: 1, sheet: Pulled { picture: [1], label } }),
+  }
+}
+
+fn Workshop.choose_kept(edit self) {
+  @open_folio()
+  @borrow(kept_sheet())
+  @close_folio()
+}
+
+fn Workshop.finish_sheet(edit self) -> Pulled? {
+  @run(20)
+  @obey(:hold_to_light)
+  @in_hands()
+}
+
+// The pulp in the vat is still changing, and the screen is bare, under water, or draining.
+test "whatever is done with a folio sheet in my hands, the work comes out as if it hadn't been" {
+  set_time_limit(5m)
+  (steps, tool) = (each(10, 56, 90, 180), each(hand.Tool.tilt, :drip, :wire, :madder))
+  var looked_in = dipped_for(0), plain = dipped_for(0)
+  for _ in 0..steps {
+    looked_in.step(Hand {})
+    plain.step(Hand {})
+  }
+
+  looked_in.choose_kept()
+  for _ in 0..100 {
+    looked_in.step(Hand { tool, at: vec2(-70, -42), is_pressed: true, lean: vec2(0.7, 0) })
+  }
+
+  looked_in.obey(:hold_to_light)
+  looked_in.run(3)
+  expect looked_in.status().phase.describe() == "From the folio: 73 g/m², 84% even"
+  expect looked_in.status().tally == Tally { settled: 90, spilled: 10 }
+  expect looked_in.in_hands() == kept_sheet().leaf.sheet and looked_in.line.sheets.is_empty()
+
+  looked_in.obey(:return_to_vat)
+  expect looked_in.finish_sheet() == plain.finish_sheet() and looked_in.wires.is_empty()
+  expect looked_in.status().phase.describe().starts_with("Sheet 1: ")
+}
+
+test "a sheet that's taken down takes the place of the folio's, and the work still waits" {
+  var workshop = dipped_for(3)
+  first = workshop.finish_sheet()
+  workshop.obey(:dip)
+  workshop.run(3)
+  wet = workshop.mold.tally()
+  workshop.choose_kept()
+  workshop.step(Hand { at: line.peg_place(3) + vec2(0, 8), is_pressed: true })
+  workshop.run(1)
+  expect workshop.status().phase is :from_folio(_, _) and workshop.line.sheets[0].hung == 1
+
+  workshop.step(Hand { at: line.peg_place(0) + vec2(0, 8), is_pressed: true })
+  workshop.run(1)
+  expect workshop.in_hands() == first and workshop.line.sheets[0].hung == 0
+  expect workshop.mold.tally() == wet and wet.floating > 0
+
+  workshop.obey(:dip)
+  workshop.run(1)
+  expect workshop.status().phase is :dipping and workshop.mold.tally().settled > wet.settled
+}
+
+test "Dip with a folio sheet in my hands goes on with a dip that was under way" {
+  var looked_in = dipped_for(1), plain = dipped_for(1)
+  looked_in.choose_kept()
+  looked_in.obey(:dip)
+  expect looked_in.finish_sheet() == plain.finish_sheet()
 }

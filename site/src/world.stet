@@ -4,6 +4,7 @@ import graphics as g
 import shading { Camera2d, vec2 }
 import ./apprentice { Apprentice }
 import ./camera { Viewport }
+import ./folio { Kept }
 import ./hand { Hand }
 import ./layout
 import ./painter { Painter }
@@ -51,6 +52,8 @@ pub fn World.open_folio(edit self) {
   if @apprentice_hand is none { @workshop.end_stroke() }
 }
 
+pub fn World.borrow(edit self, kept: Kept) { @workshop.borrow(kept) }
+
 pub fn World.close_folio(edit self) {
   @is_folio_open = false
   @workshop.close_folio()
@@ -90,7 +93,7 @@ pub fn World.draw(edit self, edit scenery: Scenery, canvas: HTMLCanvasElement) {
   }
 
   // An order can lift a sheet between two steps, so this can't wait for the next.
-  scenery.viewing.follow(@workshop.line)
+  scenery.viewing.follow(@workshop.line, @workshop.borrowed)
   picture.render_to_screen(shading.black, (edit pass) => {
     // The vat drops out of view as the eye rises.
     pass.camera = Camera2d { ..@view, top_left: @view.top_left - vec2(0, raised * @view.size.y) }
