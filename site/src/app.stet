@@ -5,6 +5,7 @@ import graphics
 import page
 import shading { vec2 }
 import site
+import widgets/dialog { ConfirmDialog }
 import widgets/tooltips { Tooltips }
 import ./camera { Viewport }
 import ./controls { Bench, Heading }
@@ -85,6 +86,7 @@ fn meet(request: Request, edit world: World) {
     :give(order) => world.obey(order)
     :open_folio => world.open_folio()
     :borrow(kept) => world.borrow(kept)
+    :give_up(key) => world.give_up(key)
     :close_folio => world.close_folio()
     :keep => if world.status().phase is :lit(held) and not shelf.has_copy_of(held.number) {
       input.take_over()
@@ -131,6 +133,7 @@ view Page() {
       <Bench status={@shown}/>
       if input.is_folio_open { <Gallery has_gpu={@has_gpu == true}/> }
     }
+    <ConfirmDialog/>
     <Tooltips/>
   </main>
 }

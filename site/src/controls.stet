@@ -83,6 +83,11 @@ pub view Heading(status: Status) {
 view Keepsakes(status: Status) {
   <div class="keepsakes">
     if status.phase is :lit(held) { <KeepButton is_kept={shelf.has_copy_of(held.number)}/> }
+    if status.phase is :from_folio(key, _) {
+      <button class="keep" data-tip="Take it out of the folio" on.click={shelf.discard(key)}>
+        "Discard"
+      </button>
+    }
     if status.phase.is_at_light() {
       <button
         aria-label="Save picture"

@@ -8,7 +8,14 @@ import ./pointer { Pointer }
 import ./workshop { Order }
 
 // Requests are met in the order that they were made, so each finds the sheet that it was meant for.
-pub type Request = give(Order) | keep | save_picture | open_folio | borrow(Kept) | close_folio
+pub type Request =
+  | give(Order)
+  | keep
+  | save_picture
+  | open_folio
+  | borrow(Kept)
+  | give_up(key: Text)
+  | close_folio
 
 pub var tool = Tool.tilt
 

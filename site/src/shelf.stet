@@ -3,6 +3,7 @@
 import browser
 import page
 import storage
+import widgets/dialog
 import ./folio { Folio, Kept, Leaf }
 import ./input
 import ./mold { Pulled }
@@ -73,6 +74,30 @@ fn add_copy(number: Int, sheet: Pulled) {
   if not await Storage.set_file(key, file) { return say_refused(number) }
   @contents = Folio.of(before.sheets + [Kept { key, leaf: Frozen.of(leaf) }])
   @copies[number] = key
+}
+
+pub action discard(key: Text) {
+  skip if running
+
+  input.release_arrows()
+  is_sure = await dialog.confirm(
+    "Discard this sheet?",
+    detail: "It will be gone from the folio for good.",
+    accept: "Yes, discard it",
+    decline: "No",
+    is_destructive: true,
+  )
+
+  if not is_sure { return }
+  if not await remove(key) { return say("The browser wouldn't discard this sheet.") }
+  input.open_folio()
+  input.ask(:give_up(key))
+}
+
+fn remove(key: Str) -> Bool {
+  if not await Storage.set_file(key, none) { return false }
+  _ = await in_turn(() => @contents = await read())
+  true
 }
 
 fn say_refused(number: Int) {

@@ -1,6 +1,9 @@
 // These open the page, and keep sheets.
 import test_tabs { BrowserTab, css, wait }
-import ./helpers { keep_held, make_sheet, open, open_at_light, press, says, status }
+import ./helpers {
+  choose, folio_labels, keep_held, label, make_sheet, open_at_light, open_folio, press, reload,
+  says, status, tab_to,
+}
 
 fn hint(tab: BrowserTab) -> Text { tab.texts(css(".hint")).join("") }
 
@@ -43,4 +46,122 @@ test "of two tabs that keep a twelfth sheet at the same moment, just one does" w
   expect test_tabs.becomes_true(5s, () => first.is_visible(full) or second.is_visible(full))
   (winner, loser) = if first.is_visible(full) { (second, first) } else { (first, second) }
   expect says(winner, "Kept") and loser.is_visible("Keep")
+}
+
+// Discards the folio sheet that's held, and returns the labels that the folio then shows.
+fn discard_held(tab: BrowserTab) -> List<Text> {
+  tab.click("Discard")
+  tab.click("Yes, discard it")
+  expect says(tab, "Close")
+  folio_labels(tab)
+}
+
+test "a full folio pushes nothing out, and a yes discards just the one sheet" with test_tabs {
+  set_time_limit(20m)
+  tab = open_at_light()
+  var kept = List<Text>()
+  for k in 1..=12 {
+    keep_held(tab)
+    kept.insert(0, label(tab))
+    make_sheet(tab, draining: 150ms * k)
+  }
+
+  tab.click("Keep")
+  expect says(tab, "The folio is full. Discard a sheet to make room.") and tab.is_visible("Keep")
+  expect open_folio(tab) == kept and Set.of(kept).size == 12
+
+  choose(tab, 5)
+  press(tab, "k")
+  expect label(tab) == kept[4] and tab.count(css("dialog")) == 0
+  for answer in ["No", "escape"] {
+    tab.click("Discard")
+    if answer == "No" { tab.click(answer) } else { tab.press(answer) }
+    expect open_folio(tab) == kept
+    press(tab, "escape")
+  }
+
+  _ = kept.remove(4)
+  expect discard_held(tab) == kept
+  press(tab, "escape")
+  expect status(tab).starts_with("Sheet 13: ")
+
+  reload(tab)
+  expect open_folio(tab) == kept
+  tab.press("escape")
+  wait(6s)
+  press(tab, "l")
+  keep_held(tab)
+  kept.insert(0, label(tab))
+  expect open_folio(tab) == kept
+}
+
+test "once its copy is discarded, a sheet can be kept again" with test_tabs {
+  set_time_limit(20m)
+  tab = open_at_light()
+  keep_held(tab)
+  _ = open_folio(tab)
+  choose(tab, 1)
+  expect discard_held(tab) == []
+  press(tab, "f")
+  keep_held(tab)
+  expect open_folio(tab) == [label(tab)]
+}
+
+test "two tabs share the folio, and neither undoes what the other did" with test_tabs {
+  set_time_limit(20m)
+  (first, second) = (open_at_light(), helpers.open())
+  wait(3s)
+  press(second, "l")
+  for tab in [first, second] { keep_held(tab) }
+  (of_first, of_second) = (label(first), label(second))
+  for tab in [first, second] { expect open_folio(tab) == [of_second, of_first] }
+
+  second.press("escape")
+  choose(first, 1)
+  expect discard_held(first) == [of_first] and says(second, "Keep")
+  make_sheet(second, draining: 3s)
+  keep_held(second)
+  third = label(second)
+  expect Set.of([of_first, of_second, third]).size == 3
+  for tab in [first, second] {
+    reload(tab)
+    expect open_folio(tab) == [third, of_first]
+  }
+}
+
+test "a sheet that's spoiled is left out, and the others are as they were" with test_tabs {
+  set_time_limit(20m)
+  tab = helpers.open()
+  helpers.store_sheets(tab, 4)
+  var spoiled = tab.stored_file("folio/2")?.body else panic("it wasn't stored")
+  spoiled[spoiled.size / 2] ^= 64
+  tab.store_file("folio/2", spoiled)
+  tab.store_file("folio/4", "not a sheet".bytes)
+  reload(tab)
+  expect open_folio(tab) == ["3 g/m², 100% even", "1 g/m², 100% even"]
+}
+
+test "the keyboard alone can keep, choose, save and discard" with test_tabs {
+  set_time_limit(20m)
+  tab = open_at_light()
+  tab_to(tab, "Keep")
+  tab.press("enter")
+  expect says(tab, "Kept") and tab.is_focused("Kept")
+  tab_to(tab, "Watermark")
+  [only] = open_folio(tab) else panic("one sheet was kept")
+  tab_to(tab, only)
+  press(tab, "enter")
+  expect status(tab) == "From the folio: {only}"
+
+  tab_to(tab, "Save picture")
+  press(tab, "space")
+  expect test_tabs.becomes_true(60s, () => tab.downloads().size == 1)
+  tab_to(tab, "Discard")
+  tab.press("enter")
+  expect tab.is_focused("No")
+  tab_to(tab, "Yes, discard it")
+  tab.press("enter")
+  expect says(tab, "The folio is empty.")
+  press(tab, "f")
+  expect status(tab) == "Sheet 1: {only}" and tab.count(css("dialog")) == 0
 }

@@ -46,6 +46,7 @@ pub type Workshop {
   pub readonly mold: Mold,
   pub readonly line: Line = Line(),
   pub readonly borrowed: Kept? = none,
+  borrowed_at_light: Bool = false,
   stage: Stage = :forming,
   paused: Stage? = none,
   pulp: Pulp = :tide,
@@ -157,8 +158,16 @@ pub fn Workshop.open_folio(edit self) {
 // The folio covers the picture, so there's no rise to the light to be seen.
 pub fn Workshop.borrow(edit self, kept: Kept) {
   @open_folio()
+  @borrowed_at_light = @stage is :at_light and (@borrowed is none or @borrowed_at_light)
   (@stage, @borrowed) = (:at_light, kept)
   @line.hang_all()
+}
+
+// Gives up a sheet that has been discarded, and goes back to where they were before they borrowed.
+pub fn Workshop.give_up(edit self, key: Str) {
+  if @borrowed?.key != key { return }
+  @borrowed = none
+  if not @borrowed_at_light { @stage = @stage_at_vat() }
 }
 
 pub fn Workshop.close_folio(edit self) {

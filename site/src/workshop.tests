@@ -330,3 +330,22 @@ test "Dip with a folio sheet in my hands goes on with a dip that was under way" 
   looked_in.obey(:dip)
   expect looked_in.finish_sheet() == plain.finish_sheet()
 }
+
+test "a discarded sheet leaves me where I was before I chose any" {
+  was_at_light = each(false, true)
+  var workshop = dipped_for(1)
+  if was_at_light { _ = workshop.finish_sheet() }
+  before = workshop.status()
+  for _ in 0..each(1, 2) { workshop.choose_kept() }
+  workshop.give_up("another")
+  expect workshop.status().phase is :from_folio(_, _)
+
+  workshop.open_folio()
+  workshop.give_up("a")
+  workshop.close_folio()
+  expect workshop.status().phase.describe() == before.phase.describe()
+
+  // By now the line's sheet has come down again, or the dip has gone on.
+  workshop.run(2)
+  expect (workshop.status() == before) == was_at_light
+}

@@ -54,6 +54,8 @@ pub fn World.open_folio(edit self) {
 
 pub fn World.borrow(edit self, kept: Kept) { @workshop.borrow(kept) }
 
+pub fn World.give_up(edit self, key: Str) { @workshop.give_up(key) }
+
 pub fn World.close_folio(edit self) {
   @is_folio_open = false
   @workshop.close_folio()
