@@ -38,10 +38,10 @@ header p { margin: 0; color: #f3ead8cc; }
 .floating { --tone: #79c6d6; }
 .settled { --tone: var(--paper); }
 .spilled { --tone: #e0795a; }
-.account { flex: none; width: 310px; font-size: 12px; font-variant-numeric: tabular-nums; }
+.account { flex: 0 1 310px; font-size: 12px; white-space: nowrap; font-variant-numeric: tabular-nums; }
 .account .bar { display: flex; height: 6px; border-radius: 3px; overflow: hidden; background: #fff2; }
 .account span { background: var(--tone); }
-.account ul { display: flex; justify-content: space-between; margin: 5px 0 0; padding: 0; list-style: none; }
+.account ul { display: flex; justify-content: space-between; gap: 5px; margin: 5px 0 0; padding: 0; list-style: none; }
 .account li { margin: 0; color: var(--tone); }
 
 footer { bottom: 0; display: grid; place-items: end center; gap: 4px; padding: 0 8px 8px; }
@@ -73,30 +73,38 @@ footer { bottom: 0; display: grid; place-items: end center; gap: 4px; padding: 0
 .tool-madder { --dye: #cf4348; }
 .tool-weld { --dye: #ecb63a; }
 
-/* The folio has the loft's colors: dusk above, and a low sun behind the sheets. */
+/* Behind the folio's sheets are the window's bars, gaps in the leaves, and a low sun at dusk. */
 dialog.folio {
+  --margin: max(14px, 3vw, 50vw - 620px);
+  --bar: #120b08b0, #0000 9px calc(100% - 9px), #120b08b0;
+  --gap: #f0b46020 calc(100% - 5px), #0000;
   inset: 0;
   width: 100%;
   max-width: none;
   height: 100%;
   max-height: none;
   margin: 0;
-  padding: 0 max(14px, 3vw, 50vw - 620px) 20px;
+  padding: 0 var(--margin) 16px;
   border: 0;
   border-radius: 0;
   overflow-y: auto;
   scroll-padding-block: 76px 20px;
   background:
+    linear-gradient(90deg, var(--bar)) calc(50% + 119px) 0 / 238px 100%,
+    linear-gradient(var(--bar)) 0 calc(54% + 120px) / 100% 222px,
+    radial-gradient(circle 27px at 30% 60%, var(--gap)) 0 0 / 263px 241px,
+    radial-gradient(circle 17px at 70% 30%, var(--gap)) 0 0 / 181px 197px,
+    radial-gradient(circle 21px at 20% 20%, var(--gap)) 0 0 / 331px 149px,
     radial-gradient(ellipse 62% 66% at 50% 54%, #e0964a80, #a85c2e38 55%, #0000),
     linear-gradient(#171b30, #2a1f28 50%, #331b14);
   color: var(--paper);
   user-select: none;
 }
 
-.cover { position: sticky; top: 0; z-index: 1; display: flex; align-items: baseline; gap: 14px; padding: 14px 0; pointer-events: none; }
-.cover h2 { margin: 0; font-size: 26px; font-weight: 400; }
-.cover p { margin: 0; color: #f3ead8b0; }
-.cover button { margin-left: auto; align-self: center; border: 1px solid #ffffff2c; background: #0d1214; pointer-events: auto; }
+.cover { position: sticky; top: 0; z-index: 1; display: flex; align-items: center; gap: 12px; margin: 0 calc(-1 * var(--margin)) 16px; padding: 8px var(--margin); border-bottom: 1px solid #e2b26630; background: #0d1214f0; white-space: nowrap; }
+.cover h2 { margin: 0; font: 22px var(--font-heading); }
+.cover p { margin: 0; color: #f3ead8b0; font-size: 13px; }
+.cover button { margin-left: auto; border: 1px solid #ffffff2c; }
 
 .folio ol { display: grid; grid-template-columns: repeat(auto-fill, minmax(clamp(136px, 20vw, 260px), 1fr)); gap: clamp(10px, 1.6vw, 24px); margin: 0; padding: 0; list-style: none; }
 .folio li { margin: 0; }
@@ -119,20 +127,20 @@ dialog.folio {
 .glow { aspect-ratio: 10 / 7; }
 .glow canvas { display: block; width: 100%; }
 
-.blank { max-width: 24em; margin: 16vh auto 0; padding: 40px 28px; border: 1px solid #e2b26648; border-radius: 4px; background: #0009; font-size: 15px; text-align: center; }
+.blank { max-width: 24em; margin: 16vh auto 0; padding: 40px 28px; border: 1px solid #e2b26648; border-radius: 4px; background: #000c; font-size: 15px; text-align: center; }
 .blank strong { display: block; margin-bottom: 8px; color: #e9cf9f; font: italic 22px var(--font-heading); }
 
 @media (max-width: 1020px) {
   .bench .ghost span { display: none; }
   header { column-gap: 12px; }
-  .account { width: 260px; }
+  .account { flex-basis: 260px; }
 }
 
 @media (max-width: 900px) {
   header { column-gap: 8px; padding-inline: 12px; }
   header p { font-size: 14px; }
   .keepsakes span { display: none; }
-  .account { width: 210px; }
+  .account { flex-basis: 210px; }
 }
 
 /* A finger gets taller buttons, so there's less room round them. */
@@ -161,6 +169,12 @@ dialog.folio {
   hgroup { width: 100%; }
   .account { flex: 1; min-width: 200px; }
   .keepsakes { order: 1; justify-content: end; width: 142px; }
+}
+
+/* These buttons have a row of their own here, and so room for their names. */
+@media (max-width: 420px) {
+  .keepsakes { justify-content: center; width: 100%; }
+  .keepsakes span { display: inline; }
 }
 
 /* The longer hints take two lines here. */

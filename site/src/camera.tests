@@ -1,6 +1,6 @@
 import test_tabs { BrowserTab, TestColor, css, wait }
 import ./hand { Hand, Tool }
-import ./helpers { color, draw, is_white, is_wood, open, press, stroke, wired }
+import ./helpers { choose, color, open_folio, draw, is_white, is_wood, open, press, stroke, wired }
 import ./line { Line }
 import ./mold { Label, Pulled }
 import ./tally { Tally }
@@ -153,6 +153,8 @@ fn controls_in(tab: BrowserTab, width: Int, height: Int) -> (F64, F64) {
     expect box.y >= 0 and (box.y + box.height <= header.height or box.y >= footer.y)
   }
 
+  parts = tab.bounding_boxes(css("hgroup, .keepsakes button, .account li"))
+  for k, part in parts { expect not parts[..k].any(other => other.overlaps(part)) }
   expect tab.count(css("button, select"))
     == (if tab.is_visible("Back to the vat") { 16 } else { 14 })
   expect footer.y - header.height > F64(height) * 0.4
@@ -167,9 +169,17 @@ test "every control is in the window, and nothing that they say changes their he
   windows =
     List.filled_by(16, k => (320 + k * 47, 568)) + List.filled_by(12, k => (568 + k * 33, 320))
   var heights = List<(F64, F64)>()
-  for key in ["1", "3", "4", "l"] {
+  for key in ["1", "3", "4", "l", "k", "f"] {
     tab.resize(640, 500)
+
+    // Keep then says that the folio is full, and the last sheet has the longest heading.
+    if key == "k" { helpers.store_sheets(tab, 12, lightest: 1000) }
     tab.press(key)
+    if key == "k" {
+      expect helpers.says(tab, "The folio is full. Discard a sheet to make room.")
+    }
+
+    if key == "f" { choose(tab, 12) }
     if key == "4" { stroke(tab, (200, 200), (300, 200)) }
     wait(if key == "3" { 20s } else { 100ms })
     found = windows.map(((width, height)) => {
@@ -179,4 +189,41 @@ test "every control is in the window, and nothing that they say changes their he
 
     if heights.is_empty() { heights = found } else { expect found == heights }
   }
+}
+
+test "in the smallest windows, no button covers a sheet, and all of a full folio can be reached"
+    with test_tabs {
+  set_time_limit(20m)
+  tab = open_with_full_line(each(false, true))
+  helpers.store_sheets(tab, 11, lightest: 1000)
+  press(tab, "l")
+  helpers.keep_held(tab)
+  for is_from_folio in [false, true] {
+    for (width, height) in [(568, 320), (320, 568)] {
+      tab.resize(width, height)
+      if is_from_folio {
+        expect open_folio(tab).size == 12 and not tab.overflows_horizontally(css("dialog"))
+        for place in 1..=12 {
+          mount = css("li:nth-child({place}) .mount")
+          tab.hover(mount)
+          expect is_in_window(tab.bounding_box(mount), width, height)
+          expect is_in_window(tab.bounding_box("Close"), width, height)
+        }
+
+        choose(tab, 12)
+      }
+
+      wait(2s)
+      draw(tab)
+      (header, footer) = controls_in(tab, width, height)
+      column = List.filled_by(height, y => color(tab, F64(width / 2), F64(y)))
+      top = column.find_where(is_white) else panic("no sheet")
+      foot = column.find_last_where(is_white) else top
+      expect header < F64(top) and F64(foot) < F64(height) - footer and foot - top > 120
+    }
+  }
+}
+
+fn is_in_window(box: test_tabs.BoundingBox, width: Int, height: Int) -> Bool {
+  min(box.x, box.y) >= 0 and box.x + box.width <= F64(width) and box.y + box.height <= F64(height)
 }

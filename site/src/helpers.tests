@@ -141,11 +141,11 @@ pub fn keep_held(tab: BrowserTab) {
   expect says(tab, "Kept")
 }
 
-// Stores sheets of even cotton as another tab would. Each one's key and weight are its serial.
-pub fn store_sheets(tab: BrowserTab, count: Int) {
+// Stores sheets of even cotton as another tab would. Each weighs a gram more than the last.
+pub fn store_sheets(tab: BrowserTab, count: Int, lightest: Int = 1) {
   picture = snapshot.of(layout.full.cell_count(), _ => (vec4(0.7, 0, 0, 0), Vec4.zero()))
   for serial in 1..=count {
-    label = Label { weight: serial, evenness: 100, tally: Tally { settled: 1 } }
+    label = Label { weight: lightest + serial - 1, evenness: 100, tally: Tally { settled: 1 } }
     tab.store_file("folio/{serial}", Leaf { serial, sheet: Pulled { picture, label } }.to_bytes())
   }
 }
