@@ -35,7 +35,7 @@ pub view Gallery(has_gpu: Bool) {
           }
         </ol>
       }
-    } else if not shelf.refresh.running {
+    } else if shelf.is_refused {
       <p class="blank">
         <strong>"The folio can't be opened."</strong>
         " This browser won't let the page use its storage."

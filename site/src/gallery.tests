@@ -242,3 +242,12 @@ test "a sheet that's draining when the folio opens comes out as if it hadn't" wi
   expect status(tab).starts_with("Sheet 2: ")
   expect (status(tab), account(tab), save_picture(tab)) == expected
 }
+
+test "closing the folio gives the focus back to the button that had it" with test_tabs {
+  set_time_limit(20m)
+  tab = open()
+  wait(3s)
+  tab_to(tab, "Hold to the light")
+  for key in ["f", "f"] { press(tab, key) }
+  expect tab.is_focused("Hold to the light")
+}

@@ -12,6 +12,7 @@ const prefix = "folio/"
 
 // This is none until it has been read, and if the browser won't let it be.
 pub var contents: Folio? = none
+pub var is_refused = false
 
 // What went wrong, for as long as the page should say so.
 pub var notice: Text? = none
@@ -43,6 +44,8 @@ fn read() -> Folio? {
   Folio.of(found)
 }
 
+fn read_again() { _ = await in_turn(() => @contents = await read()) }
+
 // A tab that was asleep may not have heard of another's changes.
 task refresh_when_opened {
   run while input.is_folio_open
@@ -54,7 +57,8 @@ task refresh_when_opened {
 pub action refresh() {
   queue if running
 
-  _ = await in_turn(() => @contents = await read())
+  await read_again()
+  @is_refused = @contents is none
 }
 
 pub action keep(number: Int, sheet: Pulled) {
@@ -96,7 +100,7 @@ pub action discard(key: Text) {
 
 fn remove(key: Str) -> Bool {
   if not await Storage.set_file(key, none) { return false }
-  _ = await in_turn(() => @contents = await read())
+  await read_again()
   true
 }
 

@@ -189,7 +189,7 @@ fn Workshop.dip(edit self) {
 // If the screen is bare, this only goes to look at the sheets that are already made.
 fn Workshop.hold_to_light(edit self) {
   // A new sheet's picture is the mold's, and hangs on the same peg as its label.
-  claim if old @can_lift() and old @mold.has_mat() {
+  claim if old @paused is none and old @can_lift() and old @mold.has_mat() {
     identical(@line.pictures[@line.held], old @mold.sheet_snapshot())
       and last Mold.pull_sheet returned sheet
       and @line.sheets[@line.held].label == sheet.label
@@ -198,7 +198,7 @@ fn Workshop.hold_to_light(edit self) {
     identical(@line, old @line)
   }
 
-  if not @can_lift() { return }
+  if @paused is not none or not @can_lift() { return }
   (@stage, @borrowed) = (:at_light, none)
   if not @mold.has_mat() { return }
   @line.add(@mold.pull_sheet())
@@ -206,7 +206,7 @@ fn Workshop.hold_to_light(edit self) {
 }
 
 fn Workshop.can_lift(self) -> Bool {
-  @stage is :forming and @paused is none and (@mold.has_mat() or not @line.sheets.is_empty())
+  @stage is :forming and (@mold.has_mat() or not @line.sheets.is_empty())
 }
 
 pub fn Workshop.step(edit self, hand: Hand) {
