@@ -18,6 +18,10 @@ import ./status { Status }
 import ./workshop
 import ./world { Scenery, World }
 
+// Only keeping and discarding write a file. `in_turn` just takes a lock, which counts as storage.
+claim never uses Storage.set_file except [shelf.add_copy, shelf.remove, shelf.in_turn]
+claim never uses shelf.remove except [shelf.discard]
+
 const config = site.Config { wasm: ["site/src/mold"] }
 const step_seconds = F64(workshop.step_seconds)
 

@@ -28,7 +28,7 @@ pub fn has_copy_of(number: Int) -> Bool {
 
 // Tabs take turns, or two could each find room for a twelfth sheet. A browser that refuses the lock
 // refuses all storage.
-fn in_turn(work: fn()) -> Bool {
+pub fn in_turn(work: fn()) -> Bool {
   _ = await navigator.locks.request(prefix, _ => await work()) catch _ { return false }
   true
 }
@@ -68,7 +68,12 @@ pub action keep(number: Int, sheet: Pulled) {
   if not await in_turn(() => await add_copy(number, sheet)) { say_refused(number) }
 }
 
-fn add_copy(number: Int, sheet: Pulled) {
+pub fn add_copy(number: Int, sheet: Pulled) {
+  // It removes nothing, stores only if there's room, and calls a sheet kept only once it's stored.
+  claim before Storage.set_file(_, file) { file is not none }
+  claim before Storage.set_file(_, _) { last Folio.next_serial returned some(_) }
+  claim before call_kept(_, key) { Storage.set_file(key, _) returned true }
+
   before = await read() else return say_refused(number)
   @contents = before
   if has_copy_of(number) { return }
@@ -77,8 +82,10 @@ fn add_copy(number: Int, sheet: Pulled) {
   file = Files.from_bytes("sheet", "application/octet-stream", leaf.to_bytes())
   if not await Storage.set_file(key, file) { return say_refused(number) }
   @contents = Folio.of(before.sheets + [Kept { key, leaf: Frozen.of(leaf) }])
-  @copies[number] = key
+  call_kept(number, key)
 }
+
+fn call_kept(number: Int, key: Text) { @copies[number] = key }
 
 pub action discard(key: Text) {
   skip if running
@@ -98,7 +105,9 @@ pub action discard(key: Text) {
   input.ask(:give_up(key))
 }
 
-fn remove(key: Str) -> Bool {
+pub fn remove(key: Str) -> Bool {
+  claim before Storage.set_file(removed, _) { removed == key }
+
   if not await Storage.set_file(key, none) { return false }
   await read_again()
   true

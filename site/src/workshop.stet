@@ -134,6 +134,11 @@ pub fn Workshop.obey(edit self, order: Order) {
     @watermark is none and identical(@wires, @drawing())
   }
 
+  // Paused work stays paused until they go back to the vat, and nothing is lifted from it.
+  claim if old @paused is not none and order is not :dip | :return_to_vat { @paused == old @paused }
+  claim if old @paused is not none { @line.has_sheets_of(old @line) }
+  claim if old @paused is not none and order is :hold_to_light { identical(self, old self) }
+
   match order {
     :dip => @dip()
     :hold_to_light => @hold_to_light()
@@ -151,12 +156,32 @@ fn Workshop.fit(edit self, watermark: Watermark?, take wires: List<Wire>) {
   @mold.add_wires(@wires)
 }
 
+// Whether the screen and the line are as they were, with all that shapes the next sheet.
+spec fn Workshop.has_work_of(self, before: Workshop) -> Bool {
+  identical(@mold, before.mold)
+    and identical(
+      (@wires, @set_aside, @watermark),
+      (before.wires, before.set_aside, before.watermark),
+    )
+    and identical(
+      (@pose, @pulp, @recipe, @steps),
+      (before.pose, before.pulp, before.recipe, before.steps),
+    )
+    and @line.has_sheets_of(before.line)
+}
+
 pub fn Workshop.open_folio(edit self) {
+  claim @has_work_of(old self) and @stage == old @stage
+  claim @paused == (old @paused else (if @stage is :at_light { :forming } else { @stage }))
+
   if @paused is none { @paused = @stage_at_vat() }
 }
 
 // The folio covers the picture, so there's no rise to the light to be seen.
 pub fn Workshop.borrow(edit self, kept: Kept) {
+  claim @has_work_of(old self) and @paused == old @stage_at_vat()
+  claim identical(@in_hands(), some(kept.leaf.sheet))
+
   @open_folio()
   @borrowed_at_light = @stage is :at_light and (@borrowed is none or @borrowed_at_light)
   (@stage, @borrowed) = (:at_light, kept)
@@ -165,12 +190,17 @@ pub fn Workshop.borrow(edit self, kept: Kept) {
 
 // Gives up a sheet that has been discarded, and goes back to where they were before they borrowed.
 pub fn Workshop.give_up(edit self, key: Str) {
+  claim @has_work_of(old self) and @paused == old @paused
+
   if @borrowed?.key != key { return }
   @borrowed = none
   if not @borrowed_at_light { @stage = @stage_at_vat() }
 }
 
 pub fn Workshop.close_folio(edit self) {
+  claim @has_work_of(old self)
+  claim if old @stage is :at_light { identical(self, old self) } else { @paused is none }
+
   if @stage is not :at_light { @return_to_vat() }
 }
 
@@ -178,7 +208,13 @@ fn Workshop.stage_at_vat(self) -> Stage {
   @paused else (if @stage is :at_light { :forming } else { @stage })
 }
 
-fn Workshop.return_to_vat(edit self) { (@stage, @paused) = (@stage_at_vat(), none) }
+fn Workshop.return_to_vat(edit self) {
+  // The work goes on from where it was.
+  claim @has_work_of(old self) and @paused is none
+  claim if old @paused is some(stage) { @stage == stage }
+
+  (@stage, @paused) = (@stage_at_vat(), none)
+}
 
 // A second dip lays more fiber over the first.
 fn Workshop.dip(edit self) {
@@ -229,6 +265,10 @@ pub fn Workshop.step(edit self, hand: Hand) {
   claim if @line.raised() > 0 {
     Mold.touch never called and identical(@wires, old @wires) and @stroke is none
   }
+
+  // Paused work stands still, whatever the hand does.
+  claim @paused == old @paused
+  claim if @paused is not none { @has_work_of(old self) and @stage == old @stage }
 
   @loft_steps += 1
   has_taken_down = @line.step(@stage is :at_light, hand, holds_other: @borrowed is not none)

@@ -65,6 +65,10 @@ pub fn World.status(self) -> Status { @workshop.status() }
 
 // Moves on by a step. With no hand, the apprentice takes over.
 pub fn World.step(edit self, hand: Hand?) {
+  // The apprentice keeps and discards nothing, and waits while the folio is open.
+  claim never uses Storage
+  claim if old @is_folio_open { identical(self, old self) }
+
   if @is_folio_open { return }
   if hand is none and @apprentice_hand is none { @apprentice.resume(@workshop) }
   if hand is not none and @apprentice_hand is not none { @workshop.end_stroke() }
