@@ -84,3 +84,18 @@ test "the drawing that's stored is the last that was drawn on, in any tab" with 
   helpers.reload(first)
   expect choices(first)[1] == "Fish" and not offers_own(first)
 }
+
+test "a stored drawing that used all the wire comes back with none left" with test_tabs {
+  set_time_limit(20m)
+  tab = open()
+  tab.store(:local, key, to_text(List.filled(most_wires, Wire {
+    from: vec2(9, 9),
+    to: vec2(11, 9),
+  })))
+
+  helpers.reload(tab)
+  press(tab, "4")
+  expect not tab.has_text(css(".hint"), "The wire has run out.")
+  pick(tab, "Your own")
+  expect tab.has_text(css(".hint"), "The wire has run out.")
+}

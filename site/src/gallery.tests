@@ -84,9 +84,8 @@ test "F leaves a list as it was, does its job once if it's held, and leaves the 
   press(tab, "down")
   expect choices(tab)[1] == "Boat"
 
-  // Once the mouse has used the list, the arrows tilt. An open list keeps F and K.
+  // Once the mouse has used the list, the arrows tilt.
   tab.click("Watermark")
-  press(tab, "k")
   tab.press("escape")
   press(tab, "shift+f")
   expect is_open(tab)
@@ -250,4 +249,24 @@ test "closing the folio gives the focus back to the button that had it" with tes
   tab_to(tab, "Hold to the light")
   for key in ["f", "f"] { press(tab, key) }
   expect tab.is_focused("Hold to the light")
+}
+
+test "with an empty line, a folio sheet outlasts a lost GPU, and discarding it leads back to the dip"
+    with test_tabs {
+  set_time_limit(20m)
+  tab = open()
+  helpers.store_sheets(tab, 1, lightest: 56)
+  expect open_folio(tab).size == 1
+  choose(tab, 1)
+  tab.lose_gpu(missing_for: 100ms)
+  wait(3s)
+  draw(tab)
+  expect held_pixels(tab).all(seen => brightness(seen) > 180)
+
+  for step in ["Discard", "Yes, discard it"] { tab.click(step) }
+  expect helpers.says(tab, "The folio is empty.")
+  press(tab, "f")
+  expect status(tab) == "Dipping…"
+  wait(3s)
+  expect status(tab) == "The water is draining."
 }

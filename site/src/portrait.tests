@@ -52,6 +52,14 @@ test "a saved picture has the whole sheet on black, whatever the window and the 
   levels = row(png, 300)[200..1300].map(brightness)
   expect List.filled_by(1099, k => (levels[k + 1] - levels[k]).abs()).count(step => step > 5) > 100
 
+  // It's lit as in the hands, where the middle of the sheet is at (480, 371).
+  wait(2s)
+  helpers.draw(tab)
+  held = List.filled_by(500, k => helpers.color(tab, 230 + F64(k), 270))
+  pictured = List.filled_by(1116, k => png.color(192 + k, 300))
+  expect (held.sum(seen => seen.r) / 500 - pictured.sum(seen => seen.r) / 1116).abs() <= 2
+  expect (held.sum(seen => seen.b) / 500 - pictured.sum(seen => seen.b) / 1116).abs() <= 2
+
   tab.resize(390, 800)
   wait(2s)
   point(tab, 195, 400)
