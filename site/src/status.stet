@@ -17,11 +17,13 @@ pub type Phase =
 pub fn Phase.is_at_light(self) -> Bool { self is :lit(_) | :from_folio(_, _) }
 
 // `watermark` is none while the person's own drawing is on the screen. `tally` is in percent.
+// `has_other_sheet` is whether the line has one besides the one that's held at the light.
 pub data Status {
   phase: Phase = :bare,
   can_lift: Bool = false,
   has_wire_left: Bool = true,
   has_drawing: Bool = false,
+  has_other_sheet: Bool = false,
   pulp: Pulp = :tide,
   watermark: Watermark? = :bare,
   tally: Tally = Tally {},
@@ -30,6 +32,7 @@ pub data Status {
 // What a press would do.
 pub fn Status.hint(self, tool: Tool) -> Str {
   if @phase.is_at_light() {
+    if not @has_other_sheet { return "Press the sheet to look closer." }
     return "Press the sheet to look closer, or take another from the line."
   }
 

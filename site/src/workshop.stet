@@ -97,6 +97,7 @@ pub fn Workshop.status(self) -> Status {
     can_lift: @can_lift(),
     has_wire_left: @has_wire_left(),
     has_drawing: not @drawing().is_empty(),
+    has_other_sheet: @line.sheets.size > (if phase is :from_folio(_, _) { 0 } else { 1 }),
     pulp: @pulp,
     watermark: @watermark,
     tally: tally.in_percent(),

@@ -349,3 +349,25 @@ test "a discarded sheet leaves me where I was before I chose any" {
   workshop.run(2)
   expect (workshop.status() == before) == was_at_light
 }
+
+test "at the light, the hint offers another sheet only if there's one on the line" {
+  alone = "Press the sheet to look closer."
+  with_others = "Press the sheet to look closer, or take another from the line."
+  var workshop = small_workshop()
+  workshop.choose_kept()
+  expect workshop.status().hint(:tilt) == alone
+
+  workshop.obey(:dip)
+  _ = workshop.finish_sheet()
+  expect workshop.status().hint(:tilt) == alone
+
+  // Sheet 1 hangs on the line while the folio's is held, until it's taken down again.
+  workshop.choose_kept()
+  expect workshop.status().hint(:tilt) == with_others
+  workshop.step(Hand { at: line.peg_place(0) + vec2(0, 8), is_pressed: true })
+  expect workshop.status().hint(:tilt) == alone
+
+  workshop.obey(:dip)
+  _ = workshop.finish_sheet()
+  expect workshop.status().hint(:tilt) == with_others
+}
