@@ -103,7 +103,7 @@ fn moth() -> List<Wire> {
 }
 
 // A wire that follows `path` as its argument goes from 0 to 1.
-fn curve(pieces: u8, path: fn(F32) -> Vec2) -> List<Wire> {
+pub fn curve(pieces: u8, path: fn(F32) -> Vec2) -> List<Wire> {
   List.filled_by(pieces, k => Wire {
     from: path(F32(k) / F32(pieces)),
     to: path(F32(k + 1) / F32(pieces)),
