@@ -1,4 +1,3 @@
-import ./floor
 import ./layout { full }
 
 expect from_typed("j. r-9é m x") == "JRM"

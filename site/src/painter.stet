@@ -144,19 +144,15 @@ pub fn draw_hand(edit pass: g.RenderPass, hand: Hand) {
 pub fn Painter.draw_overlay(
   self,
   edit picture: g.Frame,
-  wires: [Wire],
+  workshop: Workshop,
   pixel_size: F32,
 ) -> g.Texture {
   size = full.size() * (1.3 / pixel_size)
   (width, height) = (size.x.to_int_clamped(1, 2048), size.y.to_int_clamped(1, 1414))
   picture.render_to_texture(width, height, shading.transparent, (edit pass) => {
     pass.camera = Camera2d { top_left: Vec2.zero(), size: full.size() }
-    pass.draw_quads(
-      gpu.Buffer.of(wires),
-      :alpha,
-      wire => wire.quad(),
-      (pixel, wire) => wire.color_at(pixel, pixel_size),
-    )
+    draw_wires(edit pass, workshop.wires, pixel_size)
+    draw_wires(edit pass, workshop.signature, pixel_size)
     pass.draw_quads(
       @laid,
       :alpha,
@@ -167,6 +163,15 @@ pub fn Painter.draw_overlay(
       },
     )
   })
+}
+
+fn draw_wires(edit pass: g.RenderPass, wires: [Wire], pixel_size: F32) {
+  pass.draw_quads(
+    gpu.Buffer.of(wires),
+    :alpha,
+    wire => wire.quad(),
+    (pixel, wire) => wire.color_at(pixel, pixel_size),
+  )
 }
 
 fn mold_at(place: Vec2, pool: Pool, pixel_size: F32) -> Rgb {

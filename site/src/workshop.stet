@@ -4,6 +4,7 @@ import math { pi }
 import shading { Vec2, Vec4, saturate, sin, smoothstep, vec2 }
 import ./folio { Kept }
 import ./hand { Hand, pulp_in }
+import ./initials { Initials }
 import ./layout { Layout }
 import ./line { Line }
 import ./mold { Mold, Pulled }
@@ -33,14 +34,22 @@ const wire_margin = vec2(2, 2)
 data Stroke { at: Vec2, steps: Int }
 
 pub type Stage = dipping(step: Int) | forming | at_light
-pub type Order = dip | hold_to_light | return_to_vat | fill_vat(Pulp) | fit(Watermark) | fit_drawing
+
+pub type Order =
+  | dip
+  | hold_to_light
+  | return_to_vat
+  | fill_vat(Pulp)
+  | fit(Watermark)
+  | fit_drawing
+  | sign(Initials)
 
 // `recipe` is what's in the vat, which follows `pulp` gradually. `wires` are on the screen, and
-// while they're a `watermark`, the person's own drawing is `set_aside`. From when the folio opens
-// until they're back at the vat, the work is `paused`, and that's the stage that it will go on
-// from. Its `steps` stop too, since a dip scoops up the vat as it then is, but `loft_steps` don't.
-// A sheet that's `borrowed` from the folio is held in place of the line's, or is sliding out of
-// view.
+// while they're a `watermark`, the person's own drawing is `set_aside`. The `signature` is the wire
+// of their initials, which is on the screen with either. From when the folio opens until they're
+// back at the vat, the work is `paused`, and that's the stage that it will go on from. Its `steps`
+// stop too, since a dip scoops up the vat as it then is, but `loft_steps` don't. A sheet that's
+// `borrowed` from the folio is held in place of the line's, or is sliding out of view.
 pub type Workshop {
   layout: Layout,
   pub readonly mold: Mold,
@@ -54,6 +63,7 @@ pub type Workshop {
   pub readonly wires: List<Wire> = [],
   watermark: Watermark? = :bare,
   set_aside: List<Wire> = [],
+  pub readonly signature: List<Wire> = [],
   pub readonly rings: List<Ring> = [],
   pub readonly plumes: List<Plume> = [],
   stroke: Stroke? = none,
@@ -147,14 +157,30 @@ pub fn Workshop.obey(edit self, order: Order) {
     :fill_vat(pulp) => @pulp = pulp
     :fit(watermark) => @fit(watermark, watermark.wires())
     :fit_drawing => if not @drawing().is_empty() { @fit(none, @drawing()) }
+    :sign(letters) => @sign(letters)
   }
 }
 
 // The wires stay on the mold from one sheet to the next.
 fn Workshop.fit(edit self, watermark: Watermark?, take wires: List<Wire>) {
   (@watermark, @wires, @set_aside) = (watermark, wires, @drawing())
+  @rewire()
+}
+
+// Initials are wires too, so they mark only the fiber that has yet to settle.
+fn Workshop.sign(edit self, letters: Initials) {
+  @signature = initials.wires(letters, @layout)
+  @rewire()
+}
+
+fn Workshop.rewire(edit self) {
   @mold.remove_wires()
+  @lay_wires()
+}
+
+fn Workshop.lay_wires(edit self) {
   @mold.add_wires(@wires)
+  @mold.add_wires(@signature)
 }
 
 // Whether the screen and the line are as they were, with all that shapes the next sheet.
@@ -239,7 +265,7 @@ fn Workshop.hold_to_light(edit self) {
   (@stage, @borrowed) = (:at_light, none)
   if not @mold.has_mat() { return }
   @line.add(@mold.pull_sheet())
-  @mold.add_wires(@wires)
+  @lay_wires()
 }
 
 fn Workshop.can_lift(self) -> Bool {

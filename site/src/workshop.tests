@@ -371,3 +371,66 @@ test "at the light, the hint offers another sheet only if there's one on the lin
   _ = workshop.finish_sheet()
   expect workshop.status().hint(:tilt) == with_others
 }
+
+type Change = give(Order) | make_sheet | draw(Coordinate) | borrow
+type Changes = List<Change> where it.size <= 10
+
+test "whatever is done, the screen has its wires and the last initials, and no others" (
+  changes: Changes,
+) {
+  set_time_limit(5m)
+  var workshop = small_workshop(), letters: Initials = "Q"
+  workshop.obey(:sign(letters))
+  for change in changes {
+    match change {
+      :give(order) => workshop.obey(order)
+      :make_sheet => {
+        workshop.obey(:dip)
+        workshop.run(2)
+        workshop.obey(:hold_to_light)
+      }
+      :draw(x) => workshop.drag(:wire, vec2(F32(x), 10), vec2(20, 20), 2)
+      :borrow => workshop.choose_kept()
+    }
+
+    if change is :give(:sign(typed)) { letters = typed }
+    var model =
+      Mold(workshop.layout, u16(1 + (workshop.line.sheets.map(sheet => sheet.number).max() else 0)))
+    model.add_wires(initials.wires(letters, workshop.layout) + workshop.wires)
+    expect floor_of(workshop.mold) == floor_of(model)
+  }
+}
+
+fn floor_of(mold: Mold) -> List<F32> { mold.water_snapshot().chunks(8).map(cell => cell[5]) }
+
+fn sheet_signed(at_first: Initials, once_drained: Initials) -> Pulled? {
+  var workshop = small_workshop()
+  workshop.obey(:sign(at_first))
+  workshop.dip()
+  workshop.run(20)
+  workshop.obey(:sign(once_drained))
+  workshop.finish_sheet()
+}
+
+test "initials that are changed once a sheet has drained leave it as it settled" {
+  expect sheet_signed("A", "A") != sheet_signed("", "")
+  expect sheet_signed("A", "") == sheet_signed("A", "A")
+  expect sheet_signed("", "A") == sheet_signed("", "")
+}
+
+test "initials are no part of the drawing, and use none of its wire" {
+  var workshop = small_workshop(), taps = 0
+  workshop.obey(:sign("AB"))
+  expect not workshop.status().has_drawing and workshop.status().watermark == :bare
+  while workshop.status().has_wire_left {
+    workshop.drag(:wire, vec2(20, 16), vec2(20, 16), 1)
+    taps += 1
+  }
+
+  expect taps == 4000 and workshop.drawing().size == 4000
+
+  // With no wire left to draw with, they can still be changed.
+  before = floor_of(workshop.mold)
+  workshop.obey(:sign("C"))
+  expect floor_of(workshop.mold) != before
+}

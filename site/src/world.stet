@@ -95,7 +95,7 @@ pub fn World.draw(edit self, edit scenery: Scenery, canvas: HTMLCanvasElement) {
   var overlay: g.Texture? = none
   if raised < 1 {
     scenery.painter.follow(@workshop.mold, vat, @view, steps)
-    overlay = scenery.painter.draw_overlay(edit picture, @workshop.wires, pixel_size)
+    overlay = scenery.painter.draw_overlay(edit picture, @workshop, pixel_size)
   }
 
   // An order can lift a sheet between two steps, so this can't wait for the next.

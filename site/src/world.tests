@@ -1,3 +1,4 @@
+import crc
 import shading { Vec2 }
 import ./layout { Layout }
 
@@ -81,4 +82,20 @@ test "the apprentice makes the very same sheet, whenever the folio is opened" {
   expect plain.workshop.line.sheets.size == 1
   expect looked_in.workshop.line.pictures == plain.workshop.line.pictures
   expect looked_in.status() == plain.status()
+}
+
+fn checksum(picture: [F32]) -> u32 {
+  var bits = List<u8>()
+  for number in picture { bits.put_be32(number.bits()) }
+  crc.crc32(0, bits)
+}
+
+// These checksums were taken before there were initials. The second sheet is the apprentice's.
+test "with no initials, the first sheets come out just as they always have" {
+  set_time_limit(5m)
+  var world = World.new(1, [])
+  while world.status().phase is not :drained { world.step(Hand {}) }
+  world.obey(:hold_to_light)
+  while world.workshop.line.sheets.size < 2 { world.step(none) }
+  expect world.workshop.line.pictures.map(checksum) == [592287741, 739325195]
 }
