@@ -63,6 +63,7 @@ footer { bottom: 0; display: grid; place-items: end center; gap: 4px; padding: 0
 
 .bench > div { display: flex; gap: 4px; }
 .bench select { width: auto; min-width: 7em; }
+.bench input { width: 3.8em; min-width: 0; padding-inline: 0; text-align: center; }
 .bench .ghost { padding-inline: 9px; }
 .bench [aria-pressed="true"] { background: #f3ead82e; box-shadow: inset 0 0 0 1px #f3ead870; }
 .lift { min-width: 9.8em; }
@@ -130,8 +131,11 @@ dialog.folio {
 .blank { max-width: 24em; margin: 16vh auto 0; padding: 40px 28px; border: 1px solid #e2b26648; border-radius: 4px; background: #000c; font-size: 15px; text-align: center; }
 .blank strong { display: block; margin-bottom: 8px; color: #e9cf9f; font: italic 22px var(--font-heading); }
 
-@media (max-width: 1020px) {
+@media (max-width: 1060px), (max-width: 1140px) and (pointer: coarse) {
   .bench .ghost span { display: none; }
+}
+
+@media (max-width: 1020px) {
   header { column-gap: 12px; }
   .account { flex-basis: 260px; }
 }
@@ -150,18 +154,23 @@ dialog.folio {
   .bench { row-gap: 4px; padding-block: 2px; }
 }
 
-@media (max-width: 800px) {
+@media (max-width: 950px) {
   footer { padding-inline: 4px; }
   .bench { column-gap: 6px; padding-inline: 4px; }
   .bench > div { gap: 2px; }
+
+  /* The two positions are for the two halves of the list's arrow. */
+  .bench select { min-width: 6em; padding-inline: 6px 17px; background-position: right 10px center, right 5px center; }
 }
 
 /* With a mouse, this keeps the bench to one row. */
 @media (min-width: 630px) and (max-width: 800px) and (not (pointer: coarse)) {
-  .bench :is(button, select) { font-size: 13px; }
+  .bench { column-gap: 3px; }
+  .bench :is(button, select, input) { font-size: 13px; }
   .bench button { padding-inline: 7px; }
-  .bench .ghost { min-width: 24px; padding-inline: 5px; }
-  .lift { min-width: 9em; }
+  .bench .ghost { min-width: 24px; padding-inline: 4px; }
+  .bench input { width: 3.5em; }
+  .lift { min-width: 8.6em; }
 }
 
 @media (max-width: 560px), (max-width: 600px) and (min-height: 481px) {

@@ -11,6 +11,7 @@ import ./camera { Viewport }
 import ./controls { Bench, Heading }
 import ./drawing
 import ./gallery { Gallery }
+import ./initials_box
 import ./input { Request }
 import ./portrait
 import ./shelf
@@ -125,7 +126,11 @@ view Page() {
       role="img"
       aria-label="A papermaker's screen, held over a vat of pulp. Drag or use the arrow keys to tilt it."
       on.mount={@screen = element}
-      on.pointerdown={input.press(event)}
+      on.pointerdown={
+        // A finger that drags doesn't move the focus by itself.
+        initials_box.leave()
+        input.press(event)
+      }
       on.pointermove={input.follow(event)}
       on.pointerup={input.release(event)}
       on.pointercancel={input.release(event)}

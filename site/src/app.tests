@@ -599,12 +599,15 @@ fn try_shortcuts(tab: BrowserTab, modifier: Str) {
   expect status(tab).starts_with("Sheet ") and choices(tab) == before
 }
 
-test "the tips' keys work wherever Tab stops, and change no list" with test_tabs {
+test "the tips' keys work wherever Tab stops but the box, and change no list" with test_tabs {
   set_time_limit(20m)
   tab = open_to_drain()
   var stops = Set<Text>()
   for _ in 1..tab.count(css("footer :is(button, select)")) {
     tab.press("tab")
+
+    // The box keeps its keys, as initials_box.tests expects.
+    if tab.is_focused("Initials") { tab.press("tab") }
     _ = stops.add(tab.name_of(css(":focus")))
     try_shortcuts(tab, "")
   }
@@ -678,6 +681,8 @@ test "every pulp and every watermark can be chosen with the keyboard alone" with
     wait(100ms)
   }
 
+  tab.press("tab")
+  expect tab.is_focused("Initials")
   tab.press("tab")
   expect tab.is_focused("Dip") and choices(tab) == ["Plain cotton", "Moon"]
 }

@@ -82,9 +82,17 @@ fn frame_rows(tab: BrowserTab, width: Int, height: Int) -> (F64, F64) {
   (F64(top), F64(column.find_last_where(is_wood) else top))
 }
 
+// No initials are wider than these.
+fn open_signed(has_touch: Bool) -> BrowserTab {
+  tab = open(has_touch: has_touch)
+  tab.type("Initials", "www")
+  tab.press("enter")
+  tab
+}
+
 // The line is full of sheets that are so thin that they're white all over.
 fn open_with_full_line(has_touch: Bool) -> BrowserTab {
-  tab = open(has_touch: has_touch)
+  tab = open_signed(has_touch)
   tab.type("Watermark", "No wires")
   for _ in 0..7 {
     press(tab, "d")
@@ -148,15 +156,16 @@ test "at 960 by 680, the picture keeps its size and place" with test_tabs {
 // How much of the window the header and the footer take, once all that's in them is known to fit.
 fn controls_in(tab: BrowserTab, width: Int, height: Int) -> (F64, F64) {
   (header, footer) = (tab.bounding_box(css("header")), tab.bounding_box(css("footer")))
-  for box in tab.bounding_boxes(css("h1, [role=status], li, .hint, button, select")) {
+  for box in tab.bounding_boxes(css("h1, [role=status], li, .hint, button, select, input")) {
     expect box.x >= 0 and box.x + box.width <= F64(width) and box.y + box.height <= F64(height)
     expect box.y >= 0 and (box.y + box.height <= header.height or box.y >= footer.y)
   }
 
-  parts = tab.bounding_boxes(css("hgroup, .keepsakes button, .account li"))
+  parts = tab.bounding_boxes(css("hgroup, .keepsakes button, .account li, .bench > *"))
   for k, part in parts { expect not parts[..k].any(other => other.overlaps(part)) }
-  expect tab.count(css("button, select"))
-    == (if tab.is_visible("Back to the vat") { 16 } else { 14 })
+  expect tab.count(css("button, select, input"))
+    == (if tab.is_visible("Back to the vat") { 17 } else { 15 })
+  expect tab.value("Initials") == "WWW" and not tab.overflows_horizontally("Initials")
   expect footer.y - header.height > F64(height) * 0.4
   (header.height, footer.height)
 }
@@ -165,7 +174,7 @@ fn controls_in(tab: BrowserTab, width: Int, height: Int) -> (F64, F64) {
 test "every control is in the window, and nothing that they say changes their height"
     with test_tabs {
   set_time_limit(20m)
-  tab = open(has_touch: each(false, true))
+  tab = open_signed(each(false, true))
   windows =
     List.filled_by(16, k => (320 + k * 47, 568)) + List.filled_by(12, k => (568 + k * 33, 320))
   var heights = List<(F64, F64)>()

@@ -2,6 +2,7 @@
 import icons { Icon }
 import widgets/shortcuts { Command }
 import ./hand { Tool }
+import ./initials_box { InitialsBox }
 import ./input { Request }
 import ./lists { ListKeys }
 import ./pulp { Pulp }
@@ -148,6 +149,7 @@ pub view Bench(status: Status) {
         for tool in Tool.all { <ToolButton tool={tool}/> }
       </div>
       <Choices status={status}/>
+      <InitialsBox/>
       <Steps status={status}/>
     </div>
   </footer>

@@ -1,0 +1,59 @@
+// The box that initials are typed in.
+import browser
+import ./initials { Initials }
+import ./input
+
+const id = "initials"
+
+pub var letters: Initials = ""
+
+var box: HTMLInputElement? = none
+
+// The page's outermost element hears the keys when nothing has the focus.
+pub fn leave() {
+  if @box is some(field) { field.blur() }
+}
+
+fn key_down(event: KeyEvent) {
+  event.stop_propagation()
+  if event.key is "Enter" | "Escape" { leave() }
+}
+
+// Tab selects the letters, and a stray digit would otherwise take their place and then be dropped.
+fn refuse_strays(handle: EventHandle) {
+  event = browser.event_of(handle)?.as<InputEvent>() else return
+  if event.data is some(text) and initials.from_typed(text).is_empty() { event.prevent_default() }
+}
+
+fn change(typed: Str) {
+  // Turning a letter into a capital would send the caret to the end.
+  caret = @box?.selection_start else return
+  Window.place_caret(id, initials.from_typed(String.slice(typed, 0, caret)))
+
+  kept = initials.from_typed(typed)
+  if kept == @letters { return }
+  @letters = kept
+  input.give(:sign(kept))
+}
+
+pub view InitialsBox() {
+  // If the value were Initials, the handler would hear only text that needs no tidying.
+  shown: Text = @letters
+
+  <input
+    id={id}
+    aria-label="Initials"
+    placeholder="Initials"
+    data-tip="Type them before you dip"
+    autocomplete="off"
+    autocapitalize="characters"
+    autocorrect="off"
+    spellcheck="false"
+    value={shown}
+    on.mount={@box = element}
+    on.focus={input.release_arrows()}
+    on.keydown={key_down(event)}
+    on.beforeinput={refuse_strays(event.handle)}
+    on.input={change(value)}
+  />
+}

@@ -1,0 +1,100 @@
+// These open the page, and type in the Initials box.
+import test_tabs { BrowserTab, css, wait }
+import ./helpers { color, draw, is_wood, open, open_at_light, open_to_watch, press, status, tab_to }
+
+const bare = "The screen is bare. Dip it in the vat."
+
+fn type_keys(tab: BrowserTab, keys: Str) {
+  for key in keys.split(' ') { press(tab, key) }
+}
+
+fn tool(tab: BrowserTab) -> Text { tab.name_of(css("[aria-pressed=true]")) }
+
+fn is_level_under(tab: BrowserTab, arrow: Str) -> Bool {
+  tab.key_down(arrow)
+  wait(400ms)
+  draw(tab)
+  tab.key_up(arrow)
+  is_wood(color(tab, 170, 88)) and not is_wood(color(tab, 470, 83))
+}
+
+test "typing in the box dips, lifts, keeps, tilts, chooses and opens nothing" with test_tabs {
+  set_time_limit(20m)
+  tab = open_at_light()
+  held = status(tab)
+  tab.click("Initials")
+  type_keys(tab, "k l shift+d f 3 shift+4")
+  wait(500ms)
+  expect (tab.value("Initials"), status(tab), tool(tab)) == ("KLD", held, "Tilt")
+  expect tab.is_visible("Keep") and tab.count(css("dialog")) == 0
+
+  tab.click("Back to the vat")
+  wait(1500ms)
+  tab.type("Initials", "")
+  type_keys(tab, "d l f k 4")
+  expect is_level_under(tab, "left")
+  expect (tab.value("Initials"), status(tab), tool(tab)) == ("DLF", bare, "Tilt")
+  expect tab.count(css("dialog")) == 0
+
+  press(tab, "enter")
+  expect not is_level_under(tab, "left")
+  expect helpers.open_folio(tab).is_empty()
+}
+
+type Exit = enter | escape | click | drag_a_finger
+
+test "Enter, Escape or a press on the picture leaves the box, and the keys work again"
+    with test_tabs {
+  set_time_limit(20m)
+  tab = open(has_touch: true)
+  for exit in Exit.all {
+    tab_to(tab, "Initials")
+    type_keys(tab, "a b")
+
+    // By now the box's tip is showing, and that listens for Escape too.
+    wait(2s)
+    match exit {
+      :enter | :escape => tab.press(exit.name)
+      :click => helpers.press_at(tab, 30, 250, 100ms)
+      :drag_a_finger => {
+        tab.finger_down(css("canvas"), 30, 250)
+        tab.finger_move(css("canvas"), 30, 150)
+        tab.finger_up()
+      }
+    }
+
+    expect (exit, tab.is_focused("Initials"), status(tab))
+      == (exit, false, "The water is draining.")
+    type_keys(tab, "{Int(exit) + 2} d")
+    expect (tab.value("Initials"), status(tab)) == ("AB", "Dipping…")
+    expect tool(tab) == ["Stir", "Drip", "Wire", "Pour cotton"][Int(exit)]
+  }
+}
+
+test "the box drops all but three letters, and keeps the caret's place" with test_tabs {
+  set_time_limit(20m)
+  tab = open()
+  expect tab.value("Initials") == ""
+  tab.paste("Initials", "j. r-9é m x")
+  expect tab.value("Initials") == "JRM"
+  type_keys(tab, "x ctrl+a 7 space")
+  expect tab.value("Initials") == "JRM"
+  type_keys(tab, "end backspace backspace home a 1 b")
+  expect tab.value("Initials") == "ABJ"
+  type_keys(tab, "backspace backspace delete")
+  expect tab.value("Initials") == ""
+}
+
+test "changing the letters takes over from the apprentice, and a dropped key doesn't"
+    with test_tabs {
+  set_time_limit(20m)
+  tab = open_to_watch()
+  tab_to(tab, "Initials")
+  for (keys, has_changed) in [
+    ("4 left", false), ("a b c", true), ("d", false), ("backspace", true),
+  ] {
+    type_keys(tab, keys)
+    expect (keys, tool(tab)) == (keys, if has_changed { "Tilt" } else { "Watch" })
+    if has_changed { tab.fire_event("Watch", "click") }
+  }
+}
