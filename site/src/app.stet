@@ -49,7 +49,7 @@ task find_gpu {
 task keep_world {
   run while @screen is some(canvas)
 
-  var world = World.new(1, drawing.load())
+  var world = World.new(1, drawing.load(), initials_box.letters)
   loop {
     now = await Window.next_frame()
     if @has_gpu == true { await play(edit world, canvas, now) }

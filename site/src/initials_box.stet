@@ -1,13 +1,19 @@
-// The box that initials are typed in.
+// The box that initials are typed in. The browser keeps its letters from one visit to the next.
 import browser
 import ./initials { Initials }
 import ./input
 
 const id = "initials"
+const storage_key = "initials"
 
-pub var letters: Initials = ""
+pub var letters: Initials = load()
 
 var box: HTMLInputElement? = none
+
+// Initials that can't be read are left out.
+fn load() -> Initials {
+  Initials.of(Storage.get(:local, storage_key) else return "") else ""
+}
 
 // The page's outermost element hears the keys when nothing has the focus.
 pub fn leave() {
@@ -34,6 +40,9 @@ fn change(typed: Str) {
   if kept == @letters { return }
   @letters = kept
   input.give(:sign(kept))
+
+  // If the browser won't store them, they still last until the page is reloaded.
+  _ = Storage.set(:local, storage_key, kept)
 }
 
 pub view InitialsBox() {

@@ -98,3 +98,37 @@ test "changing the letters takes over from the apprentice, and a dropped key doe
     if has_changed { tab.fire_event("Watch", "click") }
   }
 }
+
+fn after_reload(tab: BrowserTab) -> Text {
+  helpers.reload(tab)
+  tab.value("Initials")
+}
+
+test "after a reload, the box has what was last put in it, in any tab" with test_tabs {
+  set_time_limit(20m)
+  (first, second) = (open(), open())
+  first.type("Initials", "abc")
+  second.type("Initials", "xy")
+
+  // A letter that's dropped isn't put in the box.
+  first.press_in("Initials", "d")
+  expect first.value("Initials") == "ABC" and after_reload(first) == "XY"
+
+  second.focus("Initials")
+  type_keys(second, "end backspace backspace")
+  expect after_reload(first) == ""
+}
+
+test "stored initials that can't be read leave the box empty, and full storage doesn't stop it"
+    with test_tabs {
+  set_time_limit(20m)
+  tab = open()
+  for (stored, shown) in [("ABCD", ""), ("ab", ""), ("A1", ""), ("É", ""), ("AZ", "AZ")] {
+    tab.store(:local, storage_key, stored)
+    expect (stored, after_reload(tab)) == (stored, shown)
+  }
+
+  tab.set_storage_full(true)
+  tab.type("Initials", "jrm")
+  expect tab.value("Initials") == "JRM" and after_reload(tab) == "AZ"
+}

@@ -6,6 +6,7 @@ import ./apprentice { Apprentice }
 import ./camera { Viewport }
 import ./folio { Kept }
 import ./hand { Hand }
+import ./initials { Initials }
 import ./layout
 import ./painter { Painter }
 import ./status { Status }
@@ -28,9 +29,10 @@ pub type World {
   is_folio_open: Bool = false,
 }
 
-pub fn World.new(seed: u16, take drawing: List<Wire>) -> World {
+pub fn World.new(seed: u16, take drawing: List<Wire>, letters: Initials) -> World {
   var workshop = Workshop(layout.full, seed, drawing: drawing)
   workshop.obey(:fit(:fish))
+  workshop.obey(:sign(letters))
   workshop.obey(:dip)
   World { workshop }
 }

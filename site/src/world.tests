@@ -93,7 +93,7 @@ fn checksum(picture: [F32]) -> u32 {
 // These checksums were taken before there were initials. The second sheet is the apprentice's.
 test "with no initials, the first sheets come out just as they always have" {
   set_time_limit(5m)
-  var world = World.new(1, [])
+  var world = World.new(1, [], "")
   while world.status().phase is not :drained { world.step(Hand {}) }
   world.obey(:hold_to_light)
   while world.workshop.line.sheets.size < 2 { world.step(none) }
