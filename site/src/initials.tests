@@ -1,4 +1,7 @@
+import test_tabs { BrowserTab, becomes_true, css, wait }
+import ./helpers { account, brightness, choices, color, draw, open, press, status, wired }
 import ./layout { full }
+import ./png_reader { Png }
 
 expect from_typed("j. r-9é m x") == "JRM"
 expect from_typed("@[`\{ßıÉＡ4 \n") == "" and from_typed("azAZ") == "AZA"
@@ -36,9 +39,9 @@ test "initials lie in the lower right corner, well inside the deckle, and about 
 // The alphabet again, in two rows of letters that are five dots by seven.
 const dotted = """
   .###. ####. .###. ####. ##### ##### .###. #...# ##### ....# #...# #.... #...#
-  .#.#. #...# #...# #...# #.... #.... #...# #...# ..#.. ....# #..#. #.... ##.##
+  .#.#. #...# #...# #...# #.... #.... #...# #...# ..#.. ....# #..#. #.... #...#
   .#.#. #...# #.... #...# #.... #.... #.... #...# ..#.. ....# #.#.. #.... ##.##
-  .#.#. ####. #.... #...# ####. ####. #.... ##### ..#.. ....# ###.. #.... #.#.#
+  .#.#. ####. #.... #...# ####. ####. #.... ##### ..#.. ....# ###.. #.... ##.##
   ##### #...# #.... #...# #.... #.... #..## #...# ..#.. #...# #..#. #.... #.#.#
   #...# #...# #...# #...# #.... #.... #...# #...# ..#.. #...# #..#. #.... #.#.#
   #...# ####. .###. ####. ##### #.... .#### #...# ##### .###. #...# ##### #...#
@@ -70,16 +73,20 @@ fn read_letter(low: Vec2, high: Vec2, light_at: fn(Vec2) -> F32) -> Char {
   Char(u8(65 + (likenesses.find(best) else panic("no best"))))
 }
 
+// The wires of each letter.
+fn letters_of(initials: Initials) -> List<List<Wire>> {
+  List.filled_by(initials.size, k => {
+    after = wires(initials[k + 1..], full)
+    wires(initials[k..], full).filter(wire => not after.has(wire))
+  })
+}
+
 // What can be read in the places where these initials' letters would be.
 fn read(expected: Initials, light_at: fn(Vec2) -> F32) -> Text {
-  var seen = ""
-  for k in 0..expected.size {
-    (from_here, after) = (wires(expected[k..], full), wires(expected[k + 1..], full))
-    (low, high) = bounds(from_here.filter(wire => not after.has(wire)))
-    seen.push_char(read_letter(low, high, light_at))
-  }
-
-  seen
+  letters_of(expected)
+    .map(bounds)
+    .map(((low, high)) => "{read_letter(low, high, light_at)}")
+    .join("")
 }
 
 const alphabet: List<Initials> = [
@@ -91,5 +98,164 @@ test "every letter is bent to its own shape, and they run from left to right" {
     laid = wires(initials, full)
     expect read(initials, place => laid.map(wire => wire.height_at(place)).max() else 0) == initials
     expect bounds(laid).0.x < bounds(wires(initials[1..], full)).0.x - 8
+  }
+}
+
+// How much brighter each letter's lines are than the paper in and round it.
+fn contrasts(initials: Initials, light_at: fn(Vec2) -> F32) -> List<F32> {
+  letters_of(initials).map(pieces => {
+    (low, high) = bounds(pieces)
+    var on_wire = List<F32>(), off_wire = List<F32>()
+    for k in 0..49 {
+      place = low + (high - low) * vec2(F32(k % 7) - 0.6, F32(k / 7) - 0.6) / 4.8
+      if pieces.all(wire => wire.height_at(place) == 0) { off_wire.push(light_at(place)) }
+      piece = pieces[k * pieces.size / 49]
+      on_wire.push(light_at(piece.from.mix(piece.to, F32(k % 7) / 6)))
+    }
+
+    on_wire.sum() / 49 - off_wire.sum() / F32(off_wire.size)
+  })
+}
+
+// At 960 by 680, a cell is 3.84 pixels wide.
+fn at_vat(place: Vec2) -> (F64, F64) {
+  pixel = vec2(480, 340) + (place - full.size() / 2) * 3.84
+  (F64(pixel.x), F64(pixel.y))
+}
+
+// The sheet is held eight cells lower than it lay.
+fn in_hands(tab: BrowserTab, place: Vec2) -> F32 {
+  (x, y) = at_vat(place + vec2(0, 8))
+  F32(brightness(color(tab, x, y)))
+}
+
+fn in_picture(png: Png, place: Vec2) -> F32 {
+  pixel = vec2(750, 525) + (place - full.size() / 2) * (1500.0 / 175)
+  F32(brightness(png.color(pixel.x.to_int_clamped(0, 1499), pixel.y.to_int_clamped(0, 1049))))
+}
+
+fn expect_signed(initials: Initials, light_at: fn(Vec2) -> F32) {
+  expect read(initials, light_at) == initials
+  expect contrasts(initials, light_at).all(contrast => contrast > 20)
+}
+
+fn open_bare() -> BrowserTab {
+  tab = open(width: 960, height: 680)
+  wait(2s)
+  for key in ["l", "l"] { press(tab, key) }
+  wait(300ms)
+  tab
+}
+
+fn sign(tab: BrowserTab, typed: Str) {
+  tab.type("Initials", typed)
+  press(tab, "enter")
+}
+
+fn lift_once_drained(tab: BrowserTab) {
+  expect becomes_true(30s, () => status(tab).starts_with("Drained."))
+  press(tab, "l")
+  wait(1500ms)
+  draw(tab)
+}
+
+fn make_sheet(tab: BrowserTab) {
+  press(tab, "d")
+  lift_once_drained(tab)
+}
+
+fn has_fish(tab: BrowserTab) -> Bool {
+  in_hands(tab, vec2(70, 76.8)) > in_hands(tab, vec2(70, 80)) + 20
+}
+
+test "with an empty box the first sheet is as it was, and the next has the initials that I type"
+    with test_tabs {
+  set_time_limit(20m)
+  tab = open(width: 960, height: 680)
+  lift_once_drained(tab)
+  expect status(tab) == "Sheet 1: 71 g/m², 55% even" and account(tab) == [0, 98, 2]
+  expect tab.texts(css(".hint")) == ["Press the sheet to look closer."]
+
+  press(tab, "l")
+  sign(tab, "dlf")
+  wait(1300ms)
+  stems = letters_of("DLF").map(pieces => at_vat(bounds(pieces).0 + vec2(0, 7.5)))
+  expect wired(tab, stems) == [true, true, true]
+
+  make_sheet(tab)
+  expect has_fish(tab)
+  expect tab.texts(css(".hint"))
+    == ["Press the sheet to look closer, or take another from the line."]
+  expect_signed("DLF", place => in_hands(tab, place))
+  png = Png.read(helpers.save_picture(tab))
+  expect_signed("DLF", place => in_picture(png, place))
+}
+
+test "every letter can be read in a drained sheet" with test_tabs {
+  set_time_limit(60m)
+  tab = open_bare()
+  for initials in alphabet {
+    sign(tab, initials)
+    make_sheet(tab)
+    expect_signed(initials, place => in_hands(tab, place))
+  }
+}
+
+test "with No wires a sheet still has its initials, until they're deleted" with test_tabs {
+  set_time_limit(20m)
+  tab = open_bare()
+  tab.paste("Initials", "j. r-9é m x")
+  tab.type("Pulp", "Plain cotton")
+  tab.type("Watermark", "No wires")
+  tab.focus("Dip")
+  make_sheet(tab)
+  expect_signed("JRM", place => in_hands(tab, place))
+
+  press(tab, "l")
+  tab.focus("Initials")
+  for key in ["end", "backspace", "backspace", "backspace", "enter"] { tab.press(key) }
+  make_sheet(tab)
+  expect contrasts("JRM", place => in_hands(tab, place)).all(contrast => contrast < 8)
+}
+
+test "Your own comes back with the initials that are in the box, and not those it was drawn with"
+    with test_tabs {
+  set_time_limit(20m)
+  tab = open_bare()
+  sign(tab, "ab")
+  tab.type("Pulp", "Plain cotton")
+  tab.type("Watermark", "No wires")
+  tab.click("Wire")
+  helpers.stroke(tab, (400, 400), (560, 400))
+  sign(tab, "c")
+  for title in ["Fern", "Your own"] {
+    tab.type("Watermark", title)
+    wait(100ms)
+  }
+
+  make_sheet(tab)
+  expect in_hands(tab, vec2(84, 73.6)) > in_hands(tab, vec2(84, 78)) + 15
+  expect_signed("C", place => in_hands(tab, place))
+
+  // The B was where the C is, and the C would read as a B if both were there.
+  expect contrasts("AB", place => in_hands(tab, place))[0] < 8
+}
+
+test "after a reload, the apprentice signs each sheet and leaves the box alone" with test_tabs {
+  set_time_limit(20m)
+  tab = open_bare()
+  sign(tab, "ab")
+  tab.reload()
+  tab.set_gpu_drawing(false)
+  tab.set_frame_rate(15)
+  wait(200ms)
+  expect tab.value("Initials") == "AB" and choices(tab)[1] == "Fish"
+  expect tab.count(css("option", text: "Your own")) == 0
+  for number in 1..=2 {
+    expect becomes_true(60s, () => status(tab).starts_with("Sheet {number}: "))
+    wait(2s)
+    draw(tab)
+    expect_signed("AB", place => in_hands(tab, place))
+    expect tab.value("Initials") == "AB"
   }
 }
