@@ -11,7 +11,7 @@ type Job = give(Order) | rest(seconds: F32) | work(Tool, Gesture, seconds: F32) 
 
 // `jobs` are what's left to do for this sheet, and `seconds` is the time spent on the first.
 pub type Apprentice { jobs: List<Job>, sheet: Size = 0, seconds: F32 = 0 }
-  claim every job in @jobs { job is not :work(:wire, _, _) }
+  claim every job in @jobs { job is not :work(:wire, _, _) | :give(:sign(_)) }
 
 // The first sheet is begun at once, so that there's something to see.
 pub fn Apprentice.new() -> Apprentice { Apprentice { jobs: forming(0) + showing() } }
@@ -26,6 +26,7 @@ pub fn Apprentice.resume(edit self, workshop: Workshop) {
 pub fn Apprentice.step(edit self, edit workshop: Workshop) -> Hand {
   // They leave a person's drawing as it is, and never take up the one tool that could change it.
   claim identical(workshop.drawing(), old workshop.drawing()) and result.tool is not :wire
+  claim identical(workshop.signature, old workshop.signature)
 
   if @jobs.is_empty() {
     @sheet += 1

@@ -27,6 +27,8 @@ const margin: F32 = 12.5
 
 // They end in the screen's lower right corner, however many there are.
 pub fn wires(initials: Initials, layout: Layout) -> List<Wire> {
+  claim if initials.is_empty() { result.is_empty() }
+
   var laid = List<Wire>(), corner = layout.size() - vec2(margin, margin + height)
   for letter in reverse initials.bytes {
     pieces = bend(letter)

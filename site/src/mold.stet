@@ -41,6 +41,9 @@ export fn Mold.new(layout: Layout, seed: u16) -> Mold {
   }
 }
 
+// Whether all of the water and the fiber is where it was.
+pub spec fn Mold.has_screen_of(self, before: Mold) -> Bool { @screen == before.screen }
+
 export fn Mold.add_wires(edit self, wires: [Wire]) {
   claim @screen == old @screen
 

@@ -145,6 +145,18 @@ pub fn Workshop.obey(edit self, order: Order) {
     @watermark is none and identical(@wires, @drawing())
   }
 
+  // Only signing changes the initials. It changes nothing else but the mold, where it moves no
+  // fiber.
+  claim if order is :sign(letters) {
+    identical(self, Workshop {
+      ..old self,
+      signature: initials.wires(letters, @layout),
+      mold: @mold,
+    }) and @mold.has_screen_of(old @mold)
+  } else {
+    identical(@signature, old @signature)
+  }
+
   // Paused work stays paused until they go back to the vat, and nothing is lifted from it.
   claim if old @paused is not none and order is not :dip | :return_to_vat { @paused == old @paused }
   claim if old @paused is not none { @line.has_sheets_of(old @line) }
@@ -187,8 +199,8 @@ fn Workshop.lay_wires(edit self) {
 spec fn Workshop.has_work_of(self, before: Workshop) -> Bool {
   identical(@mold, before.mold)
     and identical(
-      (@wires, @set_aside, @watermark),
-      (before.wires, before.set_aside, before.watermark),
+      (@wires, @set_aside, @watermark, @signature),
+      (before.wires, before.set_aside, before.watermark, before.signature),
     )
     and identical(
       (@pose, @pulp, @recipe, @steps),
@@ -276,6 +288,7 @@ pub fn Workshop.step(edit self, hand: Hand) {
   claim Mold.step.calls.size <= 1
   claim never uses Screen.new
   claim never uses Line.new
+  claim identical(@signature, old @signature)
 
   // Only laying wire changes the drawing, which is then all that was on the screen and one piece.
   claim if identical(@wires, old @wires) {
