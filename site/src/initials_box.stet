@@ -32,11 +32,13 @@ fn refuse_strays(handle: EventHandle) {
 }
 
 fn change(typed: Str) {
-  // Turning a letter into a capital would send the caret to the end.
-  caret = @box?.selection_start else return
-  Window.place_caret(id, initials.from_typed(String.slice(typed, 0, caret)))
-
   kept = initials.from_typed(typed)
+
+  // Rewriting the text, even to make a capital, would send the caret to the end.
+  if kept != typed and @box?.selection_start is some(caret) {
+    Window.place_caret(id, initials.from_typed(String.slice(typed, 0, caret)))
+  }
+
   if kept == @letters { return }
   @letters = kept
   input.give(:sign(kept))

@@ -10,11 +10,9 @@ fn type_keys(tab: BrowserTab, keys: Str) {
 
 fn tool(tab: BrowserTab) -> Text { tab.name_of(css("[aria-pressed=true]")) }
 
-fn is_level_under(tab: BrowserTab, arrow: Str) -> Bool {
-  tab.key_down(arrow)
+fn is_level(tab: BrowserTab) -> Bool {
   wait(400ms)
   draw(tab)
-  tab.key_up(arrow)
   is_wood(color(tab, 170, 88)) and not is_wood(color(tab, 470, 83))
 }
 
@@ -32,12 +30,21 @@ test "typing in the box dips, lifts, keeps, tilts, chooses and opens nothing" wi
   wait(1500ms)
   tab.type("Initials", "")
   type_keys(tab, "d l f k 4")
-  expect is_level_under(tab, "left")
+  tab.key_down("left")
+  expect is_level(tab)
+  tab.key_up("left")
   expect (tab.value("Initials"), status(tab), tool(tab)) == ("DLF", bare, "Tilt")
   expect tab.count(css("dialog")) == 0
 
   press(tab, "enter")
-  expect not is_level_under(tab, "left")
+  tab.key_down("left")
+  expect not is_level(tab)
+
+  // An arrow that's still held becomes the box's too.
+  tab.click("Initials")
+  expect is_level(tab)
+  tab.key_up("left")
+  press(tab, "enter")
   expect helpers.open_folio(tab).is_empty()
 }
 
@@ -83,6 +90,8 @@ test "the box drops all but three letters, and keeps the caret's place" with tes
   expect tab.value("Initials") == "ABJ"
   type_keys(tab, "backspace backspace delete")
   expect tab.value("Initials") == ""
+  tab.paste("Initials", "9 ".repeat(50_000) + "wxyz")
+  expect tab.value("Initials") == "WXY"
 }
 
 test "changing the letters takes over from the apprentice, and a dropped key doesn't"
