@@ -9,8 +9,8 @@ import ./tally { Tally }
 
 // In a window of 640 by 500, a cell is about 2.5 pixels wide, and the screen covers from (107, 103)
 // to (533, 397).
-pub fn open_to_watch(width: Int = 640, height: Int = 500, has_touch: Bool = false) -> BrowserTab {
-  tab = open_blank_tab()
+pub fn open_to_watch(width: Int = 640, height: Int = 500, has_touch: Bool = false, browser: Str = "tab") -> BrowserTab {
+  tab = open_blank_tab(browser: browser)
   tab.add_gpu()
   if has_touch { tab.add_touch_screen() }
   tab.resize(width, height)
