@@ -9,6 +9,7 @@ import widgets/dialog { ConfirmDialog }
 import widgets/tooltips { Tooltips }
 import ./camera { Viewport }
 import ./controls { Bench, Heading }
+import ./double_press
 import ./drawing
 import ./gallery { Gallery }
 import ./initials_box
@@ -116,6 +117,9 @@ fn measure(canvas: HTMLCanvasElement) -> Viewport {
 view Page() {
   <main
     class="dark"
+    on.mount={double_press.guard(element)}
+    on.pointerdown={double_press.pointer_down(event)}
+    on.pointerup={double_press.pointer_up(event)}
     on.keydown={
       input.key_down(event)
       controls.run_shortcut(event, @shown)
@@ -127,6 +131,8 @@ view Page() {
       aria-label="A papermaker's screen, held over a vat of pulp. Drag or use the arrow keys to tilt it."
       on.mount={@screen = element}
       on.pointerdown={
+        if double_press.is_second_half(event) { return }
+
         // A finger that drags doesn't move the focus by itself.
         initials_box.leave()
         input.press(event)

@@ -182,6 +182,20 @@ test "a double click or tap on a folio sheet leaves alone whatever control lies 
   }
 }
 
+test "a second press does nothing in the folio either, however that came to be there"
+    with test_tabs {
+  set_time_limit(20m)
+  tab = open()
+  press(tab, "f")
+  close = middle_of(tab, "Close")
+  for (rest, is_left_open) in [(100ms, false), (500ms, true), (0ms, false)] {
+    click_at(tab, close)
+    expect tab.is_visible("Close") == is_left_open
+    if not is_left_open { tab.press("f") }
+    wait(rest)
+  }
+}
+
 fn is_watching(tab: BrowserTab) -> Bool { tab.attribute("Watch", "aria-pressed") == "true" }
 
 // Watch is a switch, so it shows whether one press counted or two.

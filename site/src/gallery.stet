@@ -3,6 +3,7 @@ import browser
 import icons { Icon }
 import widgets/dialog { Dialog }
 import ./controls
+import ./double_press
 import ./folio { Kept }
 import ./input
 import ./portrait
@@ -13,6 +14,7 @@ pub view Gallery(has_gpu: Bool) {
     class="folio"
     aria-label="Folio"
     on.close={input.close_folio()}
+    on.pointerdown={double_press.pointer_down(event)}
     on.keydown={controls.run_folio_shortcut(event)}
   >
     <div class="cover">

@@ -70,7 +70,7 @@ test "F leaves a list as it was, does its job once if it's held, and leaves the 
   set_time_limit(20m)
   tab = open()
   tab.type("Watermark", "Sun")
-  tab.click("Tilt")
+  tab.click("Stir")
   tab_to(tab, "Watermark")
   for opens in [true, false] {
     tab.key_down("f")

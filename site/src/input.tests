@@ -88,11 +88,13 @@ fn open_bare(title: Str, width: Int, height: Int) -> BrowserTab {
   tab = open(width: width, height: height)
   tab.type("Watermark", "No wires")
   wait(2s)
-  for step in ["Hold to the light", "Back to the vat", title] {
-    tab.click(step)
+  for _ in 0..2 {
+    tab.press("l")
     wait(200ms)
   }
 
+  tab.click(title)
+  wait(200ms)
   tab
 }
 

@@ -78,6 +78,9 @@ test "a full folio pushes nothing out, and a yes discards just the one sheet" wi
     if answer == "No" { tab.click(answer) } else { tab.press(answer) }
     expect open_folio(tab) == kept
     press(tab, "escape")
+
+    // Any sooner, the next Discard would be the second half of a double click.
+    wait(500ms)
   }
 
   _ = kept.remove(4)

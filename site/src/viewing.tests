@@ -127,8 +127,9 @@ fn open_with_blue_sheet() -> BrowserTab {
   tab
 }
 
+// A click so soon after `lift` would be the second half of a double click.
 fn return_to_vat(tab: BrowserTab) {
-  tab.click("Back to the vat")
+  tab.press("l")
   wait(1300ms)
 }
 
