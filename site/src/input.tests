@@ -148,3 +148,43 @@ test "however the context menu opens, nothing stays held" with test_tabs {
     tab.key_up("left")
   }
 }
+
+fn stored_drawing(tab: BrowserTab) -> Text? { tab.stored(:local, "drawing") }
+
+// Your own is one line, the fern is on the screen, and the apprentice has worked for a second.
+fn open_with_line_set_aside() -> BrowserTab {
+  tab = open(width: 960, height: 680)
+  wait(2s)
+  tab.type("Watermark", "No wires")
+  tab.click("Wire")
+  stroke(tab, (400, 400), (560, 400))
+  tab.type("Watermark", "Fern")
+  tab.click("Watch")
+  wait(1s)
+  tab
+}
+
+test "a stroke that takes over leaves my drawing as it was, and the next one draws" with test_tabs {
+  set_time_limit(20m)
+  tab = open_with_line_set_aside()
+  line = stored_drawing(tab)
+  stroke(tab, (300, 250), (400, 250))
+  wait(100ms)
+  expect tab.attribute("Wire", "aria-pressed") == "true" and choices(tab)[1] == "Fern"
+  expect line is not none and stored_drawing(tab) == line
+
+  is_reloaded = each(true, false)
+  if is_reloaded {
+    helpers.reload(tab)
+    wait(2s)
+    tab.type("Watermark", "Your own")
+  } else {
+    stroke(tab, (300, 250), (400, 250))
+  }
+
+  // With the sheet lifted, no fiber hides the line, the stroke or the fern.
+  for _ in 0..2 { helpers.press(tab, "l") }
+  expect wired(tab, [(540, 400), (310, 250), (480, 308)])
+    == [is_reloaded, not is_reloaded, not is_reloaded]
+  expect choices(tab)[1] == "Your own"
+}
