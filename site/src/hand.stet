@@ -22,10 +22,12 @@ pub table pulp_in(tool: Tool) -> Vec4? {
 }
 
 // `at` is a place in the scene. `lean` is any tilt that the other hand adds, by the arrow keys.
+// A press `is_taking_over` if it was down when they took over from the apprentice.
 pub data Hand {
   tool: Tool = :tilt,
   at: Vec2 = Vec2.zero(),
   is_pressed: Bool = false,
+  is_taking_over: Bool = false,
   lean: Vec2 = Vec2.zero(),
 }
 

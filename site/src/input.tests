@@ -188,3 +188,74 @@ test "a stroke that takes over leaves my drawing as it was, and the next one dra
     == [is_reloaded, not is_reloaded, not is_reloaded]
   expect choices(tab)[1] == "Your own"
 }
+
+// A `held` press began before Watch was pressed, and is still down when they take over.
+table Takeover         | is_held: Bool {
+  the_press            | false
+  the_press_and_then_4 | false
+  second_finger        | true
+  arrow                | true
+  key_4                | true
+  watch                | true
+  list                 | true
+  initials             | true
+}
+
+test "however I take over, only a press that begins afterward changes my drawing" with test_tabs {
+  set_time_limit(20m)
+  tab = open()
+  wait(2s)
+  for way in Takeover.all {
+    tab.press(if way is :the_press_and_then_4 | :key_4 { "1" } else { "4" })
+    before = stored_drawing(tab)
+
+    // This is on the water, where there's no wire to be laid.
+    if way.is_held { tab.finger_down(css("canvas"), 30, 250) }
+    tab.press_in("Watch", "enter")
+    wait(100ms)
+    match way {
+      :the_press | :the_press_and_then_4 => tab.finger_down(css("canvas"), 200, 250)
+      :second_finger => {
+        tab.finger_down(css("canvas"), 200, 300, finger: 2)
+        tab.finger_up(finger: 2)
+      }
+      :arrow => tab.press("left")
+      :key_4 => tab.press("4")
+      :watch => tab.press("enter")
+      :list => tab.type("Pulp", "Ember")
+      :initials => tab.type("Initials", "a")
+    }
+
+    if way is :the_press_and_then_4 { tab.press("4") }
+    wait(200ms)
+    tab.finger_move(css("canvas"), 300, 250)
+    wait(300ms)
+    tab.finger_up()
+    expect (way, tab.attribute("Wire", "aria-pressed"), stored_drawing(tab) == before)
+      == (way, "true", true)
+
+    press_at(tab, 300, 200, 100ms)
+    expect (way, stored_drawing(tab) == before) == (way, false)
+  }
+}
+
+test "a press that takes over pours at once, and looks closer even with Wire" with test_tabs {
+  set_time_limit(20m)
+  tab = open()
+  wait(2s)
+  for step in ["Pour madder", "Watch"] { tab.click(step) }
+  wait(100ms)
+  press_at(tab, 440, 150, 600ms)
+  expect is_red_at(tab, 440, 150)
+
+  for step in ["Wire", "Watch"] { tab.click(step) }
+  expect becomes_true(30s, () => status(tab).starts_with("Sheet 1: "))
+  wait(2s)
+  draw(tab)
+  loft = color(tab, 40, 250)
+  point(tab, 320, 270)
+  tab.pointer_down()
+  wait(1s)
+  draw(tab)
+  expect color(tab, 40, 250).b > loft.b + 40
+}

@@ -291,11 +291,13 @@ pub fn Workshop.step(edit self, hand: Hand) {
   claim identical(@signature, old @signature)
 
   // Only laying wire changes the drawing, which is then all that was on the screen and one piece.
+  // A press that takes over from the apprentice lays none.
   claim if identical(@wires, old @wires) {
     identical(@drawing(), old @drawing()) and @watermark == old @watermark
   } else {
     hand.is_pressed
       and hand.tool is :wire
+      and not hand.is_taking_over
       and @wires.size == old @wires.size + 1
       and identical(@wires[..old @wires.size], old @wires)
       and identical(@drawing(), @wires)
