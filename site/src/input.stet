@@ -28,7 +28,10 @@ var requests: List<Request> = []
 var arrows = Set<Text>()
 var pointer = Pointer()
 
-pub fn choose(choice: Tool) { (@tool, @is_watching) = (choice, false) }
+pub fn choose(choice: Tool) {
+  take_over()
+  @tool = choice
+}
 
 pub fn give(order: Order) {
   take_over()
@@ -37,7 +40,11 @@ pub fn give(order: Order) {
 
 pub fn ask(take request: Request) { @requests.push(request) }
 
-pub fn take_over() { @is_watching = false }
+// This is the only way to stop watching, so that a press that's down now lays no wire.
+pub fn take_over() {
+  if @is_watching { @pointer.note_takeover() }
+  @is_watching = false
+}
 
 // The picture doesn't hear a button or a key that's let go over the folio.
 pub fn open_folio() {
@@ -58,13 +65,15 @@ pub fn close_folio() {
   ask(:close_folio)
 }
 
-pub fn toggle_watching() { @is_watching = not @is_watching }
+pub fn toggle_watching() {
+  if @is_watching { take_over() } else { @is_watching = true }
+}
 
 pub fn press(event: PointerEvent) {
   // The other buttons may open a menu, and then the page never hears them let go.
   if event.button != 0 { return }
   @pointer.press(event.id, place_of(event))
-  @is_watching = false
+  take_over()
 }
 
 pub fn follow(event: PointerEvent) { @pointer.follow(event.id, place_of(event)) }
@@ -79,7 +88,7 @@ fn place_of(event: PointerEvent) -> Vec2 { vec2(F32(event.x), F32(event.y)) }
 pub fn key_down(event: KeyEvent) {
   if event.ctrl or event.alt or event.meta or not event.key.starts_with("Arrow") { return }
   event.prevent_default()
-  @is_watching = false
+  take_over()
   _ = @arrows.add(event.key)
 }
 
@@ -114,6 +123,7 @@ pub fn take_hand(view: Camera2d, window: Vec2) -> Hand? {
     tool: @tool,
     at: view.top_left + (pressed else Vec2.zero()) / window * view.size,
     is_pressed: pressed is not none,
+    is_taking_over: @pointer.is_taking_over(),
     lean: vec2(held("ArrowRight") - held("ArrowLeft"), held("ArrowDown") - held("ArrowUp")) * 0.7,
   }
 }

@@ -66,7 +66,7 @@ test "a press that takes over from the apprentice lays no wire from their hand" 
   wait(100ms)
   tab.press("l")
   expect not wired(tab, List.filled_by(50, k => (120 + F64(k) * 2, 350.0))).has(true)
-  expect choices(tab)[1] == "Your own"
+  expect choices(tab)[1] == "Fish"
 }
 
 test "a press that's held while the window changes size lays wire only under it" with test_tabs {

@@ -5,7 +5,14 @@ type Change = down(Vec2) | moved(Vec2) | up
 
 // There's only one tool, so the `holder` is the first pointer down, and any others are ignored.
 // Several changes can come between two steps, so they wait in `unseen`, and each step takes one.
-pub type Pointer { holder: Int? = none, unseen: List<Change> = [], pressed_at: Vec2? = none }
+// Presses are counted, since the step that sees one may come after a takeover or another press.
+pub type Pointer {
+  holder: Int? = none,
+  unseen: List<Change> = [],
+  pressed_at: Vec2? = none,
+  presses: Int = 0,
+  presses_by_takeover: Int = 0,
+}
 
 pub fn Pointer.new() -> Pointer { Pointer {} }
 
@@ -14,6 +21,7 @@ pub fn Pointer.press(edit self, id: Int, at: Vec2) {
   @release(id)
   if @holder is not none { return }
   @holder = id
+  @presses += 1
   @unseen.push(:down(at))
 }
 
@@ -33,6 +41,13 @@ pub fn Pointer.release(edit self, id: Int) {
 
 pub fn Pointer.let_go(edit self) {
   if @holder is some(id) { @release(id) }
+}
+
+pub fn Pointer.note_takeover(edit self) { @presses_by_takeover = @presses }
+
+// Whether the press that the last step found had begun when they took over from the apprentice.
+pub fn Pointer.is_taking_over(self) -> Bool {
+  @presses - @unseen.count(change => change is :down(_)) <= @presses_by_takeover
 }
 
 // Where the next step finds it pressed, if anywhere.

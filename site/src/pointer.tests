@@ -1,7 +1,7 @@
 import shading { vec2 }
 
 type Finger = Int where 1 <= it <= 3
-type Happening = down(Finger) | move(Finger) | up(Finger) | menu | step
+type Happening = down(Finger) | move(Finger) | up(Finger) | menu | takeover | step
 
 // The places where steps found the pointer, with one list for each unbroken press.
 type Strokes = List<List<Vec2>>
@@ -44,6 +44,7 @@ test "however fingers and steps interleave, the world sees each stroke that was 
         pointer.let_go()
         drawing = none
       }
+      :takeover => pointer.note_takeover()
       :step => found.push(pointer.step())
     }
   }
@@ -65,5 +66,27 @@ test "the tool keeps up with a mouse that moves many times in each step" {
   for row in 1..=3 {
     for x in 1..=16 { pointer.follow(1, vec2(F32(x), F32(row))) }
     expect pointer.step() == vec2(16, F32(row))
+  }
+}
+
+// Each press is made at its own place in the list, and never moves from there.
+test "however late a step sees a press, it's taking over just if it began before a takeover" (
+  happenings: List<Happening>,
+) {
+  var pointer = Pointer(), last_takeover = -1
+  for k, happening in happenings + List.filled(happenings.size * 2, Happening.step) {
+    match happening {
+      :down(finger) => pointer.press(finger, vec2(F32(k), 0))
+      :move(_) => {}
+      :up(finger) => pointer.release(finger)
+      :menu => pointer.let_go()
+      :takeover => {
+        pointer.note_takeover()
+        last_takeover = k
+      }
+      :step => if pointer.step() is some(at) {
+        expect pointer.is_taking_over() == (at.x < F32(last_takeover))
+      }
+    }
   }
 }

@@ -363,7 +363,7 @@ fn Workshop.use_tool(edit self, hand: Hand) {
     :tilt => {}
     :stir => @mold.touch(:stir(place - stroke.at), place)
     :drip => if stroke.steps % steps_between_drops == 0 { @drip(hand.at) }
-    :wire => @draw_wire(stroke, place)
+    :wire => if not hand.is_taking_over { @draw_wire(stroke, place) }
     else => if pulp_in(hand.tool) is some(amounts) { @pour(amounts, stroke.at, place) }
   }
 }
