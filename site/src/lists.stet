@@ -1,5 +1,6 @@
 // Which keys a drop-down list keeps from the rest of the page. An open one keeps them all, and a
-// closed one keeps the arrows, unless it was used with a mouse or a finger.
+// closed one keeps the arrows, unless it was used with a mouse or a finger. Opening one takes over
+// from the apprentice.
 import browser
 import ./input
 
@@ -19,8 +20,17 @@ table driver_after(driver: Driver, sign: Sign) -> Driver {
   _         | :chosen_while_open => :unsure
 }
 
+fn is_up_or_down(event: KeyEvent) -> Bool { event.key is "ArrowUp" | "ArrowDown" }
+
 fn opens_list(event: KeyEvent) -> Bool {
-  event.key is " " | "Enter" | "F4" or (event.alt and event.key is "ArrowUp" | "ArrowDown")
+  if event.alt { return is_up_or_down(event) }
+  not event.ctrl and (event.key == "F4" or (event.key is " " | "Enter" and not event.meta))
+}
+
+// From here on, it's the open list that hears keys come up.
+fn begin_opening() {
+  input.take_over()
+  input.release_arrows()
 }
 
 // `:is` lets a browser that doesn't know `:open` answer no, where it would otherwise throw.
@@ -41,12 +51,10 @@ pub view ListKeys(children: view()) {
       return
     }
 
-    // From here on, it's the open list that hears keys come up, including this one.
-    if opens_list(event) {
-      input.release_arrows()
-      return
-    }
+    if opens_list(event) { return begin_opening() }
 
+    // On a Mac, these open the list too.
+    if is_up_or_down(event) and not event.ctrl and not event.meta { input.take_over() }
     notice(:key_down)
     if event.key.starts_with("Arrow") and @driver is not :pointer { event.stop_propagation() }
   }
@@ -59,7 +67,7 @@ pub view ListKeys(children: view()) {
   <div
     role="presentation"
     on.mousedown={
-      input.release_arrows()
+      if event.button == 0 { begin_opening() }
       notice(:pointer_down)
     }
     on.click={notice(:chosen_while_open)}
