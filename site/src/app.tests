@@ -2,7 +2,7 @@ import test_tabs { BrowserTab, TestColor, css, wait }
 import ./hand { Tool }
 import ./helpers {
   account, brightness, choices, color, draw, is_copper, is_white, is_wood, open, open_to_watch,
-  point, press, press_at, status, tab_to, wired,
+  point, press, press_at, slope, status, tab_to, wired,
 }
 import ./pulp { Pulp }
 import ./watermarks { Watermark }
@@ -417,24 +417,6 @@ fn pick(tab: BrowserTab, list: Str, choice: Str) {
   tab.click(list)
   tab.type(list, choice)
   press(tab, "escape")
-}
-
-// Which side of the mold is down, going by the two ends of its far edge. A raised end looks larger,
-// and a lowered one smaller.
-fn slope(tab: BrowserTab) -> Str {
-  wait(400ms)
-  draw(tab)
-  expect is_wood(color(tab, 320, 94))
-  is_raised = [170.0, 470.0].map(x => is_wood(color(tab, x, 83)))
-  is_lowered = [170.0, 470.0].map(x => is_wood(color(tab, x, 104)))
-  match (is_raised[0], is_raised[1], is_lowered[0], is_lowered[1]) {
-    (false, false, false, false) => "level"
-    (false, true, true, false) => "left"
-    (true, false, false, true) => "right"
-    (true, true, false, false) => "up"
-    (false, false, true, true) => "down"
-    else => "askew"
-  }
 }
 
 fn slope_under(tab: BrowserTab, key: Str) -> Str {

@@ -9,7 +9,12 @@ import ./tally { Tally }
 
 // In a window of 640 by 500, a cell is about 2.5 pixels wide, and the screen covers from (107, 103)
 // to (533, 397).
-pub fn open_to_watch(width: Int = 640, height: Int = 500, has_touch: Bool = false, browser: Str = "tab") -> BrowserTab {
+pub fn open_to_watch(
+  width: Int = 640,
+  height: Int = 500,
+  has_touch: Bool = false,
+  browser: Str = "tab",
+) -> BrowserTab {
   tab = open_blank_tab(browser: browser)
   tab.add_gpu()
   if has_touch { tab.add_touch_screen() }
@@ -74,6 +79,24 @@ pub fn wired(tab: BrowserTab, places: [(F64, F64)]) -> List<Bool> {
   wait(300ms)
   draw(tab)
   places.map(((x, y)) => List.filled_by(7, k => color(tab, x, y - 3 + F64(k))).any(is_copper))
+}
+
+// Which side of the mold is down, going by the two ends of its far edge. A raised end looks larger,
+// and a lowered one smaller.
+pub fn slope(tab: BrowserTab) -> Str {
+  wait(400ms)
+  draw(tab)
+  expect is_wood(color(tab, 320, 94))
+  is_raised = [170.0, 470.0].map(x => is_wood(color(tab, x, 83)))
+  is_lowered = [170.0, 470.0].map(x => is_wood(color(tab, x, 104)))
+  match (is_raised[0], is_raised[1], is_lowered[0], is_lowered[1]) {
+    (false, false, false, false) => "level"
+    (false, true, true, false) => "left"
+    (true, false, false, true) => "right"
+    (true, true, false, false) => "up"
+    (false, false, true, true) => "down"
+    else => "askew"
+  }
 }
 
 // Presses a key, and gives the page a frame in which to show what it did.
