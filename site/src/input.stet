@@ -94,6 +94,8 @@ pub fn key_down(event: KeyEvent) {
 
 pub fn key_up(event: KeyEvent) { _ = @arrows.swap_remove(event.key) }
 
+pub fn is_up_or_down_held() -> Bool { @arrows.has("ArrowUp") or @arrows.has("ArrowDown") }
+
 // A key that's let go in another window, or in an open list, is never reported.
 pub fn release_arrows() { @arrows = Set<Text>() }
 

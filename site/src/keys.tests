@@ -96,8 +96,10 @@ test "a list that's asked for while Down is tilting opens when that's let go" wi
     tab.focus("Dip")
     tab.key_down("down")
     if opener == "mouse" { tab.click("Pulp") } else { tab.press_in("Pulp", opener) }
-    repeat_twice(tab, "down")
     expect (opener, slope(tab), tab.count(css("select:open"))) == (opener, "down", 0)
+
+    // The browser opens a list only within five real seconds of a key, and drawing can take longer.
+    tab.key_repeat("down")
     tab.key_up("down")
     expect (opener, slope(tab), tab.count(css("select:open"))) == (opener, "level", 1)
     close_list(tab)
