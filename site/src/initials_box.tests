@@ -141,3 +141,39 @@ test "stored initials that can't be read leave the box empty, and full storage d
   tab.type("Initials", "jrm")
   expect tab.value("Initials") == "JRM" and after_reload(tab) == "AZ"
 }
+
+const no_gpu = "This page needs WebGPU."
+
+fn lose_gpu(tab: BrowserTab) {
+  tab.lose_gpu(missing_for: 3s)
+  wait(2500ms)
+  expect tab.is_visible(no_gpu)
+}
+
+fn wait_for_gpu(tab: BrowserTab) {
+  expect test_tabs.becomes_true(5s, () => not tab.is_visible(no_gpu))
+  wait(200ms)
+}
+
+test "letters that are typed while the GPU is away do nothing, and the box has the focus after it"
+    with test_tabs {
+  set_time_limit(20m)
+  tab = open(width: 960, height: 680)
+  wait(4s)
+  tab.click("Initials")
+  press(tab, "a")
+  lose_gpu(tab)
+  type_keys(tab, "l k")
+  wait_for_gpu(tab)
+  expect status(tab) == "The water is draining." and not tab.has_text(css("body"), "saved")
+  expect tab.value("Initials") == "A" and tab.is_focused("Initials")
+  press(tab, "d")
+  expect (tab.value("Initials"), status(tab)) == ("AD", "The water is draining.")
+
+  press(tab, "enter")
+  lose_gpu(tab)
+  type_keys(tab, "l k d f 4")
+  wait_for_gpu(tab)
+  expect (status(tab), tool(tab), tab.count(css("dialog"))) == ("The water is draining.", "Tilt", 0)
+  expect not tab.is_focused("Initials") and helpers.open_folio(tab).is_empty()
+}
