@@ -177,3 +177,56 @@ test "letters that are typed while the GPU is away do nothing, and the box has t
   expect (status(tab), tool(tab), tab.count(css("dialog"))) == ("The water is draining.", "Tilt", 0)
   expect not tab.is_focused("Initials") and helpers.open_folio(tab).is_empty()
 }
+
+type Setting = watching | at_light | in_box | in_list | in_folio | in_question
+
+// All that a key could change, and any notice. The sheet is either draining or at the light.
+fn outcome(tab: BrowserTab) -> List<Text> {
+  tab.texts(css("[role=status], [role=alert], .keep, .hint, dialog, option:checked"))
+    + [tab.value("Initials"), "{tab.downloads().size}"]
+}
+
+test "wherever the focus was, no key that's pressed without a GPU does anything, then or later"
+    with test_tabs {
+  set_time_limit(20m)
+  tab = open_to_watch()
+  helpers.store_sheets(tab, 1)
+  wait(2s)
+  keys = "d l k f 4 x left down backspace escape tab enter space".split(' ').list()
+  for setting in Setting.all {
+    match setting {
+      :watching => {}
+      :at_light => press(tab, "l")
+      :in_box => {
+        tab.click("Initials")
+        type_keys(tab, "a b left shift+left")
+      }
+      :in_list => tab.focus("Pulp")
+      :in_folio => _ = helpers.open_folio(tab)
+      :in_question => {
+        helpers.choose(tab, 1)
+        tab.click("Discard")
+      }
+    }
+
+    before = outcome(tab)
+    lose_gpu(tab)
+    for key in keys { tab.press(key) }
+    for key in keys { tab.key_down(key) }
+    wait_for_gpu(tab)
+    for key in keys { tab.key_repeat(key) }
+    wait(200ms)
+    expect (setting, outcome(tab)) == (setting, before)
+    for key in keys { tab.key_up(key) }
+    wait(200ms)
+    expect (setting, outcome(tab)) == (setting, before)
+
+    // The A is still selected.
+    if setting is :in_box {
+      press(tab, "c")
+      expect tab.value("Initials") == "CB"
+    }
+  }
+
+  expect tab.is_focused("No")
+}
