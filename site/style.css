@@ -45,6 +45,7 @@ header p { margin: 0; color: #f3ead8cc; }
 .account li { margin: 0; color: var(--tone); }
 
 footer { bottom: 0; display: grid; place-items: end center; gap: 4px; padding: 0 8px 8px; }
+footer[hidden] { display: none; }
 .hint { margin: 0; padding: 0 10px; border-radius: 10px; background: #0d121490; font-size: 13px; text-align: center; }
 .hint[role="alert"] { background: #e2b266; color: #1c1208; text-shadow: none; }
 

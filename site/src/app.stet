@@ -14,6 +14,7 @@ import ./drawing
 import ./gallery { Gallery }
 import ./initials_box
 import ./input { Request }
+import ./keys
 import ./portrait
 import ./shelf
 import ./status { Status }
@@ -37,9 +38,12 @@ task find_gpu {
   loop {
     @has_gpu = await gpu.start()
     if @has_gpu == true {
+      initials_box.come_back()
       await gpu.lost()
       @has_gpu = none
       @gpus_lost += 1
+    } else {
+      initials_box.step_away()
     }
 
     await sleep(2s)
@@ -142,12 +146,12 @@ view Page() {
       on.pointercancel={input.release(event)}
     ></canvas>
     if @has_gpu == false {
-      <p class="no-gpu">"This page needs WebGPU."</p>
+      <p class="no-gpu" on.mount={keys.ignore_all()}>"This page needs WebGPU."</p>
     } else {
       <Heading status={@shown}/>
-      <Bench status={@shown}/>
-      if input.is_folio_open { <Gallery has_gpu={@has_gpu == true}/> }
     }
+    <Bench status={@shown} is_shown={@has_gpu != false}/>
+    if input.is_folio_open and @has_gpu != false { <Gallery has_gpu={@has_gpu == true}/> }
     <ConfirmDialog/>
     <Tooltips/>
   </main>

@@ -137,20 +137,24 @@ view Account(tally: Tally) {
   </div>
 }
 
-pub view Bench(status: Status) {
-  <footer>
+// The box is only ever hidden. If it were removed while someone typed in it, Stet would tell them
+// that their text may not have been saved.
+pub view Bench(status: Status, is_shown: Bool) {
+  <footer hidden={not is_shown}>
     if shelf.notice is some(words) {
       <p class="hint" role="alert">{words}</p>
     } else {
       <p class="hint">{hint(status)}</p>
     }
     <div class="bench">
-      <div role="group" aria-label="Tools">
-        for tool in Tool.all { <ToolButton tool={tool}/> }
-      </div>
-      <Choices status={status}/>
+      if is_shown {
+        <div role="group" aria-label="Tools">
+          for tool in Tool.all { <ToolButton tool={tool}/> }
+        </div>
+        <Choices status={status}/>
+      }
       <InitialsBox/>
-      <Steps status={status}/>
+      if is_shown { <Steps status={status}/> }
     </div>
   </footer>
 }

@@ -9,6 +9,7 @@ const storage_key = "initials"
 pub var letters: Initials = load()
 
 var box: HTMLInputElement? = none
+var is_owed_focus = false
 
 // Initials that can't be read are left out.
 fn load() -> Initials {
@@ -18,6 +19,16 @@ fn load() -> Initials {
 // The page's outermost element hears the keys when nothing has the focus.
 pub fn leave() {
   if @box is some(field) { field.blur() }
+}
+
+// The box is hidden while there's no GPU. If it had the focus, it gets that back afterward.
+pub fn step_away() {
+  if document.active_element?.id == id { @is_owed_focus = true }
+  leave()
+}
+
+pub fn come_back() {
+  if replace(edit @is_owed_focus, false) { Window.focus(id) }
 }
 
 fn key_down(event: KeyEvent) {

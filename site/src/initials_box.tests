@@ -147,7 +147,7 @@ const no_gpu = "This page needs WebGPU."
 fn lose_gpu(tab: BrowserTab) {
   tab.lose_gpu(missing_for: 3s)
   wait(2500ms)
-  expect tab.is_visible(no_gpu)
+  expect tab.is_visible(no_gpu) and not tab.is_visible("Initials")
 }
 
 fn wait_for_gpu(tab: BrowserTab) {
