@@ -135,3 +135,15 @@ test "a held Tab goes on from one control to the next" with test_tabs {
   repeat_twice(tab, "tab")
   expect tab.is_focused("Wire")
 }
+
+test "an arrow that has changed a list doesn't tilt after the mouse is used on that list"
+    with test_tabs {
+  set_time_limit(20m)
+  tab = open()
+  wait(3s)
+  tab.focus("Pulp")
+  tab.key_down("right")
+  tab.right_click("Pulp")
+  repeat_twice(tab, "right")
+  expect (choices(tab)[0], slope(tab)) == ("Ember", "level")
+}

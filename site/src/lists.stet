@@ -93,7 +93,10 @@ pub view ListKeys(children: view()) {
     role="presentation"
     on.mousedown={
       if event.button == 0 { begin_opening(event.handle) }
+
+      // The arrows have another job now, though the focus may not have moved.
       notice(:pointer_down)
+      keys.stop_repeats()
     }
     on.click={notice(:chosen_while_open)}
     on.change={notice(:changed)}
