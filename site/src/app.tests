@@ -714,3 +714,26 @@ test "an arrow that's let go in an open list doesn't leave the screen tilted" wi
     expect (opener, slope(tab)) == (opener, "level")
   }
 }
+
+test "left alone, the apprentice makes the same six sheets" with test_tabs {
+  set_time_limit(20m)
+  tab = open_to_watch(width: 960, height: 680)
+  for k, (weight, evenness) in [(71, 72), (70, 70), (76, 80), (75, 77), (71, 65), (70, 74)] {
+    expect test_tabs.becomes_true(60s, () => status(tab).starts_with("Sheet {k + 1}: "))
+    expect (status(tab), account(tab)[2]) == ("Sheet {k + 1}: {weight} g/m², {evenness}% even", 2)
+  }
+}
+
+test "a right click leaves the apprentice at work, and Save picture takes over" with test_tabs {
+  set_time_limit(20m)
+  tab = open_to_watch(width: 960, height: 680)
+  wait(3s)
+  tab.right_click(css("canvas"))
+  wait(100ms)
+  expect tab.has_text(css(".hint"), "The apprentice is at work.")
+  expect test_tabs.becomes_true(30s, () => status(tab).starts_with("Sheet 1: "))
+  tab.click("Save picture")
+  wait(15s)
+  expect status(tab) == "Sheet 1: 71 g/m², 72% even"
+  expect tab.texts(css(".hint")) == ["Press the sheet to look closer."]
+}

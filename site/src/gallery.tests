@@ -270,3 +270,25 @@ test "with an empty line, a folio sheet outlasts a lost GPU, and discarding it l
   wait(3s)
   expect status(tab) == "The water is draining."
 }
+
+test "what's picked with a folio sheet in my hands leaves it alone, and makes the next sheet"
+    with test_tabs {
+  set_time_limit(20m)
+  tab = open(width: 960, height: 680)
+  expect test_tabs.becomes_true(30s, () => status(tab).starts_with("Drained."))
+  press(tab, "l")
+  keep_held(tab)
+  expect open_folio(tab).size == 1
+  choose(tab, 1)
+  tab.type("Pulp", "Plain cotton")
+  tab.type("Watermark", "No wires")
+  wait(100ms)
+  expect status(tab) == "From the folio: 71 g/m², 55% even"
+
+  tab.click("Back to the vat")
+  wait(3s)
+  press(tab, "d")
+  expect test_tabs.becomes_true(30s, () => status(tab).starts_with("Drained."))
+  press(tab, "l")
+  expect status(tab) == "Sheet 2: 72 g/m², 65% even"
+}

@@ -259,3 +259,34 @@ test "after a reload, the apprentice signs each sheet and leaves the box alone" 
     expect tab.value("Initials") == "AB"
   }
 }
+
+test "the initials and the drawing that an earlier page stored come back" with test_tabs {
+  set_time_limit(20m)
+  tab = open(width: 960, height: 680)
+  tab.store(:local, "initials", "JRM")
+  tab.store(:local, "drawing", "gY+loQJhCrgVgout+LLhNwaoQuGaDmhCgout+LLhGAGoQuGaDmhCqhrg9g==")
+  helpers.reload(tab)
+  expect (tab.value("Initials"), choices(tab)[1]) == ("JRM", "Fish")
+  wait(2s)
+  for key in ["l", "l"] { press(tab, key) }
+  tab.type("Watermark", "Your own")
+  expect wired(tab, [(480, 340)]) == [true]
+  expect read("JRM", place => if has_copper(tab, place) { 1 } else { 0 }) == "JRM"
+
+  // Every figure crosses some of these columns of cells.
+  (low, high) = bounds(wires("JRM", full))
+  for x in 4..168 by 10 {
+    for y in 4..112 {
+      place = vec2(F32(x), F32(y))
+      is_in_corner = place.x > low.x - 2 and low.y - 2 < place.y < high.y + 2
+      if not is_in_corner and (place - full.size() / 2).length() > 2 {
+        expect (x, y, has_copper(tab, place)) == (x, y, false)
+      }
+    }
+  }
+}
+
+fn has_copper(tab: BrowserTab, place: Vec2) -> Bool {
+  (x, y) = at_vat(place)
+  helpers.is_copper(color(tab, x, y))
+}

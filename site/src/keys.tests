@@ -1,6 +1,6 @@
 // These open the page, and hold keys down.
 import test_tabs { BrowserTab, css, wait }
-import ./helpers { choices, open, slope, status, tab_to }
+import ./helpers { account, choices, open, press, slope, status, tab_to }
 
 fn repeat_twice(tab: BrowserTab, key: Str) {
   for _ in 0..2 {
@@ -146,4 +146,42 @@ test "an arrow that has changed a list doesn't tilt after the mouse is used on t
   tab.right_click("Pulp")
   repeat_twice(tab, "right")
   expect (choices(tab)[0], slope(tab)) == ("Ember", "level")
+}
+
+test "D in the middle of a dip doesn't start it over" with test_tabs {
+  set_time_limit(20m)
+  tab = open(width: 960, height: 680)
+  wait(1s)
+  expect status(tab) == "Dipping…"
+  tab.press("d")
+  wait(1s)
+  expect status(tab) == "The water is draining."
+  expect test_tabs.becomes_true(30s, () => status(tab).starts_with("Drained."))
+  press(tab, "l")
+  expect status(tab) == "Sheet 1: 71 g/m², 55% even"
+}
+
+test "the left and the right arrow cancel out" with test_tabs {
+  set_time_limit(20m)
+  tab = open(width: 960, height: 680)
+  wait(2s)
+  for key in ["left", "right"] { tab.key_down(key) }
+  expect test_tabs.becomes_true(30s, () => status(tab).starts_with("Drained."))
+  for key in ["left", "right"] { tab.key_up(key) }
+  press(tab, "l")
+  expect (status(tab), account(tab)[2]) == ("Sheet 1: 71 g/m², 55% even", 2)
+}
+
+// This is one of README.md's limits.
+test "a shortcut that's pressed before the page says that the GPU has gone runs when it's back"
+    with test_tabs {
+  set_time_limit(20m)
+  tab = open()
+  wait(3s)
+  tab.lose_gpu(missing_for: 3s)
+  wait(1s)
+  press(tab, "l")
+  expect status(tab) == "The water is draining."
+  wait(4s)
+  expect status(tab).starts_with("Sheet 1: ")
 }

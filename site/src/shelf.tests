@@ -168,3 +168,23 @@ test "the keyboard alone can keep, choose, save and discard" with test_tabs {
   press(tab, "f")
   expect status(tab) == "Sheet 1: {only}" and tab.count(css("dialog")) == 0
 }
+
+test "a notice stays for ten seconds, or until the folio is opened" with test_tabs {
+  set_time_limit(20m)
+  refusal = "Sheet 1 couldn't be kept. The browser won't store it."
+  tab = helpers.open(width: 960, height: 680)
+  wait(2s)
+  press(tab, "l")
+  tab.set_storage_full(true)
+  tab.click("Keep")
+  expect says(tab, refusal)
+  wait(9s)
+  expect hint(tab) == refusal
+  wait(2s)
+  expect hint(tab) == "Press the sheet to look closer."
+
+  tab.click("Keep")
+  expect says(tab, refusal)
+  for step in ["Folio", "Close"] { tab.click(step) }
+  expect hint(tab) == "Press the sheet to look closer."
+}
