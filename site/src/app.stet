@@ -126,7 +126,7 @@ view Page() {
     on.pointerup={double_press.pointer_up(event)}
     on.keydown={
       input.key_down(event)
-      controls.run_shortcut(event, @shown)
+      keys.run_shortcut(event, @shown.phase)
     }
     on.keyup={input.key_up(event)}
   >

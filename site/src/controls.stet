@@ -1,66 +1,15 @@
 // The words and buttons that lie over the picture.
 import icons { Icon }
-import widgets/shortcuts { Command }
 import ./hand { Tool }
 import ./initials_box { InitialsBox }
-import ./input { Request }
+import ./input
+import ./keys
 import ./lists { ListKeys }
 import ./pulp { Pulp }
 import ./shelf
 import ./status { Status }
 import ./tally { Tally }
 import ./watermarks { Watermark }
-import ./workshop { Order }
-
-type Shortcut = choose(Tool) | give(Order) | ask(Request) | open_folio | close_folio
-
-var listener = shortcuts.Listener()
-
-fn key_for(tool: Tool) -> shortcuts.Keys { "{Int(tool) + 1}" }
-
-pub fn run_shortcut(event: KeyEvent, status: Status) {
-  var commands = Tool.all.map(tool => Command {
-    id: Shortcut.choose(tool),
-    label: tool.title,
-    keys: key_for(tool),
-  })
-
-  commands.push(Command { id: :give(:dip), label: "Dip", keys: "d" })
-  commands.push(Command { id: :give(light_order(status)), label: "Light", keys: "l" })
-  commands.push(Command { id: :ask(:keep), label: "Keep", keys: "k" })
-  commands.push(Command { id: :open_folio, label: "Folio", keys: "f" })
-  run(event, commands)
-}
-
-pub fn run_folio_shortcut(event: KeyEvent) {
-  run(event, [Command { id: Shortcut.close_folio, label: "Close", keys: "f" }])
-}
-
-fn run(event: KeyEvent, commands: [Command<Shortcut>]) {
-  // A closed list counts as a text field, and would take a D, even a capital, to mean "Dusk".
-  key = KeyEvent { ..event, key: unshifted(event), in_text_field: false, shift: false }
-  shortcut = @listener.press(key, commands) else return
-
-  // A held key does its job once. The listener has still kept the repeat from the list.
-  if event.repeat { return }
-  match shortcut {
-    :choose(tool) => input.choose(tool)
-    :give(order) => input.give(order)
-    :ask(request) => input.ask(request)
-    :open_folio => input.open_folio()
-    :close_folio => input.close_folio()
-  }
-}
-
-// With Shift, the key for 4 says that it's "$", or whatever else a keyboard has there.
-fn unshifted(event: KeyEvent) -> Str {
-  if event.key.parse_digits(10) is not none { return event.key }
-  event.code.strip_prefix("Digit") else event.key
-}
-
-fn light_order(status: Status) -> Order {
-  if status.phase.is_at_light() { :return_to_vat } else { :hold_to_light }
-}
 
 fn hint(status: Status) -> Text {
   if input.is_watching {
@@ -165,7 +114,7 @@ view ToolButton(tool: Tool) {
     aria-label={tool.title}
     aria-pressed={input.tool == tool and not input.is_watching}
     data-tip={tool.title}
-    data-tip-keys={key_for(tool)}
+    data-tip-keys={keys.for_tool(tool)}
     on.click={input.choose(tool)}
   >
     match tool {
@@ -224,7 +173,7 @@ view Steps(status: Status) {
       disabled={not is_lit and not status.can_lift}
       data-tip="Between the vat and the window"
       data-tip-keys="L"
-      on.click={input.give(light_order(status))}
+      on.click={input.toggle_light(status.phase)}
     >
       if is_lit { "Back to the vat" } else { "Hold to the light" }
     </button>

@@ -2,10 +2,10 @@
 import browser
 import icons { Icon }
 import widgets/dialog { Dialog }
-import ./controls
 import ./double_press
 import ./folio { Kept }
 import ./input
+import ./keys
 import ./portrait
 import ./shelf
 
@@ -15,7 +15,7 @@ pub view Gallery(has_gpu: Bool) {
     aria-label="Folio"
     on.close={input.close_folio()}
     on.pointerdown={double_press.pointer_down(event)}
-    on.keydown={controls.run_folio_shortcut(event)}
+    on.keydown={keys.down_in_folio(event)}
   >
     <div class="cover">
       <h2>"The folio"</h2>

@@ -5,6 +5,7 @@ import shading { Camera2d, Vec2, vec2 }
 import ./folio { Kept }
 import ./hand { Hand, Tool }
 import ./pointer { Pointer }
+import ./status { Phase }
 import ./workshop { Order }
 
 // Requests are met in the order that they were made, so each finds the sheet that it was meant for.
@@ -36,6 +37,10 @@ pub fn choose(choice: Tool) {
 pub fn give(order: Order) {
   take_over()
   ask(:give(order))
+}
+
+pub fn toggle_light(phase: Phase) {
+  give(if phase.is_at_light() { :return_to_vat } else { :hold_to_light })
 }
 
 pub fn ask(take request: Request) { @requests.push(request) }
