@@ -81,7 +81,7 @@ fn play(edit world: World, canvas: HTMLCanvasElement, start: F64) {
     world.resize(viewport)
     for request in input.take_requests() { meet(request, edit world) }
     while unspent >= step_seconds {
-      world.step(input.take_hand(world.view, viewport.size))
+      world.step(input.take_hand(world.view, viewport.size, keys.lean()))
       unspent -= step_seconds
     }
 
@@ -124,11 +124,8 @@ view Page() {
     on.mount={double_press.guard(element)}
     on.pointerdown={double_press.pointer_down(event)}
     on.pointerup={double_press.pointer_up(event)}
-    on.keydown={
-      input.key_down(event)
-      keys.run_shortcut(event, @shown.phase)
-    }
-    on.keyup={input.key_up(event)}
+    on.keydown={keys.down_on_page(event, @shown.phase)}
+    on.keyup={keys.up_on_page(event)}
   >
     <canvas
       role="img"

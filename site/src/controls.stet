@@ -3,8 +3,7 @@ import icons { Icon }
 import ./hand { Tool }
 import ./initials_box { InitialsBox }
 import ./input
-import ./keys
-import ./lists { ListKeys }
+import ./keys { ListKeys }
 import ./pulp { Pulp }
 import ./shelf
 import ./status { Status }

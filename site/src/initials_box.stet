@@ -2,6 +2,7 @@
 import browser
 import ./initials { Initials }
 import ./input
+import ./keys
 
 const id = "initials"
 const storage_key = "initials"
@@ -29,11 +30,6 @@ pub fn step_away() {
 
 pub fn come_back() {
   if replace(edit @is_owed_focus, false) { Window.focus(id) }
-}
-
-fn key_down(event: KeyEvent) {
-  event.stop_propagation()
-  if event.key is "Enter" | "Escape" { leave() }
 }
 
 // Tab selects the letters, and a stray digit would otherwise take their place and then be dropped.
@@ -73,8 +69,7 @@ pub view InitialsBox() {
     spellcheck="false"
     value={shown}
     on.mount={@box = element}
-    on.focus={input.release_arrows()}
-    on.keydown={key_down(event)}
+    on.keydown={keys.down_in_box(event, leave)}
     on.beforeinput={refuse_strays(event.handle)}
     on.input={change(value)}
   />

@@ -1,5 +1,5 @@
-// What the person is doing with the pointer, the keys and the buttons. The world reads it once a
-// frame.
+// What the person is doing with the pointer, and what they've asked for with a button or a key. The
+// world reads it once a frame.
 import browser
 import shading { Camera2d, Vec2, vec2 }
 import ./folio { Kept }
@@ -26,7 +26,6 @@ pub var is_watching = true
 pub var is_folio_open = false
 
 var requests: List<Request> = []
-var arrows = Set<Text>()
 var pointer = Pointer()
 
 pub fn choose(choice: Tool) {
@@ -51,11 +50,10 @@ pub fn take_over() {
   @is_watching = false
 }
 
-// The picture doesn't hear a button or a key that's let go over the folio.
+// The picture doesn't hear a button that's let go over the folio.
 pub fn open_folio() {
   @is_folio_open = true
   @pointer.let_go()
-  release_arrows()
   ask(:open_folio)
 }
 
@@ -90,40 +88,17 @@ pub fn forget_presses() { @pointer = Pointer() }
 // In CSS pixels, which still say where a resting pointer is after the window has changed size.
 fn place_of(event: PointerEvent) -> Vec2 { vec2(F32(event.x), F32(event.y)) }
 
-pub fn key_down(event: KeyEvent) {
-  if event.ctrl or event.alt or event.meta or not event.key.starts_with("Arrow") { return }
-  event.prevent_default()
-  take_over()
-  _ = @arrows.add(event.key)
-}
+// A finger that's held still sends this event even if no menu opens, and is canceled if one does.
+pub fn opens_menu(event: browser.PointerEvent) -> Bool { event.pointer_type != "touch" }
 
-pub fn key_up(event: KeyEvent) { _ = @arrows.swap_remove(event.key) }
-
-pub fn is_up_or_down_held() -> Bool { @arrows.has("ArrowUp") or @arrows.has("ArrowDown") }
-
-// A key that's let go in another window, or in an open list, is never reported.
-pub fn release_arrows() { @arrows = Set<Text>() }
-
-task release_keys {
-  loop {
-    await Window.wait_for(["blur"])
-    release_arrows()
-  }
-}
-
-// The page doesn't hear a button or a key that's let go over the context menu.
-task release_for_menu {
-  document.on_contextmenu(event => {
-    // A finger that's held still sends this even if no menu opens, and is canceled if one does.
-    if event.pointer_type == "touch" { return }
-    @pointer.let_go()
-    release_arrows()
-  })
+// The page doesn't hear a button that's let go over the context menu.
+task let_go_for_menu {
+  document.on_contextmenu(event => if opens_menu(event) { @pointer.let_go() })
 }
 
 pub fn take_requests() -> List<Request> { replace(edit @requests, []) }
 
-pub fn take_hand(view: Camera2d, window: Vec2) -> Hand? {
+pub fn take_hand(view: Camera2d, window: Vec2, lean: Vec2) -> Hand? {
   pressed = @pointer.step()
   if @is_watching { return none }
   Hand {
@@ -131,10 +106,6 @@ pub fn take_hand(view: Camera2d, window: Vec2) -> Hand? {
     at: view.top_left + (pressed else Vec2.zero()) / window * view.size,
     is_pressed: pressed is not none,
     is_taking_over: @pointer.is_taking_over(),
-    lean: vec2(held("ArrowRight") - held("ArrowLeft"), held("ArrowDown") - held("ArrowUp")) * 0.7,
+    lean,
   }
-}
-
-fn held(key: Str) -> F32 {
-  if @arrows.has(key) { 1 } else { 0 }
 }

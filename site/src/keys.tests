@@ -185,3 +185,31 @@ test "a shortcut that's pressed before the page says that the GPU has gone runs 
   wait(4s)
   expect status(tab).starts_with("Sheet 1: ")
 }
+
+// The work stands still in mid-dip, so a tilt that was left behind would spoil the sheet.
+test "an arrow that's held into Discard's question stops tilting the screen" with test_tabs {
+  set_time_limit(20m)
+  tab = open()
+  helpers.store_sheets(tab, 1)
+  expect helpers.open_folio(tab).size == 1
+  helpers.choose(tab, 1)
+  tab.key_down("left")
+  tab.click("Discard")
+  tab.click("No")
+  press(tab, "l")
+  expect test_tabs.becomes_true(30s, () => status(tab).starts_with("Drained."))
+  press(tab, "l")
+  expect status(tab) == "Sheet 1: 71 g/m², 55% even"
+}
+
+test "an arrow that's held while I go to another window stops tilting the screen" with test_tabs {
+  set_time_limit(20m)
+  tab = open()
+  wait(2s)
+  tab.key_down("left")
+  tab.hide()
+  wait(100ms)
+  tab.show()
+  wait(2s)
+  expect account(tab)[2] == 2
+}

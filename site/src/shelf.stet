@@ -90,7 +90,6 @@ fn call_kept(number: Int, key: Text) { @copies[number] = key }
 pub action discard(key: Text) {
   skip if running
 
-  input.release_arrows()
   is_sure = await dialog.confirm(
     "Discard this sheet?",
     detail: "It will be gone from the folio for good.",
