@@ -25,8 +25,8 @@ pub fn Apprentice.resume(edit self, workshop: Workshop) {
 // Does a step's worth of work, and returns what the hand is doing.
 pub fn Apprentice.step(edit self, edit workshop: Workshop) -> Hand {
   // They leave a person's drawing as it is, and never take up the one tool that could change it.
-  claim identical(workshop.drawing(), old workshop.drawing()) and result.tool is not :wire
-  claim identical(workshop.signature, old workshop.signature)
+  claim identical(workshop.wiring.drawing, old workshop.wiring.drawing) and result.tool is not :wire
+  claim identical(workshop.wiring.signature, old workshop.wiring.signature)
 
   if @jobs.is_empty() {
     @sheet += 1
@@ -67,7 +67,7 @@ fn preparing(sheet: Size, workshop: Workshop) -> List<Job> {
   var jobs: List<Job> = [:give(:return_to_vat), :give(:fill_vat(pulp_for(sheet)))]
 
   // Wires that a person drew are left alone.
-  if workshop.status().watermark is not none {
+  if workshop.wiring.figure is not :own {
     jobs.push(:give(:fit(Watermark.all[sheet % Watermark.all.size])))
   }
 

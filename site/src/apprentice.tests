@@ -3,6 +3,7 @@ import ./folio { Kept, Leaf }
 import ./layout { Layout }
 import ./mold { Label, Pulled }
 import ./tally { Tally }
+import ./wire { Wire }
 
 fn Apprentice.work_for(edit self, edit workshop: Workshop, seconds: Int) {
   for _ in 0..seconds * 60 { workshop.step(@step(edit workshop)) }
@@ -16,7 +17,7 @@ test "the apprentice keeps making sheets, and lets each one drain" {
   apprentice.work_for(edit workshop, 180)
   expect workshop.line.sheets.size >= 5
   expect workshop.line.sheets.all(sheet => sheet.label.weight > 30)
-  expect workshop.status().pulp != :tide or workshop.status().watermark != :fish
+  expect workshop.status().pulp != :tide or workshop.status().figure != :watermark(:fish)
 }
 
 test "the apprentice finishes a sheet that was left, and keeps wires that were drawn" {
@@ -27,7 +28,7 @@ test "the apprentice finishes a sheet that was left, and keeps wires that were d
   apprentice.work_for(edit workshop, 30)
   expect workshop.line.sheets.size == 1 and workshop.line.sheets[0].label.weight > 30
   expect workshop.status().phase is :dipping | :draining
-  expect workshop.wires.size == 1
+  expect workshop.wiring.wires().size == 1
 }
 
 test "a drawing that used all the wire comes back whole after the apprentice's sheets" {
@@ -39,22 +40,23 @@ test "a drawing that used all the wire comes back whole after the apprentice's s
     x = if x < -64 { x + 2 } else { -72 }
   }
 
-  (drawn, run_out) = (workshop.wires, workshop.status().hint(:wire))
+  drawn: List<Wire> = workshop.wiring.wires()
+  run_out = workshop.status().hint(:wire)
   expect drawn.size == 4000 and run_out.starts_with("The wire has run out.")
   workshop.obey(:fit(:fish))
   expect workshop.status().hint(:wire) == Tool.wire.hint
 
   apprentice.resume(workshop)
   while workshop.line.sheets.size < 2 { apprentice.work_for(edit workshop, 1) }
-  expect workshop.status().watermark == :sun
+  expect workshop.status().figure == :watermark(:sun)
   workshop.obey(:return_to_vat)
   workshop.obey(:fit_drawing)
-  expect workshop.wires == drawn and workshop.status().hint(:wire) == run_out
+  expect workshop.wiring.wires() == drawn and workshop.status().hint(:wire) == run_out
 
   // Once it's back on the screen, they leave it there.
   apprentice.resume(workshop)
   while workshop.line.sheets.size < 4 { apprentice.work_for(edit workshop, 1) }
-  expect workshop.wires == drawn and workshop.status().watermark is none
+  expect workshop.wiring.wires() == drawn and workshop.status().figure is :own
 }
 
 test "from a folio sheet, the apprentice goes back and finishes what was left on the screen" {
@@ -71,5 +73,5 @@ test "from a folio sheet, the apprentice goes back and finishes what was left on
   }
 
   expect workshop.status().phase is :lit(first) and first.number == 1 and first.label.weight < 100
-  expect workshop.status().watermark == :moth
+  expect workshop.status().figure == :watermark(:moth)
 }

@@ -126,6 +126,10 @@ view ToolButton(tool: Tool) {
   </button>
 }
 
+fn fit(name: Str) {
+  input.give(if Watermark.from_name(name) is some(chosen) { :fit(chosen) } else { :fit_drawing })
+}
+
 view Choices(status: Status) {
   <div>
     <ListKeys>
@@ -142,10 +146,10 @@ view Choices(status: Status) {
       <select
         aria-label="Watermark"
         data-tip="The wires on the screen"
-        value={status.watermark}
-        on.change={input.give(if value is some(chosen) { :fit(chosen) } else { :fit_drawing })}
+        value={if status.figure is :watermark(fitted) { fitted.name } else { "own" }}
+        on.change={fit(value)}
       >
-        if status.has_drawing { <option value="">"Your own"</option> }
+        if status.has_drawing { <option value="own">"Your own"</option> }
         for watermark in Watermark.all {
           <option value={watermark.name}>{watermark.title}</option>
         }

@@ -4,7 +4,7 @@ import codec
 import ./layout { full }
 import ./packing
 import ./wire { Wire }
-import ./workshop { most_wires }
+import ./wiring { most_wires }
 
 const key = "drawing"
 

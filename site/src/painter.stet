@@ -151,8 +151,8 @@ pub fn Painter.draw_overlay(
   (width, height) = (size.x.to_int_clamped(1, 2048), size.y.to_int_clamped(1, 1414))
   picture.render_to_texture(width, height, shading.transparent, (edit pass) => {
     pass.camera = Camera2d { top_left: Vec2.zero(), size: full.size() }
-    draw_wires(edit pass, workshop.wires, pixel_size)
-    draw_wires(edit pass, workshop.signature, pixel_size)
+    draw_wires(edit pass, workshop.wiring.wires(), pixel_size)
+    draw_wires(edit pass, workshop.wiring.signature, pixel_size)
     pass.draw_quads(
       @laid,
       :alpha,

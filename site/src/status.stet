@@ -4,7 +4,7 @@ import ./line { Hanging }
 import ./mold { Label }
 import ./pulp { Pulp }
 import ./tally { Tally }
-import ./watermarks { Watermark }
+import ./wiring { Figure }
 
 pub type Phase =
   | bare
@@ -16,8 +16,8 @@ pub type Phase =
 
 pub fn Phase.is_at_light(self) -> Bool { self is :lit(_) | :from_folio(_, _) }
 
-// `watermark` is none while the person's own drawing is on the screen. `tally` is in percent.
-// `has_other_sheet` is whether the line has one besides the one that's held at the light.
+// `tally` is in percent. `has_other_sheet` is whether the line has one besides the one that's held
+// at the light.
 pub data Status {
   phase: Phase = :bare,
   can_lift: Bool = false,
@@ -25,7 +25,7 @@ pub data Status {
   has_drawing: Bool = false,
   has_other_sheet: Bool = false,
   pulp: Pulp = :tide,
-  watermark: Watermark? = :bare,
+  figure: Figure = :watermark(:bare),
   tally: Tally = Tally {},
 }
 

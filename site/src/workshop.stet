@@ -17,6 +17,7 @@ import ./status { Phase, Status }
 import ./vat { Vat }
 import ./watermarks { Watermark }
 import ./wire { Wire }
+import ./wiring { Wiring }
 
 pub const step_seconds: F32 = 1.0 / 60.0
 
@@ -25,7 +26,6 @@ const dip_steps = 100
 const filling_step = 56
 
 const steps_between_drops = 9
-pub const most_wires = 4000
 
 // Wire stays this many cells from the frame.
 const wire_margin = vec2(2, 2)
@@ -44,12 +44,10 @@ pub type Order =
   | fit_drawing
   | sign(Initials)
 
-// `recipe` is what's in the vat, which follows `pulp` gradually. `wires` are on the screen, and
-// while they're a `watermark`, the person's own drawing is `set_aside`. The `signature` is the wire
-// of their initials, which is on the screen with either. From when the folio opens until they're
-// back at the vat, the work is `paused`, and that's the stage that it will go on from. Its `steps`
-// stop too, since a dip scoops up the vat as it then is, but `loft_steps` don't. A sheet that's
-// `borrowed` from the folio is held in place of the line's, or is sliding out of view.
+// `recipe` is what's in the vat, which follows `pulp` gradually. From when the folio opens until
+// they're back at the vat, the work is `paused`, and that's the stage that it will go on from. Its
+// `steps` stop too, since a dip scoops up the vat as it then is, but `loft_steps` don't. A sheet
+// that's `borrowed` from the folio is held in place of the line's, or is sliding out of view.
 pub type Workshop {
   layout: Layout,
   pub readonly mold: Mold,
@@ -60,10 +58,7 @@ pub type Workshop {
   paused: Stage? = none,
   pulp: Pulp = :tide,
   recipe: Recipe = Pulp.tide.recipe,
-  pub readonly wires: List<Wire> = [],
-  watermark: Watermark? = :bare,
-  set_aside: List<Wire> = [],
-  pub readonly signature: List<Wire> = [],
+  pub readonly wiring: Wiring,
   pub readonly rings: List<Ring> = [],
   pub readonly plumes: List<Plume> = [],
   stroke: Stroke? = none,
@@ -75,7 +70,7 @@ pub type Workshop {
 
 // `drawing` is the person's own, from an earlier visit.
 pub fn Workshop.new(layout: Layout, seed: u16, take drawing: List<Wire> = []) -> Workshop {
-  Workshop { layout, mold: Mold(layout, seed), set_aside: drawing }
+  Workshop { layout, mold: Mold(layout, seed), wiring: Wiring(drawing) }
 }
 
 // An F32 would grow too coarse for smooth motion, so the clock starts over every two hours.
@@ -84,11 +79,6 @@ fn time_after(steps: Int) -> F32 { F32(steps % (2 * 60 * 60 * 60)) * step_second
 fn Workshop.time(self) -> F32 { time_after(@steps) }
 
 pub fn Workshop.loft_time(self) -> F32 { time_after(@loft_steps) }
-
-// The wires that were on the screen when the last piece was laid by hand.
-pub fn Workshop.drawing(self) -> [Wire] {
-  if @watermark is none { @wires } else { @set_aside }
-}
 
 pub fn Workshop.vat(self) -> Vat {
   Vat { recipe: @recipe, time: @time(), pose: @pose, dripping: @dripping }
@@ -105,11 +95,11 @@ pub fn Workshop.status(self) -> Status {
   Status {
     phase,
     can_lift: @can_lift(),
-    has_wire_left: @has_wire_left(),
-    has_drawing: not @drawing().is_empty(),
+    has_wire_left: @wiring.has_wire_left(),
+    has_drawing: not @wiring.drawing.is_empty(),
     has_other_sheet: @line.sheets.size > (if phase is :from_folio(_, _) { 0 } else { 1 }),
     pulp: @pulp,
-    watermark: @watermark,
+    figure: @wiring.figure,
     tally: tally.in_percent(),
   }
 }
@@ -140,21 +130,19 @@ pub fn Workshop.obey(edit self, order: Order) {
   claim never uses Line.new
 
   // No order changes the drawing, and one puts it back on the screen.
-  claim identical(@drawing(), old @drawing())
-  claim if order is :fit_drawing and not @drawing().is_empty() {
-    @watermark is none and identical(@wires, @drawing())
+  claim identical(@wiring.drawing, old @wiring.drawing)
+  claim if order is :fit_drawing and not @wiring.drawing.is_empty() {
+    @wiring.figure is :own and identical(@wiring.wires(), @wiring.drawing)
   }
 
   // Only signing changes the initials. It changes nothing else but the mold, where it moves no
   // fiber.
   claim if order is :sign(letters) {
-    identical(self, Workshop {
-      ..old self,
-      signature: initials.wires(letters, @layout),
-      mold: @mold,
-    }) and @mold.has_screen_of(old @mold)
+    identical(self, Workshop { ..old self, wiring: @wiring, mold: @mold })
+      and @wiring.is_signed(old @wiring, initials.wires(letters, @layout))
+      and @mold.has_screen_of(old @mold)
   } else {
-    identical(@signature, old @signature)
+    identical(@wiring.signature, old @wiring.signature)
   }
 
   // Paused work stays paused until they go back to the vat, and nothing is lifted from it.
@@ -167,21 +155,26 @@ pub fn Workshop.obey(edit self, order: Order) {
     :hold_to_light => @hold_to_light()
     :return_to_vat => @return_to_vat()
     :fill_vat(pulp) => @pulp = pulp
-    :fit(watermark) => @fit(watermark, watermark.wires())
-    :fit_drawing => if not @drawing().is_empty() { @fit(none, @drawing()) }
+    :fit(watermark) => @fit(watermark)
+    :fit_drawing => @fit_drawing()
     :sign(letters) => @sign(letters)
   }
 }
 
-// The wires stay on the mold from one sheet to the next.
-fn Workshop.fit(edit self, watermark: Watermark?, take wires: List<Wire>) {
-  (@watermark, @wires, @set_aside) = (watermark, wires, @drawing())
+fn Workshop.fit(edit self, watermark: Watermark) {
+  @wiring.fit(watermark)
+  @rewire()
+}
+
+fn Workshop.fit_drawing(edit self) {
+  if @wiring.drawing.is_empty() { return }
+  @wiring.fit_drawing()
   @rewire()
 }
 
 // Initials are wires too, so they mark only the fiber that has yet to settle.
 fn Workshop.sign(edit self, letters: Initials) {
-  @signature = initials.wires(letters, @layout)
+  @wiring.sign(initials.wires(letters, @layout))
   @rewire()
 }
 
@@ -190,18 +183,16 @@ fn Workshop.rewire(edit self) {
   @lay_wires()
 }
 
+// The wires stay on the mold from one sheet to the next.
 fn Workshop.lay_wires(edit self) {
-  @mold.add_wires(@wires)
-  @mold.add_wires(@signature)
+  @mold.add_wires(@wiring.wires())
+  @mold.add_wires(@wiring.signature)
 }
 
 // Whether the screen and the line are as they were, with all that shapes the next sheet.
 spec fn Workshop.has_work_of(self, before: Workshop) -> Bool {
   identical(@mold, before.mold)
-    and identical(
-      (@wires, @set_aside, @watermark, @signature),
-      (before.wires, before.set_aside, before.watermark, before.signature),
-    )
+    and identical(@wiring, before.wiring)
     and identical(
       (@pose, @pulp, @recipe, @steps),
       (before.pose, before.pulp, before.recipe, before.steps),
@@ -288,24 +279,24 @@ pub fn Workshop.step(edit self, hand: Hand) {
   claim Mold.step.calls.size <= 1
   claim never uses Screen.new
   claim never uses Line.new
-  claim identical(@signature, old @signature)
+  claim identical(@wiring.signature, old @wiring.signature)
 
   // Only laying wire changes the drawing, which is then all that was on the screen and one piece.
   // A press that takes over from the apprentice lays none.
-  claim if identical(@wires, old @wires) {
-    identical(@drawing(), old @drawing()) and @watermark == old @watermark
+  claim if identical(@wiring.wires(), old @wiring.wires()) {
+    identical(@wiring.drawing, old @wiring.drawing) and @wiring.figure == old @wiring.figure
   } else {
     hand.is_pressed
       and hand.tool is :wire
       and not hand.is_taking_over
-      and @wires.size == old @wires.size + 1
-      and identical(@wires[..old @wires.size], old @wires)
-      and identical(@drawing(), @wires)
+      and @wiring.wires().size == old @wiring.wires().size + 1
+      and identical(@wiring.wires()[..old @wiring.wires().size], old @wiring.wires())
+      and identical(@wiring.drawing, @wiring.wires())
   }
 
   // While the screen is drawn out of its place, nothing touches it, and no stroke is under way.
   claim if @line.raised() > 0 {
-    Mold.touch never called and identical(@wires, old @wires) and @stroke is none
+    Mold.touch never called and identical(@wiring.wires(), old @wiring.wires()) and @stroke is none
   }
 
   // Paused work stands still, whatever the hand does.
@@ -378,8 +369,6 @@ fn Workshop.pour(edit self, amounts: Vec4, from: Vec2, to: Vec2) {
   for k in 1..=4 { @mold.touch(:pour(amounts), from.mix(to, F32(k) / 4)) }
 }
 
-fn Workshop.has_wire_left(self) -> Bool { @wires.size < most_wires }
-
 fn Workshop.draw_wire(edit self, stroke: Stroke, to: Vec2) {
   // The stroke stays where it was until there's enough for a piece, so a slow hand wastes no wire.
   if stroke.steps > 0 and (to - stroke.at).length() < 1 {
@@ -387,13 +376,12 @@ fn Workshop.draw_wire(edit self, stroke: Stroke, to: Vec2) {
     return
   }
 
-  if not @has_wire_left() { return }
+  if not @wiring.has_wire_left() { return }
 
   // A tap leaves a dot, which needs a little length to be drawn.
   drawn = Wire { from: stroke.at, to: to + vec2(0.01, 0) }
   wire = drawn.within(wire_margin, @layout.size() - wire_margin) else return
-  @watermark = none
-  @wires.push(wire)
+  @wiring.lay(wire)
   @mold.add_wires([wire])
 }
 

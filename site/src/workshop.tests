@@ -141,7 +141,7 @@ test "a wire that's drawn by hand marks the next sheet too" {
   var marked = small_workshop(), plain = small_workshop()
   marked.drag(:wire, vec2(12, 16.5), vec2(32, 16.5), 100)
   plain.drag(:stir, vec2(12, 16.5), vec2(32, 16.5), 100)
-  expect 15 < marked.wires.size < 25
+  expect 15 < marked.wiring.wires().size < 25
   expect second_sheet(edit marked) < second_sheet(edit plain) * 0.75
 }
 
@@ -165,7 +165,7 @@ fn second_sheet(edit workshop: Workshop) -> F32 {
 }
 
 fn Workshop.has_wire_at(self, place: Vec2) -> Bool {
-  @wires.any(wire => wire.height_at(place) > 0.2)
+  @wiring.wires().any(wire => wire.height_at(place) > 0.2)
 }
 
 test "a quick stroke that runs off the screen lays wire as far as the edge" {
@@ -226,7 +226,7 @@ test "at any pace, wire lies all along a stroke and nowhere else, and stays off 
   }
 
   stroke = Wire { from, to }
-  for wire in workshop.wires {
+  for wire in workshop.wiring.wires() {
     for tip in [wire.from, wire.to] {
       expect stroke.height_at(tip) > 0.5 and workshop.layout.inset(tip) > 1.9
     }
@@ -237,21 +237,24 @@ test "the page is told when the wire runs out" {
   var workshop = small_workshop()
   workshop.drag(:wire, vec2(12, 16), vec2(32, 16), 10)
   with_wire = workshop.status()
-  while workshop.wires.size < most_wires { workshop.drag(:wire, vec2(12, 16), vec2(32, 16), 10) }
+  while workshop.wiring.wires().size < wiring.most_wires {
+    workshop.drag(:wire, vec2(12, 16), vec2(32, 16), 10)
+  }
+
   expect workshop.status() != with_wire
 }
 
 test "the hint offers wire just when a press would lay some, and again once a figure is picked" {
   watermark = each(Watermark.bare, Watermark.moth)
   var workshop = small_workshop()
-  for presses in [most_wires + 1, 1] {
+  for presses in [wiring.most_wires + 1, 1] {
     workshop.obey(:fit(watermark))
     expect workshop.status().hint(:wire) == hand.Tool.wire.hint
     for _ in 0..presses {
       is_offered = workshop.status().hint(:wire) == hand.Tool.wire.hint
-      pieces = workshop.wires.size
+      pieces = workshop.wiring.wires().size
       workshop.drag(:wire, vec2(20, 16), vec2(20, 16), 1)
-      expect is_offered == (workshop.wires.size > pieces)
+      expect is_offered == (workshop.wiring.wires().size > pieces)
       expect workshop.status().hint(:drip) == hand.Tool.drip.hint
     }
   }
@@ -299,7 +302,7 @@ test "whatever is done with a folio sheet in my hands, the work comes out as if 
   expect looked_in.in_hands() == kept_sheet().leaf.sheet and looked_in.line.sheets.is_empty()
 
   looked_in.obey(:return_to_vat)
-  expect looked_in.finish_sheet() == plain.finish_sheet() and looked_in.wires.is_empty()
+  expect looked_in.finish_sheet() == plain.finish_sheet() and looked_in.wiring.wires().is_empty()
   expect looked_in.status().phase.describe().starts_with("Sheet 1: ")
 }
 
@@ -396,7 +399,7 @@ test "whatever is done, the screen has its wires and the last initials, and no o
     if change is :give(:sign(typed)) { letters = typed }
     var model =
       Mold(workshop.layout, u16(1 + (workshop.line.sheets.map(sheet => sheet.number).max() else 0)))
-    model.add_wires(initials.wires(letters, workshop.layout) + workshop.wires)
+    model.add_wires(initials.wires(letters, workshop.layout) + workshop.wiring.wires())
     expect floor_of(workshop.mold) == floor_of(model)
   }
 }
@@ -421,13 +424,13 @@ test "initials that are changed once a sheet has drained leave it as it settled"
 test "initials are no part of the drawing, and use none of its wire" {
   var workshop = small_workshop(), taps = 0
   workshop.obey(:sign("AB"))
-  expect not workshop.status().has_drawing and workshop.status().watermark == :bare
+  expect not workshop.status().has_drawing and workshop.status().figure == :watermark(:bare)
   while workshop.status().has_wire_left {
     workshop.drag(:wire, vec2(20, 16), vec2(20, 16), 1)
     taps += 1
   }
 
-  expect taps == 4000 and workshop.drawing().size == 4000
+  expect taps == 4000 and workshop.wiring.drawing.size == 4000
 
   // With no wire left to draw with, they can still be changed.
   before = floor_of(workshop.mold)

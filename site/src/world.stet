@@ -76,15 +76,15 @@ pub fn World.step(edit self, hand: Hand?) {
   if hand is not none and @apprentice_hand is not none { @workshop.end_stroke() }
   working = hand else @apprentice.step(edit @workshop)
   @apprentice_hand = if hand is none { working } else { none }
-  pieces = @workshop.wires.size
+  pieces = @workshop.wiring.wires().size
   @workshop.step(working)
-  if @workshop.wires.size > pieces { @has_laid_wire = true }
+  if @workshop.wiring.wires().size > pieces { @has_laid_wire = true }
   @undrawn_steps += 1
 }
 
 // The person's drawing, if they've drawn on it since this was last asked.
 pub fn World.take_new_drawing(edit self) -> List<Wire>? {
-  if replace(edit @has_laid_wire, false) { @workshop.drawing() } else { none }
+  if replace(edit @has_laid_wire, false) { @workshop.wiring.drawing } else { none }
 }
 
 pub fn World.draw(edit self, edit scenery: Scenery, canvas: HTMLCanvasElement) {

@@ -49,12 +49,14 @@ test "whatever else moves, no piece of wire is longer than the pointer's own mov
     world.resize(Viewport { size: window })
     (pixel, cells_per_pixel) = (pointer else Vec2.zero(), world.view.size.x / window.x)
     at = world.view.top_left + pixel * cells_per_pixel
-    pieces = world.workshop.wires.size
+    pieces = world.workshop.wiring.wires().size
     world.step(Hand { tool: :wire, at, is_pressed: pointer is not none })
 
     // A slow stroke lags by up to a cell, and a screen that's leveling out moves under the pointer.
     longest = (pixel - (before else pixel)).length() * cells_per_pixel * 1.1 + 3
-    for wire in world.workshop.wires[pieces..] { expect (wire.to - wire.from).length() < longest }
+    for wire in world.workshop.wiring.wires()[pieces..] {
+      expect (wire.to - wire.from).length() < longest
+    }
   }
 }
 
