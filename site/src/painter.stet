@@ -70,10 +70,10 @@ pub fn Painter.draw(
   vat = workshop.vat()
   pool = Pool { floating: @floating, water: @water, settled: @paper.fiber, overlay, time: vat.time }
   @draw_vat(edit pass, vat, pixel_size)
-  draw_plumes(edit pass, workshop.plumes)
+  draw_plumes(edit pass, workshop.vat_water.plumes)
   draw_mold(edit pass, pool, vat.pose, pixel_size)
   @draw_floaters(edit pass, vat.pose, pixel_size)
-  draw_rings(edit pass, workshop.rings)
+  draw_rings(edit pass, workshop.vat_water.rings)
 }
 
 fn Painter.draw_vat(self, edit pass: g.RenderPass, vat: Vat, pixel_size: F32) {

@@ -1,20 +1,19 @@
 // The round of a papermaker's work: dip the mold, shake it, and take the sheet to the light.
 // Nothing here needs a GPU.
 import math { pi }
-import shading { Vec2, Vec4, saturate, sin, smoothstep, vec2 }
+import shading { Vec2, Vec4, sin, smoothstep, vec2 }
 import ./folio { Kept }
 import ./hand { Hand, pulp_in }
 import ./initials { Initials }
 import ./layout { Layout }
 import ./line { Line }
 import ./mold { Mold, Pulled }
-import ./plume { Plume }
 import ./pose { Pose }
-import ./pulp { Pulp, Recipe }
-import ./ring { Ring }
+import ./pulp { Pulp }
 import ./screen { Screen }
 import ./status { Phase, Status }
 import ./vat { Vat }
+import ./vat_water { VatWater }
 import ./watermarks { Watermark }
 import ./wire { Wire }
 import ./wiring { Wiring }
@@ -26,6 +25,7 @@ const dip_steps = 100
 const filling_step = 56
 
 const steps_between_drops = 9
+const steps_between_plumes = 6
 
 // Wire stays this many cells from the frame.
 const wire_margin = vec2(2, 2)
@@ -44,7 +44,7 @@ pub type Order =
   | fit_drawing
   | sign(Initials)
 
-// `recipe` is what's in the vat, which follows `pulp` gradually. From when the folio opens until
+// From when the folio opens until
 // they're back at the vat, the work is `paused`, and that's the stage that it will go on from. Its
 // `steps` stop too, since a dip scoops up the vat as it then is, but `loft_steps` don't. A sheet
 // that's `borrowed` from the folio is held in place of the line's, or is sliding out of view.
@@ -56,14 +56,10 @@ pub type Workshop {
   borrowed_at_light: Bool = false,
   stage: Stage = :forming,
   paused: Stage? = none,
-  pulp: Pulp = :tide,
-  recipe: Recipe = Pulp.tide.recipe,
   pub readonly wiring: Wiring,
-  pub readonly rings: List<Ring> = [],
-  pub readonly plumes: List<Plume> = [],
+  pub readonly vat_water: VatWater = VatWater(),
   stroke: Stroke? = none,
   pose: Pose = Pose {},
-  dripping: F32 = 0,
   steps: Int = 0,
   loft_steps: Int = 0,
 }
@@ -81,7 +77,7 @@ fn Workshop.time(self) -> F32 { time_after(@steps) }
 pub fn Workshop.loft_time(self) -> F32 { time_after(@loft_steps) }
 
 pub fn Workshop.vat(self) -> Vat {
-  Vat { recipe: @recipe, time: @time(), pose: @pose, dripping: @dripping }
+  Vat { recipe: @vat_water.recipe, time: @time(), pose: @pose, dripping: @vat_water.dripping }
 }
 
 pub fn Workshop.status(self) -> Status {
@@ -98,7 +94,7 @@ pub fn Workshop.status(self) -> Status {
     has_wire_left: @wiring.has_wire_left(),
     has_drawing: not @wiring.drawing.is_empty(),
     has_other_sheet: @line.sheets.size > (if phase is :from_folio(_, _) { 0 } else { 1 }),
-    pulp: @pulp,
+    pulp: @vat_water.pulp,
     figure: @wiring.figure,
     tally: tally.in_percent(),
   }
@@ -154,7 +150,7 @@ pub fn Workshop.obey(edit self, order: Order) {
     :dip => @dip()
     :hold_to_light => @hold_to_light()
     :return_to_vat => @return_to_vat()
-    :fill_vat(pulp) => @pulp = pulp
+    :fill_vat(pulp) => @vat_water.fill(pulp)
     :fit(watermark) => @fit(watermark)
     :fit_drawing => @fit_drawing()
     :sign(letters) => @sign(letters)
@@ -193,10 +189,7 @@ fn Workshop.lay_wires(edit self) {
 spec fn Workshop.has_work_of(self, before: Workshop) -> Bool {
   identical(@mold, before.mold)
     and identical(@wiring, before.wiring)
-    and identical(
-      (@pose, @pulp, @recipe, @steps),
-      (before.pose, before.pulp, before.recipe, before.steps),
-    )
+    and identical((@pose, @vat_water, @steps), (before.pose, before.vat_water, before.steps))
     and @line.has_sheets_of(before.line)
 }
 
@@ -309,36 +302,24 @@ pub fn Workshop.step(edit self, hand: Hand) {
   if @paused is not none { return @end_stroke() }
 
   @steps += 1
-  @recipe = @recipe.mix(@pulp.recipe, 0.08)
+  @vat_water.blend()
   @move_mold(if @stage is :at_light { Vec2.zero() } else { hand.tilt() })
   is_in_reach = @stage is :forming and @line.raised() == 0
   if hand.is_pressed and is_in_reach { @use_tool(hand) } else { @stroke = none }
 
   is_wet = @mold.is_wet()
   if is_wet { @mold.step(@pose.tilt) }
-  @disturb_vat(is_wet)
+  if @steps % steps_between_plumes == 0 { @vat_water.add_plumes(@mold.take_spills(), @steps) }
+  @vat_water.ripple(is_wet)
 }
 
 // A tool that's still pressed begins again at the next step, wherever it is then.
 pub fn Workshop.end_stroke(edit self) { @stroke = none }
 
-fn Workshop.disturb_vat(edit self, is_wet: Bool) {
-  @dripping = saturate(@dripping + (if is_wet { 0.05 } else { -0.01 }))
-  for edit ring in @rings { ring.age += 0.035 }
-  @rings.retain(ring => ring.age < 1)
-
-  if @steps % 6 == 0 {
-    @plumes += @mold.take_spills().map(spill => Plume.from(spill, @steps))
-  }
-
-  for edit plume in @plumes { plume.age += 0.005 }
-  @plumes.retain(plume => plume.age < 1)
-}
-
 fn Workshop.move_mold(edit self, tilt: Vec2) {
   var wanted = Pose { tilt }
   if @stage is :dipping(step) {
-    if step == filling_step { @mold.dip(@recipe, @time()) }
+    if step == filling_step { @mold.dip(@vat_water.recipe, @time()) }
     wanted = dipping_pose(F32(step) / F32(dip_steps))
     @stage = if step < dip_steps { :dipping(step + 1) } else { :forming }
   }
@@ -361,7 +342,7 @@ fn Workshop.use_tool(edit self, hand: Hand) {
 
 fn Workshop.drip(edit self, seen: Vec2) {
   @mold.touch(:drop, @pose.on_screen(seen))
-  @rings.push(Ring { at: seen })
+  @vat_water.add_ring(seen)
 }
 
 // A quick hand spreads the same pulp along its whole path.
