@@ -15,6 +15,7 @@ import ./status { Phase, Status }
 import ./vat { Vat }
 import ./vat_water { VatWater }
 import ./watermarks { Watermark }
+import ./whereabouts { Whereabouts }
 import ./wire { Wire }
 import ./wiring { Wiring }
 
@@ -33,7 +34,7 @@ const wire_margin = vec2(2, 2)
 // Where on the screen a pressed tool has got to, and how long it has been down.
 data Stroke { at: Vec2, steps: Int }
 
-pub type Stage = dipping(step: Int) | forming | at_light
+type Stage = dipping(step: Int) | forming
 
 pub type Order =
   | dip
@@ -44,22 +45,18 @@ pub type Order =
   | fit_drawing
   | sign(Initials)
 
-// From when the folio opens until
-// they're back at the vat, the work is `paused`, and that's the stage that it will go on from. Its
-// `steps` stop too, since a dip scoops up the vat as it then is, but `loft_steps` don't. A sheet
-// that's `borrowed` from the folio is held in place of the line's, or is sliding out of view.
 pub type Workshop {
   layout: Layout,
   pub readonly mold: Mold,
-  pub readonly line: Line = Line(),
-  pub readonly borrowed: Kept? = none,
-  borrowed_at_light: Bool = false,
-  stage: Stage = :forming,
-  paused: Stage? = none,
   pub readonly wiring: Wiring,
   pub readonly vat_water: VatWater = VatWater(),
-  stroke: Stroke? = none,
+  pub readonly line: Line = Line(),
+  pub readonly whereabouts: Whereabouts = Whereabouts(),
+  stage: Stage = :forming,
   pose: Pose = Pose {},
+  stroke: Stroke? = none,
+
+  // Only the first stops while the work is paused, since a dip scoops up the vat as it then is.
   steps: Int = 0,
   loft_steps: Int = 0,
 }
@@ -76,12 +73,14 @@ fn Workshop.time(self) -> F32 { time_after(@steps) }
 
 pub fn Workshop.loft_time(self) -> F32 { time_after(@loft_steps) }
 
+fn Workshop.is_paused(self) -> Bool { @whereabouts.is_paused }
+
 pub fn Workshop.vat(self) -> Vat {
   Vat { recipe: @vat_water.recipe, time: @time(), pose: @pose, dripping: @vat_water.dripping }
 }
 
 pub fn Workshop.status(self) -> Status {
-  phase = @phase_in(@stage)
+  phase = @phase()
   tally = match phase {
     :lit(sheet) => sheet.label.tally
     :from_folio(_, label) => label.tally
@@ -102,19 +101,21 @@ pub fn Workshop.status(self) -> Status {
 
 // A copy of the sheet that's at the light.
 pub fn Workshop.in_hands(self) -> Pulled? {
-  if @stage is not :at_light { return none }
-  if @borrowed is some(kept) { return kept.leaf.sheet }
+  if not @whereabouts.is_at_light() { return none }
+  if @whereabouts.borrowed() is some(kept) { return kept.leaf.sheet }
   Pulled { picture: @line.pictures[@line.held], label: @line.sheets[@line.held].label }
 }
 
-// How far the work on the screen has got, even if they're at the light.
-pub fn Workshop.phase_at_vat(self) -> Phase { @phase_in(@stage_at_vat()) }
+fn Workshop.phase(self) -> Phase {
+  if not @whereabouts.is_at_light() { return @phase_at_vat() }
+  kept = @whereabouts.borrowed() else return :lit(@line.sheets[@line.held])
+  :from_folio(kept.key, kept.leaf.sheet.label)
+}
 
-fn Workshop.phase_in(self, stage: Stage) -> Phase {
-  match stage {
+// How far the work on the screen has got, even if they're at the light.
+pub fn Workshop.phase_at_vat(self) -> Phase {
+  match @stage {
     :dipping(_) => :dipping
-    :at_light if @borrowed is some(kept) => :from_folio(kept.key, kept.leaf.sheet.label)
-    :at_light => :lit(@line.sheets[@line.held])
     :forming if @mold.is_wet() => :draining
     :forming => if @mold.has_mat() { :drained } else { :bare }
   }
@@ -142,9 +143,12 @@ pub fn Workshop.obey(edit self, order: Order) {
   }
 
   // Paused work stays paused until they go back to the vat, and nothing is lifted from it.
-  claim if old @paused is not none and order is not :dip | :return_to_vat { @paused == old @paused }
-  claim if old @paused is not none { @line.has_sheets_of(old @line) }
-  claim if old @paused is not none and order is :hold_to_light { identical(self, old self) }
+  claim if old @is_paused() and order is not :dip | :return_to_vat {
+    @is_paused() and @stage == old @stage
+  }
+
+  claim if old @is_paused() { @line.has_sheets_of(old @line) }
+  claim if old @is_paused() and order is :hold_to_light { identical(self, old self) }
 
   match order {
     :dip => @dip()
@@ -189,54 +193,47 @@ fn Workshop.lay_wires(edit self) {
 spec fn Workshop.has_work_of(self, before: Workshop) -> Bool {
   identical(@mold, before.mold)
     and identical(@wiring, before.wiring)
-    and identical((@pose, @vat_water, @steps), (before.pose, before.vat_water, before.steps))
+    and identical((@stage, @pose, @steps), (before.stage, before.pose, before.steps))
+    and identical(@vat_water, before.vat_water)
     and @line.has_sheets_of(before.line)
 }
 
-pub fn Workshop.open_folio(edit self) {
-  claim @has_work_of(old self) and @stage == old @stage
-  claim @paused == (old @paused else (if @stage is :at_light { :forming } else { @stage }))
+// The folio has opened.
+pub fn Workshop.pause(edit self) {
+  claim @has_work_of(old self) and @is_paused()
+  claim identical(@phase(), old @phase())
 
-  if @paused is none { @paused = @stage_at_vat() }
+  @whereabouts.pause()
+}
+
+// The folio has closed. If that leaves them at the light, the work waits until they come back.
+pub fn Workshop.resume(edit self) {
+  claim @has_work_of(old self)
+  claim if old @whereabouts.is_at_light() { identical(self, old self) } else { not @is_paused() }
+
+  if not @whereabouts.is_at_light() { @return_to_vat() }
 }
 
 // The folio covers the picture, so there's no rise to the light to be seen.
 pub fn Workshop.borrow(edit self, kept: Kept) {
-  claim @has_work_of(old self) and @paused == old @stage_at_vat()
+  claim @has_work_of(old self) and @is_paused()
   claim identical(@in_hands(), some(kept.leaf.sheet))
 
-  @open_folio()
-  @borrowed_at_light = @stage is :at_light and (@borrowed is none or @borrowed_at_light)
-  (@stage, @borrowed) = (:at_light, kept)
+  @whereabouts.borrow(kept)
   @line.hang_all()
 }
 
-// Gives up a sheet that has been discarded, and goes back to where they were before they borrowed.
 pub fn Workshop.give_up(edit self, key: Str) {
-  claim @has_work_of(old self) and @paused == old @paused
+  claim @has_work_of(old self) and @is_paused() == old @is_paused()
 
-  if @borrowed?.key != key { return }
-  @borrowed = none
-  if not @borrowed_at_light { @stage = @stage_at_vat() }
-}
-
-pub fn Workshop.close_folio(edit self) {
-  claim @has_work_of(old self)
-  claim if old @stage is :at_light { identical(self, old self) } else { @paused is none }
-
-  if @stage is not :at_light { @return_to_vat() }
-}
-
-fn Workshop.stage_at_vat(self) -> Stage {
-  @paused else (if @stage is :at_light { :forming } else { @stage })
+  @whereabouts.give_up(key)
 }
 
 fn Workshop.return_to_vat(edit self) {
   // The work goes on from where it was.
-  claim @has_work_of(old self) and @paused is none
-  claim if old @paused is some(stage) { @stage == stage }
+  claim @has_work_of(old self) and not @is_paused() and not @whereabouts.is_at_light()
 
-  (@stage, @paused) = (@stage_at_vat(), none)
+  @whereabouts.return_to_vat()
 }
 
 // A second dip lays more fiber over the first.
@@ -248,7 +245,7 @@ fn Workshop.dip(edit self) {
 // If the screen is bare, this only goes to look at the sheets that are already made.
 fn Workshop.hold_to_light(edit self) {
   // A new sheet's picture is the mold's, and hangs on the same peg as its label.
-  claim if old @paused is none and old @can_lift() and old @mold.has_mat() {
+  claim if not old @is_paused() and old @can_lift() and old @mold.has_mat() {
     identical(@line.pictures[@line.held], old @mold.sheet_snapshot())
       and last Mold.pull_sheet returned sheet
       and @line.sheets[@line.held].label == sheet.label
@@ -257,15 +254,19 @@ fn Workshop.hold_to_light(edit self) {
     identical(@line, old @line)
   }
 
-  if @paused is not none or not @can_lift() { return }
-  (@stage, @borrowed) = (:at_light, none)
+  if @is_paused() or not @can_lift() { return }
+  @whereabouts.go_to_light()
   if not @mold.has_mat() { return }
   @line.add(@mold.pull_sheet())
   @lay_wires()
 }
 
+fn Workshop.is_forming_at_vat(self) -> Bool {
+  @stage is :forming and not @whereabouts.is_at_light()
+}
+
 fn Workshop.can_lift(self) -> Bool {
-  @stage is :forming and (@mold.has_mat() or not @line.sheets.is_empty())
+  @is_forming_at_vat() and (@mold.has_mat() or not @line.sheets.is_empty())
 }
 
 pub fn Workshop.step(edit self, hand: Hand) {
@@ -293,18 +294,21 @@ pub fn Workshop.step(edit self, hand: Hand) {
   }
 
   // Paused work stands still, whatever the hand does.
-  claim @paused == old @paused
-  claim if @paused is not none { @has_work_of(old self) and @stage == old @stage }
+  claim @is_paused() == old @is_paused()
+  claim if @is_paused() {
+    @has_work_of(old self) and @whereabouts.is_at_light() == old @whereabouts.is_at_light()
+  }
 
   @loft_steps += 1
-  has_taken_down = @line.step(@stage is :at_light, hand, holds_other: @borrowed is not none)
-  if has_taken_down or @line.raised() == 0 { @borrowed = none }
-  if @paused is not none { return @end_stroke() }
+  is_at_light = @whereabouts.is_at_light()
+  has_taken_down = @line.step(is_at_light, hand, holds_other: @whereabouts.borrowed() is not none)
+  if has_taken_down or @line.raised() == 0 { @whereabouts.put_away() }
+  if @is_paused() { return @end_stroke() }
 
   @steps += 1
   @vat_water.blend()
-  @move_mold(if @stage is :at_light { Vec2.zero() } else { hand.tilt() })
-  is_in_reach = @stage is :forming and @line.raised() == 0
+  @move_mold(if is_at_light { Vec2.zero() } else { hand.tilt() })
+  is_in_reach = @is_forming_at_vat() and @line.raised() == 0
   if hand.is_pressed and is_in_reach { @use_tool(hand) } else { @stroke = none }
 
   is_wet = @mold.is_wet()

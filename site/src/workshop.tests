@@ -11,7 +11,7 @@ test "a dip fills the mold, which then drains" {
   var workshop = small_workshop()
   workshop.dip()
   workshop.run(2)
-  expect workshop.stage is :forming and workshop.mold.is_wet()
+  expect workshop.is_forming_at_vat() and workshop.mold.is_wet()
   workshop.run(20)
   expect not workshop.mold.is_wet() and workshop.can_lift()
 }
@@ -19,7 +19,7 @@ test "a dip fills the mold, which then drains" {
 test "a bare screen makes no sheet" {
   var workshop = small_workshop()
   workshop.hold_to_light()
-  expect workshop.stage is :forming and workshop.line.sheets.is_empty()
+  expect workshop.is_forming_at_vat() and workshop.line.sheets.is_empty()
 
   workshop.dip()
   workshop.run(3)
@@ -27,7 +27,7 @@ test "a bare screen makes no sheet" {
     workshop.obey(order)
   }
 
-  expect workshop.stage is :at_light and workshop.line.sheets.size == 1
+  expect workshop.whereabouts.is_at_light() and workshop.line.sheets.size == 1
 }
 
 test "the figures are the mold's at the vat, and the held sheet's at the light" {
@@ -59,7 +59,7 @@ fn weight_after(dips: Int, seconds: Int) -> Int {
   }
 
   workshop.hold_to_light()
-  expect workshop.stage is :at_light and not workshop.mold.has_mat()
+  expect workshop.whereabouts.is_at_light() and not workshop.mold.has_mat()
   workshop.line.sheets[0].label.weight
 }
 
@@ -269,9 +269,9 @@ fn kept_sheet() -> Kept {
 }
 
 fn Workshop.choose_kept(edit self) {
-  @open_folio()
+  @pause()
   @borrow(kept_sheet())
-  @close_folio()
+  @resume()
 }
 
 fn Workshop.finish_sheet(edit self) -> Pulled? {
@@ -343,9 +343,9 @@ test "a discarded sheet leaves me where I was before I chose any" {
   workshop.give_up("another")
   expect workshop.status().phase is :from_folio(_, _)
 
-  workshop.open_folio()
+  workshop.pause()
   workshop.give_up("a")
-  workshop.close_folio()
+  workshop.resume()
   expect workshop.status().phase.describe() == before.phase.describe()
 
   // By now the line's sheet has come down again, or the dip has gone on.

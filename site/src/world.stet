@@ -48,7 +48,7 @@ pub fn World.obey(edit self, order: Order) { @workshop.obey(order) }
 
 pub fn World.open_folio(edit self) {
   @is_folio_open = true
-  @workshop.open_folio()
+  @workshop.pause()
 
   // The apprentice's hand waits where it is, but a person's may be anywhere when the folio closes.
   if @apprentice_hand is none { @workshop.end_stroke() }
@@ -60,7 +60,7 @@ pub fn World.give_up(edit self, key: Str) { @workshop.give_up(key) }
 
 pub fn World.close_folio(edit self) {
   @is_folio_open = false
-  @workshop.close_folio()
+  @workshop.resume()
 }
 
 pub fn World.status(self) -> Status { @workshop.status() }
@@ -101,7 +101,7 @@ pub fn World.draw(edit self, edit scenery: Scenery, canvas: HTMLCanvasElement) {
   }
 
   // An order can lift a sheet between two steps, so this can't wait for the next.
-  scenery.viewing.follow(@workshop.line, @workshop.borrowed)
+  scenery.viewing.follow(@workshop.line, @workshop.whereabouts.borrowed())
   picture.render_to_screen(shading.black, (edit pass) => {
     // The vat drops out of view as the eye rises.
     pass.camera = Camera2d { ..@view, top_left: @view.top_left - vec2(0, raised * @view.size.y) }
