@@ -81,12 +81,14 @@ fn play(edit world: World, canvas: HTMLCanvasElement, start: F64) {
     world.resize(viewport)
     for request in input.take_requests() { meet(request, edit world) }
     while unspent >= step_seconds {
-      world.step(input.take_hand(world.view, viewport.size, keys.lean()))
+      world.step(input.take_worker(world.view, viewport.size, keys.lean()))
       unspent -= step_seconds
     }
 
     if world.take_new_drawing() is some(wires) { drawing.save(wires) }
-    world.draw(edit scenery, canvas)
+
+    // The open folio covers the whole window.
+    if not input.is_folio_open { world.draw(edit scenery, canvas) }
     @shown = world.status()
   }
 }
@@ -94,10 +96,10 @@ fn play(edit world: World, canvas: HTMLCanvasElement, start: F64) {
 fn meet(request: Request, edit world: World) {
   match request {
     :give(order) => world.obey(order)
-    :open_folio => world.open_folio()
+    :pause => world.pause()
     :borrow(kept) => world.borrow(kept)
     :give_up(key) => world.give_up(key)
-    :close_folio => world.close_folio()
+    :resume => world.resume()
     :keep => if world.status().phase is :lit(held) and not shelf.has_copy_of(held.number) {
       input.take_over()
       shelf.keep(held.number, world.workshop.in_hands() else panic("it's at the light"))

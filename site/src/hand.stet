@@ -31,6 +31,9 @@ pub data Hand {
   lean: Vec2 = Vec2.zero(),
 }
 
+// Who works for a step. Nobody does while the folio is open.
+pub type Worker = person(Hand) | apprentice | nobody
+
 // Pressing this far from the middle tips the mold as far as it goes.
 pub const full_tilt_at = vec2(75, 55)
 

@@ -3,7 +3,7 @@
 import browser
 import shading { Camera2d, Vec2, vec2 }
 import ./folio { Kept }
-import ./hand { Hand, Tool }
+import ./hand { Hand, Tool, Worker }
 import ./pointer { Pointer }
 import ./status { Phase }
 import ./workshop { Order }
@@ -13,10 +13,10 @@ pub type Request =
   | give(Order)
   | keep
   | save_picture
-  | open_folio
+  | pause
   | borrow(Kept)
   | give_up(key: Text)
-  | close_folio
+  | resume
 
 pub var tool = Tool.tilt
 
@@ -54,7 +54,7 @@ pub fn take_over() {
 pub fn open_folio() {
   @is_folio_open = true
   @pointer.let_go()
-  ask(:open_folio)
+  ask(:pause)
 }
 
 pub fn borrow(kept: Kept) {
@@ -65,7 +65,7 @@ pub fn borrow(kept: Kept) {
 
 pub fn close_folio() {
   @is_folio_open = false
-  ask(:close_folio)
+  ask(:resume)
 }
 
 pub fn toggle_watching() {
@@ -98,14 +98,15 @@ task let_go_for_menu {
 
 pub fn take_requests() -> List<Request> { replace(edit @requests, []) }
 
-pub fn take_hand(view: Camera2d, window: Vec2, lean: Vec2) -> Hand? {
+pub fn take_worker(view: Camera2d, window: Vec2, lean: Vec2) -> Worker {
   pressed = @pointer.step()
-  if @is_watching { return none }
-  Hand {
+  if @is_folio_open { return :nobody }
+  if @is_watching { return :apprentice }
+  :person(Hand {
     tool: @tool,
     at: view.top_left + (pressed else Vec2.zero()) / window * view.size,
     is_pressed: pressed is not none,
     is_taking_over: @pointer.is_taking_over(),
     lean,
-  }
+  })
 }

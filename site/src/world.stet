@@ -5,7 +5,7 @@ import shading { Camera2d, vec2 }
 import ./apprentice { Apprentice }
 import ./camera { Viewport }
 import ./folio { Kept }
-import ./hand { Hand }
+import ./hand { Hand, Worker }
 import ./initials { Initials }
 import ./layout
 import ./painter { Painter }
@@ -26,7 +26,6 @@ pub type World {
   pub readonly view: Camera2d = camera.for_viewport(Viewport { size: vec2(960, 600) }),
   undrawn_steps: Size = 0,
   has_laid_wire: Bool = false,
-  is_folio_open: Bool = false,
 }
 
 pub fn World.new(seed: u16, take drawing: List<Wire>, letters: Initials) -> World {
@@ -46,36 +45,40 @@ pub fn World.resize(edit self, viewport: Viewport) {
 
 pub fn World.obey(edit self, order: Order) { @workshop.obey(order) }
 
-pub fn World.open_folio(edit self) {
-  @is_folio_open = true
+pub fn World.pause(edit self) {
   @workshop.pause()
 
   // The apprentice's hand waits where it is, but a person's may be anywhere when the folio closes.
   if @apprentice_hand is none { @workshop.end_stroke() }
 }
 
+pub fn World.resume(edit self) { @workshop.resume() }
+
 pub fn World.borrow(edit self, kept: Kept) { @workshop.borrow(kept) }
 
 pub fn World.give_up(edit self, key: Str) { @workshop.give_up(key) }
 
-pub fn World.close_folio(edit self) {
-  @is_folio_open = false
-  @workshop.resume()
-}
-
 pub fn World.status(self) -> Status { @workshop.status() }
 
-// Moves on by a step. With no hand, the apprentice takes over.
-pub fn World.step(edit self, hand: Hand?) {
+// Moves on by a step.
+pub fn World.step(edit self, worker: Worker) {
   // The apprentice keeps and discards nothing, and waits while the folio is open.
   claim never uses Storage
-  claim if old @is_folio_open { identical(self, old self) }
+  claim if worker is :nobody { identical(self, old self) }
 
-  if @is_folio_open { return }
-  if hand is none and @apprentice_hand is none { @apprentice.resume(@workshop) }
-  if hand is not none and @apprentice_hand is not none { @workshop.end_stroke() }
-  working = hand else @apprentice.step(edit @workshop)
-  @apprentice_hand = if hand is none { working } else { none }
+  working = match worker {
+    :nobody => return
+    :person(hand) => {
+      if @apprentice_hand is not none { @workshop.end_stroke() }
+      hand
+    }
+    :apprentice => {
+      if @apprentice_hand is none { @apprentice.resume(@workshop) }
+      @apprentice.step(edit @workshop)
+    }
+  }
+
+  @apprentice_hand = if worker is :apprentice { working } else { none }
   pieces = @workshop.wiring.wires().size
   @workshop.step(working)
   if @workshop.wiring.wires().size > pieces { @has_laid_wire = true }
@@ -88,8 +91,6 @@ pub fn World.take_new_drawing(edit self) -> List<Wire>? {
 }
 
 pub fn World.draw(edit self, edit scenery: Scenery, canvas: HTMLCanvasElement) {
-  // The open folio covers the whole window.
-  if @is_folio_open { return }
   var picture = g.Frame.new(canvas)
   (vat, raised) = (@workshop.vat(), @workshop.line.raised())
   pixel_size = @view.size.y / F32(picture.height)

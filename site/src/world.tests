@@ -27,7 +27,7 @@ test "whatever else moves, no piece of wire is longer than the pointer's own mov
     before = pointer
     match happening {
       :watch(seconds) => {
-        for _ in 0..seconds * 60 { world.step(none) }
+        for _ in 0..seconds * 60 { world.step(:apprentice) }
         pointer = none
         continue
       }
@@ -36,9 +36,9 @@ test "whatever else moves, no piece of wire is longer than the pointer's own mov
         pointer = (seen - world.view.top_left) / world.view.size * window
       }
       :look_in_folio => {
-        world.open_folio()
-        world.step(Hand {})
-        world.close_folio()
+        world.pause()
+        world.step(:nobody)
+        world.resume()
         pointer = none
         continue
       }
@@ -50,7 +50,7 @@ test "whatever else moves, no piece of wire is longer than the pointer's own mov
     (pixel, cells_per_pixel) = (pointer else Vec2.zero(), world.view.size.x / window.x)
     at = world.view.top_left + pixel * cells_per_pixel
     pieces = world.workshop.wiring.wires().size
-    world.step(Hand { tool: :wire, at, is_pressed: pointer is not none })
+    world.step(:person(Hand { tool: :wire, at, is_pressed: pointer is not none }))
 
     // A slow stroke lags by up to a cell, and a screen that's leveling out moves under the pointer.
     longest = (pixel - (before else pixel)).length() * cells_per_pixel * 1.1 + 3
@@ -72,13 +72,13 @@ test "the apprentice makes the very same sheet, whenever the folio is opened" {
   var looked_in = small_world(), plain = small_world()
   for step in 0..2000 {
     if step == opened_at {
-      looked_in.open_folio()
-      for _ in 0..100 { looked_in.step(none) }
-      looked_in.close_folio()
+      looked_in.pause()
+      for _ in 0..100 { looked_in.step(:nobody) }
+      looked_in.resume()
     }
 
-    looked_in.step(none)
-    plain.step(none)
+    looked_in.step(:apprentice)
+    plain.step(:apprentice)
   }
 
   expect plain.workshop.line.sheets.size == 1
@@ -96,8 +96,8 @@ fn checksum(picture: [F32]) -> u32 {
 test "with no initials, the first sheets come out just as they always have" {
   set_time_limit(5m)
   var world = World.new(1, [], "")
-  while world.status().phase is not :drained { world.step(Hand {}) }
+  while world.status().phase is not :drained { world.step(:person(Hand {})) }
   world.obey(:hold_to_light)
-  while world.workshop.line.sheets.size < 2 { world.step(none) }
+  while world.workshop.line.sheets.size < 2 { world.step(:apprentice) }
   expect world.workshop.line.pictures.map(checksum) == [592287741, 739325195]
 }
