@@ -4,10 +4,13 @@ import graphics as g
 import shading { Quad, Rgb, Rgba, Vec2, Vec4, exp, fract, gray, noise, rgb, smoothstep, vec2 }
 import ./dyes
 import ./layout { full }
+import ./line { Placement }
 import ./measures
+import ./mold { Label }
 import ./outline
 import ./paper { Paper }
 import ./sheet
+import ./snapshot { Snapshot }
 import ./strand { Strand }
 
 const sunlight = rgb(12.5, 11.2, 9.4)
@@ -21,6 +24,19 @@ pub fn transmitted(amounts: Vec4, weight: F32) -> Rgb {
   adjustment = max(weight / F32(sheet.ordinary_weight), 0.7).pow(-0.8)
   lost = (dyes.absorption(amounts) * 1.1 + scattering * measures.total(amounts)) * adjustment
   (sunlight * (-lost).map(exp)).map(light => 1 - exp(-light))
+}
+
+// A finished sheet on the GPU, ready to be lit, whether it's from the line or the folio.
+pub data GpuSheet { paper: Paper, weight: F32 }
+
+pub fn GpuSheet.new(picture: Snapshot, label: Label) -> GpuSheet {
+  paper = Paper()
+  paper.load(outline.marked(full, picture))
+  GpuSheet { paper, weight: F32(label.weight) }
+}
+
+pub fn GpuSheet.lit(self, placed: Placement, from_behind: F32 = 1) -> Lit {
+  Lit { paper: @paper, weight: @weight, center: placed.center, across: placed.across, from_behind }
 }
 
 // Where a sheet is in the scene. `from_behind` runs from 0 to 1 as the light moves round it.

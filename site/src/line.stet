@@ -132,25 +132,33 @@ fn below_peg(peg: Int) -> Vec2 { peg_place(peg) + vec2(0, full.size().y * hangin
 // Where a sheet is seen. `across` is the way that its width runs, and its length is the scale.
 pub data Placement { center: Vec2, across: Vec2 }
 
+// The same in parts that can be mixed, for a sheet on its way between the hands and the line.
+data Bearing { center: Vec2, sway: F32, scale: F32 }
+
+fn Bearing.placement(self) -> Placement {
+  Placement { center: @center, across: direction(@sway) * @scale }
+}
+
+// Nobody's hands are quite still.
+fn Line.in_hands(self, time: F32) -> Bearing {
+  scale = mix(1, closest_scale, smoothstep(0, 1, @closeness))
+  center = @focus + (held_at * @raised() - @focus) * scale
+  Bearing { center, sway: sin(time * 0.5) * 0.006 * @raised(), scale }
+}
+
 // `loft_at` is where the middle of the loft is, as it slides into view.
 pub fn Line.place(self, peg: Size, loft_at: Vec2, time: F32) -> Placement {
-  @place_between(peg, smoothstep(0, 1, @sheets[peg].hung), loft_at, time)
+  (held, hung) = (@in_hands(time), smoothstep(0, 1, @sheets[peg].hung))
+  draft = sin(time * 1.1 + F32(peg) * 1.9) * 0.04
+  Bearing {
+    center: held.center.mix(loft_at + below_peg(peg), hung),
+    sway: mix(held.sway, draft, hung),
+    scale: mix(held.scale, hanging_scale, hung),
+  }.placement()
 }
 
-// A sheet that has no peg stays in the loft, and slides out of view with it.
-pub fn Line.place_other(self, loft_at: Vec2, time: F32) -> Placement {
-  placed = @place_between(0, 0, loft_at, time)
-  Placement { ..placed, center: placed.center + loft_at }
-}
-
-fn Line.place_between(self, peg: Size, hung: F32, loft_at: Vec2, time: F32) -> Placement {
-  scale = mix(1, closest_scale, smoothstep(0, 1, @closeness))
-  in_hands = @focus + (held_at * @raised() - @focus) * scale
-
-  // Nobody's hands are quite still, and there's a draft along the line.
-  sway = mix(sin(time * 0.5) * 0.006 * @raised(), sin(time * 1.1 + F32(peg) * 1.9) * 0.04, hung)
-  Placement {
-    center: in_hands.mix(loft_at + below_peg(peg), hung),
-    across: direction(sway) * mix(scale, hanging_scale, hung),
-  }
+// A sheet from the folio has no peg. It stays in the loft, and slides out of view with it.
+pub fn Line.place_borrowed(self, loft_at: Vec2, time: F32) -> Placement {
+  held = @in_hands(time)
+  Bearing { ..held, center: held.center + loft_at }.placement()
 }

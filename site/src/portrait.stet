@@ -2,11 +2,9 @@
 import browser
 import graphics as g
 import shading { Camera2d, Vec2, black, vec2 }
-import ./backlight { Lit }
-import ./layout { full }
+import ./backlight { GpuSheet, Lit }
+import ./line { Placement }
 import ./mold { Pulled }
-import ./outline
-import ./paper { Paper }
 import ./viewing
 
 const saved_width = 1500
@@ -17,10 +15,7 @@ const scene = vec2(175, 122.5)
 const camera = Camera2d { top_left: -scene / 2, size: scene }
 
 fn lit(sheet: Pulled) -> Lit {
-  paper = Paper()
-  paper.load(outline.marked(full, sheet.picture))
-  weight = F32(sheet.label.weight)
-  Lit { paper, weight, center: Vec2.zero(), across: vec2(1, 0), from_behind: 1 }
+  GpuSheet(sheet.picture, sheet.label).lit(Placement { center: Vec2.zero(), across: vec2(1, 0) })
 }
 
 // Strands are too fine to see at this size, as they are on the line.

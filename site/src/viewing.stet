@@ -2,61 +2,52 @@
 import gpu
 import graphics as g
 import shading { Camera2d, Quad, Vec2, rgb, smoothstep, vec2 }
-import ./backlight { Lit }
+import ./backlight { GpuSheet, Lit }
 import ./folio { Kept }
-import ./layout
-import ./line { Line, Peg, Placement }
+import ./line { Line }
 import ./loft
-import ./outline
-import ./paper { Paper }
 import ./strand { Strand }
 
-// A sheet from the folio. `key` says which.
-data Borrowed { key: Text, paper: Paper, weight: Int }
+// A sheet of the line goes by its number, and one from the folio by its key.
+type SheetId = on_line(number: Int) | from_folio(key: Text)
 
-// There's a Paper for each peg, but only the held sheet is large enough to need `strands`.
-// `numbers` says which sheet each Paper has in it.
+data Loaded { id: SheetId, sheet: GpuSheet }
+
+// `hanging` is in the order of the pegs. Only the held sheet is large enough to need `strands`, and
+// `strands_of` is the last that they were laid for.
 pub type Viewing {
-  papers: List<Paper>,
-  numbers: List<Int?>,
+  hanging: List<Loaded> = [],
+  borrowed: Loaded? = none,
   strands: gpu.Buffer<Strand>,
-  strands_of: Peg? = none,
-  borrowed: Borrowed? = none,
+  strands_of: SheetId? = none,
 }
 
-pub fn Viewing.new() -> Viewing {
-  Viewing {
-    papers: List.filled_by(line.peg_count, _ => Paper()),
-    numbers: List.filled(line.peg_count, none),
-    strands: new_strands(),
-  }
-}
+pub fn Viewing.new() -> Viewing { Viewing { strands: new_strands() } }
 
 pub fn new_strands() -> gpu.Buffer<Strand> { gpu.Buffer.filled_by(110_000, _ => Strand {}) }
 
 // Sends the GPU any of the sheets that it hasn't got.
-pub fn Viewing.follow(edit self, line: Line, borrowed: Kept?) {
+pub fn Viewing.follow(edit self, line: Line, borrowed: read Kept?) {
   for peg, sheet in line.sheets {
-    if @numbers[peg] == sheet.number { continue }
-    @papers[peg].load(outline.marked(layout.full, line.pictures[peg]))
-    @numbers[peg] = sheet.number
-    @strands_of = none
+    id = SheetId.on_line(sheet.number)
+    if @hanging.get(peg)?.id == id { continue }
+    loaded = Loaded { id, sheet: GpuSheet(line.pictures[peg], sheet.label) }
+    if peg < @hanging.size { @hanging[peg] = loaded } else { @hanging.push(loaded) }
   }
 
-  if borrowed is some(kept) { return @follow_borrowed(kept) }
-  @borrowed = none
-  if @strands_of == line.held { return }
-  @papers[line.held].lay(edit @strands)
-  @strands_of = line.held
-}
+  if borrowed is some(kept) {
+    (id, sheet) = (SheetId.from_folio(kept.key), kept.leaf.sheet)
+    if @borrowed?.id != id {
+      @borrowed = Loaded { id, sheet: GpuSheet(sheet.picture, sheet.label) }
+    }
+  } else {
+    @borrowed = none
+  }
 
-fn Viewing.follow_borrowed(edit self, kept: Kept) {
-  if @borrowed?.key == kept.key { return }
-  paper = Paper()
-  paper.load(outline.marked(layout.full, kept.leaf.sheet.picture))
-  paper.lay(edit @strands)
-  @borrowed = Borrowed { key: kept.key, paper, weight: kept.leaf.sheet.label.weight }
-  @strands_of = none
+  held = @borrowed else @hanging.get(line.held) else return
+  if @strands_of == held.id { return }
+  held.sheet.paper.lay(edit @strands)
+  @strands_of = held.id
 }
 
 pub fn Viewing.draw(
@@ -76,7 +67,8 @@ pub fn Viewing.draw(
   })
 
   for peg in 0..line.sheets.size {
-    if peg != @strands_of { draw_sheet(edit pass, @lit(line, peg, loft_at, time)) }
+    is_held = peg == line.held and @borrowed is none
+    if not is_held { draw_sheet(edit pass, @lit(line, peg, loft_at, time)) }
   }
 
   draw_pegs(edit pass, loft_at)
@@ -86,23 +78,13 @@ pub fn Viewing.draw(
 }
 
 fn Viewing.held(self, line: Line, loft_at: Vec2, time: F32) -> Lit? {
-  if @borrowed is some(sheet) {
-    Placement { center, across } = line.place_other(loft_at, time)
-    return Lit { paper: sheet.paper, weight: F32(sheet.weight), center, across, from_behind: 1 }
-  }
-
+  if @borrowed is some(loaded) { return loaded.sheet.lit(line.place_borrowed(loft_at, time)) }
   if line.sheets.is_empty() { none } else { @lit(line, line.held, loft_at, time) }
 }
 
 fn Viewing.lit(self, line: Line, peg: Size, loft_at: Vec2, time: F32) -> Lit {
-  (sheet, placed) = (line.sheets[peg], line.place(peg, loft_at, time))
-  Lit {
-    paper: @papers[peg],
-    weight: F32(sheet.label.weight),
-    center: placed.center,
-    across: placed.across,
-    from_behind: max(line.raised().powi(2), sheet.hung),
-  }
+  from_behind = max(line.raised().powi(2), line.sheets[peg].hung)
+  @hanging[peg].sheet.lit(line.place(peg, loft_at, time), from_behind: from_behind)
 }
 
 pub fn draw_sheet(edit pass: g.RenderPass, sheet: Lit) {
