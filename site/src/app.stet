@@ -28,7 +28,7 @@ claim never uses shelf.remove except [shelf.discard]
 const config = site.Config { wasm: ["site/src/mold"] }
 const step_seconds = F64(workshop.step_seconds)
 
-var screen: HTMLCanvasElement? = none
+var canvas: HTMLCanvasElement? = none
 var has_gpu: Bool? = none
 var gpus_lost = 0
 var shown = Status {}
@@ -52,7 +52,7 @@ task find_gpu {
 
 // The world outlasts each GPU, and stands still while there's none.
 task keep_world {
-  run while @screen is some(canvas)
+  run while @canvas is some(canvas)
 
   var world = World.new(1, drawing.load(), initials_box.letters)
   loop {
@@ -132,7 +132,7 @@ view Page() {
     <canvas
       role="img"
       aria-label="A papermaker's screen, held over a vat of pulp. Drag or use the arrow keys to tilt it."
-      on.mount={@screen = element}
+      on.mount={@canvas = element}
       on.pointerdown={
         if double_press.is_second_half(event) { return }
 

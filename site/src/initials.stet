@@ -2,8 +2,7 @@
 import math { tau }
 import shading { Vec2, direction, mix, vec2 }
 import ./layout { Layout }
-import ./watermarks { curve }
-import ./wire { Wire }
+import ./wire { Wire, curve }
 
 const most_letters = 3
 

@@ -6,7 +6,6 @@ import ./dyes
 import ./field { Field }
 import ./floaters
 import ./frame
-import ./hand { Hand }
 import ./layout { full }
 import ./mold { Mold }
 import ./paper { Paper }
@@ -126,9 +125,9 @@ fn draw_rings(edit pass: g.RenderPass, rings: [Ring]) {
 }
 
 // A ring shows where the apprentice is pressing.
-pub fn draw_hand(edit pass: g.RenderPass, hand: Hand) {
+pub fn draw_press(edit pass: g.RenderPass, place: Vec2) {
   pass.draw_quads(
-    gpu.Buffer.of([hand.at]),
+    gpu.Buffer.of([place]),
     :alpha,
     at => shading.Quad.square(at, 5),
     (pixel, at) => {

@@ -2,7 +2,7 @@
 import math { tau }
 import shading { Vec2, direction, sin, vec2 }
 import ./layout { full }
-import ./wire { Wire }
+import ./wire { Wire, curve }
 
 pub table Watermark | title: Str {
   fish              | "Fish"
@@ -38,7 +38,7 @@ fn fish() -> List<Wire> {
     wires += arc(vec2(F32(x) - 2, F32(y)), 5.5, -0.2, 0.2)
   }
 
-  wires + ring(vec2(-35, -3), 1) + ring(vec2(-56, -13), 3) + ring(vec2(-52, -27), 4.5)
+  wires + circle(vec2(-35, -3), 1) + circle(vec2(-56, -13), 3) + circle(vec2(-52, -27), 4.5)
 }
 
 fn fern() -> List<Wire> {
@@ -97,17 +97,9 @@ fn moth() -> List<Wire> {
   var half = bow((0, -16), (7, -6), (0, 24)) + bow((1, -17), (4, -33), (14, -35))
   half += bow((4, -8), (26, -36), (54, -28)) + bow((54, -28), (54, 0), (4, 3))
   half += bow((32, -2), (48, 20), (27, 35)) + bow((27, 35), (10, 30), (3, 8))
-  half += ring(vec2(36, -17), 5) + ring(vec2(24, 17), 4)
+  half += circle(vec2(36, -17), 5) + circle(vec2(24, 17), 4)
   mirror = vec2(-1, 1)
   half + half.map(wire => Wire { from: wire.from * mirror, to: wire.to * mirror })
-}
-
-// A wire that follows `path` as its argument goes from 0 to 1.
-pub fn curve(pieces: u8, path: fn(F32) -> Vec2) -> List<Wire> {
-  List.filled_by(pieces, k => Wire {
-    from: path(F32(k) / F32(pieces)),
-    to: path(F32(k + 1) / F32(pieces)),
-  })
 }
 
 // A curve from `from` to `to`, which bends toward the point between them.
@@ -121,4 +113,4 @@ fn arc(center: Vec2, radius: F32, from: F32, to: F32) -> List<Wire> {
   curve(32, t => center + direction(shading.mix(from, to, t) * tau) * radius)
 }
 
-fn ring(center: Vec2, radius: F32) -> List<Wire> { arc(center, radius, 0, 1) }
+fn circle(center: Vec2, radius: F32) -> List<Wire> { arc(center, radius, 0, 1) }

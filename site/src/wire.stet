@@ -12,6 +12,14 @@ pub const reach: F32 = 1.55
 // One straight piece, between two places on the screen.
 pub data Wire { from: Vec2, to: Vec2 }
 
+// A wire that follows `path` as its argument goes from 0 to 1.
+pub fn curve(pieces: u8, path: fn(F32) -> Vec2) -> List<Wire> {
+  List.filled_by(pieces, k => Wire {
+    from: path(F32(k) / F32(pieces)),
+    to: path(F32(k + 1) / F32(pieces)),
+  })
+}
+
 // The way from the nearest part of the wire to a place.
 fn Wire.offset_to(self, place: Vec2) -> Vec2 {
   span = @to - @from

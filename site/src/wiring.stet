@@ -14,6 +14,7 @@ pub type Wiring {
   pub readonly drawing: List<Wire>,
   pub readonly signature: List<Wire> = [],
   watermark_wires: List<Wire> = [],
+  has_new_piece: Bool = false,
 }
 
 pub fn Wiring.new(take drawing: List<Wire>) -> Wiring { Wiring { drawing } }
@@ -42,4 +43,12 @@ pub spec fn Wiring.is_signed(self, before: Wiring, signature: List<Wire>) -> Boo
 pub fn Wiring.lay(edit self, piece: Wire) {
   if @figure is not :own { (@figure, @drawing) = (:own, @watermark_wires) }
   @drawing.push(piece)
+  @has_new_piece = true
+}
+
+// The drawing, if they've drawn on it since this was last asked.
+pub fn Wiring.take_new_drawing(edit self) -> List<Wire>? {
+  claim identical(self, Wiring { ..old self, has_new_piece: false })
+
+  if replace(edit @has_new_piece, false) { @drawing } else { none }
 }

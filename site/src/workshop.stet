@@ -370,6 +370,8 @@ fn Workshop.draw_wire(edit self, stroke: Stroke, to: Vec2) {
   @mold.add_wires([wire])
 }
 
+pub fn Workshop.take_new_drawing(edit self) -> List<Wire>? { @wiring.take_new_drawing() }
+
 // The near edge goes in first, and comes out first, which sends a wave across to the far side.
 fn dipping_pose(progress: F32) -> Pose {
   Pose {

@@ -1,11 +1,11 @@
 // The workshop, and all that draws it. app.stet calls these methods.
 import browser
 import graphics as g
-import shading { Camera2d, vec2 }
+import shading { Camera2d, Vec2, vec2 }
 import ./apprentice { Apprentice }
 import ./camera { Viewport }
 import ./folio { Kept }
-import ./hand { Hand, Worker }
+import ./hand { Worker }
 import ./initials { Initials }
 import ./layout
 import ./painter { Painter }
@@ -22,10 +22,12 @@ pub fn Scenery.new() -> Scenery { Scenery { painter: Painter(), viewing: Viewing
 pub type World {
   pub readonly workshop: Workshop,
   apprentice: Apprentice = Apprentice(),
-  apprentice_hand: Hand? = Hand {},
+
+  // They begin at work, so the first step doesn't send them back to it and lose their first jobs.
+  is_apprentice_working: Bool = true,
+  apprentice_press: Vec2? = none,
   pub readonly view: Camera2d = camera.for_viewport(Viewport { size: vec2(960, 600) }),
   undrawn_steps: Size = 0,
-  has_laid_wire: Bool = false,
 }
 
 pub fn World.new(seed: u16, take drawing: List<Wire>, letters: Initials) -> World {
@@ -49,7 +51,7 @@ pub fn World.pause(edit self) {
   @workshop.pause()
 
   // The apprentice's hand waits where it is, but a person's may be anywhere when the folio closes.
-  if @apprentice_hand is none { @workshop.end_stroke() }
+  if not @is_apprentice_working { @workshop.end_stroke() }
 }
 
 pub fn World.resume(edit self) { @workshop.resume() }
@@ -69,26 +71,22 @@ pub fn World.step(edit self, worker: Worker) {
   working = match worker {
     :nobody => return
     :person(hand) => {
-      if @apprentice_hand is not none { @workshop.end_stroke() }
+      if @is_apprentice_working { @workshop.end_stroke() }
       hand
     }
     :apprentice => {
-      if @apprentice_hand is none { @apprentice.resume(@workshop) }
+      if not @is_apprentice_working { @apprentice.resume(@workshop) }
       @apprentice.step(edit @workshop)
     }
   }
 
-  @apprentice_hand = if worker is :apprentice { working } else { none }
-  pieces = @workshop.wiring.wires().size
+  @is_apprentice_working = worker is :apprentice
+  @apprentice_press = if @is_apprentice_working and working.is_pressed { working.at } else { none }
   @workshop.step(working)
-  if @workshop.wiring.wires().size > pieces { @has_laid_wire = true }
   @undrawn_steps += 1
 }
 
-// The person's drawing, if they've drawn on it since this was last asked.
-pub fn World.take_new_drawing(edit self) -> List<Wire>? {
-  if replace(edit @has_laid_wire, false) { @workshop.wiring.drawing } else { none }
-}
+pub fn World.take_new_drawing(edit self) -> List<Wire>? { @workshop.take_new_drawing() }
 
 pub fn World.draw(edit self, edit scenery: Scenery, canvas: HTMLCanvasElement) {
   var picture = g.Frame.new(canvas)
@@ -110,7 +108,7 @@ pub fn World.draw(edit self, edit scenery: Scenery, canvas: HTMLCanvasElement) {
       scenery.painter.draw(edit pass, @workshop, drawn, pixel_size)
     }
 
-    if @apprentice_hand is some(hand) and hand.is_pressed { painter.draw_hand(edit pass, hand) }
+    if @apprentice_press is some(at) { painter.draw_press(edit pass, at) }
     if raised > 0 {
       scenery.viewing.draw(edit pass, @workshop.line, @view, pixel_size, @workshop.loft_time())
     }

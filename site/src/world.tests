@@ -1,5 +1,6 @@
 import crc
 import shading { Vec2 }
+import ./hand { Hand }
 import ./layout { Layout }
 
 type Seconds = Int where 1 <= it <= 8
