@@ -201,7 +201,7 @@ spec fn Workshop.has_work_of(self, before: Workshop) -> Bool {
 // The folio has opened.
 pub fn Workshop.pause(edit self) {
   claim @has_work_of(old self) and @is_paused()
-  claim identical(@phase(), old @phase())
+  claim @whereabouts.is_at_light() == old @whereabouts.is_at_light()
 
   @whereabouts.pause()
 }
