@@ -1,8 +1,9 @@
-import test_tabs { BrowserTab, TestColor, css, wait }
+import test_tabs { BrowserTab, TestColor, becomes_true, css, wait }
 import ./hand { Tool }
 import ./helpers {
-  account, brightness, choices, color, draw, is_copper, is_white, is_wood, open, open_to_watch,
-  point, press, press_at, slope, status, tab_to, wired,
+  account, bare, brightness, choices, chosen_tool, color, draw, hint, is_copper, is_watching,
+  is_white, is_wood, let_drain, open, open_bare, open_to_watch, point, press, press_at, slope,
+  status, tab_to, wired,
 }
 import ./pulp { Pulp }
 import ./watermarks { Watermark }
@@ -115,19 +116,9 @@ test "each tool works where the pointer is" with test_tabs {
   expect is_wood(color(tab, 170, 82)) and not is_wood(color(tab, 470, 87))
 }
 
-// The screen is bare and has no wires, and the wire is in hand.
-fn open_to_lay_wire() -> BrowserTab {
-  tab = open()
-  tab.type("Watermark", "No wires")
-  wait(2s)
-  for key in ["l", "l", "4"] { press(tab, key) }
-  wait(500ms)
-  tab
-}
-
 test "a second finger neither drags the first one's wire nor ends it" with test_tabs {
   set_time_limit(20m)
-  tab = open_to_lay_wire()
+  tab = open_bare("Wire")
   tab.finger_down(css("canvas"), 150, 150)
   wait(100ms)
   tab.finger_down(css("canvas"), 450, 350, finger: 2)
@@ -141,7 +132,7 @@ test "a second finger neither drags the first one's wire nor ends it" with test_
 
 test "strokes that are quicker than the frames are laid whole, and aren't joined" with test_tabs {
   set_time_limit(20m)
-  tab = open_to_lay_wire()
+  tab = open_bare("Wire")
   for y in [150.0, 350.0] {
     point(tab, 150, y)
     tab.pointer_down()
@@ -155,7 +146,7 @@ test "strokes that are quicker than the frames are laid whole, and aren't joined
 
 test "a press while the GPU is away lays no wire when it's back" with test_tabs {
   set_time_limit(20m)
-  tab = open_to_lay_wire()
+  tab = open_bare("Wire")
   tab.lose_gpu(missing_for: 100ms)
   wait(500ms)
   press_at(tab, 300, 200, 100ms)
@@ -189,7 +180,7 @@ test "the words follow a sheet from the vat to the light" with test_tabs {
   expect status(tab).starts_with("Sheet 1: ") and status(tab).ends_with("% even")
   tab.click("Back to the vat")
   wait(100ms)
-  expect status(tab) == "The screen is bare. Dip it in the vat."
+  expect status(tab) == bare
 }
 
 test "the pulp and the watermark can be changed" with test_tabs {
@@ -211,7 +202,7 @@ test "the pulp and the watermark can be changed" with test_tabs {
   expect tab.is_visible("Draw with raised wire, and then dip, for a watermark.")
   press_at(tab, 300, 200, 1ms)
   wait(100ms)
-  expect tab.texts(css("option:checked")) == ["Ember", "Your own"]
+  expect choices(tab) == ["Ember", "Your own"]
 }
 
 test "a browser with no GPU is told so" with test_tabs {
@@ -238,7 +229,7 @@ fn interrupt(tab: BrowserTab) {
   wait(3s)
   expect tab.is_visible("This page needs WebGPU.") and tab.count(css("button")) == 0
 
-  expect test_tabs.becomes_true(5s, () => tab.count(css("button")) > 0)
+  expect becomes_true(5s, () => tab.count(css("button")) > 0)
   wait(150ms)
   draw(tab)
   expect not tab.is_visible("This page needs WebGPU.")
@@ -264,7 +255,7 @@ test "at every stage, the work and its picture outlast a lost GPU" with test_tab
   expect status(tab) == "The water is draining."
   expect is_wood(color(tab, 320, 96)) and middle_row(tab).any(is_blue)
 
-  expect test_tabs.becomes_true(30s, () => status(tab).starts_with("Drained."))
+  let_drain(tab)
   wait(200ms)
   draw(tab)
   on_mold = middle_row(tab)
@@ -306,8 +297,7 @@ test "the apprentice goes on after a GPU that's lost only for a moment" with tes
   tab.lose_gpu(missing_for: 100ms)
   wait(3s)
   draw(tab)
-  expect status(tab) == "The water is draining."
-    and tab.attribute("Watch", "aria-pressed") == "true"
+  expect status(tab) == "The water is draining." and is_watching(tab)
   expect List.filled_by(100, k => color(tab, 170 + F64(k) * 3, 242)).any(is_white)
 }
 
@@ -320,7 +310,7 @@ test "an arrow that's let go while the GPU is away doesn't leave the screen tilt
   wait(3s)
   tab.key_up("left")
   wait(6s)
-  expect slope(tab) == "level" and tab.attribute("Watch", "aria-pressed") == "false"
+  expect slope(tab) == "level" and not is_watching(tab)
 }
 
 test "an earlier sheet hangs on the line, and can be taken down and brought closer" with test_tabs {
@@ -372,16 +362,16 @@ test "the apprentice works until the person takes over, and again when asked" wi
   wait(3s)
   draw(tab)
   expect List.filled_by(100, k => color(tab, 170 + F64(k) * 3, 242)).any(is_white)
-  expect test_tabs.becomes_true(30s, () => status(tab).starts_with("Sheet 1: "))
+  expect becomes_true(30s, () => status(tab).starts_with("Sheet 1: "))
 
   press_at(tab, 30, 250, 100ms)
   wait(12s)
-  expect status(tab).starts_with("Sheet 1: ") and tab.attribute("Watch", "aria-pressed") == "false"
+  expect status(tab).starts_with("Sheet 1: ") and not is_watching(tab)
 
   tab.click("Watch")
   wait(5s)
   expect status(tab) == "The water is draining."
-  expect tab.texts(css("option:checked")) == ["Ember", "Fern"]
+  expect choices(tab) == ["Ember", "Fern"]
 }
 
 test "a drop makes a ring, and on a drained sheet it leaves a bright tear" with test_tabs {
@@ -413,7 +403,7 @@ fn open_to_drain() -> BrowserTab {
 
 // No step of a test can point into an open list. So this drops the list open with the mouse, sets
 // the choice, and closes it.
-fn pick(tab: BrowserTab, list: Str, choice: Str) {
+fn pick_with_mouse(tab: BrowserTab, list: Str, choice: Str) {
   tab.click(list)
   tab.type(list, choice)
   press(tab, "escape")
@@ -429,7 +419,7 @@ fn slope_under(tab: BrowserTab, key: Str) -> Str {
 test "after a pulp is picked, D dips" with test_tabs {
   set_time_limit(20m)
   tab = open_to_drain()
-  pick(tab, "Pulp", "Ember")
+  pick_with_mouse(tab, "Pulp", "Ember")
   press(tab, "d")
   expect status(tab) == "Dipping…" and choices(tab) == ["Ember", "Fish"]
 }
@@ -437,17 +427,17 @@ test "after a pulp is picked, D dips" with test_tabs {
 test "after a pulp is picked, L lifts the sheet and goes back" with test_tabs {
   set_time_limit(20m)
   tab = open_to_drain()
-  pick(tab, "Pulp", "Ember")
+  pick_with_mouse(tab, "Pulp", "Ember")
   press(tab, "l")
   expect status(tab).starts_with("Sheet 1: ")
   press(tab, "l")
-  expect status(tab) == "The screen is bare. Dip it in the vat."
+  expect status(tab) == bare
 }
 
 test "after a watermark is picked, 4 takes up the wire" with test_tabs {
   set_time_limit(20m)
   tab = open_to_drain()
-  pick(tab, "Watermark", "Fern")
+  pick_with_mouse(tab, "Watermark", "Fern")
   press(tab, "4")
   expect tab.attribute("Wire", "aria-pressed") == "true" and choices(tab) == ["Indigo tide", "Fern"]
 }
@@ -455,7 +445,7 @@ test "after a watermark is picked, 4 takes up the wire" with test_tabs {
 test "after a watermark is picked, an arrow tilts the screen while it's held" with test_tabs {
   set_time_limit(20m)
   tab = open_to_drain()
-  pick(tab, "Watermark", "Fern")
+  pick_with_mouse(tab, "Watermark", "Fern")
   tab.key_down("left")
   wait(2s)
   expect slope(tab) == "left"
@@ -521,7 +511,7 @@ fn use_list(tab: BrowserTab, list: Str, way: Way) {
   other = titles(list)[if choices(tab).has(titles(list)[1]) { 2 } else { 1 }]
   if way is :mouse | :finger | :same_choice_again { tab.click("Tilt") } else { tab_to(tab, list) }
   match way {
-    :mouse => pick(tab, list, other)
+    :mouse => pick_with_mouse(tab, list, other)
     :tab => {}
     :finger => {
       tab.tap(list)
@@ -638,10 +628,10 @@ test "a shortcut that's held does its job once, and changes no list" with test_t
 
     // A dip has to be over before there can be another.
     wait(if key == "d" { 2s } else { 100ms })
-    before = (key, status(tab), choices(tab), tab.name_of(css("[aria-pressed=true]")))
+    before = (key, status(tab), choices(tab), chosen_tool(tab))
     tab.key_repeat(key)
     wait(100ms)
-    expect (key, status(tab), choices(tab), tab.name_of(css("[aria-pressed=true]"))) == before
+    expect (key, status(tab), choices(tab), chosen_tool(tab)) == before
     tab.key_up(key)
   }
 }
@@ -684,7 +674,7 @@ test "an open list keeps its keys until it closes" with test_tabs {
 test "keys with Ctrl, Alt or Command stay the browser's" with test_tabs {
   set_time_limit(20m)
   tab = open_to_drain()
-  pick(tab, "Pulp", "Ember")
+  pick_with_mouse(tab, "Pulp", "Ember")
   press(tab, "alt+down")
   expect tab.count(css("select:open")) == 1
   press(tab, "escape")
@@ -694,12 +684,12 @@ test "keys with Ctrl, Alt or Command stay the browser's" with test_tabs {
   for modifier in ["ctrl", "alt", "meta"] {
     for key in ["up", "down", "right", "d", "l", "4"] {
       tab.press("{modifier}+{key}")
-      expect (modifier, key, tab.attribute("Watch", "aria-pressed")) == (modifier, key, "true")
+      expect (modifier, key, is_watching(tab)) == (modifier, key, true)
     }
   }
 
   tab.press("up")
-  expect tab.attribute("Watch", "aria-pressed") == "false"
+  expect not is_watching(tab)
 }
 
 test "an arrow that's let go in an open list doesn't leave the screen tilted" with test_tabs {
@@ -719,7 +709,7 @@ test "left alone, the apprentice makes the same six sheets" with test_tabs {
   set_time_limit(20m)
   tab = open_to_watch(width: 960, height: 680)
   for k, (weight, evenness) in [(71, 72), (70, 70), (76, 80), (75, 77), (71, 65), (70, 74)] {
-    expect test_tabs.becomes_true(60s, () => status(tab).starts_with("Sheet {k + 1}: "))
+    expect becomes_true(60s, () => status(tab).starts_with("Sheet {k + 1}: "))
     expect (status(tab), account(tab)[2]) == ("Sheet {k + 1}: {weight} g/m², {evenness}% even", 2)
   }
 }
@@ -730,10 +720,10 @@ test "a right click leaves the apprentice at work, and Save picture takes over" 
   wait(3s)
   tab.right_click(css("canvas"))
   wait(100ms)
-  expect tab.has_text(css(".hint"), "The apprentice is at work.")
-  expect test_tabs.becomes_true(30s, () => status(tab).starts_with("Sheet 1: "))
+  expect is_watching(tab)
+  expect becomes_true(30s, () => status(tab).starts_with("Sheet 1: "))
   tab.click("Save picture")
   wait(15s)
   expect status(tab) == "Sheet 1: 71 g/m², 72% even"
-  expect tab.texts(css(".hint")) == ["Press the sheet to look closer."]
+  expect hint(tab) == "Press the sheet to look closer."
 }

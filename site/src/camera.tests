@@ -1,6 +1,9 @@
 import test_tabs { BrowserTab, TestColor, css, wait }
 import ./hand { Hand, Tool }
-import ./helpers { choose, color, open_folio, draw, is_white, is_wood, open, press, stroke, wired }
+import ./helpers {
+  choose, color, draw, is_white, is_wood, keep_held, open, open_folio, press, says, store_sheets,
+  stroke, wired,
+}
 import ./line { Line }
 import ./mold { Label, Pulled }
 import ./tally { Tally }
@@ -182,10 +185,10 @@ test "every control is in the window, and nothing that they say changes their he
     tab.resize(640, 500)
 
     // Keep then says that the folio is full, and the last sheet has the longest heading.
-    if key == "k" { helpers.store_sheets(tab, 12, lightest: 1000) }
+    if key == "k" { store_sheets(tab, 12, lightest: 1000) }
     tab.press(key)
     if key == "k" {
-      expect helpers.says(tab, "The folio is full. Discard a sheet to make room.")
+      expect says(tab, "The folio is full. Discard a sheet to make room.")
     }
 
     if key == "f" { choose(tab, 12) }
@@ -204,9 +207,9 @@ test "in the smallest windows, no button covers a sheet, and all of a full folio
     with test_tabs {
   set_time_limit(20m)
   tab = open_with_full_line(each(false, true))
-  helpers.store_sheets(tab, 11, lightest: 1000)
+  store_sheets(tab, 11, lightest: 1000)
   press(tab, "l")
-  helpers.keep_held(tab)
+  keep_held(tab)
   for is_from_folio in [false, true] {
     for (width, height) in [(568, 320), (320, 568)] {
       tab.resize(width, height)

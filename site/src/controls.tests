@@ -1,24 +1,14 @@
 // These open the page, and work the Watermark list.
-import test_tabs { BrowserTab, TestColor, css, wait }
+import test_tabs { BrowserTab, TestColor, wait }
 import ./helpers {
-  brightness, choices, color, draw, is_copper, open, press, press_at, stroke, tab_to, wired,
-}
-
-fn offers_own(tab: BrowserTab) -> Bool { tab.count(css("option", text: "Your own")) == 1 }
-
-fn pick(tab: BrowserTab, title: Str) {
-  tab.type("Watermark", title)
-  wait(100ms)
-  expect choices(tab)[1] == title
+  brightness, choices, color, draw, is_copper, offers_own, open_bare, pick, press, press_at, stroke,
+  tab_to, wired,
 }
 
 // The screen has no fiber to hide its one wire, which runs from (400, 400) to (560, 400).
 fn open_with_line() -> BrowserTab {
-  tab = open(width: 960, height: 680)
+  tab = open_bare("Wire", width: 960, height: 680)
   tab.type("Pulp", "Plain cotton")
-  wait(2s)
-  for key in ["l", "l", "4"] { press(tab, key) }
-  pick(tab, "No wires")
   expect not offers_own(tab)
   stroke(tab, (400, 400), (560, 400))
   wait(100ms)

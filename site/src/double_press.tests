@@ -1,9 +1,10 @@
 // These open the page, and press twice in one place.
 import test_tabs { BrowserTab, becomes_true, css, wait }
 import ./hand { Tool }
-import ./helpers { account, choose, keep_held, label, open, open_folio, press, status }
-
-const bare = "The screen is bare. Dip it in the vat."
+import ./helpers {
+  account, bare, choose, folio_labels, is_watching, keep_held, label, let_drain, make_sheet, open,
+  open_folio, open_to_watch, press, status, store_sheets,
+}
 
 type Pointing = mouse | finger
 
@@ -51,7 +52,7 @@ test "a double click or tap on Back to the vat leaves the wet sheet draining" wi
   wait(4s)
   for tab in tabs { tab.press("f") }
   for tab in tabs {
-    expect helpers.folio_labels(tab).size == 1
+    expect folio_labels(tab).size == 1
     choose(tab, 1)
   }
 
@@ -63,7 +64,7 @@ test "a double click or tap on Back to the vat leaves the wet sheet draining" wi
   wait(100ms)
   expect (status(twice), account(twice)[2]) == ("The water is draining.", 2)
 
-  expect becomes_true(30s, () => tabs.all(tab => status(tab).starts_with("Drained.")))
+  for tab in tabs { let_drain(tab) }
   for tab in tabs { press(tab, "l") }
   expect status(twice).starts_with("Sheet 2: ")
   expect (status(twice), account(twice)) == (status(once), account(once))
@@ -90,7 +91,7 @@ test "a double click on Hold to the light or Watch is one press, and two Ls are 
   }
 
   double_click_at(tab, middle_of(tab, "Watch"))
-  expect tab.has_text(css(".hint"), "The apprentice is at work.")
+  expect is_watching(tab)
 }
 
 test "a double click on a folio sheet takes down none from the line behind it" with test_tabs {
@@ -99,7 +100,7 @@ test "a double click on a folio sheet takes down none from the line behind it" w
   wait(4s)
   press(tab, "l")
   first = status(tab)
-  helpers.make_sheet(tab)
+  make_sheet(tab)
   keep_held(tab)
   kept = label(tab)
   wait(2s)
@@ -129,9 +130,9 @@ test "on every button that the page shows, a double click or tap does just what 
     with test_tabs {
   set_time_limit(20m)
   pointing = each(Pointing.all)
-  tabs = ["twice", "once"].map(name => helpers.open_to_watch(browser: name))
+  tabs = ["twice", "once"].map(name => open_to_watch(browser: name))
   (twice, once) = (tabs[0], tabs[1])
-  for tab in tabs { helpers.store_sheets(tab, 1) }
+  for tab in tabs { store_sheets(tab, 1) }
   tour = Tool.all.map(tool => Text(tool.title))
     + ["Folio", "1 g/m², 100% even", "Back to the vat", "Watch", "Watch", "Hold to the light"]
     + ["Keep", "Kept", "Save picture", "Dip", "Folio", "Close", "Folio", "1 g/m², 100% even"]
@@ -164,7 +165,7 @@ test "a double click or tap on a folio sheet leaves alone whatever control lies 
     with test_tabs {
   set_time_limit(20m)
   tab = open(width: 960, height: 560)
-  helpers.store_sheets(tab, 12)
+  store_sheets(tab, 12)
   for pointing in Pointing.all {
     for control in ["Pulp", "Watermark", "Initials", "Dip", "Watch"] {
       behind = tab.bounding_box(control)
@@ -195,8 +196,6 @@ test "a second press does nothing in the folio either, however that came to be t
     wait(rest)
   }
 }
-
-fn is_watching(tab: BrowserTab) -> Bool { tab.attribute("Watch", "aria-pressed") == "true" }
 
 // Watch is a switch, so it shows whether one press counted or two.
 test "a second press counts once it's over half a second or ten pixels from the first"

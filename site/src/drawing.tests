@@ -1,6 +1,8 @@
 import shading { vec2 }
 import test_tabs { BrowserTab, css, wait }
-import ./helpers { choices, open, press, stroke, wired }
+import ./helpers {
+  choices, clear_screen, offers_own, open, open_bare, pick, press, press_at, reload, stroke, wired,
+}
 import ./watermarks { Watermark }
 
 test "a drawing reads back exactly, over any figure and with all the wire used" {
@@ -22,31 +24,15 @@ test "a drawing that's spoiled, or that no hand could have laid, can't be read" 
 
 fn stored(tab: BrowserTab) -> List<Wire>? { from_text(try tab.stored(:local, key)) }
 
-fn offers_own(tab: BrowserTab) -> Bool { tab.count(css("option", text: "Your own")) == 1 }
-
-fn pick(tab: BrowserTab, title: Str) {
-  tab.type("Watermark", title)
-  wait(100ms)
-}
-
-// Lifts the first sheet, so that no fiber hides the wires.
-fn clear_screen(tab: BrowserTab) {
-  wait(2s)
-  for pressed in ["l", "l", "4"] { press(tab, pressed) }
-  wait(300ms)
-}
-
 test "after a reload, the page opens with the fish, and Your own puts the drawing back"
     with test_tabs {
   set_time_limit(20m)
-  tab = open(width: 960, height: 680)
-  clear_screen(tab)
-  pick(tab, "No wires")
+  tab = open_bare("Wire", width: 960, height: 680)
   stroke(tab, (400, 400), (560, 400))
   pick(tab, "Fern")
   drawn = stored(tab) else panic("nothing was stored")
 
-  helpers.reload(tab)
+  reload(tab)
   expect choices(tab)[1] == "Fish" and offers_own(tab)
   clear_screen(tab)
   pick(tab, "Your own")
@@ -56,7 +42,8 @@ test "after a reload, the page opens with the fish, and Your own puts the drawin
   expect wired(tab, places) == [true, true, true, false, false]
 
   // One more piece shows how many were put back, and so how much wire is left.
-  helpers.press_at(tab, 300, 200, 100ms)
+  press(tab, "4")
+  press_at(tab, 300, 200, 100ms)
   added_to = stored(tab) else panic("nothing was stored")
   expect added_to.size == drawn.size + 1 and added_to[..drawn.size] == drawn
 }
@@ -76,12 +63,12 @@ test "the drawing that's stored is the last that was drawn on, in any tab" with 
   // Neither picking a drawing nor leaving the page is drawing on it.
   pick(first, "Sun")
   pick(first, "Your own")
-  helpers.reload(first)
+  reload(first)
   expect stored(first) == of_second and offers_own(first)
 
   second.close()
   first.store(:local, key, "spoiled")
-  helpers.reload(first)
+  reload(first)
   expect choices(first)[1] == "Fish" and not offers_own(first)
 }
 
@@ -93,7 +80,7 @@ test "a stored drawing that used all the wire comes back with none left" with te
     to: vec2(11, 9),
   })))
 
-  helpers.reload(tab)
+  reload(tab)
   press(tab, "4")
   expect not tab.has_text(css(".hint"), "The wire has run out.")
   pick(tab, "Your own")

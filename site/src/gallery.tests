@@ -1,8 +1,9 @@
 // These open the page, and look in the folio.
-import test_tabs { BrowserTab, css, wait }
+import test_tabs { BrowserTab, TestColor, css, wait }
 import ./helpers {
-  account, brightness, choices, choose, color, draw, press_at, save_picture, keep_held, label,
-  make_sheet, open, open_at_light, open_folio, open_to_watch, point, press, status, tab_to,
+  account, brightness, choices, choose, color, draw, folio_labels, is_watching, keep_held, label,
+  let_drain, make_sheet, open, open_at_light, open_folio, open_to_watch, point, press, press_at,
+  reload, save_picture, says, slope, status, store_sheets, stroke, tab_to,
 }
 
 fn is_open(tab: BrowserTab) -> Bool { tab.count(css("dialog.folio")) == 1 }
@@ -30,7 +31,7 @@ test "an empty folio says how to keep a sheet, and F, Escape and Close each go b
   }
 }
 
-fn small_picture(tab: BrowserTab, place: Int, x: F64, y: F64) -> test_tabs.TestColor {
+fn small_picture(tab: BrowserTab, place: Int, x: F64, y: F64) -> TestColor {
   target = css("li:nth-child({place}) canvas")
   box = tab.bounding_box(target)
   tab.color_at(target, box.width * x, box.height * y)
@@ -106,10 +107,8 @@ test "a jug and an arrow that are let go in the folio don't stay held" with test
   tab.pointer_up()
   tab.key_up("left")
   press(tab, "f")
-  expect test_tabs.becomes_true(10s, () => status(tab).starts_with("Drained."))
-  helpers.draw(tab)
-  expect helpers.is_wood(helpers.color(tab, 170, 88))
-    and not helpers.is_wood(helpers.color(tab, 470, 83))
+  let_drain(tab, within: 10s)
+  expect slope(tab) == "level"
 }
 
 test "the apprentice waits while the folio is open, and then goes on" with test_tabs {
@@ -121,12 +120,11 @@ test "the apprentice waits while the folio is open, and then goes on" with test_
   expect status(tab) == "Dipping…"
   tab.click("Close")
   wait(2s)
-  expect status(tab) == "The water is draining."
-    and tab.attribute("Watch", "aria-pressed") == "true"
+  expect status(tab) == "The water is draining." and is_watching(tab)
 }
 
 // Pixels from all over the held sheet, in a window of 640 by 500.
-fn held_pixels(tab: BrowserTab) -> List<test_tabs.TestColor> {
+fn held_pixels(tab: BrowserTab) -> List<TestColor> {
   List.filled_by(18 * 12, k => color(tab, 135 + F64(k % 18) * 21, 148 + F64(k / 18) * 21))
 }
 
@@ -141,7 +139,7 @@ test "a sheet from the folio has the same pixels in my hands as the one that was
   wait(100ms)
   keep_held(keeper)
   for tab in [keeper, borrower] { tab.press("f") }
-  expect helpers.folio_labels(borrower) == [label(keeper)]
+  expect folio_labels(borrower) == [label(keeper)]
   keeper.press("f")
   choose(borrower, 1)
   wait(2s)
@@ -163,15 +161,15 @@ test "a sheet from the folio has the same pixels in my hands as the one that was
 test "after a reload, a kept sheet is just as it was, and takes no number" with test_tabs {
   set_time_limit(20m)
   tab = open()
-  expect test_tabs.becomes_true(30s, () => status(tab).starts_with("Drained."))
+  let_drain(tab)
   press(tab, "l")
   tab.press("k")
   tab.press("k")
-  expect helpers.says(tab, "Kept")
+  expect says(tab, "Kept")
   (words, figures, saved) = (label(tab), account(tab), save_picture(tab))
 
   tab.resize(390, 800)
-  helpers.reload(tab)
+  reload(tab)
   expect open_folio(tab) == [words]
   choose(tab, 1)
   expect (status(tab), account(tab)) == ("From the folio: {words}", figures)
@@ -225,7 +223,7 @@ test "a sheet that's draining when the folio opens comes out as if it hadn't" wi
   tab.pointer_up()
   choose(tab, 1)
   tab.key_repeat("right")
-  helpers.stroke(tab, (300, 250), (400, 300))
+  stroke(tab, (300, 250), (400, 300))
   tab.key_up("right")
   wait(20s)
   plain.press("l")
@@ -236,7 +234,7 @@ test "a sheet that's draining when the folio opens comes out as if it hadn't" wi
   tab.click("Back to the vat")
   wait(100ms)
   expect status(tab) == "The water is draining."
-  expect test_tabs.becomes_true(30s, () => status(tab).starts_with("Drained."))
+  let_drain(tab)
   press(tab, "l")
   expect status(tab).starts_with("Sheet 2: ")
   expect (status(tab), account(tab), save_picture(tab)) == expected
@@ -255,7 +253,7 @@ test "with an empty line, a folio sheet outlasts a lost GPU, and discarding it l
     with test_tabs {
   set_time_limit(20m)
   tab = open()
-  helpers.store_sheets(tab, 1, lightest: 56)
+  store_sheets(tab, 1, lightest: 56)
   expect open_folio(tab).size == 1
   choose(tab, 1)
   tab.lose_gpu(missing_for: 100ms)
@@ -264,7 +262,7 @@ test "with an empty line, a folio sheet outlasts a lost GPU, and discarding it l
   expect held_pixels(tab).all(seen => brightness(seen) > 180)
 
   for step in ["Discard", "Yes, discard it"] { tab.click(step) }
-  expect helpers.says(tab, "The folio is empty.")
+  expect says(tab, "The folio is empty.")
   press(tab, "f")
   expect status(tab) == "Dipping…"
   wait(3s)
@@ -275,7 +273,7 @@ test "what's picked with a folio sheet in my hands leaves it alone, and makes th
     with test_tabs {
   set_time_limit(20m)
   tab = open(width: 960, height: 680)
-  expect test_tabs.becomes_true(30s, () => status(tab).starts_with("Drained."))
+  let_drain(tab)
   press(tab, "l")
   keep_held(tab)
   expect open_folio(tab).size == 1
@@ -288,7 +286,7 @@ test "what's picked with a folio sheet in my hands leaves it alone, and makes th
   tab.click("Back to the vat")
   wait(3s)
   press(tab, "d")
-  expect test_tabs.becomes_true(30s, () => status(tab).starts_with("Drained."))
+  let_drain(tab)
   press(tab, "l")
   expect status(tab) == "Sheet 2: 72 g/m², 65% even"
 }

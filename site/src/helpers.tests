@@ -1,11 +1,13 @@
 // What the tests that open the page have in common.
 import shading { Vec4, vec4 }
-import test_tabs { BrowserTab, TestColor, css, open_blank_tab, wait }
+import test_tabs { BrowserTab, TestColor, becomes_true, css, open_blank_tab, wait }
 import ./folio { Leaf }
 import ./layout
 import ./mold { Label, Pulled }
 import ./snapshot
 import ./tally { Tally }
+
+pub const bare = "The screen is bare. Dip it in the vat."
 
 // In a window of 640 by 500, a cell is about 2.5 pixels wide, and the screen covers from (107, 103)
 // to (533, 397).
@@ -63,6 +65,18 @@ pub fn press_at(tab: BrowserTab, x: F64, y: F64, time: Duration) {
 
 pub fn status(tab: BrowserTab) -> Text { tab.texts(css("[role=status]")).join("") }
 
+pub fn hint(tab: BrowserTab) -> Text { tab.texts(css(".hint")).join("") }
+
+// The Watch button and the hint have to agree.
+pub fn is_watching(tab: BrowserTab) -> Bool {
+  is_pressed = tab.attribute("Watch", "aria-pressed") == "true"
+  expect hint(tab).starts_with("The apprentice is at work.") == is_pressed
+  is_pressed
+}
+
+// The tool that's chosen, or else "Watch".
+pub fn chosen_tool(tab: BrowserTab) -> Text { tab.name_of(css("[aria-pressed=true]")) }
+
 // The percentages that are floating, settled and spilled.
 pub fn account(tab: BrowserTab) -> List<Int> {
   tab.texts(css(".account li")).map(text => text.cut('%').0.to_int() else panic("no number"))
@@ -116,6 +130,35 @@ pub fn tab_to(tab: BrowserTab, target: Str) {
 
 pub fn choices(tab: BrowserTab) -> List<Text> { tab.texts(css("option:checked")) }
 
+pub fn offers_own(tab: BrowserTab) -> Bool { tab.count(css("option", text: "Your own")) == 1 }
+
+// Picks from the Watermark list.
+pub fn pick(tab: BrowserTab, title: Str) {
+  tab.type("Watermark", title)
+  wait(100ms)
+  expect choices(tab)[1] == title
+}
+
+// Lifts the first sheet and comes back, so that no fiber hides the wires.
+pub fn clear_screen(tab: BrowserTab) {
+  wait(2s)
+  for key in ["l", "l"] { press(tab, key) }
+  wait(300ms)
+}
+
+// The screen is bare and has no wires, and this tool is in hand.
+pub fn open_bare(title: Str, width: Int = 640, height: Int = 500) -> BrowserTab {
+  tab = open(width: width, height: height)
+  clear_screen(tab)
+  pick(tab, "No wires")
+  tab.click(title)
+  tab
+}
+
+pub fn let_drain(tab: BrowserTab, within: Duration = 30s) {
+  expect becomes_true(within, () => status(tab).starts_with("Drained."))
+}
+
 // Draws a straight stroke, in 400 ms.
 pub fn stroke(tab: BrowserTab, from: (F64, F64), to: (F64, F64)) {
   point(tab, from.0, from.1)
@@ -133,7 +176,7 @@ pub fn save_picture(tab: BrowserTab) -> List<u8> {
   tab.click("Save picture")
   wait(70ms)
   tab.set_gpu_drawing(false)
-  expect test_tabs.becomes_true(60s, () => tab.downloads().size > saved_before)
+  expect becomes_true(60s, () => tab.downloads().size > saved_before)
   [file] = tab.downloads()[saved_before..] else panic("more than one file")
   expect file.name == "paper-sheet.png"
   file.body
@@ -147,17 +190,15 @@ pub fn make_sheet(tab: BrowserTab, draining: Duration = 0s) {
 }
 
 // Sheet 1 is thin, and is on its way to the light.
-pub fn open_at_light() -> BrowserTab {
-  tab = open()
+pub fn open_at_light(width: Int = 640, height: Int = 500) -> BrowserTab {
+  tab = open(width: width, height: height)
   wait(2s)
   press(tab, "l")
   tab
 }
 
 // The browser stores files in its own time.
-pub fn says(tab: BrowserTab, words: Str) -> Bool {
-  test_tabs.becomes_true(5s, () => tab.is_visible(words))
-}
+pub fn says(tab: BrowserTab, words: Str) -> Bool { becomes_true(5s, () => tab.is_visible(words)) }
 
 pub fn keep_held(tab: BrowserTab) {
   tab.click("Keep")
@@ -179,7 +220,7 @@ pub fn label(tab: BrowserTab) -> Text { status(tab).cut_text(": ").1 else panic(
 // The labels in the open folio, once it has been read.
 pub fn folio_labels(tab: BrowserTab) -> List<Text> {
   wait(200ms)
-  expect test_tabs.becomes_true(5s, () => tab.has_text(css("dialog.folio"), " of 12 sheets"))
+  expect becomes_true(5s, () => tab.has_text(css("dialog.folio"), " of 12 sheets"))
   tab.texts(css(".mount"))
 }
 

@@ -1,5 +1,8 @@
 import test_tabs { BrowserTab, becomes_true, css, wait }
-import ./helpers { account, brightness, choices, color, draw, open, press, status, wired }
+import ./helpers {
+  account, brightness, choices, clear_screen, color, draw, hint, is_copper, let_drain, open, pick,
+  press, reload, save_picture, status, stroke, wired,
+}
 import ./layout { full }
 import ./png_reader { Png }
 
@@ -139,27 +142,19 @@ fn expect_signed(initials: Initials, light_at: fn(Vec2) -> F32) {
   expect contrasts(initials, light_at).all(contrast => contrast > 20)
 }
 
-fn open_bare() -> BrowserTab {
-  tab = open(width: 960, height: 680)
-  wait(2s)
-  for key in ["l", "l"] { press(tab, key) }
-  wait(300ms)
-  tab
-}
-
 fn sign(tab: BrowserTab, typed: Str) {
   tab.type("Initials", typed)
   press(tab, "enter")
 }
 
 fn lift_once_drained(tab: BrowserTab) {
-  expect becomes_true(30s, () => status(tab).starts_with("Drained."))
+  let_drain(tab)
   press(tab, "l")
   wait(1500ms)
   draw(tab)
 }
 
-fn make_sheet(tab: BrowserTab) {
+fn make_drained_sheet(tab: BrowserTab) {
   press(tab, "d")
   lift_once_drained(tab)
 }
@@ -174,7 +169,7 @@ test "with an empty box the first sheet is as it was, and the next has the initi
   tab = open(width: 960, height: 680)
   lift_once_drained(tab)
   expect status(tab) == "Sheet 1: 71 g/m², 55% even" and account(tab) == [0, 98, 2]
-  expect tab.texts(css(".hint")) == ["Press the sheet to look closer."]
+  expect hint(tab) == "Press the sheet to look closer."
 
   press(tab, "l")
   sign(tab, "dlf")
@@ -182,58 +177,60 @@ test "with an empty box the first sheet is as it was, and the next has the initi
   stems = letters_of("DLF").map(pieces => at_vat(bounds(pieces).0 + vec2(0, 7.5)))
   expect wired(tab, stems) == [true, true, true]
 
-  make_sheet(tab)
+  make_drained_sheet(tab)
   expect has_fish(tab)
-  expect tab.texts(css(".hint"))
-    == ["Press the sheet to look closer, or take another from the line."]
+  expect hint(tab) == "Press the sheet to look closer, or take another from the line."
   expect_signed("DLF", place => in_hands(tab, place))
-  png = Png.read(helpers.save_picture(tab))
+  png = Png.read(save_picture(tab))
   expect_signed("DLF", place => in_picture(png, place))
 }
 
 test "every letter can be read in a drained sheet" with test_tabs {
   set_time_limit(60m)
-  tab = open_bare()
+  tab = open(width: 960, height: 680)
+  clear_screen(tab)
   for initials in alphabet {
     sign(tab, initials)
-    make_sheet(tab)
+    make_drained_sheet(tab)
     expect_signed(initials, place => in_hands(tab, place))
   }
 }
 
 test "with No wires a sheet still has its initials, until they're deleted" with test_tabs {
   set_time_limit(20m)
-  tab = open_bare()
+  tab = open(width: 960, height: 680)
+  clear_screen(tab)
   tab.paste("Initials", "j. r-9é m x")
   tab.type("Pulp", "Plain cotton")
   tab.type("Watermark", "No wires")
   tab.focus("Dip")
-  make_sheet(tab)
+  make_drained_sheet(tab)
   expect_signed("JRM", place => in_hands(tab, place))
 
   press(tab, "l")
   tab.focus("Initials")
   for key in ["end", "backspace", "backspace", "backspace", "enter"] { tab.press(key) }
-  make_sheet(tab)
+  make_drained_sheet(tab)
   expect contrasts("JRM", place => in_hands(tab, place)).all(contrast => contrast < 8)
 }
 
 test "Your own comes back with the initials that are in the box, and not those it was drawn with"
     with test_tabs {
   set_time_limit(20m)
-  tab = open_bare()
+  tab = open(width: 960, height: 680)
+  clear_screen(tab)
   sign(tab, "ab")
   tab.type("Pulp", "Plain cotton")
   tab.type("Watermark", "No wires")
   tab.click("Wire")
-  helpers.stroke(tab, (400, 400), (560, 400))
+  stroke(tab, (400, 400), (560, 400))
   sign(tab, "c")
   for title in ["Fern", "Your own"] {
     tab.type("Watermark", title)
     wait(100ms)
   }
 
-  make_sheet(tab)
+  make_drained_sheet(tab)
   expect in_hands(tab, vec2(84, 73.6)) > in_hands(tab, vec2(84, 78)) + 15
   expect_signed("C", place => in_hands(tab, place))
 
@@ -243,7 +240,8 @@ test "Your own comes back with the initials that are in the box, and not those i
 
 test "after a reload, the apprentice signs each sheet and leaves the box alone" with test_tabs {
   set_time_limit(20m)
-  tab = open_bare()
+  tab = open(width: 960, height: 680)
+  clear_screen(tab)
   sign(tab, "ab")
   tab.reload()
   tab.set_gpu_drawing(false)
@@ -265,11 +263,10 @@ test "the initials and the drawing that an earlier page stored come back" with t
   tab = open(width: 960, height: 680)
   tab.store(:local, "initials", "JRM")
   tab.store(:local, "drawing", "gY+loQJhCrgVgout+LLhNwaoQuGaDmhCgout+LLhGAGoQuGaDmhCqhrg9g==")
-  helpers.reload(tab)
+  reload(tab)
   expect (tab.value("Initials"), choices(tab)[1]) == ("JRM", "Fish")
-  wait(2s)
-  for key in ["l", "l"] { press(tab, key) }
-  tab.type("Watermark", "Your own")
+  clear_screen(tab)
+  pick(tab, "Your own")
   expect wired(tab, [(480, 340)]) == [true]
   expect read("JRM", place => if has_copper(tab, place) { 1 } else { 0 }) == "JRM"
 
@@ -288,5 +285,5 @@ test "the initials and the drawing that an earlier page stored come back" with t
 
 fn has_copper(tab: BrowserTab, place: Vec2) -> Bool {
   (x, y) = at_vat(place)
-  helpers.is_copper(color(tab, x, y))
+  is_copper(color(tab, x, y))
 }

@@ -1,19 +1,12 @@
 // These open the page, and type in the Initials box.
-import test_tabs { BrowserTab, css, wait }
-import ./helpers { color, draw, is_wood, open, open_at_light, open_to_watch, press, status, tab_to }
-
-const bare = "The screen is bare. Dip it in the vat."
+import test_tabs { BrowserTab, becomes_true, css, wait }
+import ./helpers {
+  bare, choose, chosen_tool, open, open_at_light, open_folio, open_to_watch, press, press_at,
+  reload, slope, status, store_sheets, tab_to,
+}
 
 fn type_keys(tab: BrowserTab, keys: Str) {
   for key in keys.split(' ') { press(tab, key) }
-}
-
-fn tool(tab: BrowserTab) -> Text { tab.name_of(css("[aria-pressed=true]")) }
-
-fn is_level(tab: BrowserTab) -> Bool {
-  wait(400ms)
-  draw(tab)
-  is_wood(color(tab, 170, 88)) and not is_wood(color(tab, 470, 83))
 }
 
 test "typing in the box dips, lifts, keeps, tilts, chooses and opens nothing" with test_tabs {
@@ -23,7 +16,7 @@ test "typing in the box dips, lifts, keeps, tilts, chooses and opens nothing" wi
   tab.click("Initials")
   type_keys(tab, "k l shift+d f 3 shift+4")
   wait(500ms)
-  expect (tab.value("Initials"), status(tab), tool(tab)) == ("KLD", held, "Tilt")
+  expect (tab.value("Initials"), status(tab), chosen_tool(tab)) == ("KLD", held, "Tilt")
   expect tab.is_visible("Keep") and tab.count(css("dialog")) == 0
 
   tab.click("Back to the vat")
@@ -31,21 +24,21 @@ test "typing in the box dips, lifts, keeps, tilts, chooses and opens nothing" wi
   tab.type("Initials", "")
   type_keys(tab, "d l f k 4")
   tab.key_down("left")
-  expect is_level(tab)
+  expect slope(tab) == "level"
   tab.key_up("left")
-  expect (tab.value("Initials"), status(tab), tool(tab)) == ("DLF", bare, "Tilt")
+  expect (tab.value("Initials"), status(tab), chosen_tool(tab)) == ("DLF", bare, "Tilt")
   expect tab.count(css("dialog")) == 0
 
   press(tab, "enter")
   tab.key_down("left")
-  expect not is_level(tab)
+  expect slope(tab) == "left"
 
   // An arrow that's still held becomes the box's too.
   tab.click("Initials")
-  expect is_level(tab)
+  expect slope(tab) == "level"
   tab.key_up("left")
   press(tab, "enter")
-  expect helpers.open_folio(tab).is_empty()
+  expect open_folio(tab).is_empty()
 }
 
 type Exit = enter | escape | click | drag_a_finger
@@ -62,7 +55,7 @@ test "Enter, Escape or a press on the picture leaves the box, and the keys work 
     wait(2s)
     match exit {
       :enter | :escape => tab.press(exit.name)
-      :click => helpers.press_at(tab, 30, 250, 100ms)
+      :click => press_at(tab, 30, 250, 100ms)
       :drag_a_finger => {
         tab.finger_down(css("canvas"), 30, 250)
         tab.finger_move(css("canvas"), 30, 150)
@@ -74,7 +67,7 @@ test "Enter, Escape or a press on the picture leaves the box, and the keys work 
       == (exit, false, "The water is draining.")
     type_keys(tab, "{Int(exit) + 2} d")
     expect (tab.value("Initials"), status(tab)) == ("AB", "Dipping…")
-    expect tool(tab) == ["Stir", "Drip", "Wire", "Pour cotton"][Int(exit)]
+    expect chosen_tool(tab) == ["Stir", "Drip", "Wire", "Pour cotton"][Int(exit)]
   }
 }
 
@@ -103,13 +96,13 @@ test "changing the letters takes over from the apprentice, and a dropped key doe
     ("4 left", false), ("a b c", true), ("d", false), ("backspace", true),
   ] {
     type_keys(tab, keys)
-    expect (keys, tool(tab)) == (keys, if has_changed { "Tilt" } else { "Watch" })
+    expect (keys, chosen_tool(tab)) == (keys, if has_changed { "Tilt" } else { "Watch" })
     if has_changed { tab.fire_event("Watch", "click") }
   }
 }
 
 fn after_reload(tab: BrowserTab) -> Text {
-  helpers.reload(tab)
+  reload(tab)
   tab.value("Initials")
 }
 
@@ -151,7 +144,7 @@ fn lose_gpu(tab: BrowserTab) {
 }
 
 fn wait_for_gpu(tab: BrowserTab) {
-  expect test_tabs.becomes_true(5s, () => not tab.is_visible(no_gpu))
+  expect becomes_true(5s, () => not tab.is_visible(no_gpu))
   wait(200ms)
 }
 
@@ -174,8 +167,9 @@ test "letters that are typed while the GPU is away do nothing, and the box has t
   lose_gpu(tab)
   type_keys(tab, "l k d f 4")
   wait_for_gpu(tab)
-  expect (status(tab), tool(tab), tab.count(css("dialog"))) == ("The water is draining.", "Tilt", 0)
-  expect not tab.is_focused("Initials") and helpers.open_folio(tab).is_empty()
+  expect (status(tab), chosen_tool(tab), tab.count(css("dialog")))
+    == ("The water is draining.", "Tilt", 0)
+  expect not tab.is_focused("Initials") and open_folio(tab).is_empty()
 }
 
 type Setting = watching | at_light | in_box | in_list | in_folio | in_question
@@ -190,7 +184,7 @@ test "wherever the focus was, no key that's pressed without a GPU does anything,
     with test_tabs {
   set_time_limit(20m)
   tab = open_to_watch()
-  helpers.store_sheets(tab, 1)
+  store_sheets(tab, 1)
   wait(2s)
   keys = "d l k f 4 x left down backspace escape tab enter space".split(' ').list()
   for setting in Setting.all {
@@ -202,9 +196,9 @@ test "wherever the focus was, no key that's pressed without a GPU does anything,
         type_keys(tab, "a b left shift+left")
       }
       :in_list => tab.focus("Pulp")
-      :in_folio => _ = helpers.open_folio(tab)
+      :in_folio => _ = open_folio(tab)
       :in_question => {
-        helpers.choose(tab, 1)
+        choose(tab, 1)
         tab.click("Discard")
       }
     }

@@ -1,18 +1,15 @@
 // These open the page, and check when a press works the screen and when it doesn't.
 import test_tabs { BrowserTab, becomes_true, css, wait }
 import ./helpers {
-  choices, color, draw, is_wood, open, open_to_watch, point, press_at, status, stroke, wired,
+  bare, choices, color, draw, let_drain, open, open_at_light, open_bare, open_to_watch, pick, point,
+  press_at, reload, slope, status, stroke, wired,
 }
 
-const bare = "The screen is bare. Dip it in the vat."
-
 // The first sheet has been at the light for two seconds, and the screen has no wires.
-fn open_at_light(title: Str) -> BrowserTab {
-  tab = open(width: 960, height: 680)
-  tab.type("Watermark", "No wires")
+fn open_to_come_back_with(title: Str) -> BrowserTab {
+  tab = open_at_light(width: 960, height: 680)
+  pick(tab, "No wires")
   tab.click(title)
-  wait(2s)
-  tab.press("l")
   wait(2s)
   tab
 }
@@ -21,7 +18,7 @@ test "a stroke does nothing while the screen slides into view, and works once it
     with test_tabs {
   set_time_limit(20m)
   title = each("Wire", "Pour madder")
-  tab = open_at_light(title)
+  tab = open_to_come_back_with(title)
   tab.click("Back to the vat")
   wait(300ms)
   stroke(tab, (400, 400), (560, 400))
@@ -38,7 +35,7 @@ test "a stroke does nothing while the screen slides into view, and works once it
 
 test "a press that's held through the slide begins where the pointer is by then" with test_tabs {
   set_time_limit(20m)
-  tab = open_at_light("Wire")
+  tab = open_to_come_back_with("Wire")
   tab.click("Back to the vat")
   point(tab, 400, 200)
   tab.pointer_down()
@@ -71,7 +68,7 @@ test "a press that takes over from the apprentice lays no wire from their hand" 
 
 test "a press that's held while the window changes size lays wire only under it" with test_tabs {
   set_time_limit(20m)
-  tab = open_bare("Wire", 640, 500)
+  tab = open_bare("Wire")
   point(tab, 450, 200)
   tab.pointer_down()
   wait(100ms)
@@ -83,21 +80,6 @@ test "a press that's held while the window changes size lays wire only under it"
   expect wired(tab, [(450, 200), (515, 200), (580, 200), (605, 200)]) == [true, false, true, false]
 }
 
-// The screen is bare and has no wires.
-fn open_bare(title: Str, width: Int, height: Int) -> BrowserTab {
-  tab = open(width: width, height: height)
-  tab.type("Watermark", "No wires")
-  wait(2s)
-  for _ in 0..2 {
-    tab.press("l")
-    wait(200ms)
-  }
-
-  tab.click(title)
-  wait(200ms)
-  tab
-}
-
 fn is_red_at(tab: BrowserTab, x: F64, y: F64) -> Bool {
   draw(tab)
   seen = color(tab, x, y)
@@ -106,13 +88,13 @@ fn is_red_at(tab: BrowserTab, x: F64, y: F64) -> Bool {
 
 test "a jug stops pouring when the context menu opens, and pours at the next press" with test_tabs {
   set_time_limit(20m)
-  tab = open_bare("Pour madder", 960, 680)
+  tab = open_bare("Pour madder", width: 960, height: 680)
   point(tab, 280, 340)
   tab.pointer_down()
   wait(1s)
   tab.fire_event(css("canvas"), "contextmenu")
   point(tab, 680, 340)
-  expect becomes_true(10s, () => status(tab).starts_with("Drained."))
+  let_drain(tab, within: 10s)
   expect is_red_at(tab, 280, 340) and not is_red_at(tab, 680, 340)
 
   tab.pointer_up()
@@ -126,7 +108,7 @@ type Opening = right_click | menu_key | over_a_button | with_nothing_focused
 // holds the tool here, since a test can't press both of a mouse's buttons.
 test "however the context menu opens, nothing stays held" with test_tabs {
   set_time_limit(20m)
-  tab = open_bare("Wire", 640, 500)
+  tab = open_bare("Wire")
   for opening in Opening.all {
     // This is on the water, so there's no wire unless the press lasts until it's over the screen.
     tab.finger_down(css("canvas"), 30, 250)
@@ -140,10 +122,7 @@ test "however the context menu opens, nothing stays held" with test_tabs {
     }
 
     tab.finger_move(css("canvas"), 300, 250)
-    wait(500ms)
-    draw(tab)
-    is_level = is_wood(color(tab, 170, 88)) and not is_wood(color(tab, 470, 83))
-    expect (opening, choices(tab)[1], is_level) == (opening, "No wires", true)
+    expect (opening, slope(tab), choices(tab)[1]) == (opening, "level", "No wires")
     tab.finger_up()
     tab.key_up("left")
   }
@@ -175,7 +154,7 @@ test "a stroke that takes over leaves my drawing as it was, and the next one dra
 
   is_reloaded = each(true, false)
   if is_reloaded {
-    helpers.reload(tab)
+    reload(tab)
     wait(2s)
     tab.type("Watermark", "Your own")
   } else {

@@ -1,6 +1,8 @@
 // These open the page, and hold keys down.
 import test_tabs { BrowserTab, css, wait }
-import ./helpers { account, choices, open, press, slope, status, tab_to }
+import ./helpers {
+  account, choices, choose, let_drain, open, open_folio, press, slope, status, store_sheets, tab_to,
+}
 
 fn repeat_twice(tab: BrowserTab, key: Str) {
   for _ in 0..2 {
@@ -156,7 +158,7 @@ test "D in the middle of a dip doesn't start it over" with test_tabs {
   tab.press("d")
   wait(1s)
   expect status(tab) == "The water is draining."
-  expect test_tabs.becomes_true(30s, () => status(tab).starts_with("Drained."))
+  let_drain(tab)
   press(tab, "l")
   expect status(tab) == "Sheet 1: 71 g/m², 55% even"
 }
@@ -166,7 +168,7 @@ test "the left and the right arrow cancel out" with test_tabs {
   tab = open(width: 960, height: 680)
   wait(2s)
   for key in ["left", "right"] { tab.key_down(key) }
-  expect test_tabs.becomes_true(30s, () => status(tab).starts_with("Drained."))
+  let_drain(tab)
   for key in ["left", "right"] { tab.key_up(key) }
   press(tab, "l")
   expect (status(tab), account(tab)[2]) == ("Sheet 1: 71 g/m², 55% even", 2)
@@ -190,14 +192,14 @@ test "a shortcut that's pressed before the page says that the GPU has gone runs 
 test "an arrow that's held into Discard's question stops tilting the screen" with test_tabs {
   set_time_limit(20m)
   tab = open()
-  helpers.store_sheets(tab, 1)
-  expect helpers.open_folio(tab).size == 1
-  helpers.choose(tab, 1)
+  store_sheets(tab, 1)
+  expect open_folio(tab).size == 1
+  choose(tab, 1)
   tab.key_down("left")
   tab.click("Discard")
   tab.click("No")
   press(tab, "l")
-  expect test_tabs.becomes_true(30s, () => status(tab).starts_with("Drained."))
+  let_drain(tab)
   press(tab, "l")
   expect status(tab) == "Sheet 1: 71 g/m², 55% even"
 }

@@ -1,8 +1,6 @@
 // These open the page, and open its lists.
-import test_tabs { BrowserTab, css, wait }
-import ./helpers { choices, open_to_watch, status, tab_to }
-
-fn is_watching(tab: BrowserTab) -> Bool { tab.has_text(css(".hint"), "The apprentice is at work.") }
+import test_tabs { css, wait }
+import ./helpers { choices, is_watching, open_to_watch, status, tab_to }
 
 test "choosing the pulp that's already shown takes over, and the sheet is left to me"
     with test_tabs {

@@ -1,5 +1,5 @@
-import test_tabs { BrowserTab, TestColor, becomes_true, wait }
-import ./helpers { brightness, open, point, press, press_at, save_picture, status }
+import test_tabs { BrowserTab, TestColor, wait }
+import ./helpers { brightness, color, draw, let_drain, open, point, press, press_at, save_picture }
 import ./png_reader { Png }
 
 fn row(png: Png, y: Int) -> List<TestColor> { List.filled_by(png.width, x => png.color(x, y)) }
@@ -17,7 +17,7 @@ fn open_with_holed_sheet() -> BrowserTab {
   tab = open(width: 960, height: 680)
   tab.type("Pulp", "Plain cotton")
   tab.type("Watermark", "No wires")
-  expect becomes_true(30s, () => status(tab).starts_with("Drained."))
+  let_drain(tab)
   tab.click("Drip")
   press_at(tab, 480, 340, 2s)
   wait(6s)
@@ -54,8 +54,8 @@ test "a saved picture has the whole sheet on black, whatever the window and the 
 
   // It's lit as in the hands, where the middle of the sheet is at (480, 371).
   wait(2s)
-  helpers.draw(tab)
-  held = List.filled_by(500, k => helpers.color(tab, 230 + F64(k), 270))
+  draw(tab)
+  held = List.filled_by(500, k => color(tab, 230 + F64(k), 270))
   pictured = List.filled_by(1116, k => png.color(192 + k, 300))
   expect (held.sum(seen => seen.r) / 500 - pictured.sum(seen => seen.r) / 1116).abs() <= 2
   expect (held.sum(seen => seen.b) / 500 - pictured.sum(seen => seen.b) / 1116).abs() <= 2

@@ -1,11 +1,9 @@
 // These open the page, and keep sheets.
-import test_tabs { BrowserTab, css, wait }
+import test_tabs { BrowserTab, becomes_true, css, wait }
 import ./helpers {
-  choose, folio_labels, keep_held, label, make_sheet, open_at_light, open_folio, press, reload,
-  says, status, tab_to,
+  choose, folio_labels, hint, is_watching, keep_held, label, make_sheet, open, open_at_light,
+  open_folio, open_to_watch, press, reload, save_picture, says, status, store_sheets, tab_to,
 }
-
-fn hint(tab: BrowserTab) -> Text { tab.texts(css(".hint")).join("") }
 
 test "with storage full, Keep says so and stays Keep, and works once there's room" with test_tabs {
   set_time_limit(20m)
@@ -14,7 +12,7 @@ test "with storage full, Keep says so and stays Keep, and works once there's roo
   tab.click("Keep")
   expect says(tab, "Sheet 1 couldn't be kept. The browser won't store it.")
   expect tab.is_visible("Keep") and not tab.is_visible("Kept")
-  expect helpers.save_picture(tab).size > 100_000
+  expect save_picture(tab).size > 100_000
 
   tab.set_storage_full(false)
   keep_held(tab)
@@ -24,14 +22,14 @@ test "with storage full, Keep says so and stays Keep, and works once there's roo
 test "K keeps the apprentice's sheet and takes over, and away from the light it does nothing"
     with test_tabs {
   set_time_limit(20m)
-  tab = helpers.open_to_watch()
+  tab = open_to_watch()
   wait(3s)
   press(tab, "k")
-  expect tab.attribute("Watch", "aria-pressed") == "true" and not tab.is_visible("Keep")
-  expect test_tabs.becomes_true(30s, () => status(tab).starts_with("Sheet 1: "))
+  expect is_watching(tab) and not tab.is_visible("Keep")
+  expect becomes_true(30s, () => status(tab).starts_with("Sheet 1: "))
   expect tab.is_visible("Keep")
   press(tab, "shift+k")
-  expect says(tab, "Kept") and tab.attribute("Watch", "aria-pressed") == "false"
+  expect says(tab, "Kept") and not is_watching(tab)
 
   make_sheet(tab)
   expect status(tab).starts_with("Sheet 2: ") and tab.is_visible("Keep")
@@ -40,10 +38,10 @@ test "K keeps the apprentice's sheet and takes over, and away from the light it 
 test "of two tabs that keep a twelfth sheet at the same moment, just one does" with test_tabs {
   set_time_limit(20m)
   (first, second) = (open_at_light(), open_at_light())
-  helpers.store_sheets(first, 11)
+  store_sheets(first, 11)
   for tab in [first, second] { tab.press("k") }
   full = "The folio is full. Discard a sheet to make room."
-  expect test_tabs.becomes_true(5s, () => first.is_visible(full) or second.is_visible(full))
+  expect becomes_true(5s, () => first.is_visible(full) or second.is_visible(full))
   (winner, loser) = if first.is_visible(full) { (second, first) } else { (first, second) }
   expect says(winner, "Kept") and loser.is_visible("Keep")
 }
@@ -112,7 +110,7 @@ test "once its copy is discarded, a sheet can be kept again" with test_tabs {
 
 test "two tabs share the folio, and neither undoes what the other did" with test_tabs {
   set_time_limit(20m)
-  (first, second) = (open_at_light(), helpers.open())
+  (first, second) = (open_at_light(), open())
   wait(3s)
   press(second, "l")
   for tab in [first, second] { keep_held(tab) }
@@ -134,8 +132,8 @@ test "two tabs share the folio, and neither undoes what the other did" with test
 
 test "a sheet that's spoiled is left out, and the others are as they were" with test_tabs {
   set_time_limit(20m)
-  tab = helpers.open()
-  helpers.store_sheets(tab, 4)
+  tab = open()
+  store_sheets(tab, 4)
   var spoiled = tab.stored_file("folio/2")?.body else panic("it wasn't stored")
   spoiled[spoiled.size / 2] ^= 64
   tab.store_file("folio/2", spoiled)
@@ -158,7 +156,7 @@ test "the keyboard alone can keep, choose, save and discard" with test_tabs {
 
   tab_to(tab, "Save picture")
   press(tab, "space")
-  expect test_tabs.becomes_true(60s, () => tab.downloads().size == 1)
+  expect becomes_true(60s, () => tab.downloads().size == 1)
   tab_to(tab, "Discard")
   tab.press("enter")
   expect tab.is_focused("No")
@@ -172,9 +170,7 @@ test "the keyboard alone can keep, choose, save and discard" with test_tabs {
 test "a notice stays for ten seconds, or until the folio is opened" with test_tabs {
   set_time_limit(20m)
   refusal = "Sheet 1 couldn't be kept. The browser won't store it."
-  tab = helpers.open(width: 960, height: 680)
-  wait(2s)
-  press(tab, "l")
+  tab = open_at_light(width: 960, height: 680)
   tab.set_storage_full(true)
   tab.click("Keep")
   expect says(tab, refusal)

@@ -1,8 +1,11 @@
 // These open the page, and look closely at sheets that are held to the light.
 import math
-import test_tabs { BrowserTab, TestColor, becomes_true, css, wait }
+import test_tabs { BrowserTab, TestColor, wait }
 import ./fiber { Dye }
-import ./helpers { brightness, color, draw, open, point, press, press_at, status }
+import ./helpers {
+  brightness, choices, clear_screen, color, draw, let_drain, open, point, press, press_at, status,
+  stroke,
+}
 
 // The mold has just come up with plain cotton, and has no wires, so little but its handling shows.
 fn open_plain() -> BrowserTab {
@@ -17,8 +20,8 @@ fn open_plain() -> BrowserTab {
 fn shake(tab: BrowserTab, x: F64, y: F64, strokes: Int) {
   point(tab, 320, 250)
   tab.pointer_down()
-  for stroke in 0..strokes {
-    if stroke % 2 == 0 { point(tab, 320 + x, 250 + y) } else { point(tab, 320 - x, 250 - y) }
+  for turn in 0..strokes {
+    if turn % 2 == 0 { point(tab, 320 + x, 250 + y) } else { point(tab, 320 - x, 250 - y) }
     wait(10s / strokes)
   }
 
@@ -246,28 +249,21 @@ fn differences(a: [TestColor], b: [TestColor]) -> Int {
   List.filled_by(a.size, k => a[k] != b[k]).count(differs => differs)
 }
 
-// Drags a tool across the middle of the screen, in 400 ms.
-fn drag(tab: BrowserTab, tool: Str) {
-  tab.click(tool)
-  point(tab, 200, 220)
-  tab.pointer_down()
-  wait(200ms)
-  point(tab, 440, 280)
-  wait(200ms)
-  tab.pointer_up()
-}
-
 // The two tabs run side by side, so their first sheets have the same mats, and sway together.
 test "sheets with the same mats have the same pixels, whatever else was done" with test_tabs {
   set_time_limit(20m)
   (quiet, busy) = (open(), open())
-  expect becomes_true(30s, () => status(quiet).starts_with("Drained."))
+  let_drain(quiet)
 
   // On a dry screen, none of this can move any fiber.
   busy.type("Pulp", "Ember")
   busy.type("Watermark", "Sun")
-  for tool in ["Wire", "Stir", "Tilt"] { drag(busy, tool) }
-  expect busy.texts(css("option:checked")) == ["Ember", "Your own"]
+  for title in ["Wire", "Stir", "Tilt"] {
+    busy.click(title)
+    stroke(busy, (200, 220), (440, 280))
+  }
+
+  expect choices(busy) == ["Ember", "Your own"]
   for tab in [quiet, busy] { tab.click("Hold to the light") }
   wait(2s)
   (expected, seen) = sheet_pixels_in_both(quiet, busy)
@@ -320,7 +316,7 @@ test "holes are as bright as their paper in the hands, in a closer look and on t
   tab = open(width: 960, height: 680)
   tab.type("Pulp", "Plain cotton")
   tab.type("Watermark", "No wires")
-  expect becomes_true(30s, () => status(tab).starts_with("Drained."))
+  let_drain(tab)
   tab.click("Drip")
   holes: List<(F64, F64)> = [(260, 460), (480, 340), (700, 200)]
   for (x, y) in holes { press_at(tab, x, y, 2s) }
@@ -378,13 +374,13 @@ fn make_holes(tab: BrowserTab, making: Making) -> List<Hole> {
       tab.type("Pulp", "Night sky")
       wait(6s)
       press(tab, "d")
-      expect becomes_true(60s, () => status(tab).starts_with("Drained."))
+      let_drain(tab, within: 60s)
       tab.click("Drip")
       for hole in holes { press_at(tab, hole.x, hole.y, 2s) }
     }
     :poured_ring => {
-      wait(2s)
-      for key in ["l", "l", "6"] { press(tab, key) }
+      clear_screen(tab)
+      press(tab, "6")
       point(tab, 440, 250)
       tab.pointer_down()
       for k in 0..=48 {
