@@ -1,82 +1,54 @@
-// These open the page, and work the Watermark list.
-import test_tabs { BrowserTab, TestColor, wait }
+// These open the page, and read its words and work its lists.
+import test_tabs { css, wait }
 import ./helpers {
-  brightness, choices, color, draw, is_copper, offers_own, open_bare, pick, press, press_at, stroke,
-  tab_to, wired,
+  account, bare, choices, color, draw, is_blue, is_copper, middle_row, open, press_at, status,
 }
 
-// The screen has no fiber to hide its one wire, which runs from (400, 400) to (560, 400).
-fn open_with_line() -> BrowserTab {
-  tab = open_bare("Wire", width: 960, height: 680)
-  tab.type("Pulp", "Plain cotton")
-  expect not offers_own(tab)
-  stroke(tab, (400, 400), (560, 400))
-  wait(100ms)
-  expect choices(tab)[1] == "Your own"
-  tab
-}
-
-// Two columns of pixels, which cross that wire and every figure.
-fn columns(tab: BrowserTab) -> List<TestColor> {
-  draw(tab)
-  List.filled_by(300, k => color(tab, 420 + F64(k % 2) * 120, 190 + F64(k / 2) * 2))
-}
-
-fn copper_in(pixels: [TestColor]) -> List<Bool> { pixels.map(is_copper) }
-
-test "a drawing comes back after other watermarks, and marks the next sheet" with test_tabs {
+test "the words follow a sheet from the vat to the light" with test_tabs {
   set_time_limit(20m)
-  tab = open_with_line()
-  drawn = copper_in(columns(tab))
-  pick(tab, "Fern")
-  expect offers_own(tab) and copper_in(columns(tab)) != drawn
-  pick(tab, "No wires")
-  pick(tab, "Your own")
-  expect drawn.has(true) and copper_in(columns(tab)) == drawn
+  tab = open()
+  wait(500ms)
+  expect status(tab) == "Dipping…" and tab.is_disabled("Hold to the light")
+  expect tab.texts(css(".account li")) == ["0% floating", "0% settled", "0% spilled"]
 
-  press(tab, "d")
-  wait(14s)
-  press(tab, "l")
+  wait(1500ms)
+  [floating, settled, spilled] = account(tab) else panic("three figures")
+  expect status(tab) == "The water is draining."
+  expect floating > settled > spilled and floating + settled + spilled == 100
+
+  tab.key_down("ArrowLeft")
   wait(2s)
-  draw(tab)
+  tab.key_up("ArrowLeft")
+  expect account(tab)[2] > spilled + 3
 
-  // The sheet is held 31 pixels lower than it lay.
-  expect light_along(tab, 431) > max(light_along(tab, 411), light_along(tab, 451)) + 15
-}
-
-fn light_along(tab: BrowserTab, y: F64) -> Int {
-  List.filled_by(14, k => brightness(color(tab, 415 + F64(k) * 10, y))).sum() / 14
-}
-
-test "a drawing outlasts the arrows, and only a stroke that lays wire replaces it" with test_tabs {
-  set_time_limit(20m)
-  tab = open_with_line()
-  drawn = copper_in(columns(tab))
-  tab_to(tab, "Watermark")
-  titles = ["Your own", "Fish", "Fern", "Sun", "Boat", "Moon", "Moth", "No wires"]
-  for title in titles[1..] {
-    press(tab, "down")
-    expect choices(tab)[1] == title
-  }
-
-  for title in reverse titles[..7] {
-    press(tab, "up")
-    expect choices(tab)[1] == title
-  }
-
-  expect copper_in(columns(tab)) == drawn
-
-  pick(tab, "Sun")
-  sun = copper_in(columns(tab))
-  stroke(tab, (60, 200), (60, 450))
+  wait(20s)
+  expect status(tab) == "Drained. Hold it to the light, or dip again." and account(tab)[0] == 0
+  tab.press("l")
   wait(100ms)
-  expect choices(tab)[1] == "Sun"
-  pick(tab, "Your own")
-  expect sun != drawn and copper_in(columns(tab)) == drawn
+  expect status(tab).starts_with("Sheet 1: ") and status(tab).ends_with("% even")
+  tab.click("Back to the vat")
+  wait(100ms)
+  expect status(tab) == bare
+}
 
-  pick(tab, "Sun")
-  press_at(tab, 250, 200, 100ms)
-  pick(tab, "No wires")
-  pick(tab, "Your own")
-  expect copper_in(columns(tab)) == sun and wired(tab, [(250, 200)]) == [true]
+test "the pulp and the watermark can be changed" with test_tabs {
+  set_time_limit(20m)
+  tab = open()
+  wait(70ms)
+  tab.press("4")
+  tab.type("Pulp", "Ember")
+  tab.type("Watermark", "No wires")
+  wait(70ms)
+  draw(tab)
+  expect not List.filled_by(20, k => color(tab, 285, 290 + F64(k))).any(is_copper)
+
+  wait(3s)
+  draw(tab)
+  expect middle_row(tab).any(seen => seen.r > seen.b + 40) and not middle_row(tab).any(is_blue)
+
+  expect tab.attribute("Wire", "aria-pressed") == "true"
+  expect tab.is_visible("Draw with raised wire, and then dip, for a watermark.")
+  press_at(tab, 300, 200, 1ms)
+  wait(100ms)
+  expect choices(tab) == ["Ember", "Your own"]
 }

@@ -2,6 +2,7 @@
 import shading { Vec4, vec4 }
 import test_tabs { BrowserTab, TestColor, becomes_true, css, open_blank_tab, wait }
 import ./folio { Leaf }
+import ./hand { Tool }
 import ./layout
 import ./mold { Label, Pulled }
 import ./snapshot
@@ -31,6 +32,13 @@ pub fn open_to_watch(
 pub fn open(width: Int = 640, height: Int = 500, has_touch: Bool = false) -> BrowserTab {
   tab = open_to_watch(width: width, height: height, has_touch: has_touch)
   tab.click("Tilt")
+  tab
+}
+
+pub fn open_to_drain() -> BrowserTab {
+  tab = open()
+  wait(3s)
+  expect status(tab) == "The water is draining."
   tab
 }
 
@@ -82,6 +90,19 @@ pub fn account(tab: BrowserTab) -> List<Int> {
   tab.texts(css(".account li")).map(text => text.cut('%').0.to_int() else panic("no number"))
 }
 
+// The row of pixels across the middle of the screen, or of the sheet.
+pub fn middle_row(tab: BrowserTab, lower_by: F64 = 0) -> List<TestColor> {
+  List.filled_by(18, k => color(tab, 150 + F64(k) * 20, 250 + lower_by))
+}
+
+// The most that the brightness changes from one pixel to the next, along a short row.
+pub fn roughness(tab: BrowserTab, x: F64, y: F64) -> Int {
+  levels = List.filled_by(41, k => brightness(color(tab, x + F64(k), y)))
+  List.filled_by(40, k => (levels[k + 1] - levels[k]).abs()).max() else 0
+}
+
+pub fn is_blue(color: TestColor) -> Bool { color.b > color.r + 40 }
+
 pub fn is_white(color: TestColor) -> Bool { min(color.r, min(color.g, color.b)) > 222 }
 
 pub fn is_wood(color: TestColor) -> Bool { color.r > color.g + 20 and color.g > color.b + 10 }
@@ -119,6 +140,10 @@ pub fn press(tab: BrowserTab, key: Str) {
   wait(100ms)
 }
 
+pub fn type_keys(tab: BrowserTab, keys: Str) {
+  for key in keys.split(' ') { press(tab, key) }
+}
+
 pub fn tab_to(tab: BrowserTab, target: Str) {
   for _ in 0..20 {
     tab.press("tab")
@@ -129,6 +154,21 @@ pub fn tab_to(tab: BrowserTab, target: Str) {
 }
 
 pub fn choices(tab: BrowserTab) -> List<Text> { tab.texts(css("option:checked")) }
+
+// Presses every key that a tip names, and expects each to do its job and leave the lists alone.
+pub fn try_shortcuts(tab: BrowserTab, modifier: Str) {
+  before = choices(tab)
+  for k, tool in reverse Tool.all {
+    tab.press("{modifier}{k + 1}")
+    expect tab.attribute(tool.title, "aria-pressed") == "true"
+  }
+
+  press(tab, "{modifier}d")
+  expect status(tab) == "Dipping…" and choices(tab) == before
+  wait(1700ms)
+  press(tab, "{modifier}l")
+  expect status(tab).starts_with("Sheet ") and choices(tab) == before
+}
 
 pub fn offers_own(tab: BrowserTab) -> Bool { tab.count(css("option", text: "Your own")) == 1 }
 

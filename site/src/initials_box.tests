@@ -1,12 +1,8 @@
 // These open the page, and type in the Initials box.
-import test_tabs { BrowserTab, becomes_true, css, wait }
+import test_tabs { BrowserTab, css, wait }
 import ./helpers {
-  bare, choose, chosen_tool, open, open_at_light, open_folio, open_to_watch, press, press_at,
-  reload, slope, status, store_sheets, tab_to,
-}
-
-fn type_keys(tab: BrowserTab, keys: Str) {
-  for key in keys.split(' ') { press(tab, key) }
+  bare, chosen_tool, open, open_at_light, open_folio, open_to_watch, press, press_at, reload, slope,
+  status, tab_to, type_keys,
 }
 
 test "typing in the box dips, lifts, keeps, tilts, chooses and opens nothing" with test_tabs {
@@ -133,94 +129,4 @@ test "stored initials that can't be read leave the box empty, and full storage d
   tab.set_storage_full(true)
   tab.type("Initials", "jrm")
   expect tab.value("Initials") == "JRM" and after_reload(tab) == "AZ"
-}
-
-const no_gpu = "This page needs WebGPU."
-
-fn lose_gpu(tab: BrowserTab) {
-  tab.lose_gpu(missing_for: 3s)
-  wait(2500ms)
-  expect tab.is_visible(no_gpu) and not tab.is_visible("Initials")
-}
-
-fn wait_for_gpu(tab: BrowserTab) {
-  expect becomes_true(5s, () => not tab.is_visible(no_gpu))
-  wait(200ms)
-}
-
-test "letters that are typed while the GPU is away do nothing, and the box has the focus after it"
-    with test_tabs {
-  set_time_limit(20m)
-  tab = open(width: 960, height: 680)
-  wait(4s)
-  tab.click("Initials")
-  press(tab, "a")
-  lose_gpu(tab)
-  type_keys(tab, "l k")
-  wait_for_gpu(tab)
-  expect status(tab) == "The water is draining." and not tab.has_text(css("body"), "saved")
-  expect tab.value("Initials") == "A" and tab.is_focused("Initials")
-  press(tab, "d")
-  expect (tab.value("Initials"), status(tab)) == ("AD", "The water is draining.")
-
-  press(tab, "enter")
-  lose_gpu(tab)
-  type_keys(tab, "l k d f 4")
-  wait_for_gpu(tab)
-  expect (status(tab), chosen_tool(tab), tab.count(css("dialog")))
-    == ("The water is draining.", "Tilt", 0)
-  expect not tab.is_focused("Initials") and open_folio(tab).is_empty()
-}
-
-type Setting = watching | at_light | in_box | in_list | in_folio | in_question
-
-// All that a key could change, and any notice. The sheet is either draining or at the light.
-fn outcome(tab: BrowserTab) -> List<Text> {
-  tab.texts(css("[role=status], [role=alert], .keep, .hint, dialog, option:checked"))
-    + [tab.value("Initials"), "{tab.downloads().size}"]
-}
-
-test "wherever the focus was, no key that's pressed without a GPU does anything, then or later"
-    with test_tabs {
-  set_time_limit(20m)
-  tab = open_to_watch()
-  store_sheets(tab, 1)
-  wait(2s)
-  keys = "d l k f 4 x left down backspace escape tab enter space".split(' ').list()
-  for setting in Setting.all {
-    match setting {
-      :watching => {}
-      :at_light => press(tab, "l")
-      :in_box => {
-        tab.click("Initials")
-        type_keys(tab, "a b left shift+left")
-      }
-      :in_list => tab.focus("Pulp")
-      :in_folio => _ = open_folio(tab)
-      :in_question => {
-        choose(tab, 1)
-        tab.click("Discard")
-      }
-    }
-
-    before = outcome(tab)
-    lose_gpu(tab)
-    for key in keys { tab.press(key) }
-    for key in keys { tab.key_down(key) }
-    wait_for_gpu(tab)
-    for key in keys { tab.key_repeat(key) }
-    wait(200ms)
-    expect (setting, outcome(tab)) == (setting, before)
-    for key in keys { tab.key_up(key) }
-    wait(200ms)
-    expect (setting, outcome(tab)) == (setting, before)
-
-    // The A is still selected.
-    if setting is :in_box {
-      press(tab, "c")
-      expect tab.value("Initials") == "CB"
-    }
-  }
-
-  expect tab.is_focused("No")
 }

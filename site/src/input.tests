@@ -5,6 +5,34 @@ import ./helpers {
   press_at, reload, slope, status, stroke, wired,
 }
 
+test "a second finger neither drags the first one's wire nor ends it" with test_tabs {
+  set_time_limit(20m)
+  tab = open_bare("Wire")
+  tab.finger_down(css("canvas"), 150, 150)
+  wait(100ms)
+  tab.finger_down(css("canvas"), 450, 350, finger: 2)
+  wait(100ms)
+  tab.finger_up(finger: 2)
+  tab.finger_move(css("canvas"), 450, 150)
+  wait(100ms)
+  tab.finger_up()
+  expect wired(tab, [(300, 150), (300, 250)]) == [true, false]
+}
+
+test "strokes that are quicker than the frames are laid whole, and aren't joined" with test_tabs {
+  set_time_limit(20m)
+  tab = open_bare("Wire")
+  for y in [150.0, 350.0] {
+    point(tab, 150, y)
+    tab.pointer_down()
+    wait(100ms)
+    point(tab, 450, y)
+    tab.pointer_up()
+  }
+
+  expect wired(tab, [(300, 150), (300, 350), (150, 250), (300, 250)]) == [true, true, false, false]
+}
+
 // The first sheet has been at the light for two seconds, and the screen has no wires.
 fn open_to_come_back_with(title: Str) -> BrowserTab {
   tab = open_at_light(width: 960, height: 680)

@@ -1,7 +1,89 @@
-// These open the page, and hold keys down.
+// These open the page, and press and hold keys. lists.tests has more on the keys in a list, and
+// lost_gpu.tests has the keys without a GPU.
 import test_tabs { BrowserTab, css, wait }
 import ./helpers {
-  account, choices, choose, let_drain, open, open_folio, press, slope, status, store_sheets, tab_to,
+  account, choices, choose, chosen_tool, let_drain, open, open_folio, open_to_drain, press, slope,
+  status, store_sheets, tab_to, try_shortcuts,
+}
+
+test "the tips' keys work wherever Tab stops but the box, and change no list" with test_tabs {
+  set_time_limit(20m)
+  tab = open_to_drain()
+  var stops = Set<Text>()
+  for _ in 1..tab.count(css("footer :is(button, select)")) {
+    tab.press("tab")
+
+    // The box keeps its keys, as initials_box.tests expects.
+    if tab.is_focused("Initials") { tab.press("tab") }
+    _ = stops.add(tab.name_of(css(":focus")))
+    try_shortcuts(tab, "")
+  }
+
+  expect stops.has("Pulp") and stops.has("Watermark") and stops.has("Watch")
+  for target in ["Keep", "Save picture", "Folio"] {
+    tab.focus(target)
+    try_shortcuts(tab, "")
+  }
+}
+
+test "Shift and 4 takes up the wire, though it types a dollar sign" with test_tabs {
+  set_time_limit(20m)
+  tab = open()
+  press(tab, "shift+4")
+  expect tab.attribute("Wire", "aria-pressed") == "true"
+}
+
+test "L that's held a little too long leaves the sheet at the light" with test_tabs {
+  set_time_limit(20m)
+  tab = open_to_drain()
+  tab.key_down("l")
+  wait(500ms)
+  tab.key_repeat("l")
+  tab.key_up("l")
+  wait(100ms)
+  expect status(tab).starts_with("Sheet 1: ")
+}
+
+// The focus is on a list, which would take a repeat that the page let through.
+test "a shortcut that's held does its job once, and changes no list" with test_tabs {
+  set_time_limit(20m)
+  tab = open_to_drain()
+  tab_to(tab, "Pulp")
+  for key in Tool.all.map(tool => "{Int(tool) + 1}") + ["d", "l", "l"] {
+    tab.key_down(key)
+
+    // A dip has to be over before there can be another.
+    wait(if key == "d" { 2s } else { 100ms })
+    before = (key, status(tab), choices(tab), chosen_tool(tab))
+    tab.key_repeat(key)
+    wait(100ms)
+    expect (key, status(tab), choices(tab), chosen_tool(tab)) == before
+    tab.key_up(key)
+  }
+}
+
+test "D in the middle of a dip doesn't start it over" with test_tabs {
+  set_time_limit(20m)
+  tab = open(width: 960, height: 680)
+  wait(1s)
+  expect status(tab) == "Dipping…"
+  tab.press("d")
+  wait(1s)
+  expect status(tab) == "The water is draining."
+  let_drain(tab)
+  press(tab, "l")
+  expect status(tab) == "Sheet 1: 71 g/m², 55% even"
+}
+
+test "the left and the right arrow cancel out" with test_tabs {
+  set_time_limit(20m)
+  tab = open(width: 960, height: 680)
+  wait(2s)
+  for key in ["left", "right"] { tab.key_down(key) }
+  let_drain(tab)
+  for key in ["left", "right"] { tab.key_up(key) }
+  press(tab, "l")
+  expect (status(tab), account(tab)[2]) == ("Sheet 1: 71 g/m², 55% even", 2)
 }
 
 fn repeat_twice(tab: BrowserTab, key: Str) {
@@ -90,26 +172,6 @@ test "wherever an arrow goes down, it does no other job wherever it repeats" wit
   }
 }
 
-test "a list that's asked for while Down is tilting opens when that's let go" with test_tabs {
-  set_time_limit(20m)
-  tab = open()
-  wait(3s)
-  for opener in ["mouse", "space"] {
-    tab.focus("Dip")
-    tab.key_down("down")
-    if opener == "mouse" { tab.click("Pulp") } else { tab.press_in("Pulp", opener) }
-    expect (opener, slope(tab), tab.count(css("select:open"))) == (opener, "down", 0)
-
-    // The browser opens a list only within five real seconds of a key, and drawing can take longer.
-    tab.key_repeat("down")
-    tab.key_up("down")
-    expect (opener, slope(tab), tab.count(css("select:open"))) == (opener, "level", 1)
-    close_list(tab)
-  }
-
-  expect choices(tab) == ["Indigo tide", "Fish"]
-}
-
 test "a held letter either works the screen or is typed, and repeats while the focus stays"
     with test_tabs {
   set_time_limit(20m)
@@ -148,44 +210,6 @@ test "an arrow that has changed a list doesn't tilt after the mouse is used on t
   tab.right_click("Pulp")
   repeat_twice(tab, "right")
   expect (choices(tab)[0], slope(tab)) == ("Ember", "level")
-}
-
-test "D in the middle of a dip doesn't start it over" with test_tabs {
-  set_time_limit(20m)
-  tab = open(width: 960, height: 680)
-  wait(1s)
-  expect status(tab) == "Dipping…"
-  tab.press("d")
-  wait(1s)
-  expect status(tab) == "The water is draining."
-  let_drain(tab)
-  press(tab, "l")
-  expect status(tab) == "Sheet 1: 71 g/m², 55% even"
-}
-
-test "the left and the right arrow cancel out" with test_tabs {
-  set_time_limit(20m)
-  tab = open(width: 960, height: 680)
-  wait(2s)
-  for key in ["left", "right"] { tab.key_down(key) }
-  let_drain(tab)
-  for key in ["left", "right"] { tab.key_up(key) }
-  press(tab, "l")
-  expect (status(tab), account(tab)[2]) == ("Sheet 1: 71 g/m², 55% even", 2)
-}
-
-// This is one of README.md's limits.
-test "a shortcut that's pressed before the page says that the GPU has gone runs when it's back"
-    with test_tabs {
-  set_time_limit(20m)
-  tab = open()
-  wait(3s)
-  tab.lose_gpu(missing_for: 3s)
-  wait(1s)
-  press(tab, "l")
-  expect status(tab) == "The water is draining."
-  wait(4s)
-  expect status(tab).starts_with("Sheet 1: ")
 }
 
 // The work stands still in mid-dip, so a tilt that was left behind would spoil the sheet.
