@@ -24,41 +24,29 @@ test "the tips' keys work wherever Tab stops but the box, and change no list" wi
     tab.focus(target)
     try_shortcuts(tab, "")
   }
+
+  // With Shift, a digit's key types some other sign.
+  try_shortcuts(tab, "shift+")
 }
 
-test "Shift and 4 takes up the wire, though it types a dollar sign" with test_tabs {
-  set_time_limit(20m)
-  tab = open()
-  press(tab, "shift+4")
-  expect tab.attribute("Wire", "aria-pressed") == "true"
-}
-
-test "L that's held a little too long leaves the sheet at the light" with test_tabs {
-  set_time_limit(20m)
-  tab = open_to_drain()
-  tab.key_down("l")
-  wait(500ms)
-  tab.key_repeat("l")
-  tab.key_up("l")
-  wait(100ms)
-  expect status(tab).starts_with("Sheet 1: ")
-}
-
-// The focus is on a list, which would take a repeat that the page let through.
+// A list would take a repeat that the page let through.
 test "a shortcut that's held does its job once, and changes no list" with test_tabs {
   set_time_limit(20m)
   tab = open_to_drain()
-  tab_to(tab, "Pulp")
-  for key in Tool.all.map(tool => "{Int(tool) + 1}") + ["d", "l", "l"] {
-    tab.key_down(key)
+  for target in ["Pulp", "Watch"] {
+    tab_to(tab, target)
+    for turn, key in Tool.all.map(tool => "{Int(tool) + 1}") + ["d", "l", "l"] {
+      tab.key_down(key)
 
-    // A dip has to be over before there can be another.
-    wait(if key == "d" { 2s } else { 100ms })
-    before = (key, status(tab), choices(tab), chosen_tool(tab))
-    tab.key_repeat(key)
-    wait(100ms)
-    expect (key, status(tab), choices(tab), chosen_tool(tab)) == before
-    tab.key_up(key)
+      // A dip has to be over before there can be another.
+      wait(if key == "d" { 2s } else { 100ms })
+      before = (key, status(tab), choices(tab), chosen_tool(tab))
+      tab.key_repeat(key)
+      wait(100ms)
+      expect (key, status(tab), choices(tab), chosen_tool(tab)) == before
+      tab.key_up(key)
+      expect status(tab).starts_with("Sheet ") == (turn == Tool.all.size + 1)
+    }
   }
 }
 

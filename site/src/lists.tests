@@ -85,62 +85,6 @@ fn slope_under(tab: BrowserTab, key: Str) -> Str {
   seen
 }
 
-test "after a pulp is picked, D dips" with test_tabs {
-  set_time_limit(20m)
-  tab = open_to_drain()
-  pick_with_mouse(tab, "Pulp", "Ember")
-  press(tab, "d")
-  expect status(tab) == "Dipping…" and choices(tab) == ["Ember", "Fish"]
-}
-
-test "after a pulp is picked, L lifts the sheet and goes back" with test_tabs {
-  set_time_limit(20m)
-  tab = open_to_drain()
-  pick_with_mouse(tab, "Pulp", "Ember")
-  press(tab, "l")
-  expect status(tab).starts_with("Sheet 1: ")
-  press(tab, "l")
-  expect status(tab) == bare
-}
-
-test "after a watermark is picked, 4 takes up the wire" with test_tabs {
-  set_time_limit(20m)
-  tab = open_to_drain()
-  pick_with_mouse(tab, "Watermark", "Fern")
-  press(tab, "4")
-  expect tab.attribute("Wire", "aria-pressed") == "true" and choices(tab) == ["Indigo tide", "Fern"]
-}
-
-test "after a watermark is picked, an arrow tilts the screen while it's held" with test_tabs {
-  set_time_limit(20m)
-  tab = open_to_drain()
-  pick_with_mouse(tab, "Watermark", "Fern")
-  tab.key_down("left")
-  wait(2s)
-  expect slope(tab) == "left"
-  tab.key_up("left")
-  expect slope(tab) == "level" and choices(tab) == ["Indigo tide", "Fern"]
-}
-
-test "in a list that Tab reached, the arrows choose and don't tilt" with test_tabs {
-  set_time_limit(20m)
-  tab = open_to_drain()
-  tab_to(tab, "Pulp")
-  tab.press("down")
-  expect slope_under(tab, "down") == "level"
-  expect choices(tab) == ["Meadow", "Fish"] and tab.is_focused("Pulp")
-  tab.press("tab")
-  expect tab.is_focused("Watermark")
-}
-
-test "in a list that Tab reached, D dips" with test_tabs {
-  set_time_limit(20m)
-  tab = open_to_drain()
-  tab_to(tab, "Pulp")
-  press(tab, "d")
-  expect status(tab) == "Dipping…" and choices(tab) == ["Indigo tide", "Fish"]
-}
-
 const lists: List<Text> = ["Pulp", "Watermark"]
 
 // The ways to leave the focus on a closed list.
@@ -197,6 +141,7 @@ fn use_list(tab: BrowserTab, list: Str, way: Way) {
 
   wait(100ms)
   expect tab.count(css("select:open")) == 0
+  if way is :mouse | :finger { expect choices(tab).has(other) }
 }
 
 fn titles(list: Str) -> List<Text> {
@@ -231,6 +176,7 @@ test "however a list was used, a key works the screen or the list, and never bot
     // A capital D would find "Dusk" too.
     try_shortcuts(tab, if turn % 2 == 0 { "" } else { "shift+" })
     press(tab, "l")
+    expect status(tab) == bare
   }
 }
 
