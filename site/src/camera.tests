@@ -65,6 +65,7 @@ test "in any window, the level screen and the swaying sheets are seen whole betw
   }
 }
 
+const smallest_windows = [(568, 320), (320, 568)]
 const small_windows = [(667, 375), (568, 320), (844, 390), (320, 568)]
 
 // The first and the last row of pixels that lie between the words above and the words below.
@@ -135,6 +136,7 @@ test "in a small window, the words leave the screen and the sheets clear, and wi
     draw(tab)
     (first, last) = clear_rows(tab)
     expect not row(tab, width, first).any(is_white) and not row(tab, width, last).any(is_white)
+    expect_sheets_clear(tab, width, height)
     expect is_white(color(tab, x - cell * 70, y + cell * 58))
     for peg in -3..3 {
       expect is_white(color(tab, x + F64(peg) * cell * 27, y - cell * 60))
@@ -203,37 +205,42 @@ test "every control is in the window, and nothing that they say changes their he
   }
 }
 
-test "in the smallest windows, no button covers a sheet, and all of a full folio can be reached"
+test "in the smallest windows, no button covers a folio sheet, and all of a full folio can be reached"
     with test_tabs {
   set_time_limit(20m)
   tab = open_with_full_line(each(false, true))
   store_sheets(tab, 11, lightest: 1000)
   press(tab, "l")
   keep_held(tab)
-  for is_from_folio in [false, true] {
-    for (width, height) in [(568, 320), (320, 568)] {
-      tab.resize(width, height)
-      if is_from_folio {
-        expect open_folio(tab).size == 12 and not tab.overflows_horizontally(css("dialog"))
-        for place in 1..=12 {
-          mount = css("li:nth-child({place}) .mount")
-          tab.hover(mount)
-          expect is_in_window(tab.bounding_box(mount), width, height)
-          expect is_in_window(tab.bounding_box("Close"), width, height)
-        }
-
-        choose(tab, 12)
-      }
-
-      wait(2s)
-      draw(tab)
-      (header, footer) = controls_in(tab, width, height)
-      column = List.filled_by(height, y => color(tab, F64(width / 2), F64(y)))
-      top = column.find_where(is_white) else panic("no sheet")
-      foot = column.find_last_where(is_white) else top
-      expect header < F64(top) and F64(foot) < F64(height) - footer and foot - top > 120
-    }
+  for (width, height) in smallest_windows {
+    tab.resize(width, height)
+    _ = controls_in(tab, width, height)
   }
+
+  for (width, height) in smallest_windows {
+    tab.resize(width, height)
+    expect open_folio(tab).size == 12 and not tab.overflows_horizontally(css("dialog"))
+    for place in 1..=12 {
+      mount = css("li:nth-child({place}) .mount")
+      tab.hover(mount)
+      expect is_in_window(tab.bounding_box(mount), width, height)
+      expect is_in_window(tab.bounding_box("Close"), width, height)
+    }
+
+    choose(tab, 12)
+    wait(2s)
+    draw(tab)
+    expect_sheets_clear(tab, width, height)
+  }
+}
+
+// The sheets are white, and lie between the header and the footer.
+fn expect_sheets_clear(tab: BrowserTab, width: Int, height: Int) {
+  (header, footer) = controls_in(tab, width, height)
+  column = List.filled_by(height, y => color(tab, F64(width / 2), F64(y)))
+  top = column.find_where(is_white) else panic("no sheet")
+  foot = column.find_last_where(is_white) else top
+  expect header < F64(top) and F64(foot) < F64(height) - footer and foot - top > 120
 }
 
 fn is_in_window(box: test_tabs.BoundingBox, width: Int, height: Int) -> Bool {

@@ -1,7 +1,7 @@
 import shading { vec2 }
 import test_tabs { BrowserTab, TestColor, css, wait }
 import ./helpers {
-  brightness, choices, clear_screen, color, draw, is_copper, offers_own, open, open_bare, pick,
+  choices, clear_screen, color, draw, has_wire_near, is_copper, offers_own, open, open_bare, pick,
   press, press_at, reload, stroke, tab_to, wired,
 }
 import ./watermarks { Watermark }
@@ -88,18 +88,7 @@ test "a stored drawing that used all the wire comes back with none left" with te
   expect tab.has_text(css(".hint"), "The wire has run out.")
 }
 
-// The screen has no fiber to hide its one wire, which runs from (400, 400) to (560, 400).
-fn open_with_line() -> BrowserTab {
-  tab = open_bare("Wire", width: 960, height: 680)
-  tab.type("Pulp", "Plain cotton")
-  expect not offers_own(tab)
-  stroke(tab, (400, 400), (560, 400))
-  wait(100ms)
-  expect choices(tab)[1] == "Your own"
-  tab
-}
-
-// Two columns of pixels, which cross that wire and every figure.
+// Two columns of pixels, which cross every figure and a wire from (400, 400) to (560, 400).
 fn columns(tab: BrowserTab) -> List<TestColor> {
   draw(tab)
   List.filled_by(300, k => color(tab, 420 + F64(k % 2) * 120, 190 + F64(k / 2) * 2))
@@ -107,34 +96,15 @@ fn columns(tab: BrowserTab) -> List<TestColor> {
 
 fn copper_in(pixels: [TestColor]) -> List<Bool> { pixels.map(is_copper) }
 
-test "a drawing comes back after other watermarks, and marks the next sheet" with test_tabs {
-  set_time_limit(20m)
-  tab = open_with_line()
-  drawn = copper_in(columns(tab))
-  pick(tab, "Fern")
-  expect offers_own(tab) and copper_in(columns(tab)) != drawn
-  pick(tab, "No wires")
-  pick(tab, "Your own")
-  expect drawn.has(true) and copper_in(columns(tab)) == drawn
-
-  press(tab, "d")
-  wait(14s)
-  press(tab, "l")
-  wait(2s)
-  draw(tab)
-
-  // The sheet is held 31 pixels lower than it lay.
-  expect light_along(tab, 431) > max(light_along(tab, 411), light_along(tab, 451)) + 15
-}
-
-fn light_along(tab: BrowserTab, y: F64) -> Int {
-  List.filled_by(14, k => brightness(color(tab, 415 + F64(k) * 10, y))).sum() / 14
-}
-
 test "a drawing outlasts the arrows, and only a stroke that lays wire replaces it" with test_tabs {
   set_time_limit(20m)
-  tab = open_with_line()
+  tab = open_bare("Wire", width: 960, height: 680)
+  tab.type("Pulp", "Plain cotton")
+  expect not offers_own(tab)
+  stroke(tab, (400, 400), (560, 400))
+  wait(100ms)
   drawn = copper_in(columns(tab))
+  expect drawn.has(true) and choices(tab)[1] == "Your own"
   tab_to(tab, "Watermark")
   titles = ["Your own", "Fish", "Fern", "Sun", "Boat", "Moon", "Moth", "No wires"]
   for title in titles[1..] {
@@ -161,5 +131,5 @@ test "a drawing outlasts the arrows, and only a stroke that lays wire replaces i
   press_at(tab, 250, 200, 100ms)
   pick(tab, "No wires")
   pick(tab, "Your own")
-  expect copper_in(columns(tab)) == sun and wired(tab, [(250, 200)]) == [true]
+  expect copper_in(columns(tab)) == sun and has_wire_near(tab, 250, 200)
 }

@@ -109,11 +109,16 @@ pub fn is_wood(color: TestColor) -> Bool { color.r > color.g + 20 and color.g > 
 
 pub fn is_copper(color: TestColor) -> Bool { color.r > color.g + 25 and color.r > color.b + 45 }
 
-// Whether there's wire at each of these places, or within a few pixels above or below it.
+// Whether the last picture has wire at a place, or within a few pixels above or below it.
+pub fn has_wire_near(tab: BrowserTab, x: F64, y: F64) -> Bool {
+  List.filled_by(7, k => color(tab, x, y - 3 + F64(k))).any(is_copper)
+}
+
+// Draws a picture, and looks for wire at each of these places.
 pub fn wired(tab: BrowserTab, places: [(F64, F64)]) -> List<Bool> {
   wait(300ms)
   draw(tab)
-  places.map(((x, y)) => List.filled_by(7, k => color(tab, x, y - 3 + F64(k))).any(is_copper))
+  places.map(((x, y)) => has_wire_near(tab, x, y))
 }
 
 // Which side of the mold is down, going by the two ends of its far edge. A raised end looks larger,

@@ -147,16 +147,12 @@ fn sign(tab: BrowserTab, typed: Str) {
   press(tab, "enter")
 }
 
-fn lift_once_drained(tab: BrowserTab) {
+fn make_drained_sheet(tab: BrowserTab) {
+  press(tab, "d")
   let_drain(tab)
   press(tab, "l")
   wait(1500ms)
   draw(tab)
-}
-
-fn make_drained_sheet(tab: BrowserTab) {
-  press(tab, "d")
-  lift_once_drained(tab)
 }
 
 fn has_fish(tab: BrowserTab) -> Bool {
@@ -167,7 +163,9 @@ test "with an empty box the first sheet is as it was, and the next has the initi
     with test_tabs {
   set_time_limit(20m)
   tab = open(width: 960, height: 680)
-  lift_once_drained(tab)
+  let_drain(tab)
+  press(tab, "l")
+  wait(1500ms)
   expect status(tab) == "Sheet 1: 71 g/m², 55% even" and account(tab) == [0, 98, 2]
   expect hint(tab) == "Press the sheet to look closer."
 
@@ -214,6 +212,10 @@ test "with No wires a sheet still has its initials, until they're deleted" with 
   expect contrasts("JRM", place => in_hands(tab, place)).all(contrast => contrast < 8)
 }
 
+fn light_along(tab: BrowserTab, y: F64) -> Int {
+  List.filled_by(14, k => brightness(color(tab, 415 + F64(k) * 10, y))).sum() / 14
+}
+
 test "Your own comes back with the initials that are in the box, and not those it was drawn with"
     with test_tabs {
   set_time_limit(20m)
@@ -225,13 +227,12 @@ test "Your own comes back with the initials that are in the box, and not those i
   tab.click("Wire")
   stroke(tab, (400, 400), (560, 400))
   sign(tab, "c")
-  for title in ["Fern", "Your own"] {
-    tab.type("Watermark", title)
-    wait(100ms)
-  }
-
+  for title in ["Fern", "No wires", "Your own"] { pick(tab, title) }
   make_drained_sheet(tab)
   expect in_hands(tab, vec2(84, 73.6)) > in_hands(tab, vec2(84, 78)) + 15
+
+  // The sheet is held 31 pixels lower than it lay.
+  expect light_along(tab, 431) > max(light_along(tab, 411), light_along(tab, 451)) + 15
   expect_signed("C", place => in_hands(tab, place))
 
   // The B was where the C is, and the C would read as a B if both were there.

@@ -109,7 +109,6 @@ test "a press that's held while the window changes size lays wire only under it"
 }
 
 fn is_red_at(tab: BrowserTab, x: F64, y: F64) -> Bool {
-  draw(tab)
   seen = color(tab, x, y)
   seen.r > seen.g + 50
 }
@@ -123,10 +122,12 @@ test "a jug stops pouring when the context menu opens, and pours at the next pre
   tab.fire_event(css("canvas"), "contextmenu")
   point(tab, 680, 340)
   let_drain(tab, within: 10s)
+  draw(tab)
   expect is_red_at(tab, 280, 340) and not is_red_at(tab, 680, 340)
 
   tab.pointer_up()
   press_at(tab, 680, 340, 1s)
+  draw(tab)
   expect is_red_at(tab, 680, 340)
 }
 
@@ -253,6 +254,7 @@ test "a press that takes over pours at once, and looks closer even with Wire" wi
   for step in ["Pour madder", "Watch"] { tab.click(step) }
   wait(100ms)
   press_at(tab, 440, 150, 600ms)
+  draw(tab)
   expect is_red_at(tab, 440, 150)
 
   for step in ["Wire", "Watch"] { tab.click(step) }

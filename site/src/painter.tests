@@ -1,37 +1,12 @@
 // These open the page, and look at the vat and the mold.
 import test_tabs { wait }
 import ./helpers {
-  brightness, color, draw, is_blue, is_copper, is_wood, middle_row, open, point, press_at,
-  roughness,
+  brightness, color, draw, has_wire_near, is_blue, is_copper, is_wood, middle_row, open, point,
+  press_at, roughness,
 }
 
-test "the mold goes under, and comes up full of pale and blue pulp" with test_tabs {
-  set_time_limit(20m)
-  tab = open()
-  wait(700ms)
-  draw(tab)
-  expect middle_row(tab).all(seen => brightness(seen) < 100)
-
-  wait(2s)
-  draw(tab)
-  vat = color(tab, 30, 250)
-  expect brightness(vat) < 100 and vat.b > vat.r
-  expect is_wood(color(tab, 320, 96))
-  expect middle_row(tab).any(seen => brightness(seen) > 140) and middle_row(tab).any(is_blue)
-}
-
-test "single strands show in the vat and on the screen" with test_tabs {
-  set_time_limit(20m)
-  tab = open()
-
-  // The mold has only just come up, so its strands are nearly all afloat.
-  wait(1600ms)
-  draw(tab)
-  expect roughness(tab, 20, 250) > 8
-  expect roughness(tab, 130, 340) > 20
-}
-
-test "the wire fish shows on the mold, and as a bright line in the sheet" with test_tabs {
+test "the mold shows its fish, goes under, and comes up full of pale and blue strands"
+    with test_tabs {
   set_time_limit(20m)
   tab = open()
   wait(70ms)
@@ -39,11 +14,22 @@ test "the wire fish shows on the mold, and as a bright line in the sheet" with t
 
   // The mold is still level, and this column crosses the fish's belly.
   expect List.filled_by(14, k => color(tab, 285, 290 + F64(k))).any(is_copper)
-  wait(16s)
-  tab.click("Hold to the light")
-  wait(2s)
+  wait(560ms)
   draw(tab)
-  expect brightness(color(tab, 285, 318)) > brightness(color(tab, 285, 326)) + 25
+  expect middle_row(tab).all(seen => brightness(seen) < 100)
+
+  // The mold has only just come up, so its strands are nearly all afloat, like those in the vat.
+  wait(830ms)
+  draw(tab)
+  expect roughness(tab, 20, 250) > 8
+  expect roughness(tab, 130, 340) > 20
+
+  wait(1100ms)
+  draw(tab)
+  vat = color(tab, 30, 250)
+  expect brightness(vat) < 100 and vat.b > vat.r
+  expect is_wood(color(tab, 320, 96))
+  expect middle_row(tab).any(seen => brightness(seen) > 140) and middle_row(tab).any(is_blue)
 }
 
 test "each tool works where the pointer is" with test_tabs {
@@ -62,7 +48,7 @@ test "each tool works where the pointer is" with test_tabs {
   draw(tab)
   poured = color(tab, 440, 150)
   expect poured.r > poured.g + 50 and poured.r > poured.b + 30
-  expect List.filled_by(7, k => color(tab, 230, 357 + F64(k))).any(is_copper)
+  expect has_wire_near(tab, 230, 360)
 
   // The low side of a tilted mold looks smaller, and the high side larger.
   expect not is_wood(color(tab, 170, 82)) and is_wood(color(tab, 470, 87))

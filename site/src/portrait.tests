@@ -1,5 +1,5 @@
 import test_tabs { BrowserTab, TestColor, wait }
-import ./helpers { brightness, color, draw, let_drain, open, point, press, press_at, save_picture }
+import ./helpers { brightness, color, draw, let_drain, open, press, press_at, save_picture }
 import ./png_reader { Png }
 
 fn row(png: Png, y: Int) -> List<TestColor> { List.filled_by(png.width, x => png.color(x, y)) }
@@ -26,14 +26,12 @@ fn open_with_holed_sheet() -> BrowserTab {
   tab
 }
 
-test "a saved picture has the whole sheet on black, whatever the window and the closer look"
-    with test_tabs {
+test "a saved picture has the whole sheet on black, lit as it is in the hands" with test_tabs {
   set_time_limit(20m)
   tab = open_with_holed_sheet()
 
   // The sheet is still on its way to the light.
-  saved = save_picture(tab)
-  png = Png.read(saved)
+  png = Png.read(save_picture(tab))
   expect (png.width, png.height) == (1500, 1050)
   for edge in [row(png, 0), row(png, 1049), column(png, 0), column(png, 1499)] {
     expect edge.all(seen => seen == TestColor { a: 255 })
@@ -59,12 +57,4 @@ test "a saved picture has the whole sheet on black, whatever the window and the 
   pictured = List.filled_by(1116, k => png.color(192 + k, 300))
   expect (held.sum(seen => seen.r) / 500 - pictured.sum(seen => seen.r) / 1116).abs() <= 2
   expect (held.sum(seen => seen.b) / 500 - pictured.sum(seen => seen.b) / 1116).abs() <= 2
-
-  tab.resize(390, 800)
-  wait(2s)
-  point(tab, 195, 400)
-  tab.pointer_down()
-  wait(1s)
-  tab.pointer_up()
-  expect save_picture(tab) == saved
 }

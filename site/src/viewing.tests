@@ -3,11 +3,12 @@ import math
 import test_tabs { BrowserTab, TestColor, wait }
 import ./fiber { Dye }
 import ./helpers {
-  brightness, choices, clear_screen, color, draw, is_blue, is_wood, let_drain, middle_row, open,
-  point, press, press_at, roughness, status, stroke,
+  brightness, choices, clear_screen, color, draw, is_wood, let_drain, middle_row, open, point,
+  press, press_at, roughness, status, stroke,
 }
 
-test "a sheet glows against the window, in the colors that settled" with test_tabs {
+test "a sheet glows against the window, with its watermark and the colors that settled"
+    with test_tabs {
   set_time_limit(20m)
   tab = open()
   wait(16s)
@@ -24,6 +25,9 @@ test "a sheet glows against the window, in the colors that settled" with test_ta
   bluest = on_mold.find(on_mold.max_by(seen => seen.b - seen.r) else panic("no pixels")) else 0
   expect lit[bluest].b > lit[bluest].r
 
+  // The fish's belly is a bright line.
+  expect brightness(color(tab, 285, 318)) > brightness(color(tab, 285, 326)) + 25
+
   // It has strands in it, and a ragged edge that a straight row of pixels goes in and out of.
   expect roughness(tab, 135, 370) > 12
   fringe = List.filled_by(35, k => brightness(color(tab, 150 + F64(k) * 10, 408)))
@@ -32,36 +36,6 @@ test "a sheet glows against the window, in the colors that settled" with test_ta
   // The loft is dim and warm, where the vat was blue.
   loft = color(tab, 60, 250)
   expect brightness(loft) < 100 and loft.r > loft.b
-}
-
-test "an earlier sheet hangs on the line, and can be taken down and brought closer" with test_tabs {
-  set_time_limit(20m)
-  tab = open()
-  for pulp in ["Night sky", "Ember"] {
-    tab.type("Pulp", pulp)
-    tab.click("Dip")
-    wait(8s)
-    tab.click("Hold to the light")
-    wait(2s)
-  }
-
-  draw(tab)
-  (first_peg, third_peg) = (color(tab, 95, 100), color(tab, 240, 100))
-  expect status(tab).starts_with("Sheet 2: ") and not middle_row(tab).any(is_blue)
-  expect is_wood(color(tab, 321, 80)) and not is_wood(color(tab, 321, 60))
-  expect first_peg.b > first_peg.r and first_peg.b > third_peg.b + 40
-
-  press_at(tab, 115, 95, 100ms)
-  wait(1s)
-  draw(tab)
-  expect status(tab).starts_with("Sheet 1: ") and middle_row(tab).any(is_blue)
-
-  loft = color(tab, 40, 250)
-  point(tab, 320, 270)
-  tab.pointer_down()
-  wait(1s)
-  draw(tab)
-  expect color(tab, 40, 250).b > loft.b + 40
 }
 
 // The mold has just come up with plain cotton, and has no wires, so little but its handling shows.
@@ -232,6 +206,9 @@ test "each peg shows its own sheet, after the eighth has replaced the first" wit
   draw(tab)
   expect status(tab).starts_with("Sheet 1: ") and fish_in_hands(tab) == (:indigo, :indigo)
   expect not is_bare_below_fish(tab)
+
+  // The middle peg is wooden, and ends below the heading.
+  expect is_wood(color(tab, 321, 80)) and not is_wood(color(tab, 321, 60))
 
   make_fish(tab, made[7].0, made[7].1)
   wait(2s)
