@@ -1,7 +1,8 @@
 // These open the page, and leave the apprentice to work.
 import test_tabs { becomes_true, css, wait }
 import ./helpers {
-  account, choices, color, draw, hint, is_watching, is_white, open_to_watch, press_at, status,
+  account, choices, color, draw, hint, is_watching, is_white, label, let_drain, open_folio,
+  open_to_watch, press, press_at, says, status,
 }
 
 test "the apprentice works until the person takes over, and again when asked" with test_tabs {
@@ -46,4 +47,24 @@ test "a right click leaves the apprentice at work, and Save picture takes over" 
   wait(15s)
   expect status(tab) == "Sheet 1: 71 g/m², 72% even"
   expect hint(tab) == "Press the sheet to look closer."
+}
+
+test "a first sheet goes as README.md says" with test_tabs {
+  set_time_limit(20m)
+  tab = open_to_watch()
+  wait(20s)
+  expect status(tab) == "Sheet 1: 71 g/m², 72% even"
+  press(tab, "d")
+  expect becomes_true(3s, () => status(tab) == "The water is draining.") and not is_watching(tab)
+  for key in ["left", "right", "left", "right"] {
+    tab.key_down(key)
+    wait(300ms)
+    tab.key_up(key)
+  }
+
+  let_drain(tab)
+  press(tab, "l")
+  expect status(tab).starts_with("Sheet 2: ")
+  press(tab, "k")
+  expect says(tab, "Kept") and open_folio(tab) == [label(tab)]
 }
