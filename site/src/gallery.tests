@@ -1,9 +1,9 @@
 // These open the page, and look in the folio.
 import test_tabs { BrowserTab, TestColor, css, wait }
 import ./helpers {
-  account, brightness, choices, choose, color, draw, folio_labels, is_watching, keep_held, label,
-  let_drain, make_sheet, open, open_at_light, open_folio, open_to_watch, point, press, press_at,
-  reload, save_picture, says, slope, status, store_sheets, stroke, tab_to,
+  account, brightness, choices, choose, color, draw, draw_now, folio_labels, is_watching, keep_held,
+  label, let_drain, make_sheet, open, open_at_light, open_folio, open_to_watch, point, press,
+  press_at, reload, save_picture, says, slope, status, store_sheets, stroke, tab_to,
 }
 
 fn is_open(tab: BrowserTab) -> Bool { tab.count(css("dialog.folio")) == 1 }
@@ -143,9 +143,8 @@ test "a sheet from the folio has the same pixels in my hands as the one that was
   keeper.press("f")
   choose(borrower, 1)
   wait(2s)
-  keeper.set_gpu_drawing(true)
   draw(borrower)
-  keeper.set_gpu_drawing(false)
+  draw_now(keeper)
   expect held_pixels(borrower) == held_pixels(keeper)
   expect held_pixels(borrower).any(seen => seen.b > seen.r + 40)
 

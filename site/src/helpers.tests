@@ -51,11 +51,17 @@ pub fn reload(tab: BrowserTab) {
   wait(200ms)
 }
 
-// The GPU is drawn in software, so it only draws when a test is about to look.
-pub fn draw(tab: BrowserTab) {
+// The GPU is drawn in software, and takes seconds over a frame. Turning it on draws one, so it's
+// turned off again before any time can pass.
+pub fn draw_now(tab: BrowserTab) {
   tab.set_gpu_drawing(true)
-  wait(70ms)
   tab.set_gpu_drawing(false)
+}
+
+// Gives the page time to show the last step, and draws it.
+pub fn draw(tab: BrowserTab) {
+  wait(70ms)
+  draw_now(tab)
 }
 
 pub fn color(tab: BrowserTab, x: F64, y: F64) -> TestColor { tab.color_at(css("canvas"), x, y) }

@@ -3,8 +3,8 @@ import math
 import test_tabs { BrowserTab, TestColor, wait }
 import ./fiber { Dye }
 import ./helpers {
-  brightness, choices, clear_screen, color, draw, is_wood, let_drain, middle_row, open, point,
-  press, press_at, roughness, status, stroke,
+  brightness, choices, clear_screen, color, draw, draw_now, is_wood, let_drain, middle_row, open,
+  point, press, press_at, roughness, status, stroke,
 }
 
 test "a sheet glows against the window, with its watermark and the colors that settled"
@@ -317,9 +317,8 @@ test "sheets with the same mats have the same pixels, whatever else was done" wi
 }
 
 fn sheet_pixels_in_both(a: BrowserTab, b: BrowserTab) -> (List<TestColor>, List<TestColor>) {
-  a.set_gpu_drawing(true)
-  draw(b)
-  a.set_gpu_drawing(false)
+  draw(a)
+  draw_now(b)
   (sheet_pixels(a), sheet_pixels(b))
 }
 
